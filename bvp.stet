@@ -5,3 +5,4 @@ pub module
 import ./solver/errors
 
 pub type Error = errors.Error
+pub type Misfit = errors.Misfit

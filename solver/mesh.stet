@@ -1,6 +1,6 @@
 // The points that divide the interval into pieces. Piece i runs from point i to point i + 1.
 
-import ./errors { Error }
+import ./errors { Error, Misfit }
 
 pub type Mesh { pub readonly points: List<F64> }
   claim @points.size >= 2 and is_increasing(@points)
@@ -60,3 +60,60 @@ pub spec fn Mesh.spans(self, from: F64, to: F64, required: [F64]) -> Bool {
 }
 
 pub fn Mesh.piece_count(self) -> Size { @points.size - 1 }
+
+// A residual that's NaN is over every tolerance.
+pub fn is_over(residual: F64, tolerance: F64) -> Bool { not residual <= tolerance }
+
+// Returns this mesh with a new point in the middle of each piece that's over tolerance.
+pub fn Mesh.refined(self, residuals: [F64], tolerance: F64, max_points: Int) -> Mesh fails Error {
+  proved require residuals.size == @points.size - 1
+
+  spec wanted = @points.size + residuals.count(residual => is_over(residual, tolerance))
+
+  claim if wanted > max_points { fails :mesh_limit(_) } else { succeeds or fails :too_narrow(_) }
+  claim if succeeds { result.points.size == wanted }
+  claim if succeeds { result.spans(@points[0], @points[@points.size - 1], @points) }
+
+  // Nothing is put inside a piece that's within tolerance.
+  claim if succeeds {
+    every i, residual in residuals {
+      if residual <= tolerance {
+        every x in result.points { not @points[i] < x < @points[i + 1] }
+      }
+    }
+  }
+
+  if @points.size + residuals.count(residual => is_over(residual, tolerance)) > max_points {
+    fail :mesh_limit(@worst_misfit(residuals))
+  }
+
+  var points: List<F64> = [@points[0]]
+  for piece, residual in residuals {
+    invariant points.size == 1 + piece + residuals[..piece].count(r => is_over(r, tolerance))
+    invariant is_increasing(points) and points[0] == @points[0]
+    invariant points[points.size - 1] == @points[piece]
+    invariant every x in @points[..piece + 1] { points.has(x) }
+    invariant every i in 0..piece {
+      if residuals[i] <= tolerance {
+        every x in points { not @points[i] < x < @points[i + 1] }
+      }
+    }
+
+    from = @points[piece]
+    to = @points[piece + 1]
+    if is_over(residual, tolerance) {
+      middle = from + (to - from) / 2.0
+      if not from < middle < to { fail :too_narrow(Misfit { from, to, residual }) }
+      points.push(middle)
+    }
+
+    points.push(to)
+  }
+
+  Mesh { points }
+}
+
+fn Mesh.worst_misfit(self, residuals: [F64]) -> Misfit {
+  piece = residuals.find_max_by(residual => residual) else panic("a mesh has at least one piece")
+  Misfit { from: @points[piece], to: @points[piece + 1], residual: residuals[piece] }
+}

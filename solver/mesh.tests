@@ -28,3 +28,21 @@ test "a required point outside the interval is refused" {
   expect Mesh.new(0.0, 1.0, [0.5, 1.5], 4) fails :bad_required_point(_)
   expect Mesh.new(0.0, 1.0, [F64.nan()], 4) fails :bad_required_point(_)
 }
+
+test "only the pieces over tolerance are halved" {
+  mesh = Mesh.new(0.0, 4.0, [], 4).refined([0.1, 0.2, 0.0, F64.nan()], 0.1, 100)
+  expect mesh.points == [0.0, 1.0, 1.5, 2.0, 3.0, 3.5, 4.0]
+}
+
+test "a mesh may reach the limit, but not pass it" {
+  mesh = Mesh.new(0.0, 3.0, [], 3)
+  residuals = [0.2, 0.7, 0.0]
+  expect mesh.refined(residuals, 0.1, 6).points.size == 6
+  expect mesh.refined(residuals, 0.1, 5) fails :mesh_limit(_)
+  expect mesh.worst_misfit(residuals) == Misfit { from: 1.0, to: 2.0, residual: 0.7 }
+}
+
+test "a piece with no numbers inside it can't be halved" {
+  mesh = Mesh.new(1.0, 1.0 + F64.epsilon(), [], 1)
+  expect mesh.refined([1.0], 0.1, 100) fails :too_narrow(_)
+}
