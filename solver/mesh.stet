@@ -61,6 +61,19 @@ pub spec fn Mesh.spans(self, from: F64, to: F64, required: [F64]) -> Bool {
 
 pub fn Mesh.piece_count(self) -> Size { @points.size - 1 }
 
+pub fn Mesh.width(self, piece: Size) -> F64 { @points[piece + 1] - @points[piece] }
+
+// Returns the piece that x is in and how far along it x is, from 0 to 1. A point that two pieces
+// share belongs to the later one.
+pub fn Mesh.locate(self, x: F64) -> (Size, F64)? {
+  claim (result is not none) == (@points[0] <= x <= @points[@points.size - 1])
+  claim if result is some((piece, _)) { @points[piece] <= x <= @points[piece + 1] }
+
+  if not @points[0] <= x <= @points[@points.size - 1] { return none }
+  piece = @points[1..@points.size - 1].partition_point(point => point <= x)
+  (piece, (x - @points[piece]) / @width(piece))
+}
+
 // A residual that's NaN is over every tolerance.
 pub fn is_over(residual: F64, tolerance: F64) -> Bool { not residual <= tolerance }
 

@@ -1,0 +1,34 @@
+// One value of the solution over one piece of the mesh. A position `t` runs from 0 at the piece's
+// start to 1 at its end.
+
+// What the equations ask for at the three collocation points.
+pub data Slopes { start: F64, middle: F64, end: F64 }
+
+// The cubic is fixed by its values and slopes at the two ends. It has the middle slope too once its
+// defect is zero.
+pub data Cubic { width: F64, start: F64, end: F64, slopes: Slopes }
+
+// Written with these weights, the value at each end is exactly the stored one, so pieces join.
+pub fn Cubic.value(self, t: F64) -> F64 {
+  rest = 1.0 - t
+  blend = rest * rest * (1.0 + 2.0 * t) * @start + t * t * (1.0 + 2.0 * rest) * @end
+  blend + @width * t * rest * (rest * @slopes.start - t * @slopes.end)
+}
+
+// Returns how much more the cubic rises than its three slopes add up to, by Simpson's rule.
+pub fn Cubic.defect(self) -> F64 {
+  @end - @start - @width / 6.0 * (@slopes.start + 4.0 * @slopes.middle + @slopes.end)
+}
+
+// Returns the derivative of `value` with respect to x.
+pub fn Cubic.slope(self, t: F64) -> F64 {
+  rest = 1.0 - t
+  ends = (rest - t) * (rest * @slopes.start - t * @slopes.end)
+  parabola = ends + 4.0 * t * rest * @slopes.middle
+
+  // A defect that's only the rounding of the two values says nothing about the slope. Divided by a
+  // tiny width it would swamp it, and more so after each refinement.
+  defect = @defect()
+  rounding = 2.0 * F64.epsilon() * (@start.abs() + @end.abs())
+  if defect.abs() <= rounding { parabola } else { parabola + 6.0 * t * rest * defect / @width }
+}
