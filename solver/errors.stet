@@ -3,13 +3,21 @@
 // The piece of the mesh that stood in the way of a solution.
 pub data Misfit { from: F64, to: F64, residual: F64 }
 
-pub type Error = bad_interval | bad_required_point(F64) | mesh_limit(Misfit) | too_narrow(Misfit)
+pub type Error =
+  | bad_interval
+  | bad_required_point(F64)
+  | equations_not_finite(F64)
+  | conditions_not_finite
+  | mesh_limit(Misfit)
+  | too_narrow(Misfit)
 
 Error is Shown {
   fn text(self) -> Text {
     match self {
       :bad_interval => "the interval needs a finite length, with `from` less than `to`"
       :bad_required_point(x) => "the required point {x} is outside the interval"
+      :equations_not_finite(x) => "the equations give an infinity or a NaN at x = {x}"
+      :conditions_not_finite => "the conditions give an infinity or a NaN"
       :mesh_limit(misfit) => "{describe(misfit)}, and refining would go over `max_points`"
       :too_narrow(misfit) => "{describe(misfit)}, and is too narrow to divide"
     }

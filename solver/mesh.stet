@@ -63,6 +63,9 @@ pub fn Mesh.piece_count(self) -> Size { @points.size - 1 }
 
 pub fn Mesh.width(self, piece: Size) -> F64 { @points[piece + 1] - @points[piece] }
 
+// Returns the x that's a fraction `t` of the way along a piece.
+pub fn Mesh.x_at(self, piece: Size, t: F64) -> F64 { @points[piece] + t * @width(piece) }
+
 // Returns the piece that x is in and how far along it x is, from 0 to 1. A point that two pieces
 // share belongs to the later one.
 pub fn Mesh.locate(self, x: F64) -> (Size, F64)? {
@@ -115,7 +118,7 @@ pub fn Mesh.refined(self, residuals: [F64], tolerance: F64, max_points: Int) -> 
     from = @points[piece]
     to = @points[piece + 1]
     if is_over(residual, tolerance) {
-      middle = from + (to - from) / 2.0
+      middle = @x_at(piece, 0.5)
       if not from < middle < to { fail :too_narrow(Misfit { from, to, residual }) }
       points.push(middle)
     }

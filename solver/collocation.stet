@@ -1,0 +1,70 @@
+// Turns the differential equations on a mesh into a system of algebraic ones.
+//
+// Each cubic piece has to satisfy the equations at its start, middle and end, which is the
+// fourth-order Lobatto IIIA method. The ends hold by construction, since that's where the cubic
+// gets its slopes. That leaves each piece's defect, and the conditions, to be driven to zero.
+
+import ./cubic { Cubic, Slopes }
+import ./curve { Curve }
+import ./errors { Error }
+import ./mesh { Mesh }
+
+// A candidate for the solution. `mismatches` is what the conditions return for it.
+pub data Trial { curve: Curve, constants: List<F64>, mismatches: List<F64> }
+
+// Builds the trial that has these values at the mesh points.
+pub fn evaluate<E>(
+  mesh: Mesh,
+  take values: List<F64>,
+  take constants: List<F64>,
+  equations: fn(F64, [F64], [F64]) -> List<F64> fails E,
+  conditions: fn([F64], [F64], [F64]) -> List<F64> fails E,
+) -> Trial fails E {
+  n = values.size / mesh.points.size
+  var slopes = List<Slopes>(), middle = List.filled(n, 0.0)
+  var at_start = equations(mesh.points[0], values[..n], constants)
+  for piece in 0..mesh.piece_count() {
+    start = values.chunk(piece, n)
+    end = values.chunk(piece + 1, n)
+    at_end = equations(mesh.points[piece + 1], end, constants)
+    for i in 0..n {
+      // The middle slope has no effect on the cubic's values.
+      ends = Slopes { start: at_start[i], middle: 0.0, end: at_end[i] }
+      middle[i] =
+        Cubic { width: mesh.width(piece), start: start[i], end: end[i], slopes: ends }.value(0.5)
+    }
+
+    at_middle = equations(mesh.x_at(piece, 0.5), middle, constants)
+    for i in 0..n {
+      slopes.push(Slopes { start: at_start[i], middle: at_middle[i], end: at_end[i] })
+    }
+
+    at_start = at_end
+  }
+
+  mismatches = conditions(values[..n], values[values.size - n..], constants)
+  Trial { curve: Curve { mesh, dimension: n, values, slopes }, constants, mismatches }
+}
+
+// Returns the numbers that are all zero at a solution: each piece's defects, and then the
+// mismatches.
+pub fn Trial.imbalances(self) -> List<F64> {
+  var imbalances = List<F64>()
+  for piece in 0..@curve.mesh.piece_count() {
+    for i in 0..@curve.dimension { imbalances.push(@curve.cubic(piece, i).defect()) }
+  }
+
+  imbalances + @mismatches
+}
+
+// Fails if the equations or the conditions gave an infinity or a NaN.
+pub fn Trial.check_finite(self) fails Error {
+  for i, slopes in @curve.slopes {
+    piece = i / @curve.dimension
+    for (t, slope) in [(0.0, slopes.start), (1.0, slopes.end), (0.5, slopes.middle)] {
+      if not slope.is_finite() { fail :equations_not_finite(@curve.mesh.x_at(piece, t)) }
+    }
+  }
+
+  if not @mismatches.all(mismatch => mismatch.is_finite()) { fail :conditions_not_finite }
+}
