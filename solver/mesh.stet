@@ -63,8 +63,10 @@ pub fn Mesh.piece_count(self) -> Size { @points.size - 1 }
 
 pub fn Mesh.width(self, piece: Size) -> F64 { @points[piece + 1] - @points[piece] }
 
-// Returns the x that's a fraction `t` of the way along a piece.
-pub fn Mesh.x_at(self, piece: Size, t: F64) -> F64 { @points[piece] + t * @width(piece) }
+// Returns the x that's a fraction `t` of the way along a piece. Both ends are exact.
+pub fn Mesh.x_at(self, piece: Size, t: F64) -> F64 {
+  if t == 1.0 { @points[piece + 1] } else { @points[piece] + t * @width(piece) }
+}
 
 // Returns the piece that x is in and how far along it x is, from 0 to 1. A point that two pieces
 // share belongs to the later one.

@@ -1,0 +1,129 @@
+// Finds how a trial's imbalances change with its unknowns.
+//
+// Only the user's functions are differentiated numerically, one point at a time. The rest follows
+// by the chain rule.
+
+import ./chain { Chain, Factors }
+import ./collocation { Trial }
+import ./errors { Error }
+import ./matrix { Matrix }
+
+// Returns the factored Jacobian, or none if it's singular. `scales` and `magnitudes` each have a
+// size for every value and then every constant.
+pub fn factor<E>(
+  trial: Trial,
+  scales: [F64],
+  magnitudes: [F64],
+  equations: fn(F64, [F64], [F64]) -> List<F64> fails E,
+  conditions: fn([F64], [F64], [F64]) -> List<F64> fails E,
+) -> Factors? fails Error | E {
+  curve = trial.curve
+  n = curve.dimension
+  var chain = Chain.new(n, copy magnitudes)
+  var at_start = slope_derivatives(trial, 0, :start, scales, equations)
+  for piece in 0..curve.mesh.piece_count() {
+    at_middle = slope_derivatives(trial, piece, :middle, scales, equations)
+    at_end = slope_derivatives(trial, piece, :end, scales, equations)
+    rows = defect_derivatives(curve.mesh.width(piece), at_start, at_middle, at_end)
+    if not chain.add_piece(rows) { return none }
+    at_start = at_end
+  }
+
+  inputs = copy curve.at_point(0) + curve.at_point(curve.mesh.piece_count()) + trial.constants
+  rows = differentiate(
+    inputs,
+    trial.mismatches,
+    copy scales[..n] + scales,
+    moved => conditions(moved[..n], moved[n..2 * n], moved[2 * n..]),
+  )
+  chain.close(rows else fail Error.conditions_not_finite)
+}
+
+table Station | t: F64 {
+  start       | 0.0
+  middle      | 0.5
+  end         | 1.0
+}
+
+// Returns the derivatives of the equations at a collocation point, by each value and each constant.
+fn slope_derivatives<E>(
+  trial: Trial,
+  piece: Size,
+  station: Station,
+  scales: [F64],
+  equations: fn(F64, [F64], [F64]) -> List<F64> fails E,
+) -> Matrix fails Error | E {
+  n = trial.curve.dimension
+  x = trial.curve.mesh.x_at(piece, station.t)
+  inputs = List.filled_by(n, i => trial.curve.cubic(piece, i).value(station.t)) + trial.constants
+  outputs = trial.curve.slopes.chunk(piece, n).map(slopes => match station {
+    :start => slopes.start
+    :middle => slopes.middle
+    :end => slopes.end
+  })
+
+  differentiate(inputs, outputs, scales, moved => equations(x, moved[..n], moved[n..]))
+    else fail Error.equations_not_finite(x)
+}
+
+// Returns the derivatives of `function`, which gives `outputs` for `inputs`, with a column for each
+// input. Returns none if they aren't finite.
+fn differentiate<E>(
+  take inputs: List<F64>,
+  outputs: [F64],
+  scales: [F64],
+  function: fn([F64]) -> List<F64> fails E,
+) -> Matrix? fails E {
+  var moved = take inputs, derivatives = Matrix.zeros(outputs.size, scales.size)
+  for j, scale in scales {
+    input = moved[j]
+    step = F64.epsilon().sqrt() * (scale + input.abs())
+    moved[j] = input + step
+    var changed = function(moved)
+
+    // The input may be at the edge of the function's domain, as 1 is for sqrt(1 - y).
+    if not changed.all(output => output.is_finite()) {
+      moved[j] = input - step
+      changed = function(moved)
+    }
+
+    for i, edit cell in derivatives.column(j) {
+      cell = (changed[i] - outputs[i]) / (moved[j] - input)
+    }
+
+    moved[j] = input
+  }
+
+  if derivatives.is_finite() { derivatives } else { none }
+}
+
+// Returns the derivatives of a piece's defects by its start, its end and the constants.
+//
+//   defect = end - start - width/6 (f(start) + 4 f(middle) + f(end))
+//   middle = (start + end)/2 + width/8 (f(start) - f(end))
+fn defect_derivatives(width: F64, at_start: Matrix, at_middle: Matrix, at_end: Matrix) -> Matrix {
+  n = at_start.rows
+  var rows = Matrix.zeros(n, n + at_start.columns)
+  for j in 0..at_start.columns {
+    for i in 0..n {
+      // These are the effects of input j through each end's slope, which also moves the middle.
+      var through_start = at_start.column(j)[i] / 6.0, through_end = at_end.column(j)[i] / 6.0
+      for k in 0..n {
+        weight = width / 12.0 * at_middle.column(k)[i]
+        through_start += weight * at_start.column(j)[k]
+        through_end -= weight * at_end.column(j)[k]
+      }
+
+      through_middle = at_middle.column(j)[i] / 3.0
+      if j < n {
+        identity = if i == j { 1.0 } else { 0.0 }
+        rows.column(j)[i] = -identity - width * (through_start + through_middle)
+        rows.column(n + j)[i] = identity - width * (through_end + through_middle)
+      } else {
+        rows.column(n + j)[i] = -width * (through_start + 2.0 * through_middle + through_end)
+      }
+    }
+  }
+
+  rows
+}
