@@ -8,6 +8,7 @@ pub type Error =
   | bad_required_point(F64)
   | equations_not_finite(F64)
   | conditions_not_finite
+  | singular
   | mesh_limit(Misfit)
   | too_narrow(Misfit)
 
@@ -18,6 +19,7 @@ Error is Shown {
       :bad_required_point(x) => "the required point {x} is outside the interval"
       :equations_not_finite(x) => "the equations give an infinity or a NaN at x = {x}"
       :conditions_not_finite => "the conditions give an infinity or a NaN"
+      :singular => "the equations and conditions don't single out one solution near the guess"
       :mesh_limit(misfit) => "{describe(misfit)}, and refining would go over `max_points`"
       :too_narrow(misfit) => "{describe(misfit)}, and is too narrow to divide"
     }

@@ -1,0 +1,120 @@
+// Solves the collocation equations on one mesh, by Newton's method with damping.
+//
+// Progress is judged by the length of the next step and not by the imbalances themselves, so it
+// doesn't depend on how the user happened to scale an equation or a condition. This is Deuflhard's
+// natural monotonicity test.
+
+import ./chain { Factors }
+import ./collocation { Trial }
+import ./errors { Error }
+import ./jacobian
+
+// After a step this short, relative to the unknowns, another would change little but rounding.
+const settled_length = 1e-10
+
+// If a millionth of a step doesn't help, the iteration is stuck.
+const max_halvings = 20
+
+// Where the iteration ended.
+pub data Attempt { trial: Trial, has_converged: Bool }
+
+// A trial, and the amounts that Newton's method would subtract from its values and constants.
+data Position { trial: Trial, step: List<F64>, step_length: F64 }
+
+pub fn solve<E>(
+  take start: Trial,
+  scales: [F64],
+  tolerance: F64,
+  max_iterations: Size,
+  equations: fn(F64, [F64], [F64]) -> List<F64> fails E,
+  conditions: fn([F64], [F64], [F64]) -> List<F64> fails E,
+) -> Attempt fails Error | E {
+  start.check_finite()
+
+  var trial = take start
+  for iteration in 0..max_iterations {
+    magnitudes = magnitudes_of(trial, scales)
+    factors = jacobian.factor(trial, scales, magnitudes, equations, conditions) else {
+      // Later on, this would only show that the iteration had wandered off.
+      if iteration == 0 { fail Error.singular }
+      return Attempt { trial, has_converged: false }
+    }
+
+    var here = position(trial, factors, magnitudes)
+    if not here.step_length <= settled_length {
+      here = damped_step(here, factors, magnitudes, equations, conditions) else {
+        // Noise in the user's functions can stop progress when it no longer matters.
+        return Attempt { has_converged: here.step_length <= tolerance, trial: take here.trial }
+      }
+    }
+
+    if here.step_length <= settled_length {
+      // Even so short a step can cross the edge of a function's domain.
+      polished = here.moved(1.0, equations, conditions)
+      is_usable = polished.imbalances().all(imbalance => imbalance.is_finite())
+      return Attempt {
+        trial: if is_usable { polished } else { take here.trial },
+        has_converged: true,
+      }
+    }
+
+    trial = take here.trial
+  }
+
+  Attempt { trial, has_converged: false }
+}
+
+// Takes as much of the step as makes progress, and returns none if no part of it does.
+fn damped_step<E>(
+  from: Position,
+  factors: Factors,
+  magnitudes: [F64],
+  equations: fn(F64, [F64], [F64]) -> List<F64> fails E,
+  conditions: fn([F64], [F64], [F64]) -> List<F64> fails E,
+) -> Position? fails E {
+  if not from.step_length.is_finite() { return none }
+
+  for halvings in 0..=max_halvings {
+    fraction = F64.powi(0.5, halvings)
+    next = position(from.moved(fraction, equations, conditions), factors, magnitudes)
+
+    // This is false for a NaN, so a step that leaves a function's domain is shortened too.
+    if next.step_length <= (1.0 - fraction / 4.0) * from.step_length { return next }
+  }
+
+  none
+}
+
+fn position(take trial: Trial, factors: Factors, magnitudes: [F64]) -> Position {
+  step = factors.solve(trial.imbalances())
+  n = trial.curve.dimension
+  value_count = trial.curve.values.size
+  var value_squares = 0.0, constant_squares = 0.0
+  for i, amount in step[..value_count] { value_squares += (amount / magnitudes[i % n]).powi(2) }
+  for i, amount in step[value_count..] { constant_squares += (amount / magnitudes[n + i]).powi(2) }
+
+  // The values are averaged over the points, so that a fine mesh doesn't drown out the constants.
+  step_length = (value_squares / F64(trial.curve.mesh.points.size) + constant_squares).sqrt()
+  Position { trial, step, step_length }
+}
+
+fn Position.moved<E>(
+  self,
+  fraction: F64,
+  equations: fn(F64, [F64], [F64]) -> List<F64> fails E,
+  conditions: fn([F64], [F64], [F64]) -> List<F64> fails E,
+) -> Trial fails E {
+  var values = copy @trial.curve.values, constants = copy @trial.constants
+  for i, amount in @step[..values.size] { values[i] -= fraction * amount }
+  for i, amount in @step[values.size..] { constants[i] -= fraction * amount }
+  collocation.evaluate(@trial.curve.mesh, values, constants, equations, conditions)
+}
+
+// Returns how large each value gets anywhere, and then each constant, but no less than its scale.
+fn magnitudes_of(trial: Trial, scales: [F64]) -> List<F64> {
+  n = trial.curve.dimension
+  var magnitudes = copy scales
+  for i, value in trial.curve.values { magnitudes[i % n] = max(magnitudes[i % n], value.abs()) }
+  for i, constant in trial.constants { magnitudes[n + i] = max(magnitudes[n + i], constant.abs()) }
+  magnitudes
+}
