@@ -19,10 +19,14 @@ pub fn Curve.cubic(self, piece: Size, component: Size) -> Cubic {
   }
 }
 
+pub fn Curve.in_piece(self, piece: Size, t: F64) -> List<F64> {
+  List.filled_by(@dimension, component => @cubic(piece, component).value(t))
+}
+
 // Returns none if x is outside the mesh.
 pub fn Curve.at(self, x: F64) -> List<F64>? {
   (piece, t) = try @mesh.locate(x)
-  List.filled_by(@dimension, component => @cubic(piece, component).value(t))
+  @in_piece(piece, t)
 }
 
 // Returns none if x is outside the mesh.

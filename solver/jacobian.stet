@@ -55,7 +55,7 @@ fn slope_derivatives<E>(
 ) -> Matrix fails Error | E {
   n = trial.curve.dimension
   x = trial.curve.mesh.x_at(piece, station.t)
-  inputs = List.filled_by(n, i => trial.curve.cubic(piece, i).value(station.t)) + trial.constants
+  inputs = trial.curve.in_piece(piece, station.t) + trial.constants
   outputs = trial.curve.slopes.chunk(piece, n).map(slopes => match station {
     :start => slopes.start
     :middle => slopes.middle

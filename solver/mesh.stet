@@ -61,6 +61,8 @@ pub spec fn Mesh.spans(self, from: F64, to: F64, required: [F64]) -> Bool {
 
 pub fn Mesh.piece_count(self) -> Size { @points.size - 1 }
 
+pub fn Mesh.length(self) -> F64 { @points[@points.size - 1] - @points[0] }
+
 pub fn Mesh.width(self, piece: Size) -> F64 { @points[piece + 1] - @points[piece] }
 
 // Returns the x that's a fraction `t` of the way along a piece. Both ends are exact.
