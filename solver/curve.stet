@@ -34,3 +34,8 @@ pub fn Curve.slope_at(self, x: F64) -> List<F64>? {
   (piece, t) = try @mesh.locate(x)
   List.filled_by(@dimension, component => @cubic(piece, component).slope(t))
 }
+
+// Returns the values at each point of another mesh over the same interval.
+pub fn Curve.sampled(self, other: Mesh) -> List<F64> {
+  other.points.flat_map(x => @at(x) else panic("the meshes have the same ends"))
+}

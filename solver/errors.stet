@@ -9,6 +9,8 @@ pub type Error =
   | equations_not_finite(F64)
   | conditions_not_finite
   | singular
+  | no_convergence
+  | condition_not_met(Size)
   | mesh_limit(Misfit)
   | too_narrow(Misfit)
 
@@ -20,6 +22,9 @@ Error is Shown {
       :equations_not_finite(x) => "the equations give an infinity or a NaN at x = {x}"
       :conditions_not_finite => "the conditions give an infinity or a NaN"
       :singular => "the equations and conditions don't single out one solution near the guess"
+      :no_convergence =>
+        "Newton's method didn't converge, so the guess is too far off or there's no solution"
+      :condition_not_met(index) => "condition {index} can't be brought within `condition_tolerance`"
       :mesh_limit(misfit) => "{describe(misfit)}, and refining would go over `max_points`"
       :too_narrow(misfit) => "{describe(misfit)}, and is too narrow to divide"
     }

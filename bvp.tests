@@ -1,0 +1,114 @@
+import math { pi }
+
+// Returns the largest error in the first value, over many more points than the mesh has.
+fn worst_error(solution: Solution, exact: fn(F64) -> F64) -> F64 {
+  points = solution.mesh()
+  var worst = 0.0
+  for i in 1..points.size {
+    for t in [0.0, 0.3, 0.5, 0.9] {
+      x = points[i - 1] + t * (points[i] - points[i - 1])
+      worst = max(worst, (solution.at(x)[0] - exact(x)).abs())
+    }
+  }
+
+  worst
+}
+
+// y'' = -y from y(0) = 0 to y(2) = sin 2.
+fn sine(options: Options) -> Solution {
+  solve(
+    0.0,
+    2.0,
+    (_, y, _) => [y[1], -y[0]],
+    (left, right, _) => [left[0], right[0] - F64.sin(2.0)],
+    _ => [0.0, 0.0],
+    options: options,
+  )
+}
+
+test "the error shrinks with the tolerance" {
+  tolerance = each(1e-3, 1e-6, 1e-9)
+  solution = sine(Options { tolerance })
+  expect worst_error(solution, x => x.sin()) < tolerance
+  expect solution.residuals.size == solution.mesh().size - 1
+  expect solution.residuals.all(residual => residual <= tolerance)
+}
+
+test "a solution has values and slopes up to its ends, and none beyond" {
+  solution = sine(Options {})
+  expect solution.at(2.0)[0].is_near(F64.sin(2.0), 1e-14)
+  expect solution.slope_at(0.7)[0].is_near(F64.cos(0.7), 1e-4)
+  expect solution.at(2.001) fails Outside { .. }
+  expect solution.slope_at(-0.001) fails Outside { .. }
+}
+
+test "a string's frequency is found along with its shape" {
+  mode = each(1.0, 2.0, 5.0)
+  solution = solve(
+    0.0,
+    1.0,
+    (_, y, constants) => [y[1], -constants[0] * constants[0] * y[0]],
+    (left, right, constants) => [left[0], right[0], left[1] - constants[0]],
+    x => [(mode * pi * x).sin() * 0.7, (mode * pi * x).cos() * 3.0 * mode],
+    [3.0 * mode],
+    Options { tolerance: 1e-6 },
+  )
+  expect solution.constants[0].is_near(mode * pi, 1e-6)
+  expect worst_error(solution, x => (mode * pi * x).sin()) < 1e-6
+}
+
+// 0.0001 y'' = y, which falls from 1 to nearly 0 within the first twentieth of the interval.
+fn layer(options: Options) -> Solution {
+  solve(
+    0.0,
+    1.0,
+    (_, y, _) => [y[1], 1e4 * y[0]],
+    (left, right, _) => [left[0] - 1.0, right[0]],
+    _ => [0.0, 0.0],
+    options: options,
+  )
+}
+
+test "points are added where the curve bends, and required points stay" {
+  solution = layer(Options { required_points: [0.777, 0.001] })
+  expect worst_error(solution, x => (-100.0 * x).exp()) < 1e-5
+  expect solution.mesh().count(x => x < 0.2) > 3 * solution.mesh().count(x => x >= 0.2)
+  expect [0.0, 0.001, 0.777, 1.0].all(x => solution.mesh().has(x))
+}
+
+test "a mesh that's good enough is left alone" {
+  expect sine(Options { tolerance: 0.01, starting_pieces: 4 }).mesh() == [0.0, 0.5, 1.0, 1.5, 2.0]
+}
+
+test "one point too few is a failure" {
+  needed = layer(Options {}).mesh().size
+  expect layer(Options { max_points: needed }) succeeds
+  expect layer(Options { max_points: needed - 1 }) fails Error.mesh_limit(_)
+}
+
+test "a tolerance finer than rounding hits the mesh limit" {
+  expect sine(Options { tolerance: 1e-25, max_points: 200 }) fails Error.mesh_limit(_)
+}
+
+test "a condition that can't be met closely enough is a failure" {
+  // No float's square is exactly 2.
+  expect solve(
+    0.0,
+    1.0,
+    (_, _, _) => [0.0],
+    (left, _, _) => [1e20 * (left[0] * left[0] - 2.0)],
+    _ => [1.0],
+  ) fails Error.condition_not_met(0)
+}
+
+data Stopped {}
+
+test "a failure in the user's function ends the search" {
+  expect solve(
+    0.0,
+    1.0,
+    (x, y, _) => if x > 0.5 { fail Stopped {} } else { [y[0]] },
+    (left, _, _) => [left[0] - 1.0],
+    _ => [1.0],
+  ) fails Stopped {}
+}
