@@ -3,7 +3,7 @@
 
 pub module
 
-import ./solver/collocation { Trial }
+import ./solver/collocation
 import ./solver/curve { Curve }
 import ./solver/errors
 import ./solver/mesh { Mesh, is_over }
@@ -11,6 +11,7 @@ import ./solver/newton
 import ./solver/residual
 
 pub type Error = errors.Error
+pub type Count = errors.Count
 pub type Misfit = errors.Misfit
 
 pub data Options {
@@ -74,21 +75,89 @@ pub fn solve<E>(
   constants: [F64] = [],
   options: Options = Options {},
 ) -> Solution fails Error | E {
+  options.check()
   first_mesh = Mesh.new(from, to, options.required_points, options.starting_pieces)
-  values = first_mesh.points.flat_map(x => guess(x))
-  scales = List.filled(guess(from).size + constants.size, 1.0)
-  first = collocation.evaluate(first_mesh, values, copy constants, equations, conditions)
-  solve_and_refine(first, scales, options, equations, conditions)
+  if first_mesh.points.size > options.max_points { fail Error.too_many_starting_points }
+  if not constants.all(constant => constant.is_finite()) { fail Error.bad_constants }
+
+  values = sample_guess(first_mesh, guess)
+  n = values.size / first_mesh.points.size
+  _ = counted_conditions(values[..n], values[values.size - n..], constants, conditions)
+
+  // The counts are checked again at each call, since a function could return lists of any length.
+  solve_and_refine(
+    first_mesh,
+    values,
+    constants,
+    options,
+    (x, y, current) => counted_equations(x, y, current, equations),
+    (left, right, current) => counted_conditions(left, right, current, conditions),
+  )
+}
+
+fn Options.check(self) fails Error {
+  for tolerance in [@tolerance, @condition_tolerance] {
+    if not (tolerance > 0.0 and tolerance.is_finite()) { fail :bad_tolerance }
+  }
+
+  if @starting_pieces >= @max_points { fail :too_many_starting_points }
+}
+
+fn sample_guess<E>(first_mesh: Mesh, guess: fn(F64) -> List<F64> fails E) -> List<F64>
+    fails Error | E {
+  var values = List<F64>(), dimension = 0
+  for i, x in first_mesh.points {
+    y = guess(x)
+    if i == 0 { dimension = y.size }
+    if y.is_empty() or y.size != dimension or not y.all(value => value.is_finite()) {
+      fail Error.bad_guess(x)
+    }
+
+    values.extend(y)
+  }
+
+  values
+}
+
+fn counted_equations<E>(
+  x: F64,
+  y: [F64],
+  constants: [F64],
+  equations: fn(F64, [F64], [F64]) -> List<F64> fails E,
+) -> List<F64> fails Error | E {
+  slopes = equations(x, y, constants)
+  if slopes.size != y.size {
+    fail Error.wrong_equation_count(Count { needed: y.size, given: slopes.size })
+  }
+
+  slopes
+}
+
+fn counted_conditions<E>(
+  left: [F64],
+  right: [F64],
+  constants: [F64],
+  conditions: fn([F64], [F64], [F64]) -> List<F64> fails E,
+) -> List<F64> fails Error | E {
+  mismatches = conditions(left, right, constants)
+  needed = left.size + constants.size
+  if mismatches.size != needed {
+    fail Error.wrong_condition_count(Count { needed, given: mismatches.size })
+  }
+
+  mismatches
 }
 
 fn solve_and_refine<E>(
-  take first: Trial,
-  scales: [F64],
+  first_mesh: Mesh,
+  take values: List<F64>,
+  constants: [F64],
   options: Options,
   equations: fn(F64, [F64], [F64]) -> List<F64> fails E,
   conditions: fn([F64], [F64], [F64]) -> List<F64> fails E,
 ) -> Solution fails Error | E {
-  var start = take first
+  var start = collocation.evaluate(first_mesh, values, copy constants, equations, conditions)
+  scales = List.filled(start.curve.dimension + constants.size, 1.0)
   loop {
     attempt =
       newton.solve(start, scales, options.tolerance, options.max_iterations, equations, conditions)

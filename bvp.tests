@@ -112,3 +112,61 @@ test "a failure in the user's function ends the search" {
     _ => [1.0],
   ) fails Stopped {}
 }
+
+test "a wrong number of conditions is refused before the equations are called" {
+  (constants, given) = each((0, 0), (0, 1), (0, 3), (1, 2), (1, 4), (2, 3))
+  _ = solve(
+    0.0,
+    1.0,
+    (_, _, _) => panic("solving has started"),
+    (_, _, _) => List.filled(given, 0.0),
+    _ => [0.0, 0.0],
+    List.filled(constants, 1.0),
+  ) catch e {
+    expect e == :wrong_condition_count(Count { needed: 2 + constants, given })
+    return
+  }
+
+  panic("it wasn't refused")
+}
+
+test "a count that goes wrong partway through is refused too" {
+  expect solve(
+    0.0,
+    1.0,
+    (x, _, _) => if x < 0.5 { [1.0] } else { [1.0, 1.0] },
+    (left, _, _) => [left[0]],
+    _ => [0.0],
+  ) fails Error.wrong_equation_count(Count { needed: 1, given: 2 })
+  expect solve(
+    0.0,
+    1.0,
+    (_, _, _) => [1.0],
+    (left, right, _) => if right[0] < 0.5 { [left[0]] } else { [] },
+    _ => [0.0],
+  ) fails Error.wrong_condition_count(Count { needed: 1, given: 0 })
+}
+
+fn line(guess: fn(F64) -> List<F64>, constants: [F64] = []) -> Solution {
+  solve(0.0, 1.0, (_, _, _) => [1.0], (left, _, _) => [left[0]], guess, constants)
+}
+
+test "a guess that's empty, uneven or not finite is refused" {
+  expect line(_ => []) fails Error.bad_guess(_)
+  expect line(x => if x < 0.5 { [0.0] } else { [0.0, 0.0] }) fails Error.bad_guess(_)
+  expect line(x => [1.0 / (x - 1.0)]) fails Error.bad_guess(_)
+  expect line(_ => [0.0], [F64.nan()]) fails Error.bad_constants
+}
+
+test "a tolerance that isn't a positive number is refused" {
+  bad = each(0.0, -1.0, F64.nan(), F64.infinity())
+  expect sine(Options { tolerance: bad }) fails Error.bad_tolerance
+  expect sine(Options { condition_tolerance: bad }) fails Error.bad_tolerance
+}
+
+test "the first mesh is held to the mesh limit" {
+  loose = Options { tolerance: 1.0, starting_pieces: 2, max_points: 3 }
+  expect sine(loose) succeeds
+  expect sine(Options { ..loose, starting_pieces: 1 << 50 }) fails Error.too_many_starting_points
+  expect sine(Options { ..loose, required_points: [0.1, 0.2] }) fails Error.too_many_starting_points
+}

@@ -1,11 +1,19 @@
 // The ways in which a problem can be refused or go unsolved.
 
+pub data Count { needed: Size, given: Size }
+
 // The piece of the mesh that stood in the way of a solution.
 pub data Misfit { from: F64, to: F64, residual: F64 }
 
 pub type Error =
   | bad_interval
   | bad_required_point(F64)
+  | bad_tolerance
+  | too_many_starting_points
+  | bad_guess(F64)
+  | bad_constants
+  | wrong_equation_count(Count)
+  | wrong_condition_count(Count)
   | equations_not_finite(F64)
   | conditions_not_finite
   | singular
@@ -19,6 +27,13 @@ Error is Shown {
     match self {
       :bad_interval => "the interval needs a finite length, with `from` less than `to`"
       :bad_required_point(x) => "the required point {x} is outside the interval"
+      :bad_tolerance => "a tolerance has to be finite and more than 0"
+      :too_many_starting_points =>
+        "`starting_pieces` and `required_points` would go over `max_points`"
+      :bad_guess(x) => "the guess at x = {x} is empty, isn't finite, or has changed its length"
+      :bad_constants => "the guess for a constant isn't finite"
+      :wrong_equation_count(count) => "the equations have to give one slope for each value, which is {count.needed}, but gave {count.given}"
+      :wrong_condition_count(count) => "there has to be one condition for each value and each constant, which is {count.needed}, and not {count.given}"
       :equations_not_finite(x) => "the equations give an infinity or a NaN at x = {x}"
       :conditions_not_finite => "the conditions give an infinity or a NaN"
       :singular => "the equations and conditions don't single out one solution near the guess"
