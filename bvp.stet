@@ -3,11 +3,11 @@
 
 pub module
 
-import ./solver/collocation
+import ./solver/collocation { Trial }
 import ./solver/curve { Curve }
 import ./solver/errors
 import ./solver/mesh { Mesh, is_over }
-import ./solver/newton
+import ./solver/newton { Attempt }
 import ./solver/residual
 
 pub type Error = errors.Error
@@ -32,6 +32,10 @@ pub data Options {
 
   // How many Newton steps may be taken on each mesh.
   max_iterations: Size = 50,
+
+  // How many times the search may go back to the guess, on a finer mesh, when Newton's method
+  // doesn't converge.
+  max_retries: Size = 8,
 }
 
 // `residuals[i]` is for the piece from `mesh()[i]` to `mesh()[i + 1]`.
@@ -80,18 +84,23 @@ pub fn solve<E>(
   if first_mesh.points.size > options.max_points { fail Error.too_many_starting_points }
   if not constants.all(constant => constant.is_finite()) { fail Error.bad_constants }
 
-  values = sample_guess(first_mesh, guess)
-  n = values.size / first_mesh.points.size
-  _ = counted_conditions(values[..n], values[values.size - n..], constants, conditions)
+  n = guess(from).size
+  _ = counted_conditions(
+    checked_guess(from, n, guess),
+    checked_guess(to, n, guess),
+    constants,
+    conditions,
+  )
 
   // The counts are checked again at each call, since a function could return lists of any length.
   solve_and_refine(
     first_mesh,
-    values,
+    n,
     constants,
     options,
     (x, y, current) => counted_equations(x, y, current, equations),
     (left, right, current) => counted_conditions(left, right, current, conditions),
+    x => checked_guess(x, n, guess),
   )
 }
 
@@ -103,20 +112,14 @@ fn Options.check(self) fails Error {
   if @starting_pieces >= @max_points { fail :too_many_starting_points }
 }
 
-fn sample_guess<E>(first_mesh: Mesh, guess: fn(F64) -> List<F64> fails E) -> List<F64>
+fn checked_guess<E>(x: F64, dimension: Size, guess: fn(F64) -> List<F64> fails E) -> List<F64>
     fails Error | E {
-  var values = List<F64>(), dimension = 0
-  for i, x in first_mesh.points {
-    y = guess(x)
-    if i == 0 { dimension = y.size }
-    if y.is_empty() or y.size != dimension or not y.all(value => value.is_finite()) {
-      fail Error.bad_guess(x)
-    }
-
-    values.extend(y)
+  y = guess(x)
+  if y.is_empty() or y.size != dimension or not y.all(value => value.is_finite()) {
+    fail Error.bad_guess(x)
   }
 
-  values
+  y
 }
 
 fn counted_equations<E>(
@@ -149,38 +152,61 @@ fn counted_conditions<E>(
 }
 
 fn solve_and_refine<E>(
-  first_mesh: Mesh,
-  take values: List<F64>,
+  take first_mesh: Mesh,
+  dimension: Size,
   constants: [F64],
   options: Options,
   equations: fn(F64, [F64], [F64]) -> List<F64> fails E,
   conditions: fn([F64], [F64], [F64]) -> List<F64> fails E,
+  guess: fn(F64) -> List<F64> fails E,
 ) -> Solution fails Error | E {
-  var start = collocation.evaluate(first_mesh, values, copy constants, equations, conditions)
-  scales = List.filled(start.curve.dimension + constants.size, 1.0)
+  scales = List.filled(dimension + constants.size, 1.0)
+  var current = take first_mesh, coarser: Trial? = none, retries = 0
   loop {
-    attempt =
+    start = starting_trial(current, coarser, constants, equations, conditions, guess)
+    Attempt { trial, has_converged } =
       newton.solve(start, scales, options.tolerance, options.max_iterations, equations, conditions)
-    if not attempt.has_converged { fail Error.no_convergence }
-
-    trial = attempt.trial
     residuals = residual.measure(trial, scales, equations)
-    if not residuals.any(residual => is_over(residual, options.tolerance)) {
-      if trial.mismatches.find_where(mismatch => not mismatch.abs() <= options.condition_tolerance)
-          is some(index) {
-        fail Error.condition_not_met(index)
-      }
-
+    fits = not residuals.any(residual => is_over(residual, options.tolerance))
+    if has_converged and fits {
+      check_mismatches(trial.mismatches, options.condition_tolerance)
       return Solution { curve: trial.curve, constants: trial.constants, residuals }
     }
 
-    finer = trial.curve.mesh.refined(residuals, options.tolerance, options.max_points)
-    start = collocation.evaluate(
-      finer,
-      trial.curve.sampled(finer),
-      trial.constants,
-      equations,
-      conditions,
-    )
+    // A mesh that's too coarse may have no solution, so it's worth trying again on a finer one.
+    if not has_converged {
+      if fits or retries == options.max_retries { fail Error.no_convergence }
+      retries += 1
+    }
+
+    current = current.refined(residuals, options.tolerance, options.max_points)
+    coarser = if has_converged { trial } else { none }
+  }
+}
+
+// Starts from the solution on the coarser mesh if there is one, and otherwise from the guess.
+fn starting_trial<E>(
+  finer: Mesh,
+  coarser: Trial?,
+  constants: [F64],
+  equations: fn(F64, [F64], [F64]) -> List<F64> fails E,
+  conditions: fn([F64], [F64], [F64]) -> List<F64> fails E,
+  guess: fn(F64) -> List<F64> fails E,
+) -> Trial fails E {
+  if coarser is some(solved) {
+    values = solved.curve.sampled(finer)
+    trial = collocation.evaluate(finer, values, solved.constants, equations, conditions)
+
+    // A coarse curve can swing so far between its points that the equations overflow there.
+    if trial.is_finite() { return trial }
+  }
+
+  values = finer.points.flat_map(x => guess(x))
+  collocation.evaluate(finer, values, copy constants, equations, conditions)
+}
+
+fn check_mismatches(mismatches: [F64], tolerance: F64) fails Error {
+  if mismatches.find_where(mismatch => not mismatch.abs() <= tolerance) is some(index) {
+    fail :condition_not_met(index)
   }
 }

@@ -170,3 +170,56 @@ test "the first mesh is held to the mesh limit" {
   expect sine(Options { ..loose, starting_pieces: 1 << 50 }) fails Error.too_many_starting_points
   expect sine(Options { ..loose, required_points: [0.1, 0.2] }) fails Error.too_many_starting_points
 }
+
+// 0.0001 y'' = y + y², whose layer is far thinner than the first mesh's pieces.
+fn reaction(options: Options) -> Solution {
+  solve(
+    0.0,
+    1.0,
+    (_, y, _) => [y[1], 1e4 * (y[0] + y[0] * y[0])],
+    (left, right, _) => [left[0] - 1.0, right[0]],
+    x => [1.0 - x, -1.0],
+    options: options,
+  )
+}
+
+test "a problem that can't be solved on the first mesh is tried on a finer one" {
+  expect reaction(Options { max_retries: 0 }) fails Error.no_convergence
+  expect reaction(Options {}).at(0.0)[1].is_near(-100.0 * F64.sqrt(5.0 / 3.0), 1e-3)
+}
+
+test "Troesch's problem is solved, though a coarse solution overflows between its points" {
+  solution = solve(
+    0.0,
+    1.0,
+    (_, y, _) => [y[1], 15.0 * (15.0 * y[0]).sinh()],
+    (left, right, _) => [left[0], right[0] - 1.0],
+    x => [x, 1.0],
+  )
+
+  // y'² - 4 sinh²(7.5 y) is constant, and nearly 0.
+  expect (solution.at(1.0)[1] / F64.sinh(7.5)).is_near(2.0, 1e-4)
+}
+
+// Bratu's problem, y'' = -heat e^y, has no solution once the heat is over 3.5138.
+fn bratu(heat: F64, level: F64, options: Options) -> Solution {
+  solve(
+    0.0,
+    1.0,
+    (_, y, _) => [y[1], -heat * y[0].exp()],
+    (left, right, _) => [left[0], right[0]],
+    _ => [level, 0.0],
+    options: options,
+  )
+}
+
+test "the guess chooses between two solutions" {
+  (level, theta) = each((0.0, 1.5171645990507545), (3.0, 10.938702772122106))
+  exact = 2.0 * (theta / 4.0).cosh().ln()
+  expect bratu(1.0, level, Options { tolerance: 1e-7 }).at(0.5)[0].is_near(exact, 1e-7)
+}
+
+test "a problem with no solution isn't solved, however loose the tolerance" {
+  options = Options { tolerance: each(1e-4, 1e3), max_retries: 2 }
+  expect bratu(3.6, 0.0, options) fails Error.no_convergence
+}

@@ -57,6 +57,8 @@ pub fn Trial.imbalances(self) -> List<F64> {
   imbalances + @mismatches
 }
 
+pub fn Trial.is_finite(self) -> Bool { @imbalances().all(imbalance => imbalance.is_finite()) }
+
 // Fails if the equations or the conditions gave an infinity or a NaN.
 pub fn Trial.check_finite(self) fails Error {
   for i, slopes in @curve.slopes {

@@ -51,9 +51,8 @@ pub fn solve<E>(
     if here.step_length <= settled_length {
       // Even so short a step can cross the edge of a function's domain.
       polished = here.moved(1.0, equations, conditions)
-      is_usable = polished.imbalances().all(imbalance => imbalance.is_finite())
       return Attempt {
-        trial: if is_usable { polished } else { take here.trial },
+        trial: if polished.is_finite() { polished } else { take here.trial },
         has_converged: true,
       }
     }
