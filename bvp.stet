@@ -165,7 +165,7 @@ fn solve_and_refine<E>(
   loop {
     start = starting_trial(current, coarser, constants, equations, conditions, guess)
     Attempt { trial, has_converged } =
-      newton.solve(start, scales, options.tolerance, options.max_iterations, equations, conditions)
+      newton.solve(start, scales, options.max_iterations, equations, conditions)
     residuals = residual.measure(trial, scales, equations)
     fits = not residuals.any(residual => is_over(residual, options.tolerance))
     if has_converged and fits {

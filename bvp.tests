@@ -223,3 +223,19 @@ test "a problem with no solution isn't solved, however loose the tolerance" {
   options = Options { tolerance: each(1e-4, 1e3), max_retries: 2 }
   expect bratu(3.6, 0.0, options) fails Error.no_convergence
 }
+
+// The seasonal measles model from Ascher, Mattheij and Russell, whose conditions tie the ends.
+test "a yearly cycle is found from a flat guess" {
+  solution = solve(
+    0.0,
+    1.0,
+    (x, y, _) => {
+      infections = 1575.0 * (1.0 + (2.0 * pi * x).cos()) * y[0] * y[2]
+      [0.02 - infections, infections - y[1] / 0.0279, y[1] / 0.0279 - y[2] / 0.01]
+    },
+    (left, right, _) => List.filled_by(3, i => left[i] - right[i]),
+    _ => [0.01, 0.01, 0.01],
+  )
+  expect solution.at(0.0)[0].is_near(solution.at(1.0)[0], 1e-12)
+  expect 0.06 < solution.at(0.0)[0] < 0.08
+}

@@ -12,7 +12,15 @@ import ./jacobian
 // After a step this short, relative to the unknowns, another would change little but rounding.
 const settled_length = 1e-10
 
-// If a millionth of a step doesn't help, the iteration is stuck.
+// Noise in the user's functions can stop progress sooner. That still counts as convergence if the
+// step is this short.
+const noise_length = 1e-7
+
+// Near a singular Jacobian, ever shorter steps only creep toward it. So after this many halvings a
+// step is taken even if it doesn't help, which often gets past.
+const patient_halvings = 6
+
+// If even a millionth of a step leaves a function's domain, the iteration is stuck.
 const max_halvings = 20
 
 // Where the iteration ended.
@@ -24,7 +32,6 @@ data Position { trial: Trial, step: List<F64>, step_length: F64 }
 pub fn solve<E>(
   take start: Trial,
   scales: [F64],
-  tolerance: F64,
   max_iterations: Size,
   equations: fn(F64, [F64], [F64]) -> List<F64> fails E,
   conditions: fn([F64], [F64], [F64]) -> List<F64> fails E,
@@ -42,9 +49,9 @@ pub fn solve<E>(
 
     var here = position(trial, factors, magnitudes)
     if not here.step_length <= settled_length {
-      here = damped_step(here, factors, magnitudes, equations, conditions) else {
-        // Noise in the user's functions can stop progress when it no longer matters.
-        return Attempt { has_converged: here.step_length <= tolerance, trial: take here.trial }
+      here = damped_step(here, factors, magnitudes, equations, conditions) else return Attempt {
+        has_converged: here.step_length <= noise_length,
+        trial: take here.trial,
       }
     }
 
@@ -63,7 +70,7 @@ pub fn solve<E>(
   Attempt { trial, has_converged: false }
 }
 
-// Takes as much of the step as makes progress, and returns none if no part of it does.
+// Takes as much of the step as makes progress. Returns none if there's no use in going on.
 fn damped_step<E>(
   from: Position,
   factors: Factors,
@@ -76,9 +83,11 @@ fn damped_step<E>(
   for halvings in 0..=max_halvings {
     fraction = F64.powi(0.5, halvings)
     next = position(from.moved(fraction, equations, conditions), factors, magnitudes)
-
-    // This is false for a NaN, so a step that leaves a function's domain is shortened too.
+    if not next.step_length.is_finite() { continue }
     if next.step_length <= (1.0 - fraction / 4.0) * from.step_length { return next }
+    if halvings >= patient_halvings {
+      return if from.step_length > noise_length { next } else { none }
+    }
   }
 
   none

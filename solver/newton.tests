@@ -17,7 +17,6 @@ fn attempt(
   solve(
     start,
     [1.0],
-    1e-6,
     50,
     (_, y, _) => [slope(y[0])],
     (left, right, _) => [condition(left[0], right[0])],
@@ -54,4 +53,9 @@ test "a start that's singular or not finite is refused" {
   expect attempt(2, 1.0, _ => 0.0, (left, right) => left - right) fails Error.singular
   expect attempt(2, -1.0, y => y.sqrt(), (left, _) => left) fails Error.equations_not_finite(_)
   expect attempt(2, 0.0, y => y, (left, _) => left.ln()) fails Error.conditions_not_finite
+}
+
+test "a noisy function converges as far as its noise allows" {
+  ended = attempt(4, 0.0, y => -y + 1e-9 * (1e12 * y).sin(), (left, _) => left - 1.0)
+  expect ended.has_converged and ended.trial.curve.values[4].is_near(F64.exp(-1.0), 1e-5)
 }
