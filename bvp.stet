@@ -21,6 +21,11 @@ pub data Options {
   // How far from zero each condition may be, in its own units.
   condition_tolerance: F64 = 1e-6,
 
+  // For each value and then each constant, the size below which it counts as small. Errors are
+  // judged against a value's own size, until it's smaller than this. If the list is empty, each
+  // scale is 1, so set these for a problem whose values are all far smaller than that.
+  scales: List<F64> = [],
+
   // Points that the mesh has to have, in any order.
   required_points: List<F64> = [],
 
@@ -95,8 +100,8 @@ pub fn solve<E>(
   // The counts are checked again at each call, since a function could return lists of any length.
   solve_and_refine(
     first_mesh,
-    n,
     constants,
+    options.scales_for(n + constants.size),
     options,
     (x, y, current) => counted_equations(x, y, current, equations),
     (left, right, current) => counted_conditions(left, right, current, conditions),
@@ -105,12 +110,17 @@ pub fn solve<E>(
 }
 
 fn Options.check(self) fails Error {
-  for tolerance in [@tolerance, @condition_tolerance] {
-    if not (tolerance > 0.0 and tolerance.is_finite()) { fail :bad_tolerance }
-  }
-
+  if not (is_positive(@tolerance) and is_positive(@condition_tolerance)) { fail :bad_tolerance }
   if @starting_pieces >= @max_points { fail :too_many_starting_points }
 }
+
+fn Options.scales_for(self, unknowns: Size) -> List<F64> fails Error {
+  if @scales.is_empty() { return List.filled(unknowns, 1.0) }
+  if @scales.size != unknowns or not @scales.all(is_positive) { fail :bad_scales }
+  @scales
+}
+
+fn is_positive(number: F64) -> Bool { number > 0.0 and number.is_finite() }
 
 fn checked_guess<E>(x: F64, dimension: Size, guess: fn(F64) -> List<F64> fails E) -> List<F64>
     fails Error | E {
@@ -153,14 +163,13 @@ fn counted_conditions<E>(
 
 fn solve_and_refine<E>(
   take first_mesh: Mesh,
-  dimension: Size,
   constants: [F64],
+  scales: [F64],
   options: Options,
   equations: fn(F64, [F64], [F64]) -> List<F64> fails E,
   conditions: fn([F64], [F64], [F64]) -> List<F64> fails E,
   guess: fn(F64) -> List<F64> fails E,
 ) -> Solution fails Error | E {
-  scales = List.filled(dimension + constants.size, 1.0)
   var current = take first_mesh, coarser: Trial? = none, retries = 0
   loop {
     start = starting_trial(current, coarser, constants, equations, conditions, guess)

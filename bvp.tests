@@ -239,3 +239,27 @@ test "a yearly cycle is found from a flat guess" {
   expect solution.at(0.0)[0].is_near(solution.at(1.0)[0], 1e-12)
   expect 0.06 < solution.at(0.0)[0] < 0.08
 }
+
+// The problem in `reaction`, with x and y in other units.
+test "with scales to match, a problem gets the same answer in any units" {
+  // Powers of two change no rounding.
+  length = F64.powi(2.0, each(-20, 20))
+  height = F64.powi(2.0, each(-40, 40))
+  slope = height / length
+  solution = solve(
+    0.0,
+    length,
+    (_, y, _) => [y[1], 1e4 * (y[0] + y[0] * y[0] / height) / (length * length)],
+    (left, right, _) => [left[0] / height - 1.0, right[0] / height],
+    x => [height - slope * x, -slope],
+    options: Options { scales: [height, slope] },
+  )
+  plain = reaction(Options {})
+  expect solution.mesh().map(x => x / length) == plain.mesh()
+  expect solution.at(0.01 * length)[0] / height == plain.at(0.01)[0]
+}
+
+test "scales that are too few or aren't positive are refused" {
+  expect sine(Options { scales: [1.0] }) fails Error.bad_scales
+  expect sine(Options { scales: [1.0, each(0.0, F64.nan())] }) fails Error.bad_scales
+}

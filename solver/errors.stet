@@ -9,6 +9,7 @@ pub type Error =
   | bad_interval
   | bad_required_point(F64)
   | bad_tolerance
+  | bad_scales
   | too_many_starting_points
   | bad_guess(F64)
   | bad_constants
@@ -28,6 +29,7 @@ Error is Shown {
       :bad_interval => "the interval needs a finite length, with `from` less than `to`"
       :bad_required_point(x) => "the required point {x} is outside the interval"
       :bad_tolerance => "a tolerance has to be finite and more than 0"
+      :bad_scales => "`scales` needs a positive number for each value and each constant"
       :too_many_starting_points =>
         "`starting_pieces` and `required_points` would go over `max_points`"
       :bad_guess(x) => "the guess at x = {x} is empty, isn't finite, or has changed its length"
