@@ -26,7 +26,7 @@ pub data Options {
   // scale is 1, so set these for a problem whose values are all far smaller than that.
   scales: List<F64> = [],
 
-  // Points that the mesh has to have, in any order.
+  // Points that the mesh has to have, in any order. The equations may jump at these.
   required_points: List<F64> = [],
 
   // About how many pieces the first mesh has.
@@ -62,7 +62,8 @@ pub fn Solution.mesh(self) -> [F64] { @curve.mesh.points }
 // Returns the values at any x in the interval, ends included.
 pub fn Solution.at(self, x: F64) -> List<F64> fails Outside { @curve.at(x) else fail Outside { x } }
 
-// Returns the derivatives of the values at any x in the interval, ends included.
+// Returns the derivatives of the values at any x in the interval, ends included. Where they jump,
+// it returns the ones just after the jump.
 pub fn Solution.slope_at(self, x: F64) -> List<F64> fails Outside {
   @curve.slope_at(x) else fail Outside { x }
 }

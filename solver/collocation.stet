@@ -26,7 +26,11 @@ pub fn evaluate<E>(
   for piece in 0..mesh.piece_count() {
     start = values.chunk(piece, n)
     end = values.chunk(piece + 1, n)
-    at_end = equations(mesh.points[piece + 1], end, constants)
+    if mesh.is_seam(piece) {
+      at_start = equations(mesh.sample_x(piece, 0.0), start, constants)
+    }
+
+    at_end = equations(mesh.sample_x(piece, 1.0), end, constants)
     for i in 0..n {
       // The middle slope has no effect on the cubic's values.
       ends = Slopes { start: at_start[i], middle: 0.0, end: at_end[i] }

@@ -43,7 +43,7 @@ Error is Shown {
         "Newton's method didn't converge, so the guess is too far off or there's no solution"
       :condition_not_met(index) => "condition {index} can't be brought within `condition_tolerance`"
       :mesh_limit(misfit) => "{describe(misfit)}, and refining would go over `max_points`"
-      :too_narrow(misfit) => "{describe(misfit)}, and is too narrow to divide"
+      :too_narrow(misfit) => "{describe(misfit)}, and is too narrow to divide (if the equations jump there, make it a required point)"
     }
   }
 }

@@ -22,6 +22,10 @@ pub fn factor<E>(
   var chain = Chain.new(n, copy magnitudes)
   var at_start = slope_derivatives(trial, 0, :start, scales, equations)
   for piece in 0..curve.mesh.piece_count() {
+    if curve.mesh.is_seam(piece) {
+      at_start = slope_derivatives(trial, piece, :start, scales, equations)
+    }
+
     at_middle = slope_derivatives(trial, piece, :middle, scales, equations)
     at_end = slope_derivatives(trial, piece, :end, scales, equations)
     rows = defect_derivatives(curve.mesh.width(piece), at_start, at_middle, at_end)
@@ -54,7 +58,7 @@ fn slope_derivatives<E>(
   equations: fn(F64, [F64], [F64]) -> List<F64> fails E,
 ) -> Matrix fails Error | E {
   n = trial.curve.dimension
-  x = trial.curve.mesh.x_at(piece, station.t)
+  x = trial.curve.mesh.sample_x(piece, station.t)
   inputs = trial.curve.in_piece(piece, station.t) + trial.constants
   outputs = trial.curve.slopes.chunk(piece, n).map(slopes => match station {
     :start => slopes.start

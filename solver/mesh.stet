@@ -2,7 +2,8 @@
 
 import ./errors { Error, Misfit }
 
-pub type Mesh { pub readonly points: List<F64> }
+// `required` has the user's required points, in order.
+pub type Mesh { pub readonly points: List<F64>, required: List<F64> }
   claim @points.size >= 2 and is_increasing(@points)
 
 pub spec fn is_increasing(points: [F64]) -> Bool {
@@ -30,7 +31,7 @@ pub fn Mesh.new(from: F64, to: F64, required: [F64], pieces: Size) -> Mesh fails
   }
 
   extend_evenly(edit points, to, to - from, pieces)
-  Mesh { points }
+  Mesh { points, required: stops }
 }
 
 // Carries the points on to `stop`, with this stretch's share of the pieces.
@@ -68,6 +69,26 @@ pub fn Mesh.width(self, piece: Size) -> F64 { @points[piece + 1] - @points[piece
 // Returns the x that's a fraction `t` of the way along a piece. Both ends are exact.
 pub fn Mesh.x_at(self, piece: Size, t: F64) -> F64 {
   if t == 1.0 { @points[piece + 1] } else { @points[piece] + t * @width(piece) }
+}
+
+// A seam is a required point between two pieces. The equations may jump there, as they do where a
+// rod changes from copper to steel.
+pub fn Mesh.is_seam(self, point: Size) -> Bool {
+  x = @points[point]
+  0 < point < @piece_count()
+    and @required.get(@required.partition_point(stop => stop < x)) is some(stop)
+    and stop == x
+}
+
+// Returns the x at which to evaluate the equations for a place in a piece. At a seam that's just
+// inside the piece, so that each side sees its own equations.
+pub fn Mesh.sample_x(self, piece: Size, t: F64) -> F64 {
+  x = @x_at(piece, t)
+  width = @width(piece)
+  nudge = min(4.0 * F64.epsilon() * max(x.abs(), width), width / 2.0)
+  if t == 0.0 and @is_seam(piece) { return x + nudge }
+  if t == 1.0 and @is_seam(piece + 1) { return x - nudge }
+  x
 }
 
 // Returns the piece that x is in and how far along it x is, from 0 to 1. A point that two pieces
@@ -130,7 +151,7 @@ pub fn Mesh.refined(self, residuals: [F64], tolerance: F64, max_points: Int) -> 
     points.push(to)
   }
 
-  Mesh { points }
+  Mesh { points, required: @required }
 }
 
 fn Mesh.worst_misfit(self, residuals: [F64]) -> Misfit {
