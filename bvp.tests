@@ -300,3 +300,15 @@ test "required points may be as close as two numbers can be" {
   solution = sine(Options { required_points: [0.3, 0.1 + 0.2, 1e-17] })
   expect worst_error(solution, x => x.sin()) < 1e-5
 }
+
+test "huge end values are reached from a guess of zero" {
+  height = each(1e7, 1e8, 2e8, 1e9, 1e10, 1e15, 1e30)
+  solution = solve(
+    0.0,
+    1.0,
+    (_, y, _) => [y[1], y[0]],
+    (left, right, _) => [left[0] - height, right[0] / height],
+    _ => [0.0, 0.0],
+  )
+  expect worst_error(solution, x => height * (1.0 - x).sinh() / F64.sinh(1.0)) < 1e-6 * height
+}

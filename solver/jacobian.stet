@@ -33,14 +33,41 @@ pub fn factor<E>(
     at_start = at_end
   }
 
+  chain.close(mismatch_derivatives(trial, scales, conditions))
+}
+
+// Returns the derivatives of the conditions by the first point, the last point and the constants.
+fn mismatch_derivatives<E>(
+  trial: Trial,
+  scales: [F64],
+  conditions: fn([F64], [F64], [F64]) -> List<F64> fails E,
+) -> Matrix fails Error | E {
+  curve = trial.curve
+  n = curve.dimension
   inputs = copy curve.at_point(0) + curve.at_point(curve.mesh.piece_count()) + trial.constants
-  rows = differentiate(
+  input_scales = copy scales[..n] + scales
+  var rows = differentiate(
     inputs,
     trial.mismatches,
-    copy scales[..n] + scales,
+    input_scales,
     moved => conditions(moved[..n], moved[n..2 * n], moved[2 * n..]),
-  )
-  chain.close(rows else fail Error.conditions_not_finite)
+  ) else fail Error.conditions_not_finite
+
+  // With a guess of 0, a small change to `left[0] - 1e10` is lost in rounding, and the condition
+  // seems to depend on nothing. So such a row is tried again, with changes to suit its size.
+  for i, mismatch in trial.mismatches {
+    if not rows.is_zero_row(i) { continue }
+
+    row = differentiate(
+      inputs,
+      [mismatch],
+      input_scales.map(scale => scale + mismatch.abs()),
+      moved => [conditions(moved[..n], moved[n..2 * n], moved[2 * n..])[i]],
+    ) else fail Error.conditions_not_finite
+    for j in 0..rows.columns { rows.column(j)[i] = row.column(j)[0] }
+  }
+
+  rows
 }
 
 table Station | t: F64 {
