@@ -312,3 +312,18 @@ test "huge end values are reached from a guess of zero" {
   )
   expect worst_error(solution, x => height * (1.0 - x).sinh() / F64.sinh(1.0)) < 1e-6 * height
 }
+
+test "a solution may grow or shrink by twenty powers of ten" {
+  rate = each(50.0, -50.0)
+  solution = solve(
+    0.0,
+    1.0,
+    (_, y, _) => [rate * y[0]],
+    (left, _, _) => [left[0] - 1.0],
+    _ => [1.0],
+    options: Options { scales: [min(1.0, rate.exp())] },
+  )
+  for x in [0.0, 0.1, 0.5, 1.0] {
+    expect (solution.at(x)[0] / (rate * x).exp()).is_near(1.0, 1e-3)
+  }
+}

@@ -59,7 +59,7 @@ fn mismatch_derivatives<E>(
     if not rows.is_zero_row(i) { continue }
 
     row = differentiate(
-      inputs,
+      copy inputs,
       [mismatch],
       input_scales.map(scale => scale + mismatch.abs()),
       moved => [conditions(moved[..n], moved[n..2 * n], moved[2 * n..])[i]],

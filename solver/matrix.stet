@@ -18,16 +18,23 @@ pub fn Matrix.is_zero_row(self, row: Size) -> Bool {
 pub fn Matrix.is_finite(self) -> Bool { @cells.all(cell => cell.is_finite()) }
 
 // A matrix whose first `pivots` columns have been made upper triangular. Each reflection is stored
-// in the cells that it cleared.
-pub type Reduced { matrix: Matrix, pivots: Size }
+// in the cells that it cleared, and `swaps` has the row that was moved up for each.
+pub type Reduced { matrix: Matrix, pivots: Size, swaps: List<Size> }
 
 // Returns none if those columns are linearly dependent, as far as rounding lets us tell.
 pub fn Matrix.reduce(take self, pivots: Size) -> Reduced? {
   require pivots <= @rows, pivots <= @columns
 
-  var matrix = take self
+  var matrix = take self, swaps = List<Size>()
   rows = matrix.rows
   for pivot in 0..pivots {
+    // With the largest cell on the diagonal, a row of tiny cells isn't swamped by the rounding of
+    // the others. A solution that grows by many powers of ten has such rows.
+    largest =
+      matrix.column(pivot)[pivot..].find_max_by(cell => cell.abs()) else panic("pivot < rows")
+    swaps.push(pivot + largest)
+    for j in pivot..matrix.columns { matrix.column(j).swap(pivot, pivot + largest) }
+
     if not make_reflection(edit matrix.column(pivot), pivot) { return none }
     matrix.cells.edit_split((pivot + 1) * rows, (edit done, edit later) => {
       tail = done[pivot * rows + pivot + 1..]
@@ -35,7 +42,7 @@ pub fn Matrix.reduce(take self, pivots: Size) -> Reduced? {
     })
   }
 
-  Reduced { matrix, pivots }
+  Reduced { matrix, pivots, swaps }
 }
 
 fn length(vector: [F64]) -> F64 { math.dot(vector, vector).sqrt() }
@@ -77,7 +84,8 @@ pub fn Reduced.leftover(self, column: Size) -> [F64] {
 
 // Does to a right-hand side what was done to the matrix's rows.
 pub fn Reduced.transform(self, edit side: [F64]) {
-  for pivot in 0..@pivots {
+  for pivot, row in @swaps {
+    side.swap(pivot, row)
     reflect(@matrix.column(pivot)[pivot + 1..], edit side[pivot..])
   }
 }
