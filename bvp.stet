@@ -85,6 +85,27 @@ pub fn solve<E>(
   constants: [F64] = [],
   options: Options = Options {},
 ) -> Solution fails Error | E {
+  claim if succeeds {
+    points = result.mesh()
+    (every i in 1..points.size { points[i - 1] < points[i] })
+      and points[0] == from
+      and points[points.size - 1] == to
+      and every x in options.required_points { points.has(x) }
+  }
+
+  claim if succeeds {
+    result.mesh().size <= options.max_points
+      and result.residuals.size == result.mesh().size - 1
+      and every residual in result.residuals { residual <= options.tolerance }
+  }
+
+  // Solving only starts once the conditions have been counted.
+  claim before solve_and_refine { counted_conditions(constants: constants) returned _ }
+  claim before counted_equations { counted_conditions(constants: constants) returned _ }
+  claim if succeeds {
+    conditions(guess(from), guess(to), constants).size == guess(from).size + constants.size
+  }
+
   options.check()
   first_mesh = Mesh.new(from, to, options.required_points, options.starting_pieces)
   if first_mesh.points.size > options.max_points { fail Error.too_many_starting_points }
@@ -153,6 +174,8 @@ fn counted_conditions<E>(
   constants: [F64],
   conditions: fn([F64], [F64], [F64]) -> List<F64> fails E,
 ) -> List<F64> fails Error | E {
+  claim if succeeds { result.size == left.size + constants.size }
+
   mismatches = conditions(left, right, constants)
   needed = left.size + constants.size
   if mismatches.size != needed {
@@ -163,7 +186,7 @@ fn counted_conditions<E>(
 }
 
 fn solve_and_refine<E>(
-  take first_mesh: Mesh,
+  first_mesh: Mesh,
   constants: [F64],
   scales: [F64],
   options: Options,
@@ -171,8 +194,31 @@ fn solve_and_refine<E>(
   conditions: fn([F64], [F64], [F64]) -> List<F64> fails E,
   guess: fn(F64) -> List<F64> fails E,
 ) -> Solution fails Error | E {
-  var current = take first_mesh, coarser: Trial? = none, retries = 0
+  proved require first_mesh.points.size <= options.max_points
+
+  spec first = first_mesh.points
+
+  claim if succeeds {
+    result.curve.mesh.spans(first[0], first[first.size - 1], first)
+  }
+
+  claim if succeeds {
+    result.mesh().size <= options.max_points
+      and result.residuals.size == result.mesh().size - 1
+      and every residual in result.residuals { residual <= options.tolerance }
+  }
+
+  // Pieces are chosen for halving by their latest residuals and the user's tolerance.
+  claim before Mesh.refined(_, residuals, tolerance, _) {
+    last residual.measure returned residuals and identical(tolerance, options.tolerance)
+  }
+
+  var current = first_mesh, coarser: Trial? = none, retries = 0
   loop {
+    invariant current.spans(first[0], first[first.size - 1], first)
+    invariant current.points.size <= options.max_points
+    decreases options.max_points - current.points.size
+
     start = starting_trial(current, coarser, constants, equations, conditions, guess)
     Attempt { trial, has_converged } =
       newton.solve(start, scales, options.max_iterations, equations, conditions)
@@ -203,6 +249,8 @@ fn starting_trial<E>(
   conditions: fn([F64], [F64], [F64]) -> List<F64> fails E,
   guess: fn(F64) -> List<F64> fails E,
 ) -> Trial fails E {
+  claim if succeeds { identical(result.curve.mesh, finer) }
+
   if coarser is some(solved) {
     values = solved.curve.sampled(finer)
     trial = collocation.evaluate(finer, values, solved.constants, equations, conditions)

@@ -20,6 +20,8 @@ pub fn evaluate<E>(
   equations: fn(F64, [F64], [F64]) -> List<F64> fails E,
   conditions: fn([F64], [F64], [F64]) -> List<F64> fails E,
 ) -> Trial fails E {
+  claim if succeeds { identical(result.curve.mesh, mesh) }
+
   n = values.size / mesh.points.size
   var slopes = List<Slopes>(), middle = List.filled(n, 0.0)
   var at_start = equations(mesh.points[0], values[..n], constants)

@@ -151,7 +151,7 @@ pub fn Mesh.refined(self, residuals: [F64], tolerance: F64, max_points: Int) -> 
     points.push(to)
   }
 
-  Mesh { points, required: @required }
+  Mesh { points, required: copy @required }
 }
 
 fn Mesh.worst_misfit(self, residuals: [F64]) -> Misfit {

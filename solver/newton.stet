@@ -36,6 +36,8 @@ pub fn solve<E>(
   equations: fn(F64, [F64], [F64]) -> List<F64> fails E,
   conditions: fn([F64], [F64], [F64]) -> List<F64> fails E,
 ) -> Attempt fails Error | E {
+  claim if succeeds { identical(result.trial.curve.mesh, (old start).curve.mesh) }
+
   start.check_finite()
 
   var trial = take start
@@ -78,6 +80,10 @@ fn damped_step<E>(
   equations: fn(F64, [F64], [F64]) -> List<F64> fails E,
   conditions: fn([F64], [F64], [F64]) -> List<F64> fails E,
 ) -> Position? fails E {
+  claim if succeeds and result is some(next) {
+    identical(next.trial.curve.mesh, from.trial.curve.mesh)
+  }
+
   if not from.step_length.is_finite() { return none }
 
   for halvings in 0..=max_halvings {
