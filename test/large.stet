@@ -1,0 +1,60 @@
+// Solves problems at the default mesh limit, and one with many equations, and checks the answers.
+
+import bvp { Options }
+import math { pi }
+
+data WrongAnswer { problem: Text, error: F64 }
+
+fn report(problem: Str, points: Size, error: F64, allowed: F64, start: MonotonicTime) {
+  if not error < allowed { fail WrongAnswer { problem, error } }
+  Console.print("{problem}: {points} points in {Clock.monotonic() - start}")
+}
+
+// y'' = 2y³, whose solution is 1 / (1 + x).
+fn fill_the_mesh() {
+  start = Clock.monotonic()
+  solution = bvp.solve(
+    0.0,
+    1.0,
+    (_, y, _) => [y[1], 2.0 * y[0].powi(3)],
+    (left, right, _) => [left[0] - 1.0, right[0] - 0.5],
+    _ => [1.0, 0.0],
+    options: Options { starting_pieces: Options {}.max_points - 1, tolerance: 1e-12 },
+  )
+  report("a full mesh", solution.mesh().size, (solution.at(0.6)[0] - 0.625).abs(), 1e-12, start)
+}
+
+// A wave with a thousand crests, which refinement has to find from ten pieces.
+fn follow_a_wave() {
+  start = Clock.monotonic()
+  rate = 2000.0 * pi
+  solution = bvp.solve(
+    0.0,
+    1.0,
+    (x, y, _) => [rate * (rate * x).cos() + (rate * x).sin() - y[0]],
+    (left, right, _) => [left[0] + right[0]],
+    _ => [0.0],
+  )
+  report("a long wave", solution.mesh().size, (solution.at(0.50025)[0] - 1.0).abs(), 1e-4, start)
+}
+
+// Forty values, each of which feeds the next around a ring. All of them are e^x.
+fn turn_a_ring() {
+  start = Clock.monotonic()
+  n = 40
+  solution = bvp.solve(
+    0.0,
+    1.0,
+    (_, y, _) => List.filled_by(n, i => y[(i + 1) % n]),
+    (left, right, _) => List.filled_by(n, i => left[i] + right[i] - 1.0 - F64.exp(1.0)),
+    _ => List.filled(n, 0.0),
+    options: Options { tolerance: 1e-7 },
+  )
+  report("a ring", solution.mesh().size, (solution.at(0.5)[7] - F64.exp(0.5)).abs(), 1e-7, start)
+}
+
+fn main() {
+  fill_the_mesh()
+  follow_a_wave()
+  turn_a_ring()
+}
