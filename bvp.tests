@@ -327,3 +327,28 @@ test "a solution may grow or shrink by twenty powers of ten" {
     expect (solution.at(x)[0] / (rate * x).exp()).is_near(1.0, 1e-3)
   }
 }
+
+// The curve has a corner at 0.745, which gets sharper as `width` shrinks.
+fn corner(width: F64, guess: fn(F64) -> List<F64> fails Outside, options: Options) -> Solution {
+  solve(
+    0.0,
+    1.0,
+    (_, y, _) => [y[1], (1.0 - y[1] * y[1]) / width],
+    (left, right, _) => [left[0] - 1.745, right[0] - 1.255],
+    guess,
+    [],
+    options,
+  )
+}
+
+test "one problem's solution can be the guess for a harder one" {
+  var easier = corner(0.1, _ => [1.5, 0.0], Options {})
+  for width in [0.03, 0.01, 0.003, 0.001] {
+    easier = corner(width, x => easier.at(x), Options { required_points: copy easier.mesh() })
+  }
+
+  expect worst_error(easier, x => {
+    distance = (x - 0.745).abs()
+    1.0 + distance + 0.001 * (-2000.0 * distance).exp().log1p()
+  }) < 1e-6
+}
