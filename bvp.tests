@@ -352,3 +352,11 @@ test "one problem's solution can be the guess for a harder one" {
     1.0 + distance + 0.001 * (-2000.0 * distance).exp().log1p()
   }) < 1e-6
 }
+
+test "a failure says what was wrong, and where" {
+  expect "{Error.wrong_condition_count(Count { needed: 3, given: 2 })}"
+    == "there has to be one condition for each value and each constant, which is 3, and not 2"
+  expect "{Error.mesh_limit(Misfit { from: 0.5, to: 0.75, residual: 0.25 })}"
+    == "the piece from 0.5 to 0.75 has a residual of 0.25, and refining would go over `max_points`"
+  expect "{Outside { x: 2.5 }}" == "2.5 is outside the solution's interval"
+}

@@ -56,6 +56,20 @@ test "a start that's singular or not finite is refused" {
 }
 
 test "a noisy function converges as far as its noise allows" {
-  ended = attempt(4, 0.0, y => -y + 1e-9 * (1e12 * y).sin(), (left, _) => left - 1.0)
+  noise = each(1e-9, 3e-9, 1e-8)
+  ended = attempt(4, 0.0, y => -y + noise * (1e12 * y).sin(), (left, _) => left - 1.0)
   expect ended.has_converged and ended.trial.curve.values[4].is_near(F64.exp(-1.0), 1e-5)
+}
+
+test "an iteration that's stuck at the edge of a function's domain doesn't converge" {
+  expect not attempt(2, 0.0, y => y.sqrt().powi(2), (left, _) => left + 1.0).has_converged
+}
+
+test "a last step that would cross the edge of a function's domain isn't taken" {
+  ended = attempt(2, 0.0, y => y.sqrt().powi(2), (left, _) => left + 1e-12)
+  expect ended.has_converged and ended.trial.is_finite()
+}
+
+test "a Jacobian that turns singular on the way ends the iteration" {
+  expect not attempt(2, 1.5, _ => 0.0, (left, _) => max(left, 1.0)).has_converged
 }
