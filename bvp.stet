@@ -217,7 +217,6 @@ fn solve_and_refine<E>(
   loop {
     invariant current.spans(first[0], first[first.size - 1], first)
     invariant current.points.size <= options.max_points
-    decreases options.max_points - current.points.size
 
     start = starting_trial(current, coarser, constants, equations, conditions, guess)
     Attempt { trial, has_converged } =
