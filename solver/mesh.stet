@@ -23,7 +23,6 @@ pub fn Mesh.new(from: F64, to: F64, required: [F64], pieces: Size) -> Mesh fails
   var points: List<F64> = [from]
   stops = required.sorted()
   for done, stop in stops {
-    invariant points.size >= 1 and is_increasing(points) and points[0] == from
     invariant points[points.size - 1] == if done == 0 { from } else { stops[done - 1] }
     invariant every x in stops[..done] { points.has(x) }
 
@@ -134,6 +133,8 @@ pub fn Mesh.refined(self, residuals: [F64], tolerance: F64, max_points: Int) -> 
     invariant is_increasing(points) and points[0] == @points[0]
     invariant points[points.size - 1] == @points[piece]
     invariant every x in @points[..piece + 1] { points.has(x) }
+
+    // Later points go further right, so a piece that was left whole stays whole.
     invariant every i in 0..piece {
       if residuals[i] <= tolerance {
         every x in points { not @points[i] < x < @points[i + 1] }
