@@ -1,9 +1,7 @@
 # Notes
 
 ## Open questions about the spec
-- **What is a piece's residual?** The spec doesn't define it. Here it's how far the cubic's slope is from what the equations ask for, relative to the size of that slope, as README.md sets out.
-- **Should success also need a small error, and not just small residuals?** The spec only speaks of residuals, so that's the test. A problem that only just lacks a solution, as at a resonance, can then succeed with a huge curve that does meet the equations to within tolerance. Refusing it would take an estimate of the error, and a limit on it that the spec doesn't give.
-- **Should hitting the mesh limit still return a curve?** The spec only says that it isn't success. Here it's a failure, which says where the fit was worst and has no curve that could be mistaken for an answer.
+None.
 
 ## What must always hold
 1. The mesh strictly increases.
@@ -14,6 +12,9 @@
 6. The curve that I get is continuous, and the residuals that come with it are its own.
 
 ## Other rules
+- A piece's residual is the relative error in its slope, as README.md defines it.
+- Success is judged by the residuals and the conditions, and not by the curve's error. README.md has to keep its warning about a problem that only just lacks a solution.
+- Hitting the mesh limit is a failure that names the worst piece, and returns no curve.
 - `from` has to be less than `to`. A backward interval is refused, and isn't turned around.
 - Required points may be unsorted, repeated or at the ends. One outside the interval is refused.
 - The first mesh is spaced evenly between each two required points.
