@@ -10,6 +10,8 @@ None.
 4. A piece that's within tolerance isn't subdivided.
 5. Success means that every piece is within tolerance and my conditions are met. Hitting the mesh limit is never success.
 6. The curve that I get is continuous, and the residuals that come with it are its own.
+7. When my equations break down at some x, and I'm told so, the x that I'm told is one where they do. They break down where they're given finite numbers, and give back an infinity or a NaN.
+8. Where they break down at only one x, the order in which I list my values doesn't change the x that I'm told.
 
 ## Other rules
 - A piece's residual is the relative error in its slope, as README.md defines it.

@@ -1,6 +1,7 @@
 // Checks the x that's named when the equations give an infinity or a NaN.
 
 import bvp { Error, Options, Solution }
+import random
 
 // Returns the x that a failure names, or none if the problem is solved.
 fn named_x(attempt: fn() -> Solution fails Error) -> F64? {
@@ -113,4 +114,105 @@ fn spike(x: F64) -> F64 {
 test "a piece whose values overflow doesn't hide a pole further on" {
   pole = each(900.0, 950.0)
   expect named_x(() => loaded_string(1000.0, x => spike(x) + 1.0 / (x - pole), Options {})) == pole
+}
+
+type Dimension = Int where 1 <= it <= 4
+type Sixteenths = Int where 0 <= it <= 16
+
+// Where an equation goes wrong. With `off_the_guess` it's at one place too, but is sound for the
+// guessed values, so only differentiating it shows the fault.
+type Extent = at_the_place | before_it | after_it | off_the_guess
+
+table Garbage | value: F64 {
+  nan         | 0.0 / 0.0
+  infinity    | 1.0 / 0.0
+  negative    | -1.0 / 0.0
+}
+
+// Values that feed each other around a ring, with a fault in the first one's equation. The first
+// mesh has a point or a middle at each sixteenth of the interval.
+data FaultyRing {
+  dimension: Dimension,
+  place: Sixteenths,
+  extent: Extent,
+  garbage: Garbage,
+  has_spike: Bool,
+}
+
+const ring_length = 1024.0
+
+fn ring_x(place: Sixteenths) -> F64 { ring_length * F64(place) / 16.0 }
+
+fn FaultyRing.is_faulty(self, x: F64, y: [F64]) -> Bool {
+  match @extent {
+    :at_the_place => x == ring_x(@place)
+    :before_it => x < ring_x(@place)
+    :after_it => x > ring_x(@place)
+    :off_the_guess => x == ring_x(@place) and y.any(value => value != 0.0)
+  }
+}
+
+// `order[i]` is where the ring's value i is listed.
+fn FaultyRing.equations(self, order: [Int], x: F64, y: [F64]) -> List<F64> {
+  var slopes = List.filled(@dimension, 0.0)
+  for i, listed in order {
+    slopes[listed] = y[order[(i + 1) % @dimension]] / ring_length
+  }
+
+  if @has_spike { slopes[order[@dimension - 1]] += spike(x) }
+  if @is_faulty(x, y) { slopes[order[0]] = @garbage.value }
+  slopes
+}
+
+// Returns the x that's named, and each x at which the equations were seen to break down.
+fn FaultyRing.watch(self, order: [Int], required_points: [F64]) -> (F64?, List<F64>) {
+  var breakdowns = List<F64>()
+  named = named_x(
+    () => bvp.solve(
+      0.0,
+      ring_length,
+      (x, y, _) => {
+        slopes = @equations(order, x, y)
+        if y.all(value => value.is_finite()) and slopes.any(slope => not slope.is_finite()) {
+          breakdowns.push(x)
+        }
+
+        slopes
+      },
+      (left, _, _) => copy left,
+      _ => List.filled(@dimension, 0.0),
+      options: Options { required_points, starting_pieces: 8 },
+    )
+  )
+  (named, breakdowns)
+}
+
+test "the x that's named is one where the equations broke down" (
+  ring: FaultyRing,
+  required: Sixteenths?,
+  seed: u32,
+) {
+  var rng = random.new(seed), order = List.filled_by(ring.dimension, i => i)
+  rng.shuffle(edit order)
+  required_points: List<F64> = if required is some(place) { [ring_x(place)] } else { [] }
+  (named, breakdowns) = ring.watch(order, required_points)
+  if not breakdowns.is_empty() {
+    expect named is some(x) and breakdowns.has(x)
+  } else if not ring.has_spike {
+    expect named is none
+  }
+}
+
+test "a lone breakdown is named wherever it is, in every order of the values" {
+  ring = FaultyRing {
+    dimension: 3,
+    place: each(0..=16),
+    extent: each(:at_the_place, :off_the_guess),
+    garbage: :infinity,
+    has_spike: false,
+  }
+
+  for order in [[0, 1, 2], [0, 2, 1], [1, 0, 2], [1, 2, 0], [2, 0, 1], [2, 1, 0]] {
+    expect ring.watch(order, []).0 == ring_x(ring.place)
+  }
 }
