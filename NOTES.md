@@ -1,7 +1,7 @@
 # Notes
 
 ## Open questions about the spec
-None.
+- **Should an overflow in the solver's own arithmetic get a failure of its own?** Finite slopes near the largest float can overflow a piece's middle values, or a derivative. What stops the solver is then no breakdown of the equations, but it fails with `equations_not_finite`, and names the x of the overflow. It does so even if it had stepped around a breakdown earlier, which is the one gap in rule 7. A failure of its own would close that, but would add a case to `Error` and change what these problems are told.
 
 ## What must always hold
 1. The mesh strictly increases.
@@ -21,6 +21,6 @@ None.
 - Required points may be unsorted, repeated or at the ends. One outside the interval is refused.
 - The first mesh is spaced evenly between each two required points.
 - Each refinement halves all of the pieces that are over tolerance. If there isn't room for all of them it fails, so it can stop short of `max_points`. Points are never removed.
-- At a required point inside the interval, the equations are called a few rounding errors to each side of it, and not on it. Where slopes jump, `slope_at` gives the later piece's.
+- At a required point inside the interval, the equations are called a few rounding errors to each side of it, and not on it, so a breakdown there is named at such an x. Where slopes jump, `slope_at` gives the later piece's.
 - The guess is called again on a finer mesh after a retry, and the equations and conditions are called with values that are only being tried. All three should give the same answer for the same arguments.
 - If a problem has several solutions, the guess decides which is found.

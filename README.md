@@ -59,7 +59,7 @@ The residual says how well the equations are met, and not how far the curve is f
 | `too_narrow` | The equations jump or blow up at the place that it names. Make a jump a required point. |
 | `no_convergence` | Improve the guess. One way is to solve an easier problem first, and pass `guess: x => easier.at(x)` with `required_points: copy easier.mesh()`. Or there may be no solution. |
 | `singular` | Check that the conditions pin the curve down. A guess of all zeros can't find a frequency. |
-| `equations_not_finite`, `conditions_not_finite` | Your function gave an infinity or a NaN. The equations are called at both ends, so give a term such as `y[1] / x` its limit at 0. |
+| `equations_not_finite`, `conditions_not_finite` | Your function gave an infinity or a NaN. For the equations, it names an x where they did so for finite values. They're called at both ends, so give a term such as `y[1] / x` its limit at 0. If they're finite at that x, they're so steep near it that the solver's own numbers overflowed. |
 | `condition_not_met` | Divide that condition by its typical size, or raise `condition_tolerance`. |
 
 ## What's proved
@@ -70,4 +70,4 @@ These hold for any equations, conditions and guess.
 - Each refinement is given the latest residuals and your tolerance. It keeps every point, puts none inside a piece that's within tolerance, and adds as many as there are pieces over it. It fails with `mesh_limit` exactly when that would be too many.
 
 ## What's only tested
-The numerical work is tested and not proved: that a solution is found at all, that it's accurate and continuous, and that its residuals are measured rightly. The tests use closed forms, standard hard problems, generated problems whose residuals are measured again at many more places, and a plain model of the refinement. Which error a malformed problem gets is tested too. That the conditions are met is checked on every call, and so are the indexes in the numerical code.
+The numerical work is tested and not proved: that a solution is found at all, that it's accurate and continuous, and that its residuals are measured rightly. The tests use closed forms, standard hard problems, generated problems whose residuals are measured again at many more places, and a plain model of the refinement. Which error a malformed problem gets is tested too, and so is the x that's named when the equations break down. That the conditions are met is checked on every call, and so are the indexes in the numerical code.

@@ -65,14 +65,25 @@ pub fn Trial.imbalances(self) -> List<F64> {
 
 pub fn Trial.is_finite(self) -> Bool { @imbalances().all(imbalance => imbalance.is_finite()) }
 
-// Fails if the equations or the conditions gave an infinity or a NaN.
+// Fails if the equations or the conditions gave an infinity or a NaN. If there's an x at which the
+// equations gave one for finite values, it names that x.
 pub fn Trial.check_finite(self) fails Error {
+  var spoiled_x: F64? = none
   for i, slopes in @curve.slopes {
     piece = i / @curve.dimension
     for (t, slope) in [(0.0, slopes.start), (1.0, slopes.end), (0.5, slopes.middle)] {
-      if not slope.is_finite() { fail :equations_not_finite(@curve.mesh.x_at(piece, t)) }
+      if slope.is_finite() { continue }
+
+      // The middle values are worked out from the slopes at the ends, so any equation's infinite or
+      // huge slope there can spoil them before the equations see them.
+      is_spoiled = t == 0.5 and not @curve.in_piece(piece, t).all(value => value.is_finite())
+      x = @curve.mesh.sample_x(piece, t)
+      if not is_spoiled { fail :equations_not_finite(x) }
+      if spoiled_x is none { spoiled_x = x }
     }
   }
 
+  // The equations broke down nowhere, but were steep enough to overflow this piece's values.
+  if spoiled_x is some(x) { fail :equations_not_finite(x) }
   if not @mismatches.all(mismatch => mismatch.is_finite()) { fail :conditions_not_finite }
 }

@@ -116,6 +116,21 @@ test "a piece whose values overflow doesn't hide a pole further on" {
   expect named_x(() => loaded_string(1000.0, x => spike(x) + 1.0 / (x - pole), Options {})) == pole
 }
 
+test "with no breakdown to name, an overflow is named where it happened" {
+  expect named_x(() => loaded_string(1000.0, spike, Options {})) == 50.0
+
+  // The slope is finite, but its derivative isn't.
+  expect named_x(
+    () => bvp.solve(
+      0.0,
+      1.0,
+      (_, y, _) => [(1000.0 * y[0]).exp()],
+      (left, _, _) => [left[0]],
+      x => [0.709 * x],
+    )
+  ) == 1.0
+}
+
 type Dimension = Int where 1 <= it <= 4
 type Sixteenths = Int where 0 <= it <= 16
 
