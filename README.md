@@ -59,7 +59,7 @@ The residual says how well the equations are met, and not how far the curve is f
 | `too_narrow` | The equations jump or blow up at the place that it names. Make a jump a required point. |
 | `no_convergence` | Improve the guess. One way is to solve an easier problem first, and pass `guess: x => easier.at(x)` with `required_points: copy easier.mesh()`. Or there may be no solution. |
 | `singular` | Check that the conditions pin the curve down. A guess of all zeros can't find a frequency. |
-| `equations_not_finite`, `conditions_not_finite` | Your function gave an infinity or a NaN. For the equations, it names an x where they did so for finite values. They're called at both ends, so give a term such as `y[1] / x` its limit at 0. If they're finite at that x, they're so steep near it that the solver's own numbers overflowed. |
+| `equations_not_finite`, `conditions_not_finite` | Your function gave an infinity or a NaN. For the equations, it names an x where they did so for finite values. They're called at both ends, so give a term such as `y[1] / x` its limit at 0. Slopes near the largest float can also overflow the solver's own numbers, and then it names the x of that overflow. |
 | `condition_not_met` | Divide that condition by its typical size, or raise `condition_tolerance`. |
 
 ## What's proved
