@@ -1,0 +1,175 @@
+// Checks the curve that a caller gets against its residuals and conditions, on generated problems
+// of any length and height, with any scales, and with a jump in the equations.
+
+import bvp { Options, Solution }
+
+type Digits = Int where 2 <= it <= 5
+type Percent = Int where 0 <= it <= 100
+type Power = Int where -6 <= it <= 6
+type SmallPower = Int where -2 <= it <= 2
+
+fn ten_to(power: Int) -> F64 { F64.powi(10.0, power) }
+
+// A rod whose conductivity jumps at a joint, with an unknown source of heat c. In terms of s, which
+// runs from 0 to 1 along it, it's made so that its solution is known:
+//
+//   u' = v / conductivity(s)
+//   v' = u³ + c + forcing(s), where v = cos(frequency s) and c = 2
+//
+// The values that the solver sees are u and v in other units, which `units` gives.
+data Rod {
+  length_power: Power,
+  height_power: Power,
+  shift: Percent,
+  speed: Percent,
+  joint_percent: Percent,
+  contrast: Percent,
+  is_joint_before: Bool,
+}
+
+fn Rod.length(self) -> F64 { 1.7 * ten_to(@length_power) }
+
+fn Rod.x_at(self, s: F64) -> F64 { (F64(@shift - 50) / 10.0 + s) * @length() }
+
+fn Rod.s_at(self, x: F64) -> F64 { (x - @x_at(0.0)) / @length() }
+
+// The joint is always inside the rod.
+fn Rod.joint(self) -> F64 { @x_at(F64(@joint_percent + 1) / 102.0) }
+
+fn Rod.frequency(self) -> F64 { 1.0 + F64(@speed) / 20.0 }
+
+fn Rod.later_conductivity(self) -> F64 { 2.0 + F64(@contrast) / 10.0 }
+
+fn Rod.units(self) -> [F64; 2] { [ten_to(@height_power), ten_to(@height_power) / @length()] }
+
+fn Rod.exact_u(self, x: F64) -> F64 {
+  before = (@frequency() * @s_at(min(x, @joint()))).sin()
+  after = (@frequency() * @s_at(x)).sin() - before
+  (before + after / @later_conductivity()) / @frequency()
+}
+
+fn Rod.equations(self, x: F64, y: [F64], constants: [F64]) -> List<F64> {
+  [u_unit, v_unit] = @units()
+  is_before = x < @joint() or (@is_joint_before and x == @joint())
+  conductivity = if is_before { 1.0 } else { @later_conductivity() }
+  forcing = -@frequency() * (@frequency() * @s_at(x)).sin() - @exact_u(x).powi(3) - 2.0
+  [y[1] / conductivity, ((y[0] / u_unit).powi(3) + constants[0] + forcing) * v_unit / @length()]
+}
+
+fn Rod.conditions(self, left: [F64], right: [F64], constants: [F64]) -> List<F64> {
+  [u_unit, v_unit] = @units()
+  [
+    left[0] / u_unit,
+    right[0] / u_unit - @exact_u(@x_at(1.0)),
+    left[1] / v_unit - 1.0 + 0.01 * (constants[0] - 2.0),
+  ]
+}
+
+fn Rod.solve(self, options: Options) -> Solution {
+  bvp.solve(
+    @x_at(0.0),
+    @x_at(1.0),
+    (x, y, constants) => @equations(x, y, constants),
+    (left, right, constants) => @conditions(left, right, constants),
+    _ => [0.0, 0.0],
+    [0.0],
+    Options { ..options, required_points: [@joint()], starting_pieces: 4 },
+  )
+}
+
+fn Rod.scales(self, powers: [SmallPower; 3]) -> List<F64> {
+  [@units()[0] * ten_to(powers[0]), @units()[1] * ten_to(powers[1]), ten_to(powers[2])]
+}
+
+// A piece of a solution's mesh.
+data Piece { from: F64, to: F64 }
+
+fn pieces_of(solution: Solution) -> List<Piece> {
+  points = solution.mesh()
+  List.filled_by(points.size - 1, i => Piece { from: points[i], to: points[i + 1] })
+}
+
+// Returns the x that's a fraction `t` of the way along, but never an end, which may be the joint.
+fn Piece.x_at(self, t: F64) -> F64 {
+  (@from + t * (@to - @from)).clamp(@from.nextafter(@to), @to.nextafter(@from))
+}
+
+// Measures a residual as the README defines it, from the gaps at these places in the piece.
+fn Rod.residual(self, solution: Solution, scales: [F64], piece: Piece, places: [F64]) -> F64 {
+  var gaps = [0.0; 2], steepest = [0.0; 2]
+  for t in copy places + [0.0, 1.0] {
+    x = piece.x_at(t)
+    slopes = solution.slope_at(x)
+    for i, wanted in @equations(x, solution.at(x), solution.constants) {
+      gaps[i] = max(gaps[i], (slopes[i] - wanted).abs())
+      steepest[i] = max(steepest[i], wanted.abs())
+    }
+  }
+
+  max(
+    gaps[0] / (steepest[0] + scales[0] / @length()),
+    gaps[1] / (steepest[1] + scales[1] / @length()),
+  )
+}
+
+test "the residuals are the curve's own, at any length and scales, and across a jump" (
+  rod: Rod,
+  powers: [SmallPower; 3],
+  digits: Digits,
+) {
+  options = Options { tolerance: ten_to(-digits), scales: rod.scales(powers) }
+  solution = rod.solve(options)
+  sampled = [0.5 - 1.0 / F64.sqrt(12.0), 0.5, 0.5 + 1.0 / F64.sqrt(12.0)]
+  everywhere = List.filled_by(9, i => F64(i + 1) / 10.0)
+  for i, piece in pieces_of(solution) {
+    residual = solution.residuals[i]
+    expect residual <= options.tolerance
+    expect rod.residual(solution, options.scales, piece, sampled).is_near(residual, 1e-10)
+    expect rod.residual(solution, options.scales, piece, everywhere) <= 1.5 * options.tolerance
+  }
+}
+
+test "the curve has no gap, and rises by just what its slopes add up to" (
+  rod: Rod,
+  powers: [SmallPower; 3],
+  digits: Digits,
+  part: Percent,
+) {
+  solution = rod.solve(Options { tolerance: ten_to(-digits), scales: rod.scales(powers) })
+  for piece in pieces_of(solution) {
+    (first, last) = (piece.x_at(0.0), piece.x_at(1.0))
+    stop = piece.x_at(F64(part) / 100.0)
+    for i, unit in rod.units() {
+      expect solution.at(first)[i].is_near(solution.at(piece.from)[i], 1e-13 * unit)
+      expect solution.at(last)[i].is_near(solution.at(piece.to)[i], 1e-13 * unit)
+
+      // Simpson's rule is exact for a cubic's slope.
+      slopes = [first, (first + stop) / 2.0, stop].map(x => solution.slope_at(x)[i])
+      rise = (stop - first) / 6.0 * (slopes[0] + 4.0 * slopes[1] + slopes[2])
+      expect rise.is_near(solution.at(stop)[i] - solution.at(first)[i], 1e-13 * unit)
+    }
+  }
+}
+
+test "the curve is the true one, across a jump and in any units" (rod: Rod, digits: Digits) {
+  tolerance = ten_to(-digits)
+  solution = rod.solve(Options { tolerance, scales: rod.scales([0, 0, 0]) })
+  expect solution.mesh().has(rod.joint())
+  expect solution.constants[0].is_near(2.0, 10.0 * tolerance)
+  for piece in pieces_of(solution) {
+    x = piece.x_at(0.5)
+    expect (solution.at(x)[0] / rod.units()[0]).is_near(rod.exact_u(x), tolerance)
+  }
+}
+
+// Around the size of a rounding error, some tolerances can be met and some can't.
+test "success means that the curve's ends meet the conditions" (rod: Rod, power: SmallPower) {
+  condition_tolerance = ten_to(power - 16)
+  solution = rod.solve(Options { condition_tolerance, scales: rod.scales([0, 0, 0]) }) catch e {
+    expect e is :condition_not_met(_) and condition_tolerance < 1e-15
+    return
+  }
+
+  (left, right) = (solution.at(rod.x_at(0.0)), solution.at(rod.x_at(1.0)))
+  expect rod.conditions(left, right, solution.constants).all(m => m.abs() <= condition_tolerance)
+}
