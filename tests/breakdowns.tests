@@ -132,11 +132,13 @@ test "with no breakdown to name, an overflow is named where it happened" {
 }
 
 type Dimension = Int where 1 <= it <= 4
+type ConstantCount = Int where 0 <= it <= 2
 type Sixteenths = Int where 0 <= it <= 16
 
 // Where an equation goes wrong. With `off_the_guess` it's at one place too, but is sound for the
-// guessed values, so only differentiating it shows the fault.
-type Extent = at_the_place | before_it | after_it | off_the_guess
+// guessed values, so only differentiating it shows the fault. `off_the_constants` is the same for
+// the guessed constants.
+type Extent = at_the_place | before_it | after_it | off_the_guess | off_the_constants
 
 table Garbage | value: F64 {
   nan         | 0.0 / 0.0
@@ -145,9 +147,11 @@ table Garbage | value: F64 {
 }
 
 // Values that feed each other around a ring, with a fault in the first one's equation. The first
-// mesh has a point or a middle at each sixteenth of the interval.
+// mesh has a point or a middle at each sixteenth of the interval. Any unknown constants feed the
+// first value too.
 data FaultyRing {
   dimension: Dimension,
+  constant_count: ConstantCount,
   place: Sixteenths,
   extent: Extent,
   garbage: Garbage,
@@ -155,28 +159,42 @@ data FaultyRing {
 }
 
 const ring_length = 1024.0
+const guessed_constant = 3.0
 
 fn ring_x(place: Sixteenths) -> F64 { ring_length * F64(place) / 16.0 }
 
-fn FaultyRing.is_faulty(self, x: F64, y: [F64]) -> Bool {
+fn FaultyRing.is_faulty(self, x: F64, y: [F64], constants: [F64]) -> Bool {
   match @extent {
     :at_the_place => x == ring_x(@place)
     :before_it => x < ring_x(@place)
     :after_it => x > ring_x(@place)
     :off_the_guess => x == ring_x(@place) and y.any(value => value != 0.0)
+    :off_the_constants => x == ring_x(@place) and constants.any(k => k != guessed_constant)
   }
 }
 
 // `order[i]` is where the ring's value i is listed.
-fn FaultyRing.equations(self, order: [Int], x: F64, y: [F64]) -> List<F64> {
+fn FaultyRing.equations(self, order: [Int], x: F64, y: [F64], constants: [F64]) -> List<F64> {
   var slopes = List.filled(@dimension, 0.0)
   for i, listed in order {
     slopes[listed] = y[order[(i + 1) % @dimension]] / ring_length
   }
 
+  for k in constants { slopes[order[0]] += k / ring_length }
   if @has_spike { slopes[order[@dimension - 1]] += spike(x) }
-  if @is_faulty(x, y) { slopes[order[0]] = @garbage.value }
+  if @is_faulty(x, y, constants) { slopes[order[0]] = @garbage.value }
   slopes
+}
+
+fn is_breakdown(y: [F64], constants: [F64], slopes: [F64]) -> Bool {
+  (copy y + constants).all(given => given.is_finite())
+    and slopes.any(slope => not slope.is_finite())
+}
+
+fn shuffled_order(dimension: Size, seed: u32) -> List<Int> {
+  var rng = random.new(seed), order = List.filled_by(dimension, i => i)
+  rng.shuffle(edit order)
+  order
 }
 
 // Returns the x that's named, and each x at which the equations were seen to break down.
@@ -186,17 +204,15 @@ fn FaultyRing.watch(self, order: [Int], required_points: [F64]) -> (F64?, List<F
     () => bvp.solve(
       0.0,
       ring_length,
-      (x, y, _) => {
-        slopes = @equations(order, x, y)
-        if y.all(value => value.is_finite()) and slopes.any(slope => not slope.is_finite()) {
-          breakdowns.push(x)
-        }
-
+      (x, y, constants) => {
+        slopes = @equations(order, x, y, constants)
+        if is_breakdown(y, constants, slopes) { breakdowns.push(x) }
         slopes
       },
-      (left, _, _) => copy left,
+      (left, right, constants) => copy left + constants.map(k => k + right[order[0]] - 1.0),
       _ => List.filled(@dimension, 0.0),
-      options: Options { required_points, starting_pieces: 8 },
+      List.filled(@constant_count, guessed_constant),
+      Options { required_points, starting_pieces: 8 },
     )
   )
   (named, breakdowns)
@@ -207,10 +223,8 @@ test "the x that's named is one where the equations broke down" (
   required: Sixteenths?,
   seed: u32,
 ) {
-  var rng = random.new(seed), order = List.filled_by(ring.dimension, i => i)
-  rng.shuffle(edit order)
   required_points: List<F64> = if required is some(place) { [ring_x(place)] } else { [] }
-  (named, breakdowns) = ring.watch(order, required_points)
+  (named, breakdowns) = ring.watch(shuffled_order(ring.dimension, seed), required_points)
   if not breakdowns.is_empty() {
     expect named is some(x) and breakdowns.has(x)
   } else if not ring.has_spike {
@@ -219,10 +233,18 @@ test "the x that's named is one where the equations broke down" (
 }
 
 test "a lone breakdown is named wherever it is, in every order of the values" {
+  (extent, constant_count) = each(
+    (Extent.at_the_place, 0),
+    (Extent.off_the_guess, 0),
+    (Extent.at_the_place, 1),
+    (Extent.off_the_guess, 2),
+    (Extent.off_the_constants, 2),
+  )
   ring = FaultyRing {
     dimension: 3,
+    constant_count,
     place: each(0..=16),
-    extent: each(:at_the_place, :off_the_guess),
+    extent,
     garbage: :infinity,
     has_spike: false,
   }
@@ -230,4 +252,51 @@ test "a lone breakdown is named wherever it is, in every order of the values" {
   for order in [[0, 1, 2], [0, 2, 1], [1, 0, 2], [1, 2, 0], [2, 0, 1], [2, 1, 0]] {
     expect ring.watch(order, []).0 == ring_x(ring.place)
   }
+}
+
+test "reordering the values doesn't move a lone breakdown" (
+  ring: FaultyRing,
+  required: Sixteenths?,
+  seeds: [u32; 2],
+) {
+  required_points: List<F64> = if required is some(place) { [ring_x(place)] } else { [] }
+  [(first, first_seen), (second, second_seen)] = seeds.map(
+    seed => ring.watch(shuffled_order(ring.dimension, seed), required_points)
+  ) else panic("there are two")
+  seen = first_seen + second_seen
+  if seen.first() is some(x) and seen.all(other => other == x) { expect first == x and second == x }
+}
+
+// y' = sqrt(edge - k) at one place, and k elsewhere. The conditions ask for k = target.
+test "a breakdown that a constant runs into is named only where it happened" (
+  place: Sixteenths,
+  edge: Sixteenths,
+  guessed: Sixteenths,
+  target: Sixteenths,
+) {
+  var breakdowns = List<F64>()
+  _ = bvp.solve(
+    0.0,
+    ring_length,
+    (x, y, k) => {
+      slopes: List<F64> = [if x == ring_x(place) { (F64(edge) - k[0]).sqrt() } else { k[0] }]
+      if is_breakdown(y, k, slopes) { breakdowns.push(x) }
+      slopes
+    },
+    (left, _, k) => [left[0], k[0] - F64(target)],
+    _ => [0.0],
+    [F64(guessed)],
+    Options { starting_pieces: 8, tolerance: 10.0, max_retries: 1, max_iterations: 5 },
+  ) catch e {
+    if e is :equations_not_finite(x) {
+      expect breakdowns.has(x) and guessed > edge
+    } else {
+      // The solver steps around a breakdown that isn't at the guess.
+      expect e == :no_convergence and guessed <= edge < target
+    }
+
+    return
+  }
+
+  expect guessed <= edge and target <= edge
 }
