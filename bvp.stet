@@ -3,6 +3,8 @@
 
 pub module
 
+must terminate
+
 import ./solver/collocation { Trial }
 import ./solver/curve { Curve }
 import ./solver/errors
@@ -217,6 +219,9 @@ fn solve_and_refine<E>(
   loop {
     invariant current.spans(first[0], first[first.size - 1], first)
     invariant current.points.size <= options.max_points
+
+    // Each round adds a point, so the mesh limit ends the search.
+    decreases options.max_points - current.points.size
 
     start = starting_trial(current, coarser, constants, equations, conditions, guess)
     Attempt { trial, has_converged } =
