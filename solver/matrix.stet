@@ -1,18 +1,31 @@
 // Small dense matrices, and their QR factorization by Householder reflections.
 
+must not panic
+
 import math
 
 // The cells are stored a column at a time.
 pub type Matrix { pub readonly rows: Size, pub readonly columns: Size, cells: List<F64> }
+  where cells.size == rows * columns
 
 pub fn Matrix.zeros(rows: Size, columns: Size) -> Matrix {
-  Matrix { rows, columns, cells: List.filled(rows * columns, 0.0) }
+  claim result.rows == rows and result.columns == columns
+
+  // More cells than an Int can count wouldn't fit in memory.
+  count = rows.checked_mul(columns) else out_of_memory()
+  Matrix { rows, columns, cells: List.filled(count, 0.0) }
 }
 
-pub fn Matrix.column(self, column: Size) -> edit [F64] { @cells.chunk(column, @rows) }
+pub fn Matrix.column(self, column: Size) -> edit [F64] {
+  require column < @columns
+
+  @cells.chunk(column, @rows)
+}
 
 pub fn Matrix.is_zero_row(self, row: Size) -> Bool {
-  @cells.chunks(@rows).all(column => column[row] == 0.0)
+  require row < @rows
+
+  every j in 0..@columns { @column(j)[row] == 0.0 }
 }
 
 pub fn Matrix.is_finite(self) -> Bool { @cells.all(cell => cell.is_finite()) }
@@ -20,18 +33,27 @@ pub fn Matrix.is_finite(self) -> Bool { @cells.all(cell => cell.is_finite()) }
 // A matrix whose first `pivots` columns have been made upper triangular. Each reflection is stored
 // in the cells that it cleared, and `swaps` has the row that was moved up for each.
 pub type Reduced { matrix: Matrix, pivots: Size, swaps: List<Size> }
+  where pivots <= matrix.rows and pivots <= matrix.columns and swaps.size == pivots
+  claim every row in @swaps { row < @matrix.rows }
+
+// Says whether it came from a matrix of this size, with this many unknowns eliminated.
+pub spec fn Reduced.has_shape(self, rows: Int, columns: Int, pivots: Int) -> Bool {
+  @matrix.rows == rows and @matrix.columns == columns and @pivots == pivots
+}
 
 // Returns none if those columns are linearly dependent, as far as rounding lets us tell.
 pub fn Matrix.reduce(take self, pivots: Size) -> Reduced? {
   require pivots <= @rows, pivots <= @columns
+  claim if result is some(reduced) {
+    reduced.has_shape((old self).rows, (old self).columns, pivots)
+  }
 
   var matrix = take self, swaps = List<Size>()
   rows = matrix.rows
   for pivot in 0..pivots {
     // With the largest cell on the diagonal, a row of tiny cells isn't swamped by the rounding of
     // the others. A solution that grows by many powers of ten has such rows.
-    largest =
-      matrix.column(pivot)[pivot..].find_max_by(cell => cell.abs()) else panic("pivot < rows")
+    largest = matrix.column(pivot)[pivot..].find_max_by(cell => cell.abs()) else never
     swaps.push(pivot + largest)
     for j in pivot..matrix.columns { matrix.column(j).swap(pivot, pivot + largest) }
 
@@ -50,6 +72,8 @@ fn length(vector: [F64]) -> F64 { math.dot(vector, vector).sqrt() }
 // Replaces the column's cell on the diagonal by its reflected value, and the cells below it by the
 // tail of the reflection's normal, whose head is 1. Returns false if there's no pivot to be had.
 fn make_reflection(edit column: [F64], pivot: Size) -> Bool {
+  require pivot < column.size
+
   remaining = length(column[pivot..])
   if not remaining > 16.0 * F64.epsilon() * length(column) { return false }
 
@@ -77,13 +101,15 @@ fn subtract_multiple(edit target: [F64], factor: F64, source: [F64]) {
 // Returns the part of a later column that's below the triangle. These cells make up the equations
 // that are left once the first unknowns have been eliminated.
 pub fn Reduced.leftover(self, column: Size) -> [F64] {
-  require column >= @pivots
+  require @pivots <= column < @matrix.columns
 
   @matrix.column(column)[@pivots..]
 }
 
 // Does to a right-hand side what was done to the matrix's rows.
 pub fn Reduced.transform(self, edit side: [F64]) {
+  require side.size == @matrix.rows
+
   for pivot, row in @swaps {
     side.swap(pivot, row)
     reflect(@matrix.column(pivot)[pivot + 1..], edit side[pivot..])
@@ -92,6 +118,8 @@ pub fn Reduced.transform(self, edit side: [F64]) {
 
 // Moves unknowns that have been found, starting at `first_column`, to the right-hand side.
 pub fn Reduced.substitute(self, edit side: [F64], first_column: Size, known: [F64]) {
+  require side.size == @pivots, first_column + known.size <= @matrix.columns
+
   for i, value in known {
     subtract_multiple(edit side, value, @matrix.column(first_column + i)[..@pivots])
   }
