@@ -7,6 +7,8 @@
 // The elimination uses reflections. Gaussian elimination would be cheaper, but when a condition
 // involves both ends its errors can grow exponentially along the mesh, even with pivoting.
 
+must not panic
+
 import ./matrix { Matrix, Reduced }
 
 // The part of the system that has been factored so far.
@@ -14,24 +16,43 @@ import ./matrix { Matrix, Reduced }
 // `magnitudes` has the typical size of each of a point's values, and then of each constant. The
 // unknowns are divided by these, and each row by its largest cell, so that units don't matter.
 pub type Chain {
-  dimension: Size,
-  magnitudes: List<F64>,
+  pub readonly dimension: Size,
+  pub readonly magnitudes: List<F64>,
   row_sizes: List<F64>,
 
   // The columns of a link are for a piece's start, its end, the first point and the constants.
   links: List<Reduced>,
-}
+} where 1 <= dimension <= magnitudes.size
+  claim every link in @links {
+    link.has_shape(2 * @dimension, 2 * @dimension + @magnitudes.size, @dimension)
+  }
+
+pub spec fn Chain.row_count(self) -> Int { @row_sizes.size }
+
+// A chain that has been found singular is left with rows that belong to no link.
+pub spec fn Chain.is_intact(self) -> Bool { @row_sizes.size == @links.size * @dimension }
 
 // A whole system. The columns of `ends` are for the last point, the first point and the constants.
 pub type Factors { chain: Chain, ends: Reduced }
+  claim @chain.row_sizes.size == @chain.links.size * @chain.dimension + @chain.magnitudes.size
+  claim @ends.is_square(@chain.dimension + @chain.magnitudes.size)
+
+pub spec fn Factors.row_count(self) -> Int { @chain.row_count() }
 
 pub fn Chain.new(dimension: Size, take magnitudes: List<F64>) -> Chain {
+  require 1 <= dimension <= magnitudes.size
+  claim result.is_intact() and result.row_count() == 0
+
   Chain { dimension, magnitudes, row_sizes: [], links: [] }
 }
 
 // Adds the next piece's equations, whose columns are for its start, its end and the constants.
 // Returns false if the system is singular.
 pub fn Chain.add_piece(edit self, rows: Matrix) -> Bool {
+  require rows.rows == @dimension, rows.columns == @dimension + @magnitudes.size
+  claim @row_count() == (old self).row_count() + @dimension
+  claim if result and (old self).is_intact() { @is_intact() }
+
   n = @dimension
   link = @stack(rows, 2 * n, 0, n).reduce(n) else return false
   @links.push(link)
@@ -41,6 +62,10 @@ pub fn Chain.add_piece(edit self, rows: Matrix) -> Bool {
 // Adds the conditions, whose columns are for the first point, the last point and the constants.
 // Returns none if the system is singular.
 pub fn Chain.close(take self, rows: Matrix) -> Factors? {
+  require rows.rows == @magnitudes.size, rows.columns == @dimension + @magnitudes.size
+  proved require @is_intact()
+  claim if result is some(factors) { factors.row_count() == (old self).row_count() + rows.rows }
+
   var chain = take self
   n = chain.dimension
   ends = try chain.stack(rows, n, n, 0).reduce(n + chain.magnitudes.size)
@@ -51,6 +76,11 @@ pub fn Chain.close(take self, rows: Matrix) -> Factors? {
 // them. The other arguments say at which columns of the result to put the first mesh point, and the
 // two points that `rows` is about. The latest mesh point is at column 0.
 fn Chain.stack(edit self, rows: Matrix, first_at: Size, left_at: Size, right_at: Size) -> Matrix {
+  require rows.rows <= @magnitudes.size, rows.columns == @dimension + @magnitudes.size
+  require @dimension <= first_at <= 2 * @dimension, left_at <= first_at, right_at <= first_at
+  claim result.rows == @dimension + rows.rows and result.columns == first_at + @magnitudes.size
+  claim @row_sizes.size == old @row_sizes.size + rows.rows
+
   n = @dimension
   var stacked = Matrix.zeros(n + rows.rows, first_at + @magnitudes.size)
   if @links.last() is some(link) {
@@ -88,6 +118,8 @@ fn Chain.stack(edit self, rows: Matrix, first_at: Size, left_at: Size, right_at:
 }
 
 fn Chain.scaled_cell(self, rows: Matrix, row: Size, column: Size) -> F64 {
+  require row < rows.rows, column < rows.columns, column < @dimension + @magnitudes.size
+
   rows.column(column)[row]
     * @magnitudes[if column < @dimension { column } else { column - @dimension }]
 }
@@ -95,6 +127,7 @@ fn Chain.scaled_cell(self, rows: Matrix, row: Size, column: Size) -> F64 {
 // Returns the unknowns. `side` has a number for each row, in the order that they were added.
 pub fn Factors.solve(self, side: [F64]) -> List<F64> {
   require side.size == @chain.row_sizes.size
+  claim result.size == side.size
 
   n = @chain.dimension
   var work = List.filled(n, 0.0)

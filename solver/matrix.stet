@@ -41,6 +41,8 @@ pub spec fn Reduced.has_shape(self, rows: Int, columns: Int, pivots: Int) -> Boo
   @matrix.rows == rows and @matrix.columns == columns and @pivots == pivots
 }
 
+pub spec fn Reduced.is_square(self, size: Int) -> Bool { @has_shape(size, size, size) }
+
 // Returns none if those columns are linearly dependent, as far as rounding lets us tell.
 pub fn Matrix.reduce(take self, pivots: Size) -> Reduced? {
   require pivots <= @rows, pivots <= @columns
