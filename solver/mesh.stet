@@ -1,10 +1,12 @@
 // The points that divide the interval into pieces. Piece i runs from point i to point i + 1.
 
+must not panic
+
 import ./errors { Error, Misfit }
 
 // `required` has the user's required points, in order.
-pub type Mesh { pub readonly points: List<F64>, required: List<F64> }
-  claim @points.size >= 2 and is_increasing(@points)
+pub type Mesh { pub readonly points: List<F64>, required: List<F64> } where points.size >= 2
+  claim is_increasing(@points)
 
 pub spec fn is_increasing(points: [F64]) -> Bool {
   every j in 0..points.size {
@@ -26,16 +28,31 @@ pub fn Mesh.new(from: F64, to: F64, required: [F64], pieces: Size) -> Mesh fails
     invariant points[points.size - 1] == if done == 0 { from } else { stops[done - 1] }
     invariant every x in stops[..done] { points.has(x) }
 
+    proof part_is_no_longer(from, points[points.size - 1], stop, to)
     extend_evenly(edit points, stop, to - from, pieces)
   }
 
+  proof part_is_no_longer(from, points[points.size - 1], to, to)
   extend_evenly(edit points, to, to - from, pieces)
   Mesh { points, required: stops }
+}
+
+// Rounding never makes a part of an interval longer than the whole.
+proof fn part_is_no_longer(from: F64, start: F64, stop: F64, to: F64) {
+  require from <= start <= stop <= to, (to - from).is_finite()
+  claim 0.0 <= stop - start <= to - from
+
+  prove from.is_finite() and to.is_finite()
+  prove stop - start <= to - start
+  prove to - start <= to - from
 }
 
 // Carries the points on to `stop`, with this stretch's share of the pieces.
 fn extend_evenly(edit points: List<F64>, stop: F64, length: F64, pieces: Size) {
   proved require points.size >= 1 and is_increasing(points) and points[points.size - 1] <= stop
+  proved require 0.0 <= stop - points[points.size - 1] <= length
+    and length > 0.0
+    and length.is_finite()
 
   claim points.size >= (old points).size and is_increasing(points)
   claim points[0] == (old points)[0] and points[points.size - 1] == stop
@@ -44,7 +61,8 @@ fn extend_evenly(edit points: List<F64>, stop: F64, length: F64, pieces: Size) {
   start = points[points.size - 1]
   if start == stop { return }
 
-  share = ((stop - start) / length * F64(pieces)).round().to_int() else panic("it's finite")
+  prove 0.0 <= (stop - start) / length <= 1.0
+  share = ((stop - start) / length * F64(pieces)).round().to_int() else never
   for i in 1..share {
     x = start + (stop - start) * (F64(i) / F64(share))
 
@@ -63,16 +81,24 @@ pub fn Mesh.piece_count(self) -> Size { @points.size - 1 }
 
 pub fn Mesh.length(self) -> F64 { @points[@points.size - 1] - @points[0] }
 
-pub fn Mesh.width(self, piece: Size) -> F64 { @points[piece + 1] - @points[piece] }
+pub fn Mesh.width(self, piece: Size) -> F64 {
+  require piece < @piece_count()
+
+  @points[piece + 1] - @points[piece]
+}
 
 // Returns the x that's a fraction `t` of the way along a piece. Both ends are exact.
 pub fn Mesh.x_at(self, piece: Size, t: F64) -> F64 {
+  require piece < @piece_count()
+
   if t == 1.0 { @points[piece + 1] } else { @points[piece] + t * @width(piece) }
 }
 
 // A seam is a required point between two pieces. The equations may jump there, as they do where a
 // rod changes from copper to steel.
 pub fn Mesh.is_seam(self, point: Size) -> Bool {
+  require point < @points.size
+
   x = @points[point]
   0 < point < @piece_count()
     and @required.get(@required.partition_point(stop => stop < x)) is some(stop)
@@ -82,6 +108,8 @@ pub fn Mesh.is_seam(self, point: Size) -> Bool {
 // Returns the x at which to evaluate the equations for a place in a piece. At a seam that's just
 // inside the piece, so that each side sees its own equations.
 pub fn Mesh.sample_x(self, piece: Size, t: F64) -> F64 {
+  require piece < @piece_count()
+
   x = @x_at(piece, t)
   width = @width(piece)
   nudge = min(4.0 * F64.epsilon() * max(x.abs(), width), width / 2.0)
@@ -94,7 +122,9 @@ pub fn Mesh.sample_x(self, piece: Size, t: F64) -> F64 {
 // share belongs to the later one.
 pub fn Mesh.locate(self, x: F64) -> (Size, F64)? {
   claim (result is not none) == (@points[0] <= x <= @points[@points.size - 1])
-  claim if result is some((piece, _)) { @points[piece] <= x <= @points[piece + 1] }
+  claim if result is some((piece, _)) {
+    piece < @piece_count() and @points[piece] <= x <= @points[piece + 1]
+  }
 
   if not @points[0] <= x <= @points[@points.size - 1] { return none }
   piece = @points[1..@points.size - 1].partition_point(point => point <= x)
@@ -156,6 +186,8 @@ pub fn Mesh.refined(self, residuals: [F64], tolerance: F64, max_points: Int) -> 
 }
 
 fn Mesh.worst_misfit(self, residuals: [F64]) -> Misfit {
-  piece = residuals.find_max_by(residual => residual) else panic("a mesh has at least one piece")
+  require residuals.size == @piece_count()
+
+  piece = residuals.find_max_by(residual => residual) else never
   Misfit { from: @points[piece], to: @points[piece + 1], residual: residuals[piece] }
 }
