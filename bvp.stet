@@ -5,6 +5,7 @@ pub module
 
 must terminate
 
+import ./solver/calls { checked_guess, counted_conditions, counted_equations }
 import ./solver/collocation { Trial }
 import ./solver/curve { Curve }
 import ./solver/errors
@@ -121,16 +122,8 @@ pub fn solve<E>(
     conditions,
   )
 
-  // The counts are checked again at each call, since a function could return lists of any length.
-  solve_and_refine(
-    first_mesh,
-    constants,
-    options.scales_for(n + constants.size),
-    options,
-    (x, y, current) => counted_equations(x, y, current, equations),
-    (left, right, current) => counted_conditions(left, right, current, conditions),
-    x => checked_guess(x, n, guess),
-  )
+  scales = options.scales_for(n + constants.size)
+  solve_and_refine(first_mesh, n, constants, scales, options, equations, conditions, guess)
 }
 
 fn Options.check(self) fails Error {
@@ -146,49 +139,9 @@ fn Options.scales_for(self, unknowns: Size) -> List<F64> fails Error {
 
 fn is_positive(number: F64) -> Bool { number > 0.0 and number.is_finite() }
 
-fn checked_guess<E>(x: F64, dimension: Size, guess: fn(F64) -> List<F64> fails E) -> List<F64>
-    fails Error | E {
-  y = guess(x)
-  if y.is_empty() or y.size != dimension or not y.all(value => value.is_finite()) {
-    fail Error.bad_guess(x)
-  }
-
-  y
-}
-
-fn counted_equations<E>(
-  x: F64,
-  y: [F64],
-  constants: [F64],
-  equations: fn(F64, [F64], [F64]) -> List<F64> fails E,
-) -> List<F64> fails Error | E {
-  slopes = equations(x, y, constants)
-  if slopes.size != y.size {
-    fail Error.wrong_equation_count(Count { needed: y.size, given: slopes.size })
-  }
-
-  slopes
-}
-
-fn counted_conditions<E>(
-  left: [F64],
-  right: [F64],
-  constants: [F64],
-  conditions: fn([F64], [F64], [F64]) -> List<F64> fails E,
-) -> List<F64> fails Error | E {
-  claim if succeeds { result.size == left.size + constants.size }
-
-  mismatches = conditions(left, right, constants)
-  needed = left.size + constants.size
-  if mismatches.size != needed {
-    fail Error.wrong_condition_count(Count { needed, given: mismatches.size })
-  }
-
-  mismatches
-}
-
 fn solve_and_refine<E>(
   first_mesh: Mesh,
+  dimension: Size,
   constants: [F64],
   scales: [F64],
   options: Options,
@@ -223,7 +176,7 @@ fn solve_and_refine<E>(
     // Each round adds a point, so the mesh limit ends the search.
     decreases options.max_points - current.points.size
 
-    start = starting_trial(current, coarser, constants, equations, conditions, guess)
+    start = starting_trial(current, coarser, dimension, constants, equations, conditions, guess)
     Attempt { trial, has_converged } =
       newton.solve(start, scales, options.max_iterations, equations, conditions)
     residuals = residual.measure(trial, scales, equations)
@@ -248,11 +201,12 @@ fn solve_and_refine<E>(
 fn starting_trial<E>(
   finer: Mesh,
   coarser: Trial?,
+  dimension: Size,
   constants: [F64],
   equations: fn(F64, [F64], [F64]) -> List<F64> fails E,
   conditions: fn([F64], [F64], [F64]) -> List<F64> fails E,
   guess: fn(F64) -> List<F64> fails E,
-) -> Trial fails E {
+) -> Trial fails Error | E {
   claim if succeeds { identical(result.curve.mesh, finer) }
 
   if coarser is some(solved) {
@@ -263,7 +217,7 @@ fn starting_trial<E>(
     if trial.is_finite() { return trial }
   }
 
-  values = finer.points.flat_map(x => guess(x))
+  values = finer.points.flat_map(x => checked_guess(x, dimension, guess))
   collocation.evaluate(finer, values, copy constants, equations, conditions)
 }
 

@@ -4,6 +4,7 @@
 // fourth-order Lobatto IIIA method. The ends hold by construction, since that's where the cubic
 // gets its slopes. That leaves each piece's defect, and the conditions, to be driven to zero.
 
+import ./calls { counted_conditions, counted_equations }
 import ./cubic { Cubic, Slopes }
 import ./curve { Curve }
 import ./errors { Error }
@@ -19,20 +20,20 @@ pub fn evaluate<E>(
   take constants: List<F64>,
   equations: fn(F64, [F64], [F64]) -> List<F64> fails E,
   conditions: fn([F64], [F64], [F64]) -> List<F64> fails E,
-) -> Trial fails E {
+) -> Trial fails Error | E {
   claim if succeeds { identical(result.curve.mesh, mesh) }
 
   n = values.size / mesh.points.size
   var slopes = List<Slopes>(), middle = List.filled(n, 0.0)
-  var at_start = equations(mesh.points[0], values[..n], constants)
+  var at_start = counted_equations(mesh.points[0], values[..n], constants, equations)
   for piece in 0..mesh.piece_count() {
     start = values.chunk(piece, n)
     end = values.chunk(piece + 1, n)
     if mesh.is_seam(piece) {
-      at_start = equations(mesh.sample_x(piece, 0.0), start, constants)
+      at_start = counted_equations(mesh.sample_x(piece, 0.0), start, constants, equations)
     }
 
-    at_end = equations(mesh.sample_x(piece, 1.0), end, constants)
+    at_end = counted_equations(mesh.sample_x(piece, 1.0), end, constants, equations)
     for i in 0..n {
       // The middle slope has no effect on the cubic's values.
       ends = Slopes { start: at_start[i], middle: 0.0, end: at_end[i] }
@@ -40,7 +41,7 @@ pub fn evaluate<E>(
         Cubic { width: mesh.width(piece), start: start[i], end: end[i], slopes: ends }.value(0.5)
     }
 
-    at_middle = equations(mesh.x_at(piece, 0.5), middle, constants)
+    at_middle = counted_equations(mesh.x_at(piece, 0.5), middle, constants, equations)
     for i in 0..n {
       slopes.push(Slopes { start: at_start[i], middle: at_middle[i], end: at_end[i] })
     }
@@ -48,7 +49,7 @@ pub fn evaluate<E>(
     at_start = at_end
   }
 
-  mismatches = conditions(values[..n], values[values.size - n..], constants)
+  mismatches = counted_conditions(values[..n], values[values.size - n..], constants, conditions)
   Trial { curve: Curve { mesh, dimension: n, values, slopes }, constants, mismatches }
 }
 

@@ -1,19 +1,19 @@
-// Tries y = x³ on y' = 3y/x, with the condition y(2) = 8 y(1) + 5.
+// Tries y = x³ on y' = 3y/x, with the conditions y(2) = 8 y(1) + 5 and y(1) = 1.
 fn cube_trial(take values: List<F64>) -> Trial {
   evaluate(
     Mesh.new(1.0, 2.0, [], 2),
     values,
     [5.0],
     (x, y, _) => [3.0 * y[0] / x],
-    (left, right, constants) => [right[0] - 8.0 * left[0] - constants[0]],
+    (left, right, constants) => [right[0] - 8.0 * left[0] - constants[0], left[0] - 1.0],
   )
 }
 
 test "a cubic solution has no defects" {
   trial = cube_trial([1.0, 3.375, 8.0])
   expect trial.check_finite() succeeds
-  [first, second, mismatch] = trial.imbalances() else panic("there are three")
-  expect first.abs() < 1e-14 and second.abs() < 1e-14 and mismatch == -5.0
+  [first, second, mismatch, met] = trial.imbalances() else panic("there are four")
+  expect first.abs() < 1e-14 and second.abs() < 1e-14 and mismatch == -5.0 and met == 0.0
 }
 
 test "a wrong value shows in its own piece" {

@@ -3,6 +3,7 @@
 // Only the user's functions are differentiated numerically, one point at a time. The rest follows
 // by the chain rule.
 
+import ./calls { counted_conditions, counted_equations }
 import ./chain { Chain, Factors }
 import ./collocation { Trial }
 import ./errors { Error }
@@ -50,7 +51,7 @@ fn mismatch_derivatives<E>(
     inputs,
     trial.mismatches,
     input_scales,
-    moved => conditions(moved[..n], moved[n..2 * n], moved[2 * n..]),
+    moved => counted_conditions(moved[..n], moved[n..2 * n], moved[2 * n..], conditions),
   ) else fail Error.conditions_not_finite
 
   // With a guess of 0, a small change to `left[0] - 1e10` is lost in rounding, and the condition
@@ -62,7 +63,7 @@ fn mismatch_derivatives<E>(
       copy inputs,
       [mismatch],
       input_scales.map(scale => scale + mismatch.abs()),
-      moved => [conditions(moved[..n], moved[n..2 * n], moved[2 * n..])[i]],
+      moved => [counted_conditions(moved[..n], moved[n..2 * n], moved[2 * n..], conditions)[i]],
     ) else fail Error.conditions_not_finite
     for j in 0..rows.columns { rows.column(j)[i] = row.column(j)[0] }
   }
@@ -93,8 +94,12 @@ fn slope_derivatives<E>(
     :end => slopes.end
   })
 
-  differentiate(inputs, outputs, scales, moved => equations(x, moved[..n], moved[n..]))
-    else fail Error.equations_not_finite(x)
+  differentiate(
+    inputs,
+    outputs,
+    scales,
+    moved => counted_equations(x, moved[..n], moved[n..], equations),
+  ) else fail Error.equations_not_finite(x)
 }
 
 // Returns the derivatives of `function`, which gives `outputs` for `inputs`, with a column for each

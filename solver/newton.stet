@@ -79,7 +79,7 @@ fn damped_step<E>(
   magnitudes: [F64],
   equations: fn(F64, [F64], [F64]) -> List<F64> fails E,
   conditions: fn([F64], [F64], [F64]) -> List<F64> fails E,
-) -> Position? fails E {
+) -> Position? fails Error | E {
   claim if succeeds and result is some(next) {
     identical(next.trial.curve.mesh, from.trial.curve.mesh)
   }
@@ -117,7 +117,7 @@ fn Position.moved<E>(
   fraction: F64,
   equations: fn(F64, [F64], [F64]) -> List<F64> fails E,
   conditions: fn([F64], [F64], [F64]) -> List<F64> fails E,
-) -> Trial fails E {
+) -> Trial fails Error | E {
   var values = copy @trial.curve.values, constants = copy @trial.constants
   for i, amount in @step[..values.size] { values[i] -= fraction * amount }
   for i, amount in @step[values.size..] { constants[i] -= fraction * amount }

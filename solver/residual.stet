@@ -1,6 +1,8 @@
 // Measures how well each piece satisfies the differential equations between its collocation points.
 
+import ./calls { counted_equations }
 import ./collocation { Trial }
+import ./errors { Error }
 
 // The error in a cubic's slope is close to a multiple of t (t - 1/2) (t - 1), which peaks at these
 // two places, 1/2 ± 1/√12.
@@ -13,7 +15,7 @@ pub fn measure<E>(
   trial: Trial,
   scales: [F64],
   equations: fn(F64, [F64], [F64]) -> List<F64> fails E,
-) -> List<F64> fails E {
+) -> List<F64> fails Error | E {
   claim if succeeds { result.size == trial.curve.mesh.points.size - 1 }
 
   List.filled_by(trial.curve.mesh.piece_count(), piece => of_piece(trial, piece, scales, equations))
@@ -24,11 +26,11 @@ fn of_piece<E>(
   piece: Size,
   scales: [F64],
   equations: fn(F64, [F64], [F64]) -> List<F64> fails E,
-) -> F64 fails E {
+) -> F64 fails Error | E {
   curve = trial.curve
   [early, late] = peaks
-  at_early = equations(curve.mesh.x_at(piece, early), curve.in_piece(piece, early), trial.constants)
-  at_late = equations(curve.mesh.x_at(piece, late), curve.in_piece(piece, late), trial.constants)
+  at_early = wanted_slopes(trial, piece, early, equations)
+  at_late = wanted_slopes(trial, piece, late, equations)
 
   var residual = 0.0
   for i in 0..curve.dimension {
@@ -45,4 +47,15 @@ fn of_piece<E>(
   }
 
   residual
+}
+
+// Returns what the equations ask for at a place on the trial's curve.
+fn wanted_slopes<E>(
+  trial: Trial,
+  piece: Size,
+  t: F64,
+  equations: fn(F64, [F64], [F64]) -> List<F64> fails E,
+) -> List<F64> fails Error | E {
+  x = trial.curve.mesh.x_at(piece, t)
+  counted_equations(x, trial.curve.in_piece(piece, t), trial.constants, equations)
 }
