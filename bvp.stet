@@ -172,6 +172,7 @@ fn solve_and_refine<E>(
   loop {
     invariant current.spans(first[0], first[first.size - 1], first)
     invariant current.points.size <= options.max_points
+    invariant if coarser is some(solved) { solved.curve.mesh.has_ends_of(current) }
 
     // Each round adds a point, so the mesh limit ends the search.
     decreases options.max_points - current.points.size
@@ -207,6 +208,7 @@ fn starting_trial<E>(
   conditions: fn([F64], [F64], [F64]) -> List<F64> fails E,
   guess: fn(F64) -> List<F64> fails E,
 ) -> Trial fails Error | E {
+  proved require if coarser is some(solved) { solved.curve.mesh.has_ends_of(finer) }
   claim if succeeds { identical(result.curve.mesh, finer) }
 
   if coarser is some(solved) {

@@ -4,6 +4,8 @@
 // fourth-order Lobatto IIIA method. The ends hold by construction, since that's where the cubic
 // gets its slopes. That leaves each piece's defect, and the conditions, to be driven to zero.
 
+must only panic explicitly
+
 import ./calls { counted_conditions, counted_equations }
 import ./cubic { Cubic, Slopes }
 import ./curve { Curve }
@@ -12,6 +14,7 @@ import ./mesh { Mesh }
 
 // A candidate for the solution. `mismatches` is what the conditions return for it.
 pub data Trial { curve: Curve, constants: List<F64>, mismatches: List<F64> }
+  where mismatches.size == curve.dimension + constants.size
 
 // Builds the trial that has these values at the mesh points.
 pub fn evaluate<E>(
@@ -21,12 +24,19 @@ pub fn evaluate<E>(
   equations: fn(F64, [F64], [F64]) -> List<F64> fails E,
   conditions: fn([F64], [F64], [F64]) -> List<F64> fails E,
 ) -> Trial fails Error | E {
-  claim if succeeds { identical(result.curve.mesh, mesh) }
+  require values.size >= mesh.points.size, values.size % mesh.points.size == 0
+  claim if succeeds {
+    identical(result.curve.mesh, mesh)
+      and identical(result.curve.values, old values)
+      and identical(result.constants, old constants)
+  }
 
   n = values.size / mesh.points.size
   var slopes = List<Slopes>(), middle = List.filled(n, 0.0)
   var at_start = counted_equations(mesh.points[0], values[..n], constants, equations)
   for piece in 0..mesh.piece_count() {
+    invariant slopes.size == piece * n and at_start.size == n and middle.size == n
+
     start = values.chunk(piece, n)
     end = values.chunk(piece + 1, n)
     if mesh.is_seam(piece) {
@@ -43,6 +53,8 @@ pub fn evaluate<E>(
 
     at_middle = counted_equations(mesh.x_at(piece, 0.5), middle, constants, equations)
     for i in 0..n {
+      invariant slopes.size == piece * n + i
+
       slopes.push(Slopes { start: at_start[i], middle: at_middle[i], end: at_end[i] })
     }
 
@@ -56,8 +68,12 @@ pub fn evaluate<E>(
 // Returns the numbers that are all zero at a solution: each piece's defects, and then the
 // mismatches.
 pub fn Trial.imbalances(self) -> List<F64> {
+  claim result.size == @curve.values.size + @constants.size
+
   var imbalances = List<F64>()
   for piece in 0..@curve.mesh.piece_count() {
+    invariant imbalances.size == piece * @curve.dimension
+
     for i in 0..@curve.dimension { imbalances.push(@curve.cubic(piece, i).defect()) }
   }
 

@@ -77,6 +77,12 @@ pub spec fn Mesh.spans(self, from: F64, to: F64, required: [F64]) -> Bool {
   @points[0] == from and @points[@points.size - 1] == to and every x in required { @points.has(x) }
 }
 
+pub spec fn Mesh.covers(self, x: F64) -> Bool { @points[0] <= x <= @points[@points.size - 1] }
+
+pub spec fn Mesh.has_ends_of(self, other: Mesh) -> Bool {
+  @points[0] == other.points[0] and @points[@points.size - 1] == other.points[other.points.size - 1]
+}
+
 pub fn Mesh.piece_count(self) -> Size { @points.size - 1 }
 
 pub fn Mesh.length(self) -> F64 { @points[@points.size - 1] - @points[0] }
@@ -121,7 +127,7 @@ pub fn Mesh.sample_x(self, piece: Size, t: F64) -> F64 {
 // Returns the piece that x is in and how far along it x is, from 0 to 1. A point that two pieces
 // share belongs to the later one.
 pub fn Mesh.locate(self, x: F64) -> (Size, F64)? {
-  claim (result is not none) == (@points[0] <= x <= @points[@points.size - 1])
+  claim (result is not none) == @covers(x)
   claim if result is some((piece, _)) {
     piece < @piece_count() and @points[piece] <= x <= @points[piece + 1]
   }

@@ -1,5 +1,7 @@
 // Measures how well each piece satisfies the differential equations between its collocation points.
 
+must only panic explicitly
+
 import ./calls { counted_equations }
 import ./collocation { Trial }
 import ./errors { Error }
@@ -16,6 +18,7 @@ pub fn measure<E>(
   scales: [F64],
   equations: fn(F64, [F64], [F64]) -> List<F64> fails E,
 ) -> List<F64> fails Error | E {
+  require scales.size >= trial.curve.dimension
   claim if succeeds { result.size == trial.curve.mesh.points.size - 1 }
 
   List.filled_by(trial.curve.mesh.piece_count(), piece => of_piece(trial, piece, scales, equations))
@@ -27,6 +30,8 @@ fn of_piece<E>(
   scales: [F64],
   equations: fn(F64, [F64], [F64]) -> List<F64> fails E,
 ) -> F64 fails Error | E {
+  require piece < trial.curve.mesh.piece_count(), scales.size >= trial.curve.dimension
+
   curve = trial.curve
   [early, late] = peaks
   at_early = wanted_slopes(trial, piece, early, equations)
@@ -56,6 +61,9 @@ fn wanted_slopes<E>(
   t: F64,
   equations: fn(F64, [F64], [F64]) -> List<F64> fails E,
 ) -> List<F64> fails Error | E {
+  require piece < trial.curve.mesh.piece_count()
+  claim if succeeds { result.size == trial.curve.dimension }
+
   x = trial.curve.mesh.x_at(piece, t)
   counted_equations(x, trial.curve.in_piece(piece, t), trial.constants, equations)
 }
