@@ -3,6 +3,7 @@
 
 pub module
 
+must only panic explicitly
 must terminate
 
 import ./solver/calls { checked_guess, counted_conditions, counted_equations }
@@ -132,6 +133,8 @@ fn Options.check(self) fails Error {
 }
 
 fn Options.scales_for(self, unknowns: Size) -> List<F64> fails Error {
+  claim if succeeds { result.size == unknowns }
+
   if @scales.is_empty() { return List.filled(unknowns, 1.0) }
   if @scales.size != unknowns or not @scales.all(is_positive) { fail :bad_scales }
   @scales
@@ -149,6 +152,7 @@ fn solve_and_refine<E>(
   conditions: fn([F64], [F64], [F64]) -> List<F64> fails E,
   guess: fn(F64) -> List<F64> fails E,
 ) -> Solution fails Error | E {
+  require dimension >= 1, scales.size == dimension + constants.size
   proved require first_mesh.points.size <= options.max_points
 
   spec first = first_mesh.points
@@ -173,6 +177,7 @@ fn solve_and_refine<E>(
     invariant current.spans(first[0], first[first.size - 1], first)
     invariant current.points.size <= options.max_points
     invariant if coarser is some(solved) { solved.curve.mesh.has_ends_of(current) }
+    invariant if coarser is some(solved) { solved.has_counts(dimension, constants.size) }
 
     // Each round adds a point, so the mesh limit ends the search.
     decreases options.max_points - current.points.size
@@ -209,6 +214,9 @@ fn starting_trial<E>(
   guess: fn(F64) -> List<F64> fails E,
 ) -> Trial fails Error | E {
   proved require if coarser is some(solved) { solved.curve.mesh.has_ends_of(finer) }
+  require dimension >= 1
+  require if coarser is some(solved) { solved.has_counts(dimension, constants.size) }
+  claim if succeeds { result.has_counts(dimension, constants.size) }
   claim if succeeds { identical(result.curve.mesh, finer) }
 
   if coarser is some(solved) {
@@ -219,7 +227,13 @@ fn starting_trial<E>(
     if trial.is_finite() { return trial }
   }
 
-  values = finer.points.flat_map(x => checked_guess(x, dimension, guess))
+  var values = List<F64>()
+  for done, x in finer.points {
+    invariant values.size == done * dimension
+
+    values.append(checked_guess(x, dimension, guess))
+  }
+
   collocation.evaluate(finer, values, copy constants, equations, conditions)
 }
 

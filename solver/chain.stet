@@ -27,7 +27,7 @@ pub type Chain {
     link.has_shape(2 * @dimension, 2 * @dimension + @magnitudes.size, @dimension)
   }
 
-pub spec fn Chain.row_count(self) -> Int { @row_sizes.size }
+pub fn Chain.row_count(self) -> Size { @row_sizes.size }
 
 // A chain that has been found singular is left with rows that belong to no link.
 pub spec fn Chain.is_intact(self) -> Bool { @row_sizes.size == @links.size * @dimension }
@@ -37,11 +37,13 @@ pub type Factors { chain: Chain, ends: Reduced }
   claim @chain.row_sizes.size == @chain.links.size * @chain.dimension + @chain.magnitudes.size
   claim @ends.is_square(@chain.dimension + @chain.magnitudes.size)
 
-pub spec fn Factors.row_count(self) -> Int { @chain.row_count() }
+pub fn Factors.row_count(self) -> Size { @chain.row_count() }
 
 pub fn Chain.new(dimension: Size, take magnitudes: List<F64>) -> Chain {
   require 1 <= dimension <= magnitudes.size
-  claim result.is_intact() and result.row_count() == 0
+  claim result.dimension == dimension and result.magnitudes.size == (old magnitudes).size
+  claim result.row_count() == 0
+  claim result.is_intact()
 
   Chain { dimension, magnitudes, row_sizes: [], links: [] }
 }
@@ -126,7 +128,7 @@ fn Chain.scaled_cell(self, rows: Matrix, row: Size, column: Size) -> F64 {
 
 // Returns the unknowns. `side` has a number for each row, in the order that they were added.
 pub fn Factors.solve(self, side: [F64]) -> List<F64> {
-  require side.size == @chain.row_sizes.size
+  require side.size == @row_count()
   claim result.size == side.size
 
   n = @chain.dimension

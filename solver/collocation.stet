@@ -4,8 +4,6 @@
 // fourth-order Lobatto IIIA method. The ends hold by construction, since that's where the cubic
 // gets its slopes. That leaves each piece's defect, and the conditions, to be driven to zero.
 
-must only panic explicitly
-
 import ./calls { counted_conditions, counted_equations }
 import ./cubic { Cubic, Slopes }
 import ./curve { Curve }
@@ -15,6 +13,20 @@ import ./mesh { Mesh }
 // A candidate for the solution. `mismatches` is what the conditions return for it.
 pub data Trial { curve: Curve, constants: List<F64>, mismatches: List<F64> }
   where mismatches.size == curve.dimension + constants.size
+
+// How many values and constants there are, which is how many scales they need.
+pub fn Trial.unknown_count(self) -> Size { @mismatches.size }
+
+pub fn Trial.has_counts(self, dimension: Size, constant_count: Size) -> Bool {
+  @curve.dimension == dimension and @constants.size == constant_count
+}
+
+// This isn't a spec function, since an importer's build has to prove guards from it.
+pub fn Trial.has_sizes_of(self, other: Trial) -> Bool {
+  @curve.dimension == other.curve.dimension
+    and @constants.size == other.constants.size
+    and @curve.values.size == other.curve.values.size
+}
 
 // Builds the trial that has these values at the mesh points.
 pub fn evaluate<E>(

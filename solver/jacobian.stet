@@ -18,11 +18,21 @@ pub fn factor<E>(
   equations: fn(F64, [F64], [F64]) -> List<F64> fails E,
   conditions: fn([F64], [F64], [F64]) -> List<F64> fails E,
 ) -> Factors? fails Error | E {
+  require scales.size == trial.unknown_count(), magnitudes.size == trial.unknown_count()
+  claim if succeeds and result is some(factors) {
+    factors.row_count() == trial.curve.values.size + trial.constants.size
+  }
+
   curve = trial.curve
   n = curve.dimension
   var chain = Chain.new(n, copy magnitudes)
   var at_start = slope_derivatives(trial, 0, :start, scales, equations)
   for piece in 0..curve.mesh.piece_count() {
+    invariant chain.dimension == n and chain.magnitudes.size == scales.size
+    invariant chain.row_count() == piece * n
+    invariant chain.is_intact()
+    invariant at_start.rows == n and at_start.columns == scales.size
+
     if curve.mesh.is_seam(piece) {
       at_start = slope_derivatives(trial, piece, :start, scales, equations)
     }
@@ -43,6 +53,11 @@ fn mismatch_derivatives<E>(
   scales: [F64],
   conditions: fn([F64], [F64], [F64]) -> List<F64> fails E,
 ) -> Matrix fails Error | E {
+  require scales.size == trial.unknown_count()
+  claim if succeeds {
+    result.rows == scales.size and result.columns == trial.curve.dimension + scales.size
+  }
+
   curve = trial.curve
   n = curve.dimension
   inputs = copy curve.at_point(0) + curve.at_point(curve.mesh.piece_count()) + trial.constants
@@ -85,6 +100,11 @@ fn slope_derivatives<E>(
   scales: [F64],
   equations: fn(F64, [F64], [F64]) -> List<F64> fails E,
 ) -> Matrix fails Error | E {
+  require piece < trial.curve.mesh.piece_count(), scales.size == trial.unknown_count()
+  claim if succeeds {
+    result.rows == trial.curve.dimension and result.columns == scales.size
+  }
+
   n = trial.curve.dimension
   x = trial.curve.mesh.sample_x(piece, station.t)
   inputs = trial.curve.in_piece(piece, station.t) + trial.constants
@@ -104,12 +124,14 @@ fn slope_derivatives<E>(
 
 // Returns the derivatives of `function`, which gives `outputs` for `inputs`, with a column for each
 // input. Returns none if they aren't finite.
-fn differentiate<E>(
+inline fn differentiate<E>(
   take inputs: List<F64>,
   outputs: [F64],
   scales: [F64],
   function: fn([F64]) -> List<F64> fails E,
 ) -> Matrix? fails E {
+  require inputs.size == scales.size
+
   var moved = take inputs, derivatives = Matrix.zeros(outputs.size, scales.size)
   for j, scale in scales {
     input = moved[j]
@@ -138,6 +160,11 @@ fn differentiate<E>(
 //   defect = end - start - width/6 (f(start) + 4 f(middle) + f(end))
 //   middle = (start + end)/2 + width/8 (f(start) - f(end))
 fn defect_derivatives(width: F64, at_start: Matrix, at_middle: Matrix, at_end: Matrix) -> Matrix {
+  require at_start.rows <= at_start.columns
+  require at_middle.rows == at_start.rows, at_middle.columns == at_start.columns
+  require at_end.rows == at_start.rows, at_end.columns == at_start.columns
+  claim result.rows == at_start.rows and result.columns == at_start.rows + at_start.columns
+
   n = at_start.rows
   var rows = Matrix.zeros(n, n + at_start.columns)
   for j in 0..at_start.columns {

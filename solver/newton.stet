@@ -28,6 +28,7 @@ pub data Attempt { trial: Trial, has_converged: Bool }
 
 // A trial, and the amounts that Newton's method would subtract from its values and constants.
 data Position { trial: Trial, step: List<F64>, step_length: F64 }
+  where step.size == trial.curve.values.size + trial.constants.size
 
 pub fn solve<E>(
   take start: Trial,
@@ -36,12 +37,19 @@ pub fn solve<E>(
   equations: fn(F64, [F64], [F64]) -> List<F64> fails E,
   conditions: fn([F64], [F64], [F64]) -> List<F64> fails E,
 ) -> Attempt fails Error | E {
+  require scales.size == start.unknown_count()
+  claim if succeeds { result.trial.unknown_count() == scales.size }
+  claim if succeeds { result.trial.has_sizes_of(old start) }
   claim if succeeds { identical(result.trial.curve.mesh, (old start).curve.mesh) }
 
   start.check_finite()
 
+  spec first = start
   var trial = take start
   for iteration in 0..max_iterations {
+    invariant trial.unknown_count() == scales.size
+    invariant trial.has_sizes_of(first) and identical(trial.curve.mesh, first.curve.mesh)
+
     magnitudes = magnitudes_of(trial, scales)
     factors = jacobian.factor(trial, scales, magnitudes, equations, conditions) else {
       // Later on, this would only show that the iteration had wandered off.
@@ -80,6 +88,8 @@ fn damped_step<E>(
   equations: fn(F64, [F64], [F64]) -> List<F64> fails E,
   conditions: fn([F64], [F64], [F64]) -> List<F64> fails E,
 ) -> Position? fails Error | E {
+  require magnitudes.size == from.trial.unknown_count(), factors.row_count() == from.step.size
+  claim if succeeds and result is some(next) { next.trial.has_sizes_of(from.trial) }
   claim if succeeds and result is some(next) {
     identical(next.trial.curve.mesh, from.trial.curve.mesh)
   }
@@ -100,6 +110,11 @@ fn damped_step<E>(
 }
 
 fn position(take trial: Trial, factors: Factors, magnitudes: [F64]) -> Position {
+  require magnitudes.size == trial.unknown_count()
+  require factors.row_count() == trial.curve.values.size + trial.constants.size
+  claim result.trial.unknown_count() == magnitudes.size and result.step.size == factors.row_count()
+  claim identical(result.trial, old trial)
+
   step = factors.solve(trial.imbalances())
   n = trial.curve.dimension
   value_count = trial.curve.values.size
@@ -118,6 +133,9 @@ fn Position.moved<E>(
   equations: fn(F64, [F64], [F64]) -> List<F64> fails E,
   conditions: fn([F64], [F64], [F64]) -> List<F64> fails E,
 ) -> Trial fails Error | E {
+  claim if succeeds { result.has_sizes_of(@trial) }
+  claim if succeeds { identical(result.curve.mesh, @trial.curve.mesh) }
+
   var values = copy @trial.curve.values, constants = copy @trial.constants
   for i, amount in @step[..values.size] { values[i] -= fraction * amount }
   for i, amount in @step[values.size..] { constants[i] -= fraction * amount }
@@ -126,6 +144,9 @@ fn Position.moved<E>(
 
 // Returns how large each value gets anywhere, and then each constant, but no less than its scale.
 fn magnitudes_of(trial: Trial, scales: [F64]) -> List<F64> {
+  require scales.size == trial.unknown_count()
+  claim result.size == scales.size
+
   n = trial.curve.dimension
   var magnitudes = copy scales
   for i, value in trial.curve.values { magnitudes[i % n] = max(magnitudes[i % n], value.abs()) }

@@ -1,7 +1,5 @@
 // Measures how well each piece satisfies the differential equations between its collocation points.
 
-must only panic explicitly
-
 import ./calls { counted_equations }
 import ./collocation { Trial }
 import ./errors { Error }
