@@ -1,0 +1,39 @@
+#!/bin/sh
+# Adds the package to a new program, as a user would, and expects no warning. An importer's build
+# proves the guards again with less to go on, so it can refuse code that `stet prove` passes here.
+set -eu
+
+package=$PWD
+scratch=$(mktemp -d)
+trap 'rm -rf "$scratch"' EXIT
+cd "$scratch"
+stet new user tool empty > /dev/null 2>&1
+cd user
+
+if ! stet add "$package" you/bvp > ../added 2>&1 || grep -Eqi 'panic|unproved|terminate' ../added
+then
+  cat ../added
+  exit 1
+fi
+
+# The equations can fail in a way of their own, which makes a new instance of the generic code.
+cat > src/main.stet <<'END'
+import you/bvp
+
+data TooHot {}
+
+fn main() {
+  growth = bvp.solve(
+    from: 0.0,
+    to: 1.0,
+    equations: (_x, y, _k) => if y[0] > 9.0 { fail TooHot {} } else { [y[0]] },
+    conditions: (left, _right, _k) => [left[0] - 1.0],
+    guess: _x => [1.0],
+  )
+
+  Console.print(growth.at(1.0)[0].to_fixed(4))
+}
+END
+
+stet prove
+test "$(stet run src/main.stet)" = 2.7183
