@@ -103,6 +103,13 @@ pub fn solve<E>(
       and every residual in result.residuals { residual <= options.tolerance }
   }
 
+  // The curve that's returned meets the conditions.
+  claim if succeeds {
+    mismatches = conditions(result.at(from), result.at(to), result.constants)
+    mismatches.size == guess(from).size + constants.size
+      and every mismatch in mismatches { mismatch.abs() <= options.condition_tolerance }
+  }
+
   // Solving only starts once the conditions have been counted.
   claim before solve_and_refine { counted_conditions(constants: constants) returned _ }
   claim before counted_equations { counted_conditions(constants: constants) returned _ }
@@ -124,7 +131,14 @@ pub fn solve<E>(
   )
 
   scales = options.scales_for(n + constants.size)
-  solve_and_refine(first_mesh, n, constants, scales, options, equations, conditions, guess)
+  solution =
+    solve_and_refine(first_mesh, n, constants, scales, options, equations, conditions, guess)
+
+  // The conditions are asked again, about the very numbers that the user will read at the ends.
+  (left, right) = (solution.curve.inside(from), solution.curve.inside(to))
+  mismatches = counted_conditions(left, right, solution.constants, conditions)
+  check_mismatches(mismatches, options.condition_tolerance)
+  solution
 }
 
 fn Options.check(self) fails Error {
@@ -167,6 +181,10 @@ fn solve_and_refine<E>(
       and every residual in result.residuals { residual <= options.tolerance }
   }
 
+  claim if succeeds {
+    result.curve.dimension == dimension and result.constants.size == constants.size
+  }
+
   // Pieces are chosen for halving by their latest residuals and the user's tolerance.
   claim before Mesh.refined(_, residuals, tolerance, _) {
     last residual.measure returned residuals and identical(tolerance, options.tolerance)
@@ -188,7 +206,6 @@ fn solve_and_refine<E>(
     residuals = residual.measure(trial, scales, equations)
     fits = not residuals.any(residual => is_over(residual, options.tolerance))
     if has_converged and fits {
-      check_mismatches(trial.mismatches, options.condition_tolerance)
       return Solution { curve: trial.curve, constants: trial.constants, residuals }
     }
 
@@ -238,6 +255,8 @@ fn starting_trial<E>(
 }
 
 fn check_mismatches(mismatches: [F64], tolerance: F64) fails Error {
+  claim succeeds == every mismatch in mismatches { mismatch.abs() <= tolerance }
+
   if mismatches.find_where(mismatch => not mismatch.abs() <= tolerance) is some(index) {
     fail :condition_not_met(index)
   }

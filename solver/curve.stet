@@ -46,6 +46,15 @@ pub fn Curve.at(self, x: F64) -> List<F64>? {
   @in_piece(piece, t)
 }
 
+// Returns the values at an x that's known to be in the mesh.
+pub fn Curve.inside(self, x: F64) -> List<F64> {
+  proved require @mesh.covers(x)
+  claim result.size == @dimension
+  claim identical(@at(x), some(result))
+
+  @at(x) else never
+}
+
 // Returns none if x is outside the mesh.
 pub fn Curve.slope_at(self, x: F64) -> List<F64>? {
   claim (result is not none) == @mesh.covers(x)
@@ -64,7 +73,7 @@ pub fn Curve.sampled(self, other: Mesh) -> List<F64> {
   for done, x in other.points {
     invariant values.size == done * @dimension
 
-    values.append(@at(x) else never)
+    values.append(@inside(x))
   }
 
   values
