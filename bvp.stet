@@ -6,7 +6,9 @@ pub module
 must only panic explicitly
 must terminate
 
-import ./solver/calls { checked_guess, counted_conditions, counted_equations }
+import ./solver/calls {
+  all_finite, broke_down_at, checked_guess, counted_conditions, counted_equations,
+}
 import ./solver/collocation { Trial }
 import ./solver/curve { Curve }
 import ./solver/errors
@@ -110,6 +112,10 @@ pub fn solve<E>(
       and every mismatch in mismatches { mismatch.abs() <= options.condition_tolerance }
   }
 
+  // The x that's named is one where the equations broke down, unless the solver's own numbers
+  // overflowed.
+  claim if fails :equations_not_finite(x) { broke_down_at(x) or errors.overflow_at(x) called }
+
   // Solving only starts once the conditions have been counted.
   claim before solve_and_refine { counted_conditions(constants: constants) returned _ }
   claim before counted_equations { counted_conditions(constants: constants) returned _ }
@@ -120,7 +126,7 @@ pub fn solve<E>(
   options.check()
   first_mesh = Mesh.new(from, to, options.required_points, options.starting_pieces)
   if first_mesh.points.size > options.max_points { fail Error.too_many_starting_points }
-  if not constants.all(constant => constant.is_finite()) { fail Error.bad_constants }
+  if not all_finite(constants) { fail Error.bad_constants }
 
   n = guess(from).size
   _ = counted_conditions(
@@ -185,6 +191,8 @@ fn solve_and_refine<E>(
     result.curve.dimension == dimension and result.constants.size == constants.size
   }
 
+  claim if fails :equations_not_finite(x) { broke_down_at(x) or errors.overflow_at(x) called }
+
   // Pieces are chosen for halving by their latest residuals and the user's tolerance.
   claim before Mesh.refined(_, residuals, tolerance, _) {
     last residual.measure returned residuals and identical(tolerance, options.tolerance)
@@ -235,6 +243,8 @@ fn starting_trial<E>(
   require if coarser is some(solved) { solved.has_counts(dimension, constants.size) }
   claim if succeeds { result.has_counts(dimension, constants.size) }
   claim if succeeds { identical(result.curve.mesh, finer) }
+  claim if succeeds and result.breakdown is some(x) { broke_down_at(x) }
+  claim never fails :equations_not_finite(_)
 
   if coarser is some(solved) {
     values = solved.curve.sampled(finer)

@@ -4,14 +4,17 @@
 // fourth-order Lobatto IIIA method. The ends hold by construction, since that's where the cubic
 // gets its slopes. That leaves each piece's defect, and the conditions, to be driven to zero.
 
-import ./calls { counted_conditions, counted_equations }
+import ./calls {
+  all_finite, broke_down_at, counted_conditions, never_broke_down, watched_equations,
+}
 import ./cubic { Cubic, Slopes }
 import ./curve { Curve }
-import ./errors { Error }
+import ./errors { Error, overflow_at }
 import ./mesh { Mesh }
 
-// A candidate for the solution. `mismatches` is what the conditions return for it.
-pub data Trial { curve: Curve, constants: List<F64>, mismatches: List<F64> }
+// A candidate for the solution. `mismatches` is what the conditions return for it, and `breakdown`
+// is the first x at which the equations broke down for it.
+pub data Trial { curve: Curve, constants: List<F64>, mismatches: List<F64>, breakdown: F64? }
   where mismatches.size == curve.dimension + constants.size
 
 // How many values and constants there are, which is how many scales they need.
@@ -43,19 +46,27 @@ pub fn evaluate<E>(
       and identical(result.constants, old constants)
   }
 
+  claim if succeeds and result.breakdown is some(x) { broke_down_at(x) }
+  claim if succeeds and result.breakdown is none { never_broke_down() }
+  claim never fails :equations_not_finite(_)
+
   n = values.size / mesh.points.size
-  var slopes = List<Slopes>(), middle = List.filled(n, 0.0)
-  var at_start = counted_equations(mesh.points[0], values[..n], constants, equations)
+  var slopes = List<Slopes>(), middle = List.filled(n, 0.0), breakdown: F64? = none
+  var at_start =
+    watched_equations(mesh.points[0], values[..n], constants, equations, edit breakdown)
   for piece in 0..mesh.piece_count() {
     invariant slopes.size == piece * n and at_start.size == n and middle.size == n
+    invariant if breakdown is some(x) { broke_down_at(x) }
+    invariant if breakdown is none { never_broke_down() }
 
     start = values.chunk(piece, n)
     end = values.chunk(piece + 1, n)
     if mesh.is_seam(piece) {
-      at_start = counted_equations(mesh.sample_x(piece, 0.0), start, constants, equations)
+      at_start =
+        watched_equations(mesh.sample_x(piece, 0.0), start, constants, equations, edit breakdown)
     }
 
-    at_end = counted_equations(mesh.sample_x(piece, 1.0), end, constants, equations)
+    at_end = watched_equations(mesh.sample_x(piece, 1.0), end, constants, equations, edit breakdown)
     for i in 0..n {
       // The middle slope has no effect on the cubic's values.
       ends = Slopes { start: at_start[i], middle: 0.0, end: at_end[i] }
@@ -63,7 +74,8 @@ pub fn evaluate<E>(
         Cubic { width: mesh.width(piece), start: start[i], end: end[i], slopes: ends }.value(0.5)
     }
 
-    at_middle = counted_equations(mesh.x_at(piece, 0.5), middle, constants, equations)
+    at_middle =
+      watched_equations(mesh.x_at(piece, 0.5), middle, constants, equations, edit breakdown)
     for i in 0..n {
       invariant slopes.size == piece * n + i
 
@@ -74,7 +86,7 @@ pub fn evaluate<E>(
   }
 
   mismatches = counted_conditions(values[..n], values[values.size - n..], constants, conditions)
-  Trial { curve: Curve { mesh, dimension: n, values, slopes }, constants, mismatches }
+  Trial { curve: Curve { mesh, dimension: n, values, slopes }, constants, mismatches, breakdown }
 }
 
 // Returns the numbers that are all zero at a solution: each piece's defects, and then the
@@ -92,27 +104,20 @@ pub fn Trial.imbalances(self) -> List<F64> {
   imbalances + @mismatches
 }
 
-pub fn Trial.is_finite(self) -> Bool { @imbalances().all(imbalance => imbalance.is_finite()) }
+pub fn Trial.is_finite(self) -> Bool { all_finite(@imbalances()) }
 
 // Fails if the equations or the conditions gave an infinity or a NaN. If there's an x at which the
 // equations gave one for finite values, it names that x.
 pub fn Trial.check_finite(self) fails Error {
-  var spoiled_x: F64? = none
-  for i, slopes in @curve.slopes {
-    piece = i / @curve.dimension
-    for (t, slope) in [(0.0, slopes.start), (1.0, slopes.end), (0.5, slopes.middle)] {
-      if slope.is_finite() { continue }
+  claim if @breakdown is some(x) { fails :equations_not_finite(named) and identical(named, x) }
 
-      // The middle values are worked out from the slopes at the ends, so any equation's infinite or
-      // huge slope there can spoil them before the equations see them.
-      is_spoiled = t == 0.5 and not @curve.in_piece(piece, t).all(value => value.is_finite())
-      x = @curve.mesh.sample_x(piece, t)
-      if not is_spoiled { fail :equations_not_finite(x) }
-      if spoiled_x is none { spoiled_x = x }
-    }
+  if @breakdown is some(x) { fail :equations_not_finite(x) }
+
+  // The equations broke down nowhere, but were so steep at a piece's ends that its middle values
+  // overflowed before the equations saw them.
+  if @curve.slopes.find_where(slopes => not slopes.is_finite()) is some(i) {
+    fail overflow_at(@curve.mesh.x_at(i / @curve.dimension, 0.5))
   }
 
-  // The equations broke down nowhere, but were steep enough to overflow this piece's values.
-  if spoiled_x is some(x) { fail :equations_not_finite(x) }
-  if not @mismatches.all(mismatch => mismatch.is_finite()) { fail :conditions_not_finite }
+  if not all_finite(@mismatches) { fail :conditions_not_finite }
 }

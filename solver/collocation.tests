@@ -33,3 +33,15 @@ test "an equation that blows up is reported with its x" {
   expect trial.check_finite() fails Error.equations_not_finite(_)
   trial.check_finite() catch e { expect e == :equations_not_finite(pole) }
 }
+
+test "of two breakdowns in a piece, the same one is named in either order of the values" {
+  (first, second) = each((0.0, 1.0), (1.0, 0.0))
+  trial = evaluate(
+    Mesh.new(0.0, 1.0, [], 1),
+    [0.0, 0.0, 0.0, 0.0],
+    [],
+    (x, _, _) => [1.0 / (x - first), 1.0 / (x - second)],
+    (left, _, _) => copy left,
+  )
+  expect trial.breakdown == 0.0
+}

@@ -4,6 +4,10 @@
 // What the equations ask for at the three collocation points.
 pub data Slopes { start: F64, middle: F64, end: F64 }
 
+pub fn Slopes.is_finite(self) -> Bool {
+  @start.is_finite() and @middle.is_finite() and @end.is_finite()
+}
+
 // The cubic is fixed by its values and slopes at the two ends. It has the middle slope too once its
 // defect is zero.
 pub data Cubic { width: F64, start: F64, end: F64, slopes: Slopes }

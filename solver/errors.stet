@@ -23,6 +23,10 @@ pub type Error =
   | mesh_limit(Misfit)
   | too_narrow(Misfit)
 
+// The failure for an overflow in the solver's own arithmetic, where the equations didn't break
+// down. NOTES.md asks whether it should have a case of its own.
+pub fn overflow_at(x: F64) -> Error { :equations_not_finite(x) }
+
 Error is Shown {
   fn text(self) -> Text {
     match self {

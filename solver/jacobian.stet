@@ -3,10 +3,10 @@
 // Only the user's functions are differentiated numerically, one point at a time. The rest follows
 // by the chain rule.
 
-import ./calls { counted_conditions, counted_equations }
+import ./calls { all_finite, broke_down_at, counted_conditions, watched_equations }
 import ./chain { Chain, Factors }
 import ./collocation { Trial }
-import ./errors { Error }
+import ./errors { Error, overflow_at }
 import ./matrix { Matrix }
 
 // Returns the factored Jacobian, or none if it's singular. `scales` and `magnitudes` each have a
@@ -22,6 +22,8 @@ pub fn factor<E>(
   claim if succeeds and result is some(factors) {
     factors.row_count() == trial.curve.values.size + trial.constants.size
   }
+
+  claim if fails :equations_not_finite(x) { broke_down_at(x) or overflow_at(x) called }
 
   curve = trial.curve
   n = curve.dimension
@@ -57,6 +59,8 @@ fn mismatch_derivatives<E>(
   claim if succeeds {
     result.rows == scales.size and result.columns == trial.curve.dimension + scales.size
   }
+
+  claim never fails :equations_not_finite(_)
 
   curve = trial.curve
   n = curve.dimension
@@ -105,6 +109,16 @@ fn slope_derivatives<E>(
     result.rows == trial.curve.dimension and result.columns == scales.size
   }
 
+  claim if fails :equations_not_finite(x) { broke_down_at(x) or overflow_at(x) called }
+
+  // Even an overflow is named at the one x where the equations were called, so it can't draw
+  // attention from a breakdown here.
+  claim if fails :equations_not_finite(x) {
+    identical(x, trial.curve.mesh.sample_x(piece, station.t))
+  }
+
+  claim before watched_equations(x) { identical(x, trial.curve.mesh.sample_x(piece, station.t)) }
+
   n = trial.curve.dimension
   x = trial.curve.mesh.sample_x(piece, station.t)
   inputs = trial.curve.in_piece(piece, station.t) + trial.constants
@@ -114,12 +128,13 @@ fn slope_derivatives<E>(
     :end => slopes.end
   })
 
-  differentiate(
-    inputs,
-    outputs,
-    scales,
-    moved => counted_equations(x, moved[..n], moved[n..], equations),
-  ) else fail Error.equations_not_finite(x)
+  var breakdown: F64? = none
+  derivatives = differentiate(inputs, outputs, scales, moved => {
+    watched_equations(x, moved[..n], moved[n..], equations, edit breakdown)
+  })
+
+  derivatives
+    else fail if breakdown is some(at) { Error.equations_not_finite(at) } else { overflow_at(x) }
 }
 
 // Returns the derivatives of `function`, which gives `outputs` for `inputs`, with a column for each
@@ -140,7 +155,7 @@ inline fn differentiate<E>(
     var changed = function(moved)
 
     // The input may be at the edge of the function's domain, as 1 is for sqrt(1 - y).
-    if not changed.all(output => output.is_finite()) {
+    if not all_finite(changed) {
       moved[j] = input - step
       changed = function(moved)
     }

@@ -4,9 +4,10 @@
 // doesn't depend on how the user happened to scale an equation or a condition. This is Deuflhard's
 // natural monotonicity test.
 
+import ./calls { broke_down_at }
 import ./chain { Factors }
 import ./collocation { Trial }
-import ./errors { Error }
+import ./errors { Error, overflow_at }
 import ./jacobian
 
 // After a step this short, relative to the unknowns, another would change little but rounding.
@@ -41,6 +42,9 @@ pub fn solve<E>(
   claim if succeeds { result.trial.unknown_count() == scales.size }
   claim if succeeds { result.trial.has_sizes_of(old start) }
   claim if succeeds { identical(result.trial.curve.mesh, (old start).curve.mesh) }
+  claim if fails :equations_not_finite(x) {
+    identical((old start).breakdown, some(x)) or broke_down_at(x) or overflow_at(x) called
+  }
 
   start.check_finite()
 
@@ -94,6 +98,8 @@ fn damped_step<E>(
     identical(next.trial.curve.mesh, from.trial.curve.mesh)
   }
 
+  claim never fails :equations_not_finite(_)
+
   if not from.step_length.is_finite() { return none }
 
   for halvings in 0..=max_halvings {
@@ -135,6 +141,7 @@ fn Position.moved<E>(
 ) -> Trial fails Error | E {
   claim if succeeds { result.has_sizes_of(@trial) }
   claim if succeeds { identical(result.curve.mesh, @trial.curve.mesh) }
+  claim never fails :equations_not_finite(_)
 
   var values = copy @trial.curve.values, constants = copy @trial.constants
   for i, amount in @step[..values.size] { values[i] -= fraction * amount }

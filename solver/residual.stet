@@ -18,6 +18,7 @@ pub fn measure<E>(
 ) -> List<F64> fails Error | E {
   require scales.size >= trial.curve.dimension
   claim if succeeds { result.size == trial.curve.mesh.points.size - 1 }
+  claim never fails :equations_not_finite(_)
 
   List.filled_by(trial.curve.mesh.piece_count(), piece => of_piece(trial, piece, scales, equations))
 }
