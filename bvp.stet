@@ -55,6 +55,7 @@ pub type Solution {
   pub readonly constants: List<F64>,
   pub readonly residuals: List<F64>,
 }
+  claim @curve.is_finite() and all_finite(@constants)
 
 // A solution was asked about an x that's outside its interval.
 pub data Outside { x: F64 }
@@ -173,7 +174,7 @@ fn solve_and_refine<E>(
   guess: fn(F64) -> List<F64> fails E,
 ) -> Solution fails Error | E {
   require dimension >= 1, scales.size == dimension + constants.size
-  proved require first_mesh.points.size <= options.max_points
+  proved require first_mesh.points.size <= options.max_points and all_finite(constants)
 
   spec first = first_mesh.points
 
@@ -239,10 +240,15 @@ fn starting_trial<E>(
   guess: fn(F64) -> List<F64> fails E,
 ) -> Trial fails Error | E {
   proved require if coarser is some(solved) { solved.curve.mesh.has_ends_of(finer) }
+  proved require all_finite(constants)
   require dimension >= 1
   require if coarser is some(solved) { solved.has_counts(dimension, constants.size) }
   claim if succeeds { result.has_counts(dimension, constants.size) }
   claim if succeeds { identical(result.curve.mesh, finer) }
+  claim if succeeds {
+    all_finite(result.curve.values) and all_finite(result.constants)
+  }
+
   claim if succeeds and result.breakdown is some(x) { broke_down_at(x) }
   claim never fails :equations_not_finite(_)
 
@@ -257,6 +263,7 @@ fn starting_trial<E>(
   var values = List<F64>()
   for done, x in finer.points {
     invariant values.size == done * dimension
+    invariant all_finite(values)
 
     values.append(checked_guess(x, dimension, guess))
   }

@@ -360,3 +360,15 @@ test "a failure says what was wrong, and where" {
     == "the piece from 0.5 to 0.75 has a residual of 0.25, and refining would go over `max_points`"
   expect "{Outside { x: 2.5 }}" == "2.5 is outside the solution's interval"
 }
+
+// Each Newton step doubles the constant, and the condition is met only once it has overflowed.
+test "a constant that runs off to infinity isn't a solution" {
+  expect solve(
+    0.0,
+    1.0,
+    (_, _, _) => [0.0],
+    (left, _, constants) => [left[0], 1e300 / constants[0]],
+    _ => [0.0],
+    [1e300],
+  ) fails Error.no_convergence
+}

@@ -104,12 +104,18 @@ pub fn Trial.imbalances(self) -> List<F64> {
   imbalances + @mismatches
 }
 
-pub fn Trial.is_finite(self) -> Bool { all_finite(@imbalances()) }
+// The constants can overflow without that showing in any imbalance, as in `1.0 / constants[0]`.
+pub fn Trial.has_finite_numbers(self) -> Bool { @curve.is_finite() and all_finite(@constants) }
+
+pub fn Trial.is_finite(self) -> Bool { @has_finite_numbers() and all_finite(@imbalances()) }
 
 // Fails if the equations or the conditions gave an infinity or a NaN. If there's an x at which the
 // equations gave one for finite values, it names that x.
 pub fn Trial.check_finite(self) fails Error {
   claim if @breakdown is some(x) { fails :equations_not_finite(named) and identical(named, x) }
+  claim if succeeds {
+    every slopes in @curve.slopes { slopes.is_finite() }
+  }
 
   if @breakdown is some(x) { fail :equations_not_finite(x) }
 

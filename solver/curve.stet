@@ -2,6 +2,7 @@
 
 must not panic
 
+import ./calls { all_finite }
 import ./cubic { Cubic, Slopes }
 import ./mesh { Mesh }
 
@@ -11,6 +12,10 @@ pub data Curve { mesh: Mesh, dimension: Size, values: List<F64>, slopes: List<Sl
   where dimension >= 1
     and values.size == mesh.points.size * dimension
     and slopes.size == (mesh.points.size - 1) * dimension
+
+pub fn Curve.is_finite(self) -> Bool {
+  all_finite(@values) and @slopes.all(slopes => slopes.is_finite())
+}
 
 pub fn Curve.at_point(self, point: Size) -> [F64] {
   require point < @mesh.points.size

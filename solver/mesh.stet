@@ -18,6 +18,7 @@ pub spec fn is_increasing(points: [F64]) -> Bool {
 // required points, since laying one grid over the whole interval would leave slivers beside them.
 pub fn Mesh.new(from: F64, to: F64, required: [F64], pieces: Size) -> Mesh fails Error {
   claim if succeeds { result.spans(from, to, required) }
+  claim succeeds or fails :bad_interval or fails :bad_required_point(_)
 
   if not (from < to and (to - from).is_finite()) { fail :bad_interval }
   if required.first_where(x => not from <= x <= to) is some(x) { fail :bad_required_point(x) }

@@ -4,7 +4,7 @@
 // doesn't depend on how the user happened to scale an equation or a condition. This is Deuflhard's
 // natural monotonicity test.
 
-import ./calls { broke_down_at }
+import ./calls { all_finite, broke_down_at }
 import ./chain { Factors }
 import ./collocation { Trial }
 import ./errors { Error, overflow_at }
@@ -39,6 +39,8 @@ pub fn solve<E>(
   conditions: fn([F64], [F64], [F64]) -> List<F64> fails E,
 ) -> Attempt fails Error | E {
   require scales.size == start.unknown_count()
+  proved require all_finite(start.curve.values) and all_finite(start.constants)
+  claim if succeeds { result.trial.has_finite_numbers() }
   claim if succeeds { result.trial.unknown_count() == scales.size }
   claim if succeeds { result.trial.has_sizes_of(old start) }
   claim if succeeds { identical(result.trial.curve.mesh, (old start).curve.mesh) }
@@ -52,6 +54,7 @@ pub fn solve<E>(
   var trial = take start
   for iteration in 0..max_iterations {
     invariant trial.unknown_count() == scales.size
+    invariant trial.has_finite_numbers()
     invariant trial.has_sizes_of(first) and identical(trial.curve.mesh, first.curve.mesh)
 
     magnitudes = magnitudes_of(trial, scales)
@@ -94,6 +97,7 @@ fn damped_step<E>(
 ) -> Position? fails Error | E {
   require magnitudes.size == from.trial.unknown_count(), factors.row_count() == from.step.size
   claim if succeeds and result is some(next) { next.trial.has_sizes_of(from.trial) }
+  claim if succeeds and result is some(next) { next.trial.has_finite_numbers() }
   claim if succeeds and result is some(next) {
     identical(next.trial.curve.mesh, from.trial.curve.mesh)
   }
@@ -105,7 +109,7 @@ fn damped_step<E>(
   for halvings in 0..=max_halvings {
     fraction = F64.powi(0.5, halvings)
     next = position(from.moved(fraction, equations, conditions), factors, magnitudes)
-    if not next.step_length.is_finite() { continue }
+    if not (next.step_length.is_finite() and next.trial.has_finite_numbers()) { continue }
     if next.step_length <= (1.0 - fraction / 4.0) * from.step_length { return next }
     if halvings >= patient_halvings {
       return if from.step_length > noise_length { next } else { none }
