@@ -67,7 +67,14 @@ Outside is Shown {
 pub fn Solution.mesh(self) -> [F64] { @curve.mesh.points }
 
 // Returns the values at any x in the interval, ends included.
-pub fn Solution.at(self, x: F64) -> List<F64> fails Outside { @curve.at(x) else fail Outside { x } }
+pub fn Solution.at(self, x: F64) -> List<F64> fails Outside {
+  claim succeeds == @curve.mesh.covers(x)
+
+  // The curve is continuous: where two pieces meet, both have these values.
+  claim if succeeds { @curve.agrees_with_pieces(x, result) }
+
+  @curve.at(x) else fail Outside { x }
+}
 
 // Returns the derivatives of the values at any x in the interval, ends included. Where they jump,
 // it returns the ones just after the jump.

@@ -12,8 +12,41 @@ pub fn Slopes.is_finite(self) -> Bool {
 // defect is zero.
 pub data Cubic { width: F64, start: F64, end: F64, slopes: Slopes }
 
+pub spec fn Cubic.is_finite(self) -> Bool {
+  @width.is_finite() and @start.is_finite() and @end.is_finite() and @slopes.is_finite()
+}
+
+// Hermite's cubic. It's one formula for every t, so it has no jump but its rounding.
+pub spec fn Cubic.polynomial(self, t: F64) -> F64 {
+  opaque
+
+  rest = 1.0 - t
+  rest * rest * (1.0 + 2.0 * t) * @start
+    + t * t * (1.0 + 2.0 * rest) * @end
+    + @width * t * rest * (rest * @slopes.start - t * @slopes.end)
+}
+
 // Written with these weights, the value at each end is exactly the stored one, so pieces join.
+pub proof fn starts_exactly(cubic: Cubic, t: F64) {
+  require cubic.is_finite(), t == 0.0
+  claim cubic.polynomial(t) == cubic.start
+
+  unfold cubic.polynomial(t)
+  prove identical(1.0 - t, 1.0) and identical(1.0 + 2.0 * t, 1.0)
+  prove t * t * 3.0 * cubic.end == 0.0 and t * cubic.slopes.end == 0.0 and cubic.width * t == 0.0
+  prove (cubic.slopes.start - t * cubic.slopes.end).is_finite()
+}
+
+pub proof fn ends_exactly(cubic: Cubic) {
+  require cubic.is_finite()
+  claim cubic.polynomial(1.0) == cubic.end
+
+  unfold cubic.polynomial(1.0)
+}
+
 pub fn Cubic.value(self, t: F64) -> F64 {
+  claim identical(result, @polynomial(t))
+
   rest = 1.0 - t
   blend = rest * rest * (1.0 + 2.0 * t) * @start + t * t * (1.0 + 2.0 * rest) * @end
   blend + @width * t * rest * (rest * @slopes.start - t * @slopes.end)

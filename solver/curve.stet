@@ -3,8 +3,8 @@
 must not panic
 
 import ./calls { all_finite }
-import ./cubic { Cubic, Slopes }
-import ./mesh { Mesh }
+import ./cubic { Cubic, Slopes, ends_exactly, starts_exactly }
+import ./mesh { Mesh, fraction_is_exact_at_ends }
 
 // `values` has `dimension` numbers for each point, and `slopes` has as many for each piece. Two
 // neighboring pieces read the same value where they meet, so the curve can't have a gap.
@@ -38,16 +38,60 @@ pub fn Curve.cubic(self, piece: Size, component: Size) -> Cubic {
 pub fn Curve.in_piece(self, piece: Size, t: F64) -> List<F64> {
   require piece < @mesh.piece_count()
   claim result.size == @dimension
+  claim every i in 0..@dimension { identical(result[i], @cubic(piece, i).polynomial(t)) }
 
   List.filled_by(@dimension, component => @cubic(piece, component).value(t))
+}
+
+// Says that these are the values at x of every piece that has x in it or at either of its ends. A
+// curve whose values all satisfy this is continuous, since each piece is.
+pub spec fn Curve.agrees_with_pieces(self, x: F64, values: [F64]) -> Bool {
+  values.size == @dimension and every piece in 0..@mesh.piece_count() {
+    if @mesh.points[piece] <= x <= @mesh.points[piece + 1] {
+      every i in 0..@dimension {
+        expected = @cubic(piece, i).polynomial(@mesh.fraction(piece, x))
+        values[i] == expected or identical(values[i], expected)
+      }
+    }
+  }
+}
+
+proof fn pieces_join(curve: Curve, later: Size, i: Size, x: F64) {
+  require curve.is_finite(), 0 < later < curve.mesh.piece_count(), i < curve.dimension
+  require x == curve.mesh.points[later]
+  claim curve.cubic(later - 1, i).polynomial(curve.mesh.fraction(later - 1, x))
+    == curve.cubic(later, i).polynomial(curve.mesh.fraction(later, x))
+
+  fraction_is_exact_at_ends(curve.mesh, later - 1, x)
+  fraction_is_exact_at_ends(curve.mesh, later, x)
+  prove identical(curve.cubic(later - 1, i).end, curve.cubic(later, i).start)
+  prove identical(curve.mesh.fraction(later - 1, x), 1.0)
+  ends_exactly(curve.cubic(later - 1, i))
+  starts_exactly(curve.cubic(later, i), curve.mesh.fraction(later, x))
 }
 
 // Returns none if x is outside the mesh.
 pub fn Curve.at(self, x: F64) -> List<F64>? {
   claim (result is not none) == @mesh.covers(x)
   claim if result is some(values) { values.size == @dimension }
+  claim if @is_finite() and result is some(values) { @agrees_with_pieces(x, values) }
 
   (piece, t) = try @mesh.locate(x)
+  prove every other in 0..@mesh.piece_count() {
+    if @mesh.points[other] <= x <= @mesh.points[other + 1] {
+      other == piece or (other == piece - 1 and x == @mesh.points[piece])
+    }
+  }
+
+  prove every i in 0..@dimension {
+    if @is_finite() and piece > 0 and x == @mesh.points[piece] {
+      @cubic(piece - 1, i).polynomial(@mesh.fraction(piece - 1, x))
+        == @cubic(piece, i).polynomial(t)
+    }
+  } by {
+    pieces_join(self, piece, i, x)
+  }
+
   @in_piece(piece, t)
 }
 

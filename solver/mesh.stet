@@ -6,7 +6,7 @@ import ./errors { Error, Misfit }
 
 // `required` has the user's required points, in order.
 pub type Mesh { pub readonly points: List<F64>, required: List<F64> } where points.size >= 2
-  claim is_increasing(@points)
+  claim is_increasing(@points) and (@points[@points.size - 1] - @points[0]).is_finite()
 
 pub spec fn is_increasing(points: [F64]) -> Bool {
   every j in 0..points.size {
@@ -125,12 +125,45 @@ pub fn Mesh.sample_x(self, piece: Size, t: F64) -> F64 {
   x
 }
 
+// How far along a piece x is, from 0 to 1.
+pub spec fn Mesh.fraction(self, piece: Int, x: F64) -> F64 {
+  require 0 <= piece < @points.size - 1
+
+  (x - @points[piece]) / (@points[piece + 1] - @points[piece])
+}
+
+proof fn ratio_of_equals(a: F64, b: F64) {
+  require a == b, b > 0.0, b.is_finite()
+  claim a / b == 1.0
+
+  prove identical(a, b)
+}
+
+pub proof fn fraction_is_exact_at_ends(mesh: Mesh, piece: Size, x: F64) {
+  require piece < mesh.piece_count()
+  claim mesh.width(piece).is_finite()
+  claim if x == mesh.points[piece] { mesh.fraction(piece, x) == 0.0 }
+  claim if x == mesh.points[piece + 1] { mesh.fraction(piece, x) == 1.0 }
+
+  points = mesh.points
+  part_is_no_longer(points[0], points[piece], points[piece + 1], points[points.size - 1])
+  prove points[piece + 1] - points[piece] > 0.0
+  prove if x == points[piece + 1] { x - points[piece] == points[piece + 1] - points[piece] }
+  if x == points[piece + 1] {
+    ratio_of_equals(x - points[piece], points[piece + 1] - points[piece])
+  }
+}
+
 // Returns the piece that x is in and how far along it x is, from 0 to 1. A point that two pieces
 // share belongs to the later one.
 pub fn Mesh.locate(self, x: F64) -> (Size, F64)? {
   claim (result is not none) == @covers(x)
   claim if result is some((piece, _)) {
     piece < @piece_count() and @points[piece] <= x <= @points[piece + 1]
+  }
+
+  claim if result is some((piece, t)) {
+    identical(t, @fraction(piece, x)) and (x < @points[piece + 1] or piece == @piece_count() - 1)
   }
 
   if not @points[0] <= x <= @points[@points.size - 1] { return none }
