@@ -21,7 +21,7 @@ pub fn counted_equations<E>(
   equations: fn(F64, [F64], [F64]) -> List<F64> fails E,
 ) -> List<F64> fails Error | E {
   claim if succeeds { result.size == y.size }
-  claim if succeeds { identical(result, equations(x, y, constants)) }
+  claim if succeeds { asks_for(equations, x, y, constants, result) }
 
   slopes = equations(x, y, constants)
   if slopes.size != y.size {
@@ -29,6 +29,19 @@ pub fn counted_equations<E>(
   }
 
   slopes
+}
+
+// Says that these are the slopes that the equations give.
+pub spec fn asks_for<E>(
+  equations: fn(F64, [F64], [F64]) -> List<F64> fails E,
+  x: F64,
+  y: [F64],
+  constants: [F64],
+  slopes: [F64],
+) -> Bool {
+  opaque
+
+  equations(x, y, constants) returns given and identical(given, slopes)
 }
 
 // Calls the equations, and keeps in `breakdown` the first x at which they broke down.
@@ -40,6 +53,7 @@ pub fn watched_equations<E>(
   edit breakdown: F64?,
 ) -> List<F64> fails Error | E {
   claim if succeeds { result.size == y.size }
+  claim if succeeds { asks_for(equations, x, y, constants, result) }
   claim if (old breakdown) is not none { identical(breakdown, old breakdown) }
   claim if succeeds and (old breakdown) is none and breakdown is some(at) { broke_down_at(at) }
   claim if succeeds and breakdown is none { never_broke_down() }

@@ -5,7 +5,7 @@
 // gets its slopes. That leaves each piece's defect, and the conditions, to be driven to zero.
 
 import ./calls {
-  all_finite, broke_down_at, counted_conditions, never_broke_down, watched_equations,
+  all_finite, asks_for, broke_down_at, counted_conditions, never_broke_down, watched_equations,
 }
 import ./cubic { Cubic, Slopes }
 import ./curve { Curve }
@@ -14,8 +14,14 @@ import ./mesh { Mesh }
 
 // A candidate for the solution. `mismatches` is what the conditions return for it, and `breakdown`
 // is the first x at which the equations broke down for it.
-pub data Trial { curve: Curve, constants: List<F64>, mismatches: List<F64>, breakdown: F64? }
-  where mismatches.size == curve.dimension + constants.size
+//
+// Only `evaluate` makes one, and nothing changes one, so its slopes are never stale.
+pub type Trial {
+  pub readonly curve: Curve,
+  pub readonly constants: List<F64>,
+  pub readonly mismatches: List<F64>,
+  pub readonly breakdown: F64?,
+} where mismatches.size == curve.dimension + constants.size
 
 // How many values and constants there are, which is how many scales they need.
 pub fn Trial.unknown_count(self) -> Size { @mismatches.size }
@@ -29,6 +35,65 @@ pub fn Trial.has_sizes_of(self, other: Trial) -> Bool {
   @curve.dimension == other.curve.dimension
     and @constants.size == other.constants.size
     and @curve.values.size == other.curve.values.size
+}
+
+// Says that the slopes that the curve stores are those that the equations ask for along it.
+spec fn follows<E>(
+  curve: Curve,
+  constants: [F64],
+  equations: fn(F64, [F64], [F64]) -> List<F64> fails E,
+) -> Bool {
+  opaque
+
+  every piece in 0..curve.mesh.piece_count() {
+    piece_follows(
+      curve.mesh,
+      piece,
+      curve.values.chunk(piece, curve.dimension),
+      curve.values.chunk(piece + 1, curve.dimension),
+      curve.slopes.chunk(piece, curve.dimension),
+      constants,
+      equations,
+    )
+  }
+}
+
+spec fn piece_follows<E>(
+  mesh: Mesh,
+  piece: Size,
+  start: [F64],
+  end: [F64],
+  slopes: [Slopes],
+  constants: [F64],
+  equations: fn(F64, [F64], [F64]) -> List<F64> fails E,
+) -> Bool {
+  opaque
+
+  require piece < mesh.piece_count(), start.size == slopes.size, end.size == slopes.size
+
+  middle = middle_values(mesh.width(piece), start, end, slopes)
+  asks_for(equations, start_x(mesh, piece), start, constants, slopes.map(each => each.start))
+    and asks_for(
+      equations,
+      mesh.x_at(piece, 0.5),
+      middle,
+      constants,
+      slopes.map(each => each.middle),
+    )
+    and asks_for(equations, mesh.sample_x(piece, 1.0), end, constants, slopes.map(each => each.end))
+}
+
+spec fn start_x(mesh: Mesh, piece: Size) -> F64 {
+  require piece < mesh.piece_count()
+
+  if mesh.is_seam(piece) { mesh.sample_x(piece, 0.0) } else { mesh.points[piece] }
+}
+
+spec fn middle_values(width: F64, start: [F64], end: [F64], slopes: [Slopes]) -> [F64] {
+  require start.size == slopes.size, end.size == slopes.size
+
+  range_list(0, slopes.size)
+    .map(i => Cubic { width, start: start[i], end: end[i], slopes: slopes[i] }.polynomial(0.5))
 }
 
 // Builds the trial that has these values at the mesh points.
@@ -58,6 +123,19 @@ pub fn evaluate<E>(
     invariant slopes.size == piece * n and at_start.size == n and middle.size == n
     invariant if breakdown is some(x) { broke_down_at(x) }
     invariant if breakdown is none { never_broke_down() }
+    invariant mesh.is_seam(piece)
+      or asks_for(equations, mesh.points[piece], values.chunk(piece, n), constants, at_start)
+    invariant every done in 0..piece {
+      piece_follows(
+        mesh,
+        done,
+        values.chunk(done, n),
+        values.chunk(done + 1, n),
+        slopes.chunk(done, n),
+        constants,
+        equations,
+      )
+    }
 
     start = values.chunk(piece, n)
     end = values.chunk(piece + 1, n)
@@ -68,6 +146,18 @@ pub fn evaluate<E>(
 
     at_end = watched_equations(mesh.sample_x(piece, 1.0), end, constants, equations, edit breakdown)
     for i in 0..n {
+      invariant middle.size == n and every j in 0..i {
+        identical(
+          middle[j],
+          Cubic {
+            width: mesh.width(piece),
+            start: start[j],
+            end: end[j],
+            slopes: Slopes { start: at_start[j], middle: 0.0, end: at_end[j] },
+          }.polynomial(0.5),
+        )
+      }
+
       // The middle slope has no effect on the cubic's values.
       ends = Slopes { start: at_start[i], middle: 0.0, end: at_end[i] }
       middle[i] =
@@ -76,17 +166,37 @@ pub fn evaluate<E>(
 
     at_middle =
       watched_equations(mesh.x_at(piece, 0.5), middle, constants, equations, edit breakdown)
+    spec earlier = slopes
     for i in 0..n {
       invariant slopes.size == piece * n + i
+      invariant identical(slopes[..earlier.size], earlier)
+      invariant every j in 0..i {
+        identical(slopes[earlier.size + j], Slopes {
+          start: at_start[j],
+          middle: at_middle[j],
+          end: at_end[j],
+        })
+      }
 
       slopes.push(Slopes { start: at_start[i], middle: at_middle[i], end: at_end[i] })
     }
 
+    spec added = slopes.chunk(piece, n)
+    prove identical(added.map(each => each.start), at_start)
+    prove identical(added.map(each => each.middle), at_middle)
+    prove identical(added.map(each => each.end), at_end)
+    prove identical(middle_values(mesh.width(piece), start, end, added), middle)
+    prove piece_follows(mesh, piece, start, end, added, constants, equations)
+    prove every done in 0..piece { identical(slopes.chunk(done, n), earlier.chunk(done, n)) }
     at_start = at_end
   }
 
   mismatches = counted_conditions(values[..n], values[values.size - n..], constants, conditions)
-  Trial { curve: Curve { mesh, dimension: n, values, slopes }, constants, mismatches, breakdown }
+  curve = Curve { mesh, dimension: n, values, slopes }
+
+  // The residuals rely on this. As a claim, it would make the proof of every caller slower.
+  prove follows(curve, constants, equations)
+  Trial { curve, constants, mismatches, breakdown }
 }
 
 // Returns the numbers that are all zero at a solution: each piece's defects, and then the
