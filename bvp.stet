@@ -14,7 +14,7 @@ import ./solver/curve { Curve }
 import ./solver/errors
 import ./solver/mesh { Mesh, is_over }
 import ./solver/newton { Attempt }
-import ./solver/residual
+import ./solver/residual { is_residual }
 
 pub type Error = errors.Error
 pub type Count = errors.Count
@@ -79,6 +79,9 @@ pub fn Solution.at(self, x: F64) -> List<F64> fails Outside {
 // Returns the derivatives of the values at any x in the interval, ends included. Where they jump,
 // it returns the ones just after the jump.
 pub fn Solution.slope_at(self, x: F64) -> List<F64> fails Outside {
+  claim succeeds == @curve.mesh.covers(x)
+  claim if succeeds { @curve.has_slopes(x, result) }
+
   @curve.slope_at(x) else fail Outside { x }
 }
 
@@ -111,6 +114,15 @@ pub fn solve<E>(
     result.mesh().size <= options.max_points
       and result.residuals.size == result.mesh().size - 1
       and every residual in result.residuals { residual <= options.tolerance }
+  }
+
+  // Each residual is that of the curve and constants that are returned, with the user's equations
+  // and scales.
+  claim if succeeds {
+    used_scales = options.scales_for(result.curve.dimension + result.constants.size)
+    every piece, own in result.residuals {
+      is_residual(own, result.curve, result.constants, piece, used_scales, equations)
+    }
   }
 
   // The curve that's returned meets the conditions.
@@ -162,6 +174,11 @@ fn Options.check(self) fails Error {
 
 fn Options.scales_for(self, unknowns: Size) -> List<F64> fails Error {
   claim if succeeds { result.size == unknowns }
+  claim if succeeds {
+    every i, scale in result {
+      scale == if @scales.is_empty() { 1.0 } else { @scales[i] }
+    }
+  }
 
   if @scales.is_empty() { return List.filled(unknowns, 1.0) }
   if @scales.size != unknowns or not @scales.all(is_positive) { fail :bad_scales }
@@ -193,6 +210,12 @@ fn solve_and_refine<E>(
     result.mesh().size <= options.max_points
       and result.residuals.size == result.mesh().size - 1
       and every residual in result.residuals { residual <= options.tolerance }
+  }
+
+  claim if succeeds {
+    every piece, own in result.residuals {
+      is_residual(own, result.curve, result.constants, piece, scales, equations)
+    }
   }
 
   claim if succeeds {

@@ -104,10 +104,22 @@ pub fn Curve.inside(self, x: F64) -> List<F64> {
   @at(x) else never
 }
 
+// Says that these are the slopes of the piece that x is in. Where two meet, that's the later one.
+pub spec fn Curve.has_slopes(self, x: F64, slopes: [F64]) -> Bool {
+  last = @mesh.piece_count() - 1
+  slopes.size == @dimension and every piece in 0..@mesh.piece_count() {
+    if @mesh.points[piece] <= x and (x < @mesh.points[piece + 1] or piece == last) {
+      every i in 0..@dimension {
+        identical(slopes[i], @cubic(piece, i).slope(@mesh.fraction(piece, x)))
+      }
+    }
+  }
+}
+
 // Returns none if x is outside the mesh.
 pub fn Curve.slope_at(self, x: F64) -> List<F64>? {
   claim (result is not none) == @mesh.covers(x)
-  claim if result is some(slopes) { slopes.size == @dimension }
+  claim if result is some(slopes) { @has_slopes(x, slopes) }
 
   (piece, t) = try @mesh.locate(x)
   List.filled_by(@dimension, component => @cubic(piece, component).slope(t))
