@@ -68,7 +68,7 @@ pub fn Solution.mesh(self) -> [F64] { @curve.mesh.points }
 
 // Returns the values at any x in the interval, ends included.
 pub fn Solution.at(self, x: F64) -> List<F64> fails Outside {
-  claim succeeds == @curve.mesh.covers(x)
+  claim succeeds == (@mesh()[0] <= x <= @mesh()[@mesh().size - 1])
 
   // The curve is continuous: where two pieces meet, both have these values.
   claim if succeeds { @curve.agrees_with_pieces(x, result) }
@@ -79,7 +79,7 @@ pub fn Solution.at(self, x: F64) -> List<F64> fails Outside {
 // Returns the derivatives of the values at any x in the interval, ends included. Where they jump,
 // it returns the ones just after the jump.
 pub fn Solution.slope_at(self, x: F64) -> List<F64> fails Outside {
-  claim succeeds == @curve.mesh.covers(x)
+  claim succeeds == (@mesh()[0] <= x <= @mesh()[@mesh().size - 1])
   claim if succeeds { @curve.has_slopes(x, result) }
 
   @curve.slope_at(x) else fail Outside { x }
@@ -236,8 +236,9 @@ fn solve_and_refine<E>(
     invariant if coarser is some(solved) { solved.curve.mesh.has_ends_of(current) }
     invariant if coarser is some(solved) { solved.has_counts(dimension, constants.size) }
 
-    // Each round adds a point, so the mesh limit ends the search.
-    decreases options.max_points - current.points.size
+    // Each round adds a point. The mesh limit ends the search far sooner than this says, but this
+    // is quick for an importer's build to prove.
+    decreases Int.max_value() - current.points.size
 
     start = starting_trial(current, coarser, dimension, constants, equations, conditions, guess)
     Attempt { trial, has_converged } =

@@ -22,28 +22,25 @@ pub type Chain {
 
   // The columns of a link are for a piece's start, its end, the first point and the constants.
   links: List<Reduced>,
-} where 1 <= dimension <= magnitudes.size
-  claim every link in @links {
-    link.has_shape(2 * @dimension, 2 * @dimension + @magnitudes.size, @dimension)
-  }
+}
+  where 1 <= dimension <= magnitudes.size
+    and links.all(link => link.has_shape(2 * dimension, 2 * dimension + magnitudes.size, dimension))
 
 pub fn Chain.row_count(self) -> Size { @row_sizes.size }
 
-// A chain that has been found singular is left with rows that belong to no link.
-pub spec fn Chain.is_intact(self) -> Bool { @row_sizes.size == @links.size * @dimension }
+pub fn Chain.piece_count(self) -> Size { @links.size }
 
 // A whole system. The columns of `ends` are for the last point, the first point and the constants.
 pub type Factors { chain: Chain, ends: Reduced }
-  claim @chain.row_sizes.size == @chain.links.size * @chain.dimension + @chain.magnitudes.size
-  claim @ends.is_square(@chain.dimension + @chain.magnitudes.size)
+  where chain.row_sizes.size == chain.links.size * chain.dimension + chain.magnitudes.size
+    and ends.is_square(chain.dimension + chain.magnitudes.size)
 
 pub fn Factors.row_count(self) -> Size { @chain.row_count() }
 
 pub fn Chain.new(dimension: Size, take magnitudes: List<F64>) -> Chain {
   require 1 <= dimension <= magnitudes.size
   claim result.dimension == dimension and result.magnitudes.size == (old magnitudes).size
-  claim result.row_count() == 0
-  claim result.is_intact()
+  claim result.row_count() == 0 and result.piece_count() == 0
 
   Chain { dimension, magnitudes, row_sizes: [], links: [] }
 }
@@ -53,7 +50,7 @@ pub fn Chain.new(dimension: Size, take magnitudes: List<F64>) -> Chain {
 pub fn Chain.add_piece(edit self, rows: Matrix) -> Bool {
   require rows.rows == @dimension, rows.columns == @dimension + @magnitudes.size
   claim @row_count() == (old self).row_count() + @dimension
-  claim if result and (old self).is_intact() { @is_intact() }
+  claim if result { @piece_count() == (old self).piece_count() + 1 }
 
   n = @dimension
   link = @stack(rows, 2 * n, 0, n).reduce(n) else return false
@@ -65,7 +62,7 @@ pub fn Chain.add_piece(edit self, rows: Matrix) -> Bool {
 // Returns none if the system is singular.
 pub fn Chain.close(take self, rows: Matrix) -> Factors? {
   require rows.rows == @magnitudes.size, rows.columns == @dimension + @magnitudes.size
-  proved require @is_intact()
+  require @row_count() == @piece_count() * @dimension
   claim if result is some(factors) { factors.row_count() == (old self).row_count() + rows.rows }
 
   var chain = take self

@@ -72,11 +72,16 @@ proof fn pieces_join(curve: Curve, later: Size, i: Size, x: F64) {
 
 // Returns none if x is outside the mesh.
 pub fn Curve.at(self, x: F64) -> List<F64>? {
-  claim (result is not none) == @mesh.covers(x)
-  claim if result is some(values) { values.size == @dimension }
-  claim if @is_finite() and result is some(values) { @agrees_with_pieces(x, values) }
+  if @mesh.covers(x) { @inside(x) } else { none }
+}
 
-  (piece, t) = try @mesh.locate(x)
+// Returns the values at an x that's known to be in the mesh.
+pub fn Curve.inside(self, x: F64) -> List<F64> {
+  proved require @mesh.covers(x)
+  claim result.size == @dimension
+  claim if @is_finite() { @agrees_with_pieces(x, result) }
+
+  (piece, t) = @mesh.locate(x)
   prove every other in 0..@mesh.piece_count() {
     if @mesh.points[other] <= x <= @mesh.points[other + 1] {
       other == piece or (other == piece - 1 and x == @mesh.points[piece])
@@ -93,15 +98,6 @@ pub fn Curve.at(self, x: F64) -> List<F64>? {
   }
 
   @in_piece(piece, t)
-}
-
-// Returns the values at an x that's known to be in the mesh.
-pub fn Curve.inside(self, x: F64) -> List<F64> {
-  proved require @mesh.covers(x)
-  claim result.size == @dimension
-  claim identical(@at(x), some(result))
-
-  @at(x) else never
 }
 
 // Says that these are the slopes of the piece that x is in. Where two meet, that's the later one.
@@ -121,7 +117,8 @@ pub fn Curve.slope_at(self, x: F64) -> List<F64>? {
   claim (result is not none) == @mesh.covers(x)
   claim if result is some(slopes) { @has_slopes(x, slopes) }
 
-  (piece, t) = try @mesh.locate(x)
+  if not @mesh.covers(x) { return none }
+  (piece, t) = @mesh.locate(x)
   List.filled_by(@dimension, component => @cubic(piece, component).slope(t))
 }
 

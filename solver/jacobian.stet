@@ -31,8 +31,7 @@ pub fn factor<E>(
   var at_start = slope_derivatives(trial, 0, :start, scales, equations)
   for piece in 0..curve.mesh.piece_count() {
     invariant chain.dimension == n and chain.magnitudes.size == scales.size
-    invariant chain.row_count() == piece * n
-    invariant chain.is_intact()
+    invariant chain.row_count() == piece * n and chain.piece_count() == piece
     invariant at_start.rows == n and at_start.columns == scales.size
 
     if curve.mesh.is_seam(piece) {

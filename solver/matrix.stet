@@ -33,15 +33,17 @@ pub fn Matrix.is_finite(self) -> Bool { @cells.all(cell => cell.is_finite()) }
 // A matrix whose first `pivots` columns have been made upper triangular. Each reflection is stored
 // in the cells that it cleared, and `swaps` has the row that was moved up for each.
 pub type Reduced { matrix: Matrix, pivots: Size, swaps: List<Size> }
-  where pivots <= matrix.rows and pivots <= matrix.columns and swaps.size == pivots
-  claim every row in @swaps { row < @matrix.rows }
+  where pivots <= matrix.rows
+    and pivots <= matrix.columns
+    and swaps.size == pivots
+    and swaps.all(row => row < matrix.rows)
 
 // Says whether it came from a matrix of this size, with this many unknowns eliminated.
-pub spec fn Reduced.has_shape(self, rows: Int, columns: Int, pivots: Int) -> Bool {
+pub fn Reduced.has_shape(self, rows: Int, columns: Int, pivots: Int) -> Bool {
   @matrix.rows == rows and @matrix.columns == columns and @pivots == pivots
 }
 
-pub spec fn Reduced.is_square(self, size: Int) -> Bool { @has_shape(size, size, size) }
+pub fn Reduced.is_square(self, size: Int) -> Bool { @has_shape(size, size, size) }
 
 // Returns none if those columns are linearly dependent, as far as rounding lets us tell.
 pub fn Matrix.reduce(take self, pivots: Size) -> Reduced? {

@@ -26,6 +26,7 @@ pub fn Mesh.new(from: F64, to: F64, required: [F64], pieces: Size) -> Mesh fails
   var points: List<F64> = [from]
   stops = required.sorted()
   for done, stop in stops {
+    invariant points.size >= 2 or (points.size == 1 and points[0] == from)
     invariant points[points.size - 1] == if done == 0 { from } else { stops[done - 1] }
     invariant every x in stops[..done] { points.has(x) }
 
@@ -50,20 +51,25 @@ proof fn part_is_no_longer(from: F64, start: F64, stop: F64, to: F64) {
 
 // Carries the points on to `stop`, with this stretch's share of the pieces.
 fn extend_evenly(edit points: List<F64>, stop: F64, length: F64, pieces: Size) {
-  proved require points.size >= 1 and is_increasing(points) and points[points.size - 1] <= stop
+  require points.size >= 1
+  proved require is_increasing(points) and points[points.size - 1] <= stop
   proved require 0.0 <= stop - points[points.size - 1] <= length
     and length > 0.0
     and length.is_finite()
 
-  claim points.size >= (old points).size and is_increasing(points)
+  claim points.size >= (old points).size
+  claim if (old points)[(old points).size - 1] != stop { points.size > (old points).size }
+  claim if points.size == (old points).size { identical(points[0], (old points)[0]) }
+  claim is_increasing(points)
   claim points[0] == (old points)[0] and points[points.size - 1] == stop
   claim every x in old points { points.has(x) }
 
   start = points[points.size - 1]
   if start == stop { return }
 
+  // The stretch is part of the interval, so its share is never out of range.
   prove 0.0 <= (stop - start) / length <= 1.0
-  share = ((stop - start) / length * F64(pieces)).round().to_int() else never
+  share = ((stop - start) / length * F64(pieces)).round().to_int_clamped()
   for i in 1..share {
     x = start + (stop - start) * (F64(i) / F64(share))
 
@@ -78,7 +84,7 @@ pub spec fn Mesh.spans(self, from: F64, to: F64, required: [F64]) -> Bool {
   @points[0] == from and @points[@points.size - 1] == to and every x in required { @points.has(x) }
 }
 
-pub spec fn Mesh.covers(self, x: F64) -> Bool { @points[0] <= x <= @points[@points.size - 1] }
+pub fn Mesh.covers(self, x: F64) -> Bool { @points[0] <= x <= @points[@points.size - 1] }
 
 pub spec fn Mesh.has_ends_of(self, other: Mesh) -> Bool {
   @points[0] == other.points[0] and @points[@points.size - 1] == other.points[other.points.size - 1]
@@ -156,17 +162,13 @@ pub proof fn fraction_is_exact_at_ends(mesh: Mesh, piece: Size, x: F64) {
 
 // Returns the piece that x is in and how far along it x is, from 0 to 1. A point that two pieces
 // share belongs to the later one.
-pub fn Mesh.locate(self, x: F64) -> (Size, F64)? {
-  claim (result is not none) == @covers(x)
-  claim if result is some((piece, _)) {
-    piece < @piece_count() and @points[piece] <= x <= @points[piece + 1]
-  }
+pub fn Mesh.locate(self, x: F64) -> (Size, F64) {
+  proved require @covers(x)
+  claim result.0 < @piece_count()
+  claim @points[result.0] <= x <= @points[result.0 + 1]
+  claim x < @points[result.0 + 1] or result.0 == @piece_count() - 1
+  claim identical(result.1, @fraction(result.0, x))
 
-  claim if result is some((piece, t)) {
-    identical(t, @fraction(piece, x)) and (x < @points[piece + 1] or piece == @piece_count() - 1)
-  }
-
-  if not @points[0] <= x <= @points[@points.size - 1] { return none }
   piece = @points[1..@points.size - 1].partition_point(point => point <= x)
   (piece, (x - @points[piece]) / @width(piece))
 }
@@ -176,12 +178,16 @@ pub fn is_over(residual: F64, tolerance: F64) -> Bool { not residual <= toleranc
 
 // Returns this mesh with a new point in the middle of each piece that's over tolerance.
 pub fn Mesh.refined(self, residuals: [F64], tolerance: F64, max_points: Int) -> Mesh fails Error {
-  proved require residuals.size == @points.size - 1
+  require residuals.size == @points.size - 1
 
   spec wanted = @points.size + residuals.count(residual => is_over(residual, tolerance))
 
   claim if wanted > max_points { fails :mesh_limit(_) } else { succeeds or fails :too_narrow(_) }
   claim if succeeds { result.points.size == wanted }
+  claim if succeeds and residuals.any(residual => is_over(residual, tolerance)) {
+    result.points.size > @points.size
+  }
+
   claim if succeeds { result.spans(@points[0], @points[@points.size - 1], @points) }
 
   // Nothing is put inside a piece that's within tolerance.
@@ -200,6 +206,9 @@ pub fn Mesh.refined(self, residuals: [F64], tolerance: F64, max_points: Int) -> 
   var points: List<F64> = [@points[0]]
   for piece, residual in residuals {
     invariant points.size == 1 + piece + residuals[..piece].count(r => is_over(r, tolerance))
+    invariant points.size >= 1 + piece
+    invariant points.size >= 2 + piece
+      or every i in 0..piece { not is_over(residuals[i], tolerance) }
     invariant is_increasing(points) and points[0] == @points[0]
     invariant points[points.size - 1] == @points[piece]
     invariant every x in @points[..piece + 1] { points.has(x) }

@@ -3,6 +3,10 @@
 # proves the guards again with less to go on, so it can refuse code that `stet prove` passes here.
 set -eu
 
+# If even one guard or loop needs the prover of claims, an importer has to prove every claim again,
+# which takes minutes and not seconds. State the fact in a `where`, a `require` or a short claim.
+if stet check -v bvp.stet 2>&1 | grep 'left to the prover of claims'; then exit 1; fi
+
 package=$PWD
 scratch=$(mktemp -d)
 trap 'rm -rf "$scratch"' EXIT
