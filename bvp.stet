@@ -14,7 +14,7 @@ import ./solver/curve { Curve }
 import ./solver/errors
 import ./solver/mesh { Mesh, is_over }
 import ./solver/newton { Attempt }
-import ./solver/residual { is_residual }
+import ./solver/residual
 
 pub type Error = errors.Error
 pub type Count = errors.Count
@@ -116,13 +116,10 @@ pub fn solve<E>(
       and every residual in result.residuals { residual <= options.tolerance }
   }
 
-  // Each residual is that of the curve and constants that are returned, with the user's equations
-  // and scales.
+  // The residuals were measured on the curve and constants that are returned, with the user's
+  // scales. `residual.measure` claims what that gives.
   claim if succeeds {
-    used_scales = options.scales_for(result.curve.dimension + result.constants.size)
-    every piece, own in result.residuals {
-      is_residual(own, result.curve, result.constants, piece, used_scales, equations)
-    }
+    result.was_measured(options.scales_for(result.curve.dimension + result.constants.size))
   }
 
   // The curve that's returned meets the conditions.
@@ -165,6 +162,17 @@ pub fn solve<E>(
   mismatches = counted_conditions(left, right, solution.constants, conditions)
   check_mismatches(mismatches, options.condition_tolerance)
   solution
+}
+
+// This names a call, and doesn't call the equations itself, since an importer's proof of that can
+// fail for their own equations.
+spec fn Solution.was_measured(self, scales: [F64]) -> Bool {
+  any residual.measure(trial, used_scales, _) returned residuals {
+    identical(trial.curve, @curve)
+      and identical(trial.constants, @constants)
+      and identical(used_scales, scales)
+      and identical(residuals, @residuals)
+  }
 }
 
 fn Options.check(self) fails Error {
@@ -212,12 +220,7 @@ fn solve_and_refine<E>(
       and every residual in result.residuals { residual <= options.tolerance }
   }
 
-  claim if succeeds {
-    every piece, own in result.residuals {
-      is_residual(own, result.curve, result.constants, piece, scales, equations)
-    }
-  }
-
+  claim if succeeds { result.was_measured(scales) }
   claim if succeeds {
     result.curve.dimension == dimension and result.constants.size == constants.size
   }

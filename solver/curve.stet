@@ -77,13 +77,12 @@ pub fn Curve.at(self, x: F64) -> List<F64>? {
 
 // Returns the values at an x that's known to be in the mesh.
 pub fn Curve.inside(self, x: F64) -> List<F64> {
-  proved require @mesh.covers(x)
   claim result.size == @dimension
-  claim if @is_finite() { @agrees_with_pieces(x, result) }
+  claim if @is_finite() and @mesh.covers(x) { @agrees_with_pieces(x, result) }
 
   (piece, t) = @mesh.locate(x)
   prove every other in 0..@mesh.piece_count() {
-    if @mesh.points[other] <= x <= @mesh.points[other + 1] {
+    if @mesh.covers(x) and @mesh.points[other] <= x <= @mesh.points[other + 1] {
       other == piece or (other == piece - 1 and x == @mesh.points[piece])
     }
   }
@@ -124,7 +123,6 @@ pub fn Curve.slope_at(self, x: F64) -> List<F64>? {
 
 // Returns the values at each point of another mesh over the same interval.
 pub fn Curve.sampled(self, other: Mesh) -> List<F64> {
-  proved require @mesh.has_ends_of(other)
   claim result.size == other.points.size * @dimension
 
   var values = List<F64>()

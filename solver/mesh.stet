@@ -163,10 +163,12 @@ pub proof fn fraction_is_exact_at_ends(mesh: Mesh, piece: Size, x: F64) {
 // Returns the piece that x is in and how far along it x is, from 0 to 1. A point that two pieces
 // share belongs to the later one.
 pub fn Mesh.locate(self, x: F64) -> (Size, F64) {
-  proved require @covers(x)
   claim result.0 < @piece_count()
-  claim @points[result.0] <= x <= @points[result.0 + 1]
-  claim x < @points[result.0 + 1] or result.0 == @piece_count() - 1
+  claim if @covers(x) {
+    @points[result.0] <= x <= @points[result.0 + 1]
+      and (x < @points[result.0 + 1] or result.0 == @piece_count() - 1)
+  }
+
   claim identical(result.1, @fraction(result.0, x))
 
   piece = @points[1..@points.size - 1].partition_point(point => point <= x)

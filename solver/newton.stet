@@ -39,8 +39,10 @@ pub fn solve<E>(
   conditions: fn([F64], [F64], [F64]) -> List<F64> fails E,
 ) -> Attempt fails Error | E {
   require scales.size == start.unknown_count()
-  proved require all_finite(start.curve.values) and all_finite(start.constants)
-  claim if succeeds { result.trial.has_finite_numbers() }
+
+  spec starts_finite = all_finite((old start).curve.values) and all_finite((old start).constants)
+
+  claim if succeeds and starts_finite { result.trial.has_finite_numbers() }
   claim if succeeds { result.trial.unknown_count() == scales.size }
   claim if succeeds { result.trial.has_sizes_of(old start) }
   claim if succeeds { identical(result.trial.curve.mesh, (old start).curve.mesh) }
@@ -54,7 +56,10 @@ pub fn solve<E>(
   var trial = take start
   for iteration in 0..max_iterations {
     invariant trial.unknown_count() == scales.size
-    invariant trial.has_finite_numbers()
+    invariant if all_finite(first.curve.values) and all_finite(first.constants) {
+      trial.has_finite_numbers()
+    }
+
     invariant trial.has_sizes_of(first) and identical(trial.curve.mesh, first.curve.mesh)
 
     magnitudes = magnitudes_of(trial, scales)

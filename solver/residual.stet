@@ -49,7 +49,7 @@ spec fn is_largest(
 }
 
 // Says that this is a piece's residual, given what the equations ask for on this very curve.
-pub spec fn is_residual<E>(
+spec fn is_residual<E>(
   residual: F64,
   curve: Curve,
   constants: [F64],

@@ -20,23 +20,26 @@ then
   exit 1
 fi
 
-# The equations can fail in a way of their own, which makes a new instance of the generic code.
+# The equations can fail in a way of their own, which makes a new instance of the generic code. The
+# user's claim relies on those of `solve`, so they're proved again for that instance.
 cat > src/main.stet <<'END'
 import you/bvp
 
 data TooHot {}
 
-fn main() {
-  growth = bvp.solve(
+fn grow() -> bvp.Solution {
+  claim if succeeds { every residual in result.residuals { residual <= 1e-4 } }
+
+  bvp.solve(
     from: 0.0,
     to: 1.0,
     equations: (_x, y, _k) => if y[0] > 9.0 { fail TooHot {} } else { [y[0]] },
     conditions: (left, _right, _k) => [left[0] - 1.0],
     guess: _x => [1.0],
   )
-
-  Console.print(growth.at(1.0)[0].to_fixed(4))
 }
+
+fn main() { Console.print(grow().at(1.0)[0].to_fixed(4)) }
 END
 
 stet prove
