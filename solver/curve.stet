@@ -64,8 +64,9 @@ proof fn pieces_join(curve: Curve, later: Size, i: Size, x: F64) {
 
   fraction_is_exact_at_ends(curve.mesh, later - 1, x)
   fraction_is_exact_at_ends(curve.mesh, later, x)
+
+  // Both pieces read the same stored value, and each gives it back exactly.
   prove identical(curve.cubic(later - 1, i).end, curve.cubic(later, i).start)
-  prove identical(curve.mesh.fraction(later - 1, x), 1.0)
   ends_exactly(curve.cubic(later - 1, i))
   starts_exactly(curve.cubic(later, i), curve.mesh.fraction(later, x))
 }
@@ -81,11 +82,6 @@ pub fn Curve.inside(self, x: F64) -> List<F64> {
   claim if @is_finite() and @mesh.covers(x) { @agrees_with_pieces(x, result) }
 
   (piece, t) = @mesh.locate(x)
-  prove every other in 0..@mesh.piece_count() {
-    if @mesh.covers(x) and @mesh.points[other] <= x <= @mesh.points[other + 1] {
-      other == piece or (other == piece - 1 and x == @mesh.points[piece])
-    }
-  }
 
   prove every i in 0..@dimension {
     if @is_finite() and piece > 0 and x == @mesh.points[piece] {
@@ -126,11 +122,7 @@ pub fn Curve.sampled(self, other: Mesh) -> List<F64> {
   claim result.size == other.points.size * @dimension
 
   var values = List<F64>()
-  for done, x in other.points {
-    invariant values.size == done * @dimension
-
-    values.append(@inside(x))
-  }
+  for x in other.points { values.append(@inside(x)) }
 
   values
 }

@@ -26,8 +26,6 @@ pub fn Mesh.new(from: F64, to: F64, required: [F64], pieces: Size) -> Mesh fails
   var points: List<F64> = [from]
   stops = required.sorted()
   for done, stop in stops {
-    invariant points.size >= 2 or (points.size == 1 and points[0] == from)
-    invariant points[points.size - 1] == if done == 0 { from } else { stops[done - 1] }
     invariant every x in stops[..done] { points.has(x) }
 
     proof part_is_no_longer(from, points[points.size - 1], stop, to)
@@ -44,9 +42,7 @@ proof fn part_is_no_longer(from: F64, start: F64, stop: F64, to: F64) {
   require from <= start <= stop <= to, (to - from).is_finite()
   claim 0.0 <= stop - start <= to - from
 
-  prove from.is_finite() and to.is_finite()
   prove stop - start <= to - start
-  prove to - start <= to - from
 }
 
 // Carries the points on to `stop`, with this stretch's share of the pieces.
@@ -138,13 +134,6 @@ pub spec fn Mesh.fraction(self, piece: Int, x: F64) -> F64 {
   (x - @points[piece]) / (@points[piece + 1] - @points[piece])
 }
 
-proof fn ratio_of_equals(a: F64, b: F64) {
-  require a == b, b > 0.0, b.is_finite()
-  claim a / b == 1.0
-
-  prove identical(a, b)
-}
-
 pub proof fn fraction_is_exact_at_ends(mesh: Mesh, piece: Size, x: F64) {
   require piece < mesh.piece_count()
   claim mesh.width(piece).is_finite()
@@ -155,9 +144,6 @@ pub proof fn fraction_is_exact_at_ends(mesh: Mesh, piece: Size, x: F64) {
   part_is_no_longer(points[0], points[piece], points[piece + 1], points[points.size - 1])
   prove points[piece + 1] - points[piece] > 0.0
   prove if x == points[piece + 1] { x - points[piece] == points[piece + 1] - points[piece] }
-  if x == points[piece + 1] {
-    ratio_of_equals(x - points[piece], points[piece + 1] - points[piece])
-  }
 }
 
 // Returns the piece that x is in and how far along it x is, from 0 to 1. A point that two pieces
@@ -207,13 +193,10 @@ pub fn Mesh.refined(self, residuals: [F64], tolerance: F64, max_points: Int) -> 
 
   var points: List<F64> = [@points[0]]
   for piece, residual in residuals {
+    // Each piece so far has added its end, and its middle too if it was over tolerance.
     invariant points.size == 1 + piece + residuals[..piece].count(r => is_over(r, tolerance))
-    invariant points.size >= 1 + piece
-    invariant points.size >= 2 + piece
-      or every i in 0..piece { not is_over(residuals[i], tolerance) }
     invariant is_increasing(points) and points[0] == @points[0]
     invariant points[points.size - 1] == @points[piece]
-    invariant every x in @points[..piece + 1] { points.has(x) }
 
     // Later points go further right, so a piece that was left whole stays whole.
     invariant every i in 0..piece {
