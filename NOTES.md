@@ -1,7 +1,7 @@
 # Notes
 
 ## Open questions about the spec
-- **Should an overflow in the solver's own arithmetic get a failure of its own?** Finite slopes near the largest float can overflow a piece's middle values, or a derivative. What stops the solver is then no breakdown of the equations, but it fails with `equations_not_finite`, and names the x of the overflow. It does so even if it had stepped around a breakdown earlier, which is the one gap in rule 7. A failure of its own would close that, but would add a case to `Error` and change what these problems are told.
+- **Should an overflow in the solver's own arithmetic get a failure of its own?** Finite slopes near the largest float can overflow a piece's middle values, or a derivative. What stops the solver is then no breakdown of the equations, but it fails with `equations_not_finite`, and names the x of the overflow. It does so even if it had stepped around a breakdown earlier, which is the one gap in rule 7. A failure of its own would close that, but would add a case to `Error` and change what these problems are told. `overflow_at` in solver/errors.stet makes every such failure.
 
 ## What must always hold
 1. The mesh strictly increases.
@@ -16,6 +16,8 @@
 ## Other rules
 - A piece's residual is the relative error in its slope, as README.md defines it.
 - Success is judged by the residuals and the conditions, and not by the curve's error. README.md has to keep its warning about a problem that only just lacks a solution.
+- A solution's constants are finite. A constant that runs off to infinity is `no_convergence`, even if the conditions would be met there.
+- If the equations break down at several places for the guess, the first that's met is named. That's the leftmost piece's start, then its end, then its middle.
 - Hitting the mesh limit is a failure that names the worst piece, and returns no curve.
 - `from` has to be less than `to`. A backward interval is refused, and isn't turned around.
 - Required points may be unsorted, repeated or at the ends. One outside the interval is refused.

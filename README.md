@@ -63,11 +63,19 @@ The residual says how well the equations are met, and not how far the curve is f
 | `condition_not_met` | Divide that condition by its typical size, or raise `condition_tolerance`. |
 
 ## What's proved
-These hold for any equations, conditions and guess.
+These hold for any equations, conditions and guess. Those that speak of your functions' answers take each function to use no ports and change no variables. None of them says that a solution is found.
 - A solution's mesh strictly increases, runs from `from` to `to`, has every required point and has at most `max_points` points.
-- A solution has one residual for each piece, and none is over tolerance or NaN, so running out of points is never success. The solver checks the residuals on every call, and the proof shows that nothing gets past that check.
+- A solution has one residual for each piece, and none is over tolerance or NaN, so running out of points is never success. Your conditions, given `at(from)`, `at(to)` and `constants`, are all within `condition_tolerance`. The solver checks both of these on every call, and the proof shows that nothing gets past those checks.
+- The curve is continuous. All along a piece, ends included, `at` gives the value of one cubic, so two pieces agree exactly where they meet. The cubic is worked out in floats, and its rounding isn't bounded. The constants, and the values and slopes that define the cubics, are finite.
+- The residuals were measured on the very curve and constants that you get, with your scales. Measuring gives the formula above, for the same cubics that `at` and `slope_at` read. It samples three places in each piece, and says nothing of the rest.
 - Solving doesn't start until the conditions have been counted, and a wrong number of them never gives a solution.
 - Each refinement is given the latest residuals and your tolerance. It keeps every point, puts none inside a piece that's within tolerance, and adds as many as there are pieces over it. It fails with `mesh_limit` exactly when that would be too many.
+- `equations_not_finite` names an x at which your equations were really given finite numbers and gave back an infinity or a NaN. So if they do that at only one x, the order of your values can't change which is named. This leaves out the failures that the solver puts down to an overflow of its own numbers.
+- Every call ends, if your functions do. The package has no `panic`, and none of its indexes, sums or other run-time checks can fail. It can still run out of memory, and your own functions can still panic.
 
 ## What's only tested
-The numerical work is tested and not proved: that a solution is found at all, that it's accurate and continuous, and that its residuals are measured rightly. The tests use closed forms, standard hard problems, generated problems whose residuals are measured again at many more places, and a plain model of the refinement. Which error a malformed problem gets is tested too, and so is the x that's named when the equations break down. That the conditions are met is checked on every call, and so are the indexes in the numerical code.
+- **The numerical work:** that a solution is found at all, that it's accurate, that `slope_at` is the derivative of `at`, and that a piece's three samples are close to its worst. The tests use closed forms, standard hard problems, a plain model of the refinement, and generated problems whose residuals are measured again from outside. Those have lengths and heights from about 1e-6 to 1e6, scales of their own, an unknown constant and a jump.
+- **That `solve` hands your equations on unchanged** to the code that builds the curve and measures it. Each of those two is proved for the equations that it's given.
+- **Breakdowns:** that one is reported at all, in every order of the values, and that only a real overflow is put down to one. The generated problems have up to four values and two unknown constants.
+- Which error a malformed problem gets.
+- That `stet add` gives no warning, and that an importer's own claim can rely on those of `solve`.
