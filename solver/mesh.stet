@@ -193,6 +193,11 @@ pub fn Mesh.refined(self, residuals: [F64], tolerance: F64, max_points: Int) -> 
 
   var points: List<F64> = [@points[0]]
   for piece, residual in residuals {
+    // This shows, without a count, that the mesh grows. An importer's build needs that to see
+    // quickly that solving ends.
+    invariant points.size >= 1 + piece
+      and (points.size >= 2 + piece or every i in 0..piece { not is_over(residuals[i], tolerance) })
+
     // Each piece so far has added its end, and its middle too if it was over tolerance.
     invariant points.size == 1 + piece + residuals[..piece].count(r => is_over(r, tolerance))
     invariant is_increasing(points) and points[0] == @points[0]
