@@ -372,3 +372,27 @@ test "a constant that runs off to infinity isn't a solution" {
     [1e300],
   ) fails Error.no_convergence
 }
+
+// It rises everywhere, so it can't end where it began.
+test "a problem with no solution isn't solved, however high its level" {
+  level = each(1e11, 1e12, 1e13)
+  expect solve(
+    0.0,
+    1.0,
+    (_, y, _) => [1.0 + (y[0] - level).powi(2)],
+    (left, right, _) => [left[0] - right[0]],
+    _ => [level + 1.0],
+  ) fails Error.no_convergence
+}
+
+// The true curve falls by 0.42, and floats near 1e11 are 0.000015 apart. Newton's method can't find
+// it, since the derivatives are taken over a change of 1,500.
+test "a guess that stays level isn't returned for equations that fall" {
+  expect solve(
+    0.0,
+    1.0,
+    (_, y, _) => [-(y[0] - 1e11).powi(3)],
+    (left, _, _) => [left[0] - 1e11 - 1.0],
+    _ => [1e11 + 1.0],
+  ) fails Error.no_convergence
+}
