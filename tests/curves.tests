@@ -173,3 +173,57 @@ test "success means that the curve's ends meet the conditions" (rod: Rod, power:
   (left, right) = (solution.at(rod.x_at(0.0)), solution.at(rod.x_at(1.0)))
   expect rod.conditions(left, right, solution.constants).all(m => m.abs() <= condition_tolerance)
 }
+
+type LevelPower = Int where 0 <= it <= 15
+type Exponent = Int where 1 <= it <= 4
+type Weight = Int where -2 <= it <= 2
+
+// y' = push + pull (y - level)^exponent, where y stays within a few units of its level.
+data Ripple {
+  level_power: LevelPower,
+  is_negative: Bool,
+  push: Weight,
+  pull: Weight,
+  exponent: Exponent,
+  is_periodic: Bool,
+}
+
+fn Ripple.level(self) -> F64 {
+  ten_to(@level_power) * if @is_negative { -1.0 } else { 1.0 }
+}
+
+fn Ripple.slope(self, y: F64) -> F64 {
+  (F64(@push) + F64(@pull) * (y - @level()).powi(@exponent)) / 20.0
+}
+
+// This reads only `at`, so it doesn't take the word of `slope_at` or of the residuals. The ripple
+// is listed before or after a value that's easy to get right.
+test "at any level, a solution rises by what its equations add up to" (
+  ripple: Ripple,
+  is_first: Bool,
+) {
+  own = if is_first { 0 } else { 1 }
+  solution = bvp.solve(
+    0.0,
+    1.0,
+    (_, y, _) => List.filled_by(2, i => if i == own { ripple.slope(y[i]) } else { 1.0 }),
+    (left, right, _) => [
+      left[own] - if ripple.is_periodic { right[own] } else { ripple.level() + 1.0 },
+      left[1 - own],
+    ],
+    x => List.filled_by(2, i => if i == own { ripple.level() + 1.0 } else { x }),
+    options: Options { max_points: 1500, max_retries: 1, max_iterations: 10 },
+  ) catch _ {
+    expect ripple.is_periodic or ripple.level_power > 6
+    return
+  }
+
+  start = solution.at(0.0)[own]
+  rounding = 16.0 * F64.epsilon() * ripple.level().abs()
+  var asked = 0.0
+  for piece in pieces_of(solution) {
+    slopes = [piece.from, piece.x_at(0.5), piece.to].map(x => ripple.slope(solution.at(x)[own]))
+    asked += (piece.to - piece.from) / 6.0 * (slopes[0] + 4.0 * slopes[1] + slopes[2])
+    expect (solution.at(piece.to)[own] - start).is_near(asked, 2e-4 + rounding)
+  }
+}
