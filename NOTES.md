@@ -16,6 +16,7 @@
 ## Other rules
 - A piece's residual is the relative error in its slope, as README.md defines it.
 - Success is judged by the residuals and the conditions, and not by the curve's error. README.md has to keep its warning about a problem that only just lacks a solution.
+- A piece's slope and residual ignore an error that's no larger than the rounding of its two values. If such errors add up to more than the tolerance over a run of pieces, Newton's method hasn't converged.
 - A solution's constants are finite. A constant that runs off to infinity is `no_convergence`, even if the conditions would be met there.
 - If the equations break down at several places for the guess, the first that's met is named. That's the leftmost piece's start, then its end, then its middle.
 - Hitting the mesh limit is a failure that names the worst piece, and returns no curve.

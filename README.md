@@ -57,7 +57,7 @@ The residual says how well the equations are met, and not how far the curve is f
 | `wrong_condition_count`, `wrong_equation_count`, `too_many_starting_points`, `bad_…` | Mend the call, as the message says. |
 | `mesh_limit` | Raise `max_points` or `tolerance`. It says which piece fitted worst. |
 | `too_narrow` | The equations jump or blow up at the place that it names. Make a jump a required point. |
-| `no_convergence` | Improve the guess. One way is to solve an easier problem first, and pass `guess: x => easier.at(x)` with `required_points: copy easier.mesh()`. Or there may be no solution. |
+| `no_convergence` | Improve the guess. One way is to solve an easier problem first, and pass `guess: x => easier.at(x)` with `required_points: copy easier.mesh()`. Or there may be no solution. If a value is more than about 1e7 times as large as its changes, solve for its difference from that level. |
 | `singular` | Check that the conditions pin the curve down. A guess of all zeros can't find a frequency. |
 | `equations_not_finite`, `conditions_not_finite` | Your function gave an infinity or a NaN. For the equations, it names an x where they did so for finite values. They're called at both ends, so give a term such as `y[1] / x` its limit at 0. Slopes near the largest float can also overflow the solver's own numbers, and then it names the x of that overflow. |
 | `condition_not_met` | Divide that condition by its typical size, or raise `condition_tolerance`. |

@@ -11,6 +11,7 @@ import ./solver/calls {
 }
 import ./solver/collocation { Trial }
 import ./solver/curve { Curve }
+import ./solver/drift
 import ./solver/errors
 import ./solver/mesh { Mesh, is_over }
 import ./solver/newton { Attempt }
@@ -244,10 +245,14 @@ fn solve_and_refine<E>(
     decreases Int.max_value() - current.points.size
 
     start = starting_trial(current, coarser, dimension, constants, equations, conditions, guess)
-    Attempt { trial, has_converged } =
+    Attempt { trial, has_converged: has_settled } =
       newton.solve(start, scales, options.max_iterations, equations, conditions)
     residuals = residual.measure(trial, scales, equations)
     fits = not residuals.any(residual => is_over(residual, options.tolerance))
+
+    // Newton's steps also get short when its derivatives are far too large.
+    has_converged =
+      has_settled and not drift.is_hidden(trial.curve, residuals, scales, options.tolerance)
     if has_converged and fits {
       return Solution { curve: trial.curve, constants: trial.constants, residuals }
     }

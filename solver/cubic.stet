@@ -8,6 +8,8 @@ pub fn Slopes.is_finite(self) -> Bool {
   @start.is_finite() and @middle.is_finite() and @end.is_finite()
 }
 
+pub fn Slopes.steepest(self) -> F64 { max(@start.abs(), max(@middle.abs(), @end.abs())) }
+
 // The cubic is fixed by its values and slopes at the two ends. It has the middle slope too once its
 // defect is zero.
 pub data Cubic { width: F64, start: F64, end: F64, slopes: Slopes }
@@ -64,7 +66,8 @@ pub fn Cubic.slope(self, t: F64) -> F64 {
   parabola = ends + 4.0 * t * rest * @slopes.middle
 
   // A defect that's only the rounding of the two values says nothing about the slope. Divided by a
-  // tiny width it would swamp it, and more so after each refinement.
+  // tiny width it would swamp it, and more so after each refinement. drift.stet sees to it that
+  // such defects don't add up.
   defect = @defect()
   rounding = 2.0 * F64.epsilon() * (@start.abs() + @end.abs())
   if defect.abs() <= rounding { parabola } else { parabola + 6.0 * t * rest * defect / @width }

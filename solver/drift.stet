@@ -1,0 +1,34 @@
+// Checks what the residuals can't see. A piece's slope ignores a defect that's as small as the
+// rounding of its values. Real rounding cancels from one piece to the next, but an error that has
+// been cut into pieces that small adds up.
+
+import ./curve { Curve }
+import ./mesh { is_over }
+
+// Says whether some run of pieces, each within tolerance, rises by more or less than the equations
+// ask for, beyond what the tolerance and the rounding of its two ends allow.
+pub fn is_hidden(curve: Curve, residuals: [F64], scales: [F64], tolerance: F64) -> Bool {
+  require residuals.size == curve.mesh.piece_count(), scales.size >= curve.dimension
+
+  for i in 0..curve.dimension {
+    // These are the most that a run ending here is too high and too low by.
+    var above = 0.0, below = 0.0, largest = 0.0
+    for piece, residual in residuals {
+      if is_over(residual, tolerance) {
+        above = 0.0
+        below = 0.0
+        continue
+      }
+
+      cubic = curve.cubic(piece, i)
+      allowed =
+        tolerance * cubic.width * (cubic.slopes.steepest() + scales[i] / curve.mesh.length())
+      above = max(0.0, above + cubic.defect() - allowed)
+      below = max(0.0, below - cubic.defect() - allowed)
+      largest = max(largest, max(cubic.start.abs(), cubic.end.abs()))
+      if max(above, below) > 8.0 * F64.epsilon() * largest { return true }
+    }
+  }
+
+  false
+}
