@@ -300,3 +300,40 @@ test "a breakdown that a constant runs into is named only where it happened" (
 
   expect guessed <= edge and target <= edge
 }
+
+fn failure_of(attempt: fn() -> Solution fails Error) -> Error {
+  _ = attempt() catch e { return e }
+  panic("it was solved")
+}
+
+// The constant is at the edge of the root's domain, so the equations break down at 0 when it's
+// nudged, and the solver steps around that. At 1 they're finite, but their derivative isn't.
+test "equations that break down at one end aren't said to do so at the other" {
+  failure = failure_of(
+    () => bvp.solve(
+      0.0,
+      1.0,
+      (x, _, k) => {
+        if x == 0.0 { return [(0.709 - k[0]).sqrt()] }
+        [if x == 1.0 { (1000.0 * k[0]).exp() } else { 0.0 }]
+      },
+      (left, _, k) => [left[0], k[0] - 0.5],
+      _ => [0.0],
+      [0.709],
+    )
+  )
+  expect failure != :equations_not_finite(1.0)
+}
+
+test "conditions that are steep but finite aren't said to give an infinity" {
+  failure = failure_of(
+    () => bvp.solve(
+      0.0,
+      1.0,
+      (_, _, _) => [0.0],
+      (left, _, _) => [(1000.0 * left[0]).exp() - 1.0],
+      _ => [0.709],
+    )
+  )
+  expect failure != :conditions_not_finite
+}
