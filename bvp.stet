@@ -130,9 +130,8 @@ pub fn solve<E>(
       and every mismatch in mismatches { mismatch.abs() <= options.condition_tolerance }
   }
 
-  // The x that's named is one where the equations broke down, unless the solver's own numbers
-  // overflowed.
-  claim if fails :equations_not_finite(x) { broke_down_at(x) or errors.overflow_at(x) called }
+  // The x that's named is one where the equations broke down.
+  claim if fails :equations_not_finite(x) { broke_down_at(x) }
 
   // Solving only starts once the conditions have been counted.
   claim before solve_and_refine { counted_conditions(constants: constants) returned _ }
@@ -226,7 +225,7 @@ fn solve_and_refine<E>(
     result.curve.dimension == dimension and result.constants.size == constants.size
   }
 
-  claim if fails :equations_not_finite(x) { broke_down_at(x) or errors.overflow_at(x) called }
+  claim if fails :equations_not_finite(x) { broke_down_at(x) }
 
   // Pieces are chosen for halving by their latest residuals and the user's tolerance.
   claim before Mesh.refined(_, residuals, tolerance, _) {

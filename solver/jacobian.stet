@@ -23,7 +23,7 @@ pub fn factor<E>(
     factors.row_count() == trial.curve.values.size + trial.constants.size
   }
 
-  claim if fails :equations_not_finite(x) { broke_down_at(x) or overflow_at(x) called }
+  claim if fails :equations_not_finite(x) { broke_down_at(x) }
 
   curve = trial.curve
   n = curve.dimension
@@ -108,7 +108,7 @@ fn slope_derivatives<E>(
     result.rows == trial.curve.dimension and result.columns == scales.size
   }
 
-  claim if fails :equations_not_finite(x) { broke_down_at(x) or overflow_at(x) called }
+  claim if fails :equations_not_finite(x) { broke_down_at(x) }
 
   // Even an overflow is named at the one x where the equations were called, so it can't draw
   // attention from a breakdown here.

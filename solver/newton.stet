@@ -7,7 +7,7 @@
 import ./calls { all_finite, broke_down_at }
 import ./chain { Factors }
 import ./collocation { Trial }
-import ./errors { Error, overflow_at }
+import ./errors { Error }
 import ./jacobian
 
 // After a step this short, relative to the unknowns, another would change little but rounding.
@@ -47,7 +47,7 @@ pub fn solve<E>(
   claim if succeeds { result.trial.has_sizes_of(old start) }
   claim if succeeds { identical(result.trial.curve.mesh, (old start).curve.mesh) }
   claim if fails :equations_not_finite(x) {
-    identical((old start).breakdown, some(x)) or broke_down_at(x) or overflow_at(x) called
+    identical((old start).breakdown, some(x)) or broke_down_at(x)
   }
 
   start.check_finite()

@@ -337,3 +337,55 @@ test "conditions that are steep but finite aren't said to give an infinity" {
   )
   expect failure != :conditions_not_finite
 }
+
+// This is finite with a finite derivative, then finite without one, and then infinite, as
+// `input` goes from 0.7 to 0.711.
+fn steep(input: F64, edit has_overflowed: Bool) -> F64 {
+  output = (1000.0 * input).exp()
+  if input.is_finite() and not output.is_finite() { has_overflowed = true }
+  output
+}
+
+const one_step = Options { max_retries: 0, max_iterations: 1 }
+
+test "the equations are said to give an infinity just when they gave one" {
+  start = F64(each(700..=711)) / 1000.0
+  (place, is_by_constant) = (each(0.0, 0.5, 1.0), each(false, true))
+  var has_overflowed = false
+  failure = failure_of(
+    () => bvp.solve(
+      0.0,
+      1.0,
+      (x, y, k) => {
+        if x != place { return [0.0] }
+        [steep(if is_by_constant { k[0] } else { y[0] }, edit has_overflowed)]
+      },
+      (left, _, k) => [left[0] * left[0] + 1.0, k[0] - start],
+      _ => [start],
+      [start],
+      one_step,
+    )
+  )
+  expect (failure is :equations_not_finite(_)) == has_overflowed
+}
+
+test "the conditions are said to give an infinity just when they gave one" {
+  start = F64(each(700..=711)) / 1000.0
+  input = each(0..3)
+  var has_overflowed = false
+  failure = failure_of(
+    () => bvp.solve(
+      0.0,
+      1.0,
+      (_, _, _) => [0.0],
+      (left, right, k) => [
+        steep([left[0], right[0], k[0]][input], edit has_overflowed),
+        left[0] + k[0],
+      ],
+      _ => [start],
+      [start],
+      one_step,
+    )
+  )
+  expect (failure is :conditions_not_finite) == has_overflowed
+}
