@@ -1,7 +1,7 @@
 # Notes
 
 ## Open questions about the spec
-- **Should an overflow in the solver's own arithmetic get a failure of its own?** Finite slopes near the largest float can overflow a piece's middle values, or a derivative. What stops the solver is then no breakdown of the equations, but it fails with `equations_not_finite`, and names the x of the overflow. It does so even if it had stepped around a breakdown earlier, which is the one gap in rule 7. A failure of its own would close that, but would add a case to `Error` and change what these problems are told. `overflow_at` in solver/errors.stet makes every such failure.
+None.
 
 ## What must always hold
 1. The mesh strictly increases.

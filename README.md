@@ -59,7 +59,8 @@ The residual says how well the equations are met, and not how far the curve is f
 | `too_narrow` | The equations jump or blow up at the place that it names. Make a jump a required point. |
 | `no_convergence` | Improve the guess. One way is to solve an easier problem first, and pass `guess: x => easier.at(x)` with `required_points: copy easier.mesh()`. Or there may be no solution. If a value is more than about 1e7 times as large as its changes, solve for its difference from that level. |
 | `singular` | Check that the conditions pin the curve down. A guess of all zeros can't find a frequency. |
-| `equations_not_finite`, `conditions_not_finite` | Your function gave an infinity or a NaN. For the equations, it names an x where they did so for finite values. They're called at both ends, so give a term such as `y[1] / x` its limit at 0. Slopes near the largest float can also overflow the solver's own numbers, and then it names the x of that overflow. |
+| `equations_not_finite`, `conditions_not_finite` | Your function gave an infinity or a NaN. For the equations, it names an x where they did so for finite values. They're called at both ends, so give a term such as `y[1] / x` its limit at 0. |
+| `overflow_at`, `overflow_in_conditions` | Your function's answers were finite, but so large or so steep that the solver's own numbers overflowed. Improve the guess, or change the units. |
 | `condition_not_met` | Divide that condition by its typical size, or raise `condition_tolerance`. |
 
 ## What's proved
@@ -70,12 +71,12 @@ These hold for any equations, conditions and guess. Those that speak of your fun
 - The residuals were measured on the very curve and constants that you get, with your scales. Measuring gives the formula above, for the same cubics that `at` and `slope_at` read. It samples three places in each piece, and says nothing of the rest.
 - Solving doesn't start until the conditions have been counted, and a wrong number of them never gives a solution.
 - Each refinement is given the latest residuals and your tolerance. It keeps every point, puts none inside a piece that's within tolerance, and adds as many as there are pieces over it. It fails with `mesh_limit` exactly when that would be too many.
-- `equations_not_finite` names an x at which your equations were really given finite numbers and gave back an infinity or a NaN. So if they do that at only one x, the order of your values can't change which is named. This leaves out the failures that the solver puts down to an overflow of its own numbers.
+- `equations_not_finite` names an x at which your equations were really given finite numbers and gave back an infinity or a NaN. So if they do that at only one x, the order of your values can't change which is named.
 - Every call ends, if your functions do. The package has no `panic`, and none of its indexes, sums or other run-time checks can fail. It can still run out of memory, and your own functions can still panic.
 
 ## What's only tested
 - **The numerical work:** that a solution is found at all, that it's accurate, that `slope_at` is the derivative of `at`, and that a piece's three samples are close to its worst. The tests use closed forms, standard hard problems, a plain model of the refinement, and generated problems whose residuals are measured again from outside. Those have lengths and heights from about 1e-6 to 1e6, scales of their own, an unknown constant and a jump.
 - **That `solve` hands your equations on unchanged** to the code that builds the curve and measures it. Each of those two is proved for the equations that it's given.
-- **Breakdowns:** that one is reported at all, in every order of the values, and that only a real overflow is put down to one. The generated problems have up to four values and two unknown constants.
+- **Breakdowns:** that one is reported at all, in every order of the values, that `conditions_not_finite` means what it says, and that only a real overflow is put down to one. The generated problems have up to four values and two unknown constants.
 - Which error a malformed problem gets.
 - That `stet add` gives no warning, and that an importer's own claim can rely on those of `solve`.

@@ -9,7 +9,7 @@ import ./calls {
 }
 import ./cubic { Cubic, Slopes }
 import ./curve { Curve }
-import ./errors { Error, overflow_at }
+import ./errors { Error }
 import ./mesh { Mesh }
 
 // A candidate for the solution. `mismatches` is what the conditions return for it, and `breakdown`
@@ -219,8 +219,8 @@ pub fn Trial.has_finite_numbers(self) -> Bool { @curve.is_finite() and all_finit
 
 pub fn Trial.is_finite(self) -> Bool { @has_finite_numbers() and all_finite(@imbalances()) }
 
-// Fails if the equations or the conditions gave an infinity or a NaN. If there's an x at which the
-// equations gave one for finite values, it names that x.
+// Fails if a slope or a mismatch is an infinity or a NaN. If there's an x at which the equations
+// gave one for finite values, it names that x.
 pub fn Trial.check_finite(self) fails Error {
   claim if @breakdown is some(x) { fails :equations_not_finite(named) and identical(named, x) }
   claim if fails :equations_not_finite(x) { identical(@breakdown, some(x)) }
@@ -233,7 +233,7 @@ pub fn Trial.check_finite(self) fails Error {
   // The equations broke down nowhere, but were so steep at a piece's ends that its middle values
   // overflowed before the equations saw them.
   if @curve.slopes.find_where(slopes => not slopes.is_finite()) is some(i) {
-    fail overflow_at(@curve.mesh.x_at(i / @curve.dimension, 0.5))
+    fail :overflow_at(@curve.mesh.x_at(i / @curve.dimension, 0.5))
   }
 
   if not all_finite(@mismatches) { fail :conditions_not_finite }

@@ -17,15 +17,13 @@ pub type Error =
   | wrong_condition_count(Count)
   | equations_not_finite(F64)
   | conditions_not_finite
+  | overflow_at(F64)
+  | overflow_in_conditions
   | singular
   | no_convergence
   | condition_not_met(Size)
   | mesh_limit(Misfit)
   | too_narrow(Misfit)
-
-// The failure for an overflow in the solver's own arithmetic, where the equations didn't break
-// down. NOTES.md asks whether it should have a case of its own.
-pub fn overflow_at(x: F64) -> Error { :equations_not_finite(x) }
 
 Error is Shown {
   fn text(self) -> Text {
@@ -42,6 +40,8 @@ Error is Shown {
       :wrong_condition_count(count) => "there has to be one condition for each value and each constant, which is {count.needed}, and not {count.given}"
       :equations_not_finite(x) => "the equations give an infinity or a NaN at x = {x}"
       :conditions_not_finite => "the conditions give an infinity or a NaN"
+      :overflow_at(x) => "the solver's own numbers overflowed at x = {x}"
+      :overflow_in_conditions => "the derivatives of the conditions overflowed"
       :singular => "the equations and conditions don't single out one solution near the guess"
       :no_convergence =>
         "Newton's method didn't converge, so the guess is too far off or there's no solution"

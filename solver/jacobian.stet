@@ -6,7 +6,7 @@
 import ./calls { all_finite, broke_down_at, counted_conditions, watched_equations }
 import ./chain { Chain, Factors }
 import ./collocation { Trial }
-import ./errors { Error, overflow_at }
+import ./errors { Error }
 import ./matrix { Matrix }
 
 // Returns the factored Jacobian, or none if it's singular. `scales` and `magnitudes` each have a
@@ -65,24 +65,25 @@ fn mismatch_derivatives<E>(
   n = curve.dimension
   inputs = copy curve.at_point(0) + curve.at_point(curve.mesh.piece_count()) + trial.constants
   input_scales = copy scales[..n] + scales
-  var rows = differentiate(
-    inputs,
-    trial.mismatches,
-    input_scales,
-    moved => counted_conditions(moved[..n], moved[n..2 * n], moved[2 * n..], conditions),
-  ) else fail Error.conditions_not_finite
+  var failure = Error.overflow_in_conditions
+  var rows = differentiate(inputs, trial.mismatches, input_scales, moved => {
+    mismatches = counted_conditions(moved[..n], moved[n..2 * n], moved[2 * n..], conditions)
+    if all_finite(moved) and not all_finite(mismatches) { failure = :conditions_not_finite }
+    mismatches
+  }) else fail failure
 
   // With a guess of 0, a small change to `left[0] - 1e10` is lost in rounding, and the condition
   // seems to depend on nothing. So such a row is tried again, with changes to suit its size.
   for i, mismatch in trial.mismatches {
     if not rows.is_zero_row(i) { continue }
 
-    row = differentiate(
-      copy inputs,
-      [mismatch],
-      input_scales.map(scale => scale + mismatch.abs()),
-      moved => [counted_conditions(moved[..n], moved[n..2 * n], moved[2 * n..], conditions)[i]],
-    ) else fail Error.conditions_not_finite
+    wider_scales = input_scales.map(scale => scale + mismatch.abs())
+    row = differentiate(copy inputs, [mismatch], wider_scales, moved => {
+      changed = counted_conditions(moved[..n], moved[n..2 * n], moved[2 * n..], conditions)[i]
+      if all_finite(moved) and not changed.is_finite() { failure = :conditions_not_finite }
+      [changed]
+    }) else fail failure
+
     for j in 0..rows.columns { rows.column(j)[i] = row.column(j)[0] }
   }
 
@@ -110,8 +111,6 @@ fn slope_derivatives<E>(
 
   claim if fails :equations_not_finite(x) { broke_down_at(x) }
 
-  // Even an overflow is named at the one x where the equations were called, so it can't draw
-  // attention from a breakdown here.
   claim if fails :equations_not_finite(x) {
     identical(x, trial.curve.mesh.sample_x(piece, station.t))
   }
@@ -133,7 +132,11 @@ fn slope_derivatives<E>(
   })
 
   derivatives
-    else fail if breakdown is some(at) { Error.equations_not_finite(at) } else { overflow_at(x) }
+    else fail if breakdown is some(at) {
+      Error.equations_not_finite(at)
+    } else {
+      Error.overflow_at(x)
+    }
 }
 
 // Returns the derivatives of `function`, which gives `outputs` for `inputs`, with a column for each

@@ -3,10 +3,15 @@
 import bvp { Error, Options, Solution }
 import random
 
-// Returns the x that a failure names, or none if the problem is solved.
+// Returns the x at which a breakdown is reported, or none if the problem is solved.
 fn named_x(attempt: fn() -> Solution fails Error) -> F64? {
   _ = attempt() catch :equations_not_finite(x) { return x }
   none
+}
+
+fn failure_of(attempt: fn() -> Solution fails Error) -> Error {
+  _ = attempt() catch e { return e }
+  panic("it was solved")
 }
 
 // The concentration in a round catalyst pellet, given its second derivative.
@@ -117,10 +122,11 @@ test "a piece whose values overflow doesn't hide a pole further on" {
 }
 
 test "with no breakdown to name, an overflow is named where it happened" {
-  expect named_x(() => loaded_string(1000.0, spike, Options {})) == 50.0
+  expect "{failure_of(() => loaded_string(1000.0, spike, Options {}))}"
+    == "the solver's own numbers overflowed at x = 50"
 
   // The slope is finite, but its derivative isn't.
-  expect named_x(
+  expect failure_of(
     () => bvp.solve(
       0.0,
       1.0,
@@ -128,7 +134,7 @@ test "with no breakdown to name, an overflow is named where it happened" {
       (left, _, _) => [left[0]],
       x => [0.709 * x],
     )
-  ) == 1.0
+  ) == :overflow_at(1.0)
 }
 
 type Dimension = Int where 1 <= it <= 4
@@ -197,7 +203,8 @@ fn shuffled_order(dimension: Size, seed: u32) -> List<Int> {
   order
 }
 
-// Returns the x that's named, and each x at which the equations were seen to break down.
+// Returns the x that's named, and each x at which the equations were seen to break down. Only a
+// ring with a spike may overflow.
 fn FaultyRing.watch(self, order: [Int], required_points: [F64]) -> (F64?, List<F64>) {
   var breakdowns = List<F64>()
   named = named_x(
@@ -214,7 +221,11 @@ fn FaultyRing.watch(self, order: [Int], required_points: [F64]) -> (F64?, List<F
       List.filled(@constant_count, guessed_constant),
       Options { required_points, starting_pieces: 8 },
     )
-  )
+  ) catch :overflow_at(_) {
+    expect @has_spike
+    none
+  }
+
   (named, breakdowns)
 }
 
@@ -227,7 +238,7 @@ test "the x that's named is one where the equations broke down" (
   (named, breakdowns) = ring.watch(shuffled_order(ring.dimension, seed), required_points)
   if not breakdowns.is_empty() {
     expect named is some(x) and breakdowns.has(x)
-  } else if not ring.has_spike {
+  } else {
     expect named is none
   }
 }
@@ -301,11 +312,6 @@ test "a breakdown that a constant runs into is named only where it happened" (
   expect guessed <= edge and target <= edge
 }
 
-fn failure_of(attempt: fn() -> Solution fails Error) -> Error {
-  _ = attempt() catch e { return e }
-  panic("it was solved")
-}
-
 // The constant is at the edge of the root's domain, so the equations break down at 0 when it's
 // nudged, and the solver steps around that. At 1 they're finite, but their derivative isn't.
 test "equations that break down at one end aren't said to do so at the other" {
@@ -322,7 +328,7 @@ test "equations that break down at one end aren't said to do so at the other" {
       [0.709],
     )
   )
-  expect failure != :equations_not_finite(1.0)
+  expect failure == :overflow_at(1.0)
 }
 
 test "conditions that are steep but finite aren't said to give an infinity" {
@@ -335,7 +341,7 @@ test "conditions that are steep but finite aren't said to give an infinity" {
       _ => [0.709],
     )
   )
-  expect failure != :conditions_not_finite
+  expect failure == :overflow_in_conditions
 }
 
 // This is finite with a finite derivative, then finite without one, and then infinite, as
