@@ -396,3 +396,18 @@ test "a guess that stays level isn't returned for equations that fall" {
     _ => [1e11 + 1.0],
   ) fails Error.no_convergence
 }
+
+test "a large source, or a condition that's divided by its size, doesn't make a problem singular" {
+  height = each(1e9, 1e10, 1e12)
+  insulated = solve(
+    0.0,
+    1.0,
+    (_, y, _) => [y[1], y[0] - height],
+    (left, right, _) => [left[1] / height, right[1] / height],
+    _ => [0.0, 0.0],
+  )
+  expect (insulated.at(0.5)[0] / height).is_near(1.0, 1e-12)
+
+  level = solve(0.0, 1.0, (_, _, _) => [0.0], (left, _, _) => [left[0] / height - 1.0], _ => [0.0])
+  expect (level.at(0.5)[0] / height).is_near(1.0, 1e-12)
+}
