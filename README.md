@@ -38,7 +38,7 @@ Pass these as in `options: bvp.Options { tolerance: 1e-8 }`.
 |-|-|-|
 | `tolerance` | 1e-4 | The largest residual that a piece may have. |
 | `condition_tolerance` | 1e-6 | How far from zero a condition may be, in its own units. |
-| `scales` | 1 for each | For each value and then each constant, the size below which it counts as small. **Set these if your values are far below 1,** or nearly any curve will be close enough. |
+| `scales` | 1 for each | For each value and then each constant, the size below which it counts as small. **Set these if your values are far below 1,** or nearly any curve will be close enough. Set them too if the sizes of your values are more than about 1e12 apart, or the problem may be taken for singular. |
 | `required_points` | none | Points that the mesh has to have. The equations may jump at these. Put one on any feature that's narrow enough to fall between the first mesh's points. |
 | `starting_pieces` | 10 | About how many pieces the first mesh has. |
 | `max_points` | 100,000 | The mesh limit. With two equations, a full mesh takes under a second and about 60 MB. |

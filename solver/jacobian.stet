@@ -9,6 +9,18 @@ import ./collocation { Trial }
 import ./errors { Error }
 import ./matrix { Matrix }
 
+// With a guess of 0, a small change to `y[0] - 1e10` is lost in rounding, and it seems to depend on
+// nothing. So before a Jacobian is called singular, the changes are widened, up to this many times.
+// They go in stages, to keep from calling the user's functions much further out than is needed.
+const widening_stages: List<Size> = [0, 1, 2, 4, 8, 16, 32]
+
+// A change that was lost is about this many times too small to show half of a float's digits.
+const widening_factor = 1.0 / F64.epsilon().sqrt()
+
+// Once widened, a change that was lost is still far below this part of the output. A larger one
+// shows a curve that's really flat at the input, and bends further out.
+const largest_lost_change = 1e-4
+
 // Returns the factored Jacobian, or none if it's singular. `scales` and `magnitudes` each have a
 // size for every value and then every constant.
 pub fn factor<E>(
@@ -25,33 +37,57 @@ pub fn factor<E>(
 
   claim if fails :equations_not_finite(x) { broke_down_at(x) }
 
+  for widenings in widening_stages {
+    factors = factor_widened(trial, scales, magnitudes, widenings, equations, conditions)
+    if factors is not none { return factors }
+  }
+
+  none
+}
+
+fn factor_widened<E>(
+  trial: Trial,
+  scales: [F64],
+  magnitudes: [F64],
+  widenings: Size,
+  equations: fn(F64, [F64], [F64]) -> List<F64> fails E,
+  conditions: fn([F64], [F64], [F64]) -> List<F64> fails E,
+) -> Factors? fails Error | E {
+  require scales.size == trial.unknown_count(), magnitudes.size == trial.unknown_count()
+  claim if succeeds and result is some(factors) {
+    factors.row_count() == trial.curve.values.size + trial.constants.size
+  }
+
+  claim if fails :equations_not_finite(x) { broke_down_at(x) }
+
   curve = trial.curve
   n = curve.dimension
   var chain = Chain.new(n, copy magnitudes)
-  var at_start = slope_derivatives(trial, 0, :start, scales, equations)
+  var at_start = slope_derivatives(trial, 0, :start, scales, widenings, equations)
   for piece in 0..curve.mesh.piece_count() {
     invariant chain.dimension == n and chain.magnitudes.size == scales.size
     invariant chain.row_count() == piece * n and chain.piece_count() == piece
     invariant at_start.rows == n and at_start.columns == scales.size
 
     if curve.mesh.is_seam(piece) {
-      at_start = slope_derivatives(trial, piece, :start, scales, equations)
+      at_start = slope_derivatives(trial, piece, :start, scales, widenings, equations)
     }
 
-    at_middle = slope_derivatives(trial, piece, :middle, scales, equations)
-    at_end = slope_derivatives(trial, piece, :end, scales, equations)
+    at_middle = slope_derivatives(trial, piece, :middle, scales, widenings, equations)
+    at_end = slope_derivatives(trial, piece, :end, scales, widenings, equations)
     rows = defect_derivatives(curve.mesh.width(piece), at_start, at_middle, at_end)
     if not chain.add_piece(rows) { return none }
     at_start = at_end
   }
 
-  chain.close(mismatch_derivatives(trial, scales, conditions))
+  chain.close(mismatch_derivatives(trial, scales, widenings, conditions))
 }
 
 // Returns the derivatives of the conditions by the first point, the last point and the constants.
 fn mismatch_derivatives<E>(
   trial: Trial,
   scales: [F64],
+  widenings: Size,
   conditions: fn([F64], [F64], [F64]) -> List<F64> fails E,
 ) -> Matrix fails Error | E {
   require scales.size == trial.unknown_count()
@@ -66,28 +102,13 @@ fn mismatch_derivatives<E>(
   inputs = copy curve.at_point(0) + curve.at_point(curve.mesh.piece_count()) + trial.constants
   input_scales = copy scales[..n] + scales
   var failure = Error.overflow_in_conditions
-  var rows = differentiate(inputs, trial.mismatches, input_scales, moved => {
+  derivatives = differentiate(inputs, trial.mismatches, input_scales, widenings, moved => {
     mismatches = counted_conditions(moved[..n], moved[n..2 * n], moved[2 * n..], conditions)
     if all_finite(moved) and not all_finite(mismatches) { failure = :conditions_not_finite }
     mismatches
-  }) else fail failure
+  })
 
-  // With a guess of 0, a small change to `left[0] - 1e10` is lost in rounding, and the condition
-  // seems to depend on nothing. So such a row is tried again, with changes to suit its size.
-  for i, mismatch in trial.mismatches {
-    if not rows.is_zero_row(i) { continue }
-
-    wider_scales = input_scales.map(scale => scale + mismatch.abs())
-    row = differentiate(copy inputs, [mismatch], wider_scales, moved => {
-      changed = counted_conditions(moved[..n], moved[n..2 * n], moved[2 * n..], conditions)[i]
-      if all_finite(moved) and not changed.is_finite() { failure = :conditions_not_finite }
-      [changed]
-    }) else fail failure
-
-    for j in 0..rows.columns { rows.column(j)[i] = row.column(j)[0] }
-  }
-
-  rows
+  derivatives else fail failure
 }
 
 table Station | t: F64 {
@@ -102,6 +123,7 @@ fn slope_derivatives<E>(
   piece: Size,
   station: Station,
   scales: [F64],
+  widenings: Size,
   equations: fn(F64, [F64], [F64]) -> List<F64> fails E,
 ) -> Matrix fails Error | E {
   require piece < trial.curve.mesh.piece_count(), scales.size == trial.unknown_count()
@@ -127,7 +149,7 @@ fn slope_derivatives<E>(
   })
 
   var breakdown: F64? = none
-  derivatives = differentiate(inputs, outputs, scales, moved => {
+  derivatives = differentiate(inputs, outputs, scales, widenings, moved => {
     watched_equations(x, moved[..n], moved[n..], equations, edit breakdown)
   })
 
@@ -145,6 +167,7 @@ inline fn differentiate<E>(
   take inputs: List<F64>,
   outputs: [F64],
   scales: [F64],
+  widenings: Size,
   function: fn([F64]) -> List<F64> fails E,
 ) -> Matrix? fails E {
   require inputs.size == scales.size
@@ -152,18 +175,34 @@ inline fn differentiate<E>(
   var moved = take inputs, derivatives = Matrix.zeros(outputs.size, scales.size)
   for j, scale in scales {
     input = moved[j]
-    step = F64.epsilon().sqrt() * (scale + input.abs())
+    var step = F64.epsilon().sqrt() * (scale + input.abs())
     moved[j] = input + step
     var changed = function(moved)
 
     // The input may be at the edge of the function's domain, as 1 is for sqrt(1 - y).
     if not all_finite(changed) {
-      moved[j] = input - step
+      step = -step
+      moved[j] = input + step
       changed = function(moved)
     }
 
     for i, edit cell in derivatives.column(j) {
       cell = (changed[i] - outputs[i]) / (moved[j] - input)
+    }
+
+    for _ in 0..widenings {
+      step *= widening_factor
+      moved[j] = input + step
+      may_be_lost = any i, cell in derivatives.column(j) { cell == 0.0 and outputs[i] != 0.0 }
+      if not (may_be_lost and moved[j].is_finite()) { break }
+
+      changed = function(moved)
+      for i, edit cell in derivatives.column(j) {
+        change = changed[i] - outputs[i]
+        if cell == 0.0 and change.abs() <= largest_lost_change * outputs[i].abs() {
+          cell = change / step
+        }
+      }
     }
 
     moved[j] = input

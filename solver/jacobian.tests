@@ -43,7 +43,7 @@ test "the Jacobian tells which small change was made from its effect" (seed: u32
 }
 
 test "at the edge of a function's domain, the derivative is taken from inside" {
-  derivatives = differentiate([1.0], [0.0], [1.0], y => [(1.0 - y[0]).sqrt().powi(2)])
+  derivatives = differentiate([1.0], [0.0], [1.0], 0, y => [(1.0 - y[0]).sqrt().powi(2)])
   expect derivatives is some(matrix) and matrix.column(0)[0].is_near(-1.0, 1e-6)
-  expect differentiate([0.0], [0.0], [1.0], y => [(-y[0].abs()).sqrt()]) is none
+  expect differentiate([0.0], [0.0], [1.0], 0, y => [(-y[0].abs()).sqrt()]) is none
 }

@@ -22,12 +22,6 @@ pub fn Matrix.column(self, column: Size) -> edit [F64] {
   @cells.chunk(column, @rows)
 }
 
-pub fn Matrix.is_zero_row(self, row: Size) -> Bool {
-  require row < @rows
-
-  every j in 0..@columns { @column(j)[row] == 0.0 }
-}
-
 pub fn Matrix.is_finite(self) -> Bool { @cells.all(cell => cell.is_finite()) }
 
 // A matrix whose first `pivots` columns have been made upper triangular. Each reflection is stored
