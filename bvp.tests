@@ -86,6 +86,22 @@ test "one point too few is a failure" {
   expect layer(Options { max_points: needed - 1 }) fails Error.mesh_limit(_)
 }
 
+test "the mesh limit names a piece whose residual is NaN before any other" {
+  _ = solve(
+    0.0,
+    1.0,
+    (x, _, _) => [if 0.51 < x < 0.53 { F64.nan() } else { (50.0 * x).sin() }],
+    (left, _, _) => [left[0]],
+    _ => [0.0],
+    options: Options { max_points: 11 },
+  ) catch e {
+    expect e is :mesh_limit(misfit) and misfit.from == 0.5 and misfit.residual.is_nan()
+    return
+  }
+
+  panic("it was solved")
+}
+
 test "a tolerance finer than rounding hits the mesh limit" {
   expect sine(Options { tolerance: 1e-25, max_points: 200 }) fails Error.mesh_limit(_)
 }
