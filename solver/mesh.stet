@@ -227,6 +227,13 @@ pub fn Mesh.refined(self, residuals: [F64], tolerance: F64, max_points: Int) -> 
 fn Mesh.worst_misfit(self, residuals: [F64]) -> Misfit {
   require residuals.size == @piece_count()
 
+  // It's one of the pieces, and any tolerance that it meets is met by all of them.
+  claim any piece, residual in residuals {
+    identical(result, Misfit { from: @points[piece], to: @points[piece + 1], residual })
+  }
+
+  claim result.residual.is_nan() or every residual in residuals { residual <= result.residual }
+
   piece = residuals.find_max_by(residual => residual) else never
   Misfit { from: @points[piece], to: @points[piece + 1], residual: residuals[piece] }
 }
