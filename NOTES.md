@@ -19,7 +19,7 @@ None.
 - A piece's slope and residual ignore an error that's no larger than the rounding of its two values. If such errors add up to more than the tolerance over a run of pieces, Newton's method hasn't converged.
 - A solution's constants are finite. A constant that runs off to infinity is `no_convergence`, even if the conditions would be met there.
 - If the equations break down at several places for the guess, the first that's met is named. That's the leftmost piece's start, then its end, then its middle.
-- Hitting the mesh limit is a failure that names the worst piece, and returns no curve.
+- Hitting the mesh limit is a failure that names the worst piece, and returns no curve. A residual that's NaN is the worst of all.
 - `from` has to be less than `to`. A backward interval is refused, and isn't turned around.
 - Required points may be unsorted, repeated or at the ends. One outside the interval is refused.
 - The first mesh is spaced evenly between each two required points.

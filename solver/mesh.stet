@@ -234,6 +234,8 @@ fn Mesh.worst_misfit(self, residuals: [F64]) -> Misfit {
 
   claim result.residual.is_nan() or every residual in residuals { residual <= result.residual }
 
-  piece = residuals.find_max_by(residual => residual) else never
+  piece = residuals.find_where(residual => residual.is_nan())
+    else residuals.find_max_by(residual => residual)
+    else never
   Misfit { from: @points[piece], to: @points[piece + 1], residual: residuals[piece] }
 }
