@@ -317,6 +317,11 @@ test "required points may be as close as two numbers can be" {
   expect worst_error(solution, x => x.sin()) < 1e-5
 }
 
+test "the equations may jump at a required point that has another right beside it" {
+  solution = jointed_rod(0.3, x => x <= 0.3, Options { required_points: [0.3, 0.1 + 0.2] })
+  expect solution.at(0.3)[0].is_near(80.0, 1e-10)
+}
+
 test "huge end values are reached from a guess of zero" {
   height = each(1e7, 1e8, 2e8, 1e9, 1e10, 1e15, 1e30)
   solution = solve(
