@@ -24,7 +24,7 @@ None.
 - Required points may be unsorted, repeated or at the ends. One outside the interval is refused.
 - The first mesh is spaced evenly between each two required points.
 - Each refinement halves all of the pieces that are over tolerance. If there isn't room for all of them it fails, so it can stop short of `max_points`. Points are never removed.
-- At a required point inside the interval, the equations are called a few rounding errors to each side of it, and not on it, so a breakdown there is named at such an x. Where slopes jump, `slope_at` gives the later piece's.
+- At a required point inside the interval, the equations are called a few rounding errors to each side of it, and not on it, so a breakdown there is named at such an x. The exception is two required points with no number between them, where they're called at the first. Where slopes jump, `slope_at` gives the later piece's.
 - The guess is called again on a finer mesh after a retry, and the equations and conditions are called with values that are only being tried. All three should give the same answer for the same arguments.
 - Before a problem is called singular, the equations and conditions are tried with one value at a time moved ever further, as far as 1e240 times its size, in case a large term hid its effect. A failure of theirs out there is passed on like any other.
 - If a problem has several solutions, the guess decides which is found.

@@ -75,7 +75,7 @@ spec fn piece_follows<E>(
   asks_for(equations, start_x(mesh, piece), start, constants, slopes.map(each => each.start))
     and asks_for(
       equations,
-      mesh.x_at(piece, 0.5),
+      mesh.sample_x(piece, 0.5),
       middle,
       constants,
       slopes.map(each => each.middle),
@@ -165,7 +165,7 @@ pub fn evaluate<E>(
     }
 
     at_middle =
-      watched_equations(mesh.x_at(piece, 0.5), middle, constants, equations, edit breakdown)
+      watched_equations(mesh.sample_x(piece, 0.5), middle, constants, equations, edit breakdown)
     spec earlier = slopes
     for i in 0..n {
       invariant slopes.size == piece * n + i

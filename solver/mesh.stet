@@ -114,17 +114,28 @@ pub fn Mesh.is_seam(self, point: Size) -> Bool {
     and stop == x
 }
 
-// Returns the x at which to evaluate the equations for a place in a piece. At a seam that's just
-// inside the piece, so that each side sees its own equations.
+// Returns the x at which to evaluate the equations for a place in a piece. It keeps clear of a
+// seam, so that each side sees its own equations. Between two seams with no number between them,
+// every place gets the first.
 pub fn Mesh.sample_x(self, piece: Size, t: F64) -> F64 {
   require piece < @piece_count()
 
-  x = @x_at(piece, t)
-  width = @width(piece)
-  nudge = min(4.0 * F64.epsilon() * max(x.abs(), width), width / 2.0)
-  if t == 0.0 and @is_seam(piece) { return x + nudge }
-  if t == 1.0 and @is_seam(piece + 1) { return x - nudge }
+  from = @points[piece]
+  to = @points[piece + 1]
+  if t == 1.0 and not @is_seam(piece + 1) { return to }
+
+  var x = @x_at(piece, t)
+  if @is_seam(piece) { x = max(x, just_inside(from, to)) }
+  if @is_seam(piece + 1) { x = min(x, just_inside(to, from)) }
   x
+}
+
+// Returns an x that's a few rounding errors from one end of a piece, toward the other.
+fn just_inside(end: F64, other: F64) -> F64 {
+  width = (other - end).abs()
+  nudge = min(4.0 * F64.epsilon() * max(end.abs(), width), width / 2.0)
+  x = if end < other { end + nudge } else { end - nudge }
+  if x == end { end.nextafter(other) } else { x }
 }
 
 // How far along a piece x is, from 0 to 1.

@@ -62,12 +62,12 @@ spec fn is_residual<E>(
   require piece < curve.mesh.piece_count(), scales.size >= curve.dimension
 
   equations(
-    curve.mesh.x_at(piece, peaks[0]),
+    curve.mesh.sample_x(piece, peaks[0]),
     curve.in_piece(piece, peaks[0]),
     constants,
   ) returns early
     and equations(
-      curve.mesh.x_at(piece, peaks[1]),
+      curve.mesh.sample_x(piece, peaks[1]),
       curve.in_piece(piece, peaks[1]),
       constants,
     ) returns late
@@ -181,13 +181,13 @@ fn wanted_slopes<E>(
   claim if succeeds {
     asks_for(
       equations,
-      trial.curve.mesh.x_at(piece, t),
+      trial.curve.mesh.sample_x(piece, t),
       trial.curve.in_piece(piece, t),
       trial.constants,
       result,
     )
   }
 
-  x = trial.curve.mesh.x_at(piece, t)
+  x = trial.curve.mesh.sample_x(piece, t)
   counted_equations(x, trial.curve.in_piece(piece, t), trial.constants, equations)
 }
