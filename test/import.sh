@@ -39,7 +39,20 @@ fn grow() -> bvp.Solution {
   )
 }
 
-fn main() { Console.print(grow().at(1.0)[0].to_fixed(4)) }
+// One solution is the guess for the next, as the README advises.
+fn grow_again(easier: bvp.Solution) -> bvp.Solution {
+  claim if succeeds { every residual in result.residuals { residual <= 1e-4 } }
+
+  bvp.solve(
+    from: 0.0,
+    to: 1.0,
+    equations: (_x, y, _k) => [y[0]],
+    conditions: (left, _right, _k) => [left[0] - 1.0],
+    guess: x => easier.at(x),
+  )
+}
+
+fn main() { Console.print(grow_again(grow()).at(1.0)[0].to_fixed(4)) }
 END
 
 stet prove
