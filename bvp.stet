@@ -13,7 +13,7 @@ import ./solver/collocation { Trial }
 import ./solver/curve { Curve }
 import ./solver/drift
 import ./solver/errors
-import ./solver/mesh { Mesh, is_over }
+import ./solver/mesh { Mesh, finer_still_spans, is_over }
 import ./solver/newton { Attempt }
 import ./solver/residual
 
@@ -262,7 +262,11 @@ fn solve_and_refine<E>(
       retries += 1
     }
 
+    spec coarse = current
     current = current.refined(residuals, options.tolerance, options.max_points)
+
+    // An importer's proof runs out of search without this step.
+    proof finer_still_spans(coarse, current, first[0], first[first.size - 1], first)
     coarser = if has_converged { trial } else { none }
   }
 }

@@ -80,6 +80,13 @@ pub spec fn Mesh.spans(self, from: F64, to: F64, required: [F64]) -> Bool {
   @points[0] == from and @points[@points.size - 1] == to and every x in required { @points.has(x) }
 }
 
+// A mesh that has all of another's points has all of those that the other was required to have.
+pub proof fn finer_still_spans(coarse: Mesh, finer: Mesh, from: F64, to: F64, required: [F64]) {
+  require coarse.spans(from, to, required)
+  require finer.spans(coarse.points[0], coarse.points[coarse.points.size - 1], coarse.points)
+  claim finer.spans(from, to, required)
+}
+
 pub fn Mesh.covers(self, x: F64) -> Bool { @points[0] <= x <= @points[@points.size - 1] }
 
 pub spec fn Mesh.has_ends_of(self, other: Mesh) -> Bool {
