@@ -70,7 +70,7 @@ These hold for any equations, conditions and guess. Those that speak of your fun
 - The curve is continuous. All along a piece, ends included, `at` gives the value of one cubic, so two pieces agree exactly where they meet. The cubic is worked out in floats, and its rounding isn't bounded. The constants, and the values and slopes that define the cubics, are finite.
 - The residuals were measured on the very curve and constants that you get, with your scales. Measuring gives the formula above, for the same cubics that `at` and `slope_at` read. It samples three places in each piece, and says nothing of the rest.
 - Solving doesn't start until the conditions have been counted, and a wrong number of them never gives a solution.
-- Each refinement is given the latest residuals and your tolerance. It keeps every point, puts none inside a piece that's within tolerance, and adds as many as there are pieces over it. It fails with `mesh_limit` exactly when that would be too many.
+- Each mesh that's solved on, after the first, comes from refining the last one that was measured, with its residuals and your tolerance. A refinement keeps every point, puts none inside a piece that's within tolerance, and adds as many as there are pieces over it. It fails with `mesh_limit` exactly when that would be too many, and then gives the worst residual.
 - `equations_not_finite` names an x at which your equations were really given finite numbers and gave back an infinity or a NaN. So if they do that at only one x, the order of your values can't change which is named.
 - Every call ends, if your functions do. The package has no `panic`, and none of its indexes, sums or other run-time checks can fail. It can still run out of memory, and your own functions can still panic.
 

@@ -232,6 +232,19 @@ fn solve_and_refine<E>(
     last residual.measure returned residuals and identical(tolerance, options.tolerance)
   }
 
+  // The mesh that's refined is the one that was measured, and no mesh is made in any other way.
+  claim before Mesh.refined(divided) {
+    last residual.measure(measured) returned _ and identical(divided, measured.curve.mesh)
+  }
+
+  claim before starting_trial(finer) {
+    if Mesh.refined called {
+      last Mesh.refined returned finer
+    } else {
+      identical(finer, first_mesh)
+    }
+  }
+
   var current = first_mesh, coarser: Trial? = none, retries = 0
   loop {
     invariant current.spans(first[0], first[first.size - 1], first)

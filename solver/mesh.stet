@@ -189,6 +189,10 @@ pub fn Mesh.refined(self, residuals: [F64], tolerance: F64, max_points: Int) -> 
   spec wanted = @points.size + residuals.count(residual => is_over(residual, tolerance))
 
   claim if wanted > max_points { fails :mesh_limit(_) } else { succeeds or fails :too_narrow(_) }
+  claim if fails :mesh_limit(worst) {
+    worst.residual.is_nan() or every residual in residuals { residual <= worst.residual }
+  }
+
   claim if succeeds { result.points.size == wanted }
   claim if succeeds and residuals.any(residual => is_over(residual, tolerance)) {
     result.points.size > @points.size
