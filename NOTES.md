@@ -1,7 +1,10 @@
 # Notes
 
 ## Open questions about the spec
-None.
+- **May the equations jump at an end of the interval, if it's a required point?** Today they may not. With `if x < 1.0 { 1.0 } else { 2.0 }` from 0 to 1, the failure is `too_narrow`, and its advice to make 1 a required point doesn't help. Calling them just inside such an end would solve it. But a term such as `y[1] / x` would then no longer be named at 0, for anyone who passes `required_points: copy easier.mesh()`.
+- **Should a breakdown between the guess's points get a retry?** The middle of each piece is worked out from the guess and its slopes, so it can leave the equations' domain though the guess never does. y' = 1000 x (1 - ln y) with a guess of 1 is `equations_not_finite` at x = 0.05, and is solved with 20 starting pieces. The solver could try a finer mesh itself, but a real pole in a piece's middle would then be named later, or at another x.
+- **Should a failure at the mesh limit say that Newton's method hadn't converged?** A retry that runs out of points is `mesh_limit`, so a problem with no solution can be told to raise `max_points`. It could be `no_convergence`, but then a limit that really is too low wouldn't be named.
+- **Should a residual ignore errors far below a value's scale?** Where a value is nearly 0, the solver leaves noise of about 1e-30 in it. That swamps a piece narrower than about 1e-25 of the interval, so y' = x^0.1 from y(0) = 0, or a required point at 1e-30, ends in `mesh_limit`. Ignoring such noise would solve them, but would change what a residual is.
 
 ## What must always hold
 1. The mesh strictly increases.

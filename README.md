@@ -39,7 +39,7 @@ Pass these as in `options: bvp.Options { tolerance: 1e-8 }`.
 | `tolerance` | 1e-4 | The largest residual that a piece may have. |
 | `condition_tolerance` | 1e-6 | How far from zero a condition may be, in its own units. |
 | `scales` | 1 for each | For each value and then each constant, the size below which it counts as small. **Set these if your values are far below 1,** or nearly any curve will be close enough. Set them too if the sizes of your values are more than about 1e12 apart, or the problem may be taken for singular. |
-| `required_points` | none | Points that the mesh has to have. The equations may jump at these. Put one on any feature that's narrow enough to fall between the first mesh's points. |
+| `required_points` | none | Points that the mesh has to have. The equations may jump at those that are inside the interval. Put one on any feature that's narrow enough to fall between the first mesh's points. |
 | `starting_pieces` | 10 | About how many pieces the first mesh has. |
 | `max_points` | 100,000 | The mesh limit. With two equations, a full mesh takes under a second and about 60 MB. |
 | `max_iterations` | 50 | Newton steps on each mesh. |
@@ -55,20 +55,20 @@ The residual says how well the equations are met, and not how far the curve is f
 | Error | What to do |
 |-|-|
 | `wrong_condition_count`, `wrong_equation_count`, `too_many_starting_points`, `bad_…` | Mend the call, as the message says. |
-| `mesh_limit` | Raise `max_points` or `tolerance`. It says which piece fitted worst. |
-| `too_narrow` | The equations jump or blow up at the place that it names. Make a jump a required point. |
+| `mesh_limit` | Raise `max_points` or `tolerance`. It says which piece fitted worst. If its residual stays large as you raise the limit, follow the advice for `no_convergence`. If it's NaN, look at your equations there. |
+| `too_narrow` | The equations jump or blow up at the place that it names. Make a jump a required point, or if it's at an end, take it out. |
 | `no_convergence` | Improve the guess. One way is to solve an easier problem first, and pass `guess: x => easier.at(x)` with `required_points: copy easier.mesh()`. Or there may be no solution. If a value is more than about 1e7 times as large as its changes, solve for its difference from that level. |
 | `singular` | Check that the conditions pin the curve down. A guess of all zeros can't find a frequency. |
-| `equations_not_finite`, `conditions_not_finite` | Your function gave an infinity or a NaN. For the equations, it names an x where they did so for finite values. They're called at both ends, so give a term such as `y[1] / x` its limit at 0. |
+| `equations_not_finite`, `conditions_not_finite` | Your function gave an infinity or a NaN. For the equations, it names an x where they did so for finite values. They're called at both ends, so give a term such as `y[1] / x` its limit at 0. If your guess is sound at that x, try more `starting_pieces`, since the curve between two points can stray from it. |
 | `overflow_at`, `overflow_in_conditions` | Your function's answers were finite, but so large or so steep that the solver's own numbers overflowed. Improve the guess, or change the units. |
 | `condition_not_met` | Divide that condition by its typical size, or raise `condition_tolerance`. |
 
 ## What's proved
-These hold for any equations, conditions and guess. Those that speak of your functions' answers take each function to use no ports and change no variables. None of them says that a solution is found.
+These are proved for the functions that this package tries, and stet proves them again for yours when a claim of yours relies on them. It can't yet do that if one of your functions calls `solve` itself. Those that speak of your functions' answers take each function to use no ports and change no variables. Those that speak of failures leave out any that your functions give, even a `bvp.Error`. None of them says that a solution is found.
 - A solution's mesh strictly increases, runs from `from` to `to`, has every required point and has at most `max_points` points.
 - A solution has one residual for each piece, and none is over tolerance or NaN, so running out of points is never success. Your conditions, given `at(from)`, `at(to)` and `constants`, are all within `condition_tolerance`. The solver checks both of these on every call, and the proof shows that nothing gets past those checks.
 - The curve is continuous. All along a piece, ends included, `at` gives the value of one cubic, so two pieces agree exactly where they meet. The cubic is worked out in floats, and its rounding isn't bounded. The constants, and the values and slopes that define the cubics, are finite.
-- The residuals were measured on the very curve and constants that you get, with your scales. Measuring gives the formula above, for the same cubics that `at` and `slope_at` read. It samples three places in each piece, and says nothing of the rest.
+- The residuals were measured on the very curve and constants that you get, with your scales. Measuring gives the formula above, for the same cubics that `at` and `slope_at` read. It samples three places in each piece, and says nothing of the rest. It also takes each cubic's slope on trust, and that slope ignores an error as small as the rounding of the piece's values.
 - Solving doesn't start until the conditions have been counted, and a wrong number of them never gives a solution.
 - Each mesh that's solved on, after the first, comes from refining the last one that was measured, with its residuals and your tolerance. A refinement keeps every point, puts none inside a piece that's within tolerance, and adds as many as there are pieces over it. It fails with `mesh_limit` exactly when that would be too many, and then gives the worst residual.
 - `equations_not_finite` names an x at which your equations were really given finite numbers and gave back an infinity or a NaN. So if they do that at only one x, the order of your values can't change which is named.
@@ -76,6 +76,8 @@ These hold for any equations, conditions and guess. Those that speak of your fun
 
 ## What's only tested
 - **The numerical work:** that a solution is found at all, that it's accurate, that `slope_at` is the derivative of `at`, and that a piece's three samples are close to its worst. The tests use closed forms, standard hard problems, a plain model of the refinement, and generated problems whose residuals are measured again from outside. Those have lengths and heights from about 1e-6 to 1e6, scales of their own, an unknown constant and a jump.
+- **Large numbers:** that the errors which slopes ignore don't add up to a wrong curve, at levels up to 1e15, and that a large term doesn't make a problem look singular, up to 1e36. Values more than about 1e150 times their guesses and scales are out of reach.
+- That the equations may jump at required points, however close those are.
 - **That `solve` hands your equations on unchanged** to the code that builds the curve and measures it. Each of those two is proved for the equations that it's given.
 - **Breakdowns:** that one is reported at all, in every order of the values, that `conditions_not_finite` means what it says, and that only a real overflow is put down to one. The generated problems have up to four values and two unknown constants.
 - Which error a malformed problem gets.

@@ -33,7 +33,7 @@ pub data Options {
   // scale is 1, so set these for a problem whose values are all far smaller than that.
   scales: List<F64> = [],
 
-  // Points that the mesh has to have, in any order. The equations may jump at these.
+  // Points that the mesh has to have, in any order. The equations may jump at any but the two ends.
   required_points: List<F64> = [],
 
   // About how many pieces the first mesh has.
