@@ -32,6 +32,7 @@ pub fn Mesh.new(from: F64, to: F64, required: [F64], pieces: Size) -> Mesh fails
     extend_evenly(edit points, stop, to - from, pieces)
   }
 
+  // The last stretch is part of the interval too, so its share is in range.
   proof part_is_no_longer(from, points[points.size - 1], to, to)
   extend_evenly(edit points, to, to - from, pieces)
   Mesh { points, required: stops }
