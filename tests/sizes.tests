@@ -1,6 +1,5 @@
 // Solves problems whose values are far larger than the guess and the scales.
 
-import arrays
 import bvp { Error, Options }
 
 type Power = Int where 0 <= it <= 30
@@ -18,7 +17,7 @@ fn ten_to(power: Int) -> F64 { F64.powi(10.0, power) }
 fn Problem.units(self) -> [F64; 3] {
   // With the square, w stays at zero until u has nearly arrived, so its whole size counts as a gap.
   power = if @is_squared { @power % 7 } else { @power }
-  arrays.map(@spreads, spread => ten_to(power + spread))
+  [ten_to(power + @spreads[0]), ten_to(power + @spreads[1]), ten_to(power + @spreads[2])]
 }
 
 fn Problem.equations(self, y: [F64], k: F64) -> List<F64> {
