@@ -4,7 +4,6 @@
 - **May the equations jump at an end of the interval, if it's a required point?** Today they may not. With `if x < 1.0 { 1.0 } else { 2.0 }` from 0 to 1, the failure is `too_narrow`, and its advice to make 1 a required point doesn't help. Calling them just inside such an end would solve it. But a term such as `y[1] / x` would then no longer be named at 0, for anyone who passes `required_points: copy easier.mesh()`.
 - **Should a breakdown between the guess's points get a retry?** The middle of each piece is worked out from the guess and its slopes, so it can leave the equations' domain though the guess never does. y' = 1000 x (1 - ln y) with a guess of 1 is `equations_not_finite` at x = 0.05, and is solved with 20 starting pieces. The solver could try a finer mesh itself, but a real pole in a piece's middle would then be named later, or at another x.
 - **Should a failure at the mesh limit say that Newton's method hadn't converged?** A retry that runs out of points is `mesh_limit`, so a problem with no solution can be told to raise `max_points`. It could be `no_convergence`, but then a limit that really is too low wouldn't be named.
-- **Should a residual ignore errors far below a value's scale?** Where a value is nearly 0, the solver leaves noise of about 1e-30 in it. That swamps a piece narrower than about 1e-25 of the interval, so y' = x^0.1 from y(0) = 0, or a required point at 1e-30, ends in `mesh_limit`. Ignoring such noise would solve them, but would change what a residual is.
 
 ## What must always hold
 1. The mesh strictly increases.
@@ -15,11 +14,12 @@
 6. The curve that I get is continuous, and the residuals that come with it are its own.
 7. When my equations break down at some x, and I'm told so, the x that I'm told is one where they do. They break down where they're given finite numbers, and give back an infinity or a NaN.
 8. Where they break down at only one x, the order in which I list my values doesn't change the x that I'm told.
+9. The errors that residuals ignore never add up to a wrong curve that's called a success.
 
 ## Other rules
 - A piece's residual is the relative error in its slope, as README.md defines it.
 - Success is judged by the residuals and the conditions, and not by the curve's error. README.md has to keep its warning about a problem that only just lacks a solution.
-- A piece's slope and residual ignore an error that's no larger than the rounding of its two values. If such errors add up to more than the tolerance over a run of pieces, Newton's method hasn't converged.
+- A piece's slope and residual ignore an error in how much a value rises across it, if that's no larger than the rounding of its two values plus 1e-20 of the value's scale. Nothing else is ignored, so a narrow piece is still refined if the slope that the equations ask for doesn't fit a parabola. If such errors add up to more than the tolerance over a run of pieces, Newton's method hasn't converged.
 - A solution's constants are finite. A constant that runs off to infinity is `no_convergence`, even if the conditions would be met there.
 - If the equations break down at several places for the guess, the first that's met is named. That's the leftmost piece's start, then its end, then its middle.
 - Hitting the mesh limit is a failure that names the worst piece, and returns no curve. A residual that's NaN is the worst of all.

@@ -38,14 +38,14 @@ Pass these as in `options: bvp.Options { tolerance: 1e-8 }`.
 |-|-|-|
 | `tolerance` | 1e-4 | The largest residual that a piece may have. |
 | `condition_tolerance` | 1e-6 | How far from zero a condition may be, in its own units. |
-| `scales` | 1 for each | For each value and then each constant, the size below which it counts as small. **Set these if your values are far below 1,** or nearly any curve will be close enough. Set them too if the sizes of your values are more than about 1e12 apart, or the problem may be taken for singular. |
+| `scales` | 1 for each | For each value and then each constant, the size below which it counts as small. **Set these if your values are far below 1,** or nearly any curve will be close enough. Set them too if the sizes of your values are more than about 1e12 apart, or the problem may be taken for singular, and if a value that gets to about 1e12 starts from 0 as steeply as x^0.1 does. |
 | `required_points` | none | Points that the mesh has to have. The equations may jump at those that are inside the interval. Put one on any feature that's narrow enough to fall between the first mesh's points. |
 | `starting_pieces` | 10 | About how many pieces the first mesh has. |
 | `max_points` | 100,000 | The mesh limit. With two equations, a full mesh takes under a second and about 60 MB. |
 | `max_iterations` | 50 | Newton steps on each mesh. |
 | `max_retries` | 8 | Fresh starts from the guess, on a finer mesh, when those steps don't converge. |
 
-A piece's **residual** is the largest gap between a value's slope and what the equations ask for, divided by `steepest + scale / (to - from)`, where `steepest` is the most that they ask for on that piece. It's sampled at the two places where a cubic's gap peaks, and in the middle.
+A piece's **residual** is the largest gap between a value's slope and what the equations ask for, divided by `steepest + scale / (to - from)`, where `steepest` is the most that they ask for on that piece. It's sampled at the two places where a cubic's gap peaks, and in the middle. It ignores an error in how much a value rises across the piece, if that's no more than 1e-20 of the value's scale, plus its rounding. So does `slope_at`.
 
 The residual says how well the equations are met, and not how far the curve is from the true one. The curve's error is usually the smaller of the two. But a problem that only just lacks a solution, such as y'' = -y with y(0) = 0 and y(π) = 1, can be met closely by a huge curve. If in doubt, solve again with a tighter tolerance, and see that the answer stays put.
 
@@ -68,7 +68,7 @@ These are proved for the functions that this package tries, and stet proves them
 - A solution's mesh strictly increases, runs from `from` to `to`, has every required point and has at most `max_points` points.
 - A solution has one residual for each piece, and none is over tolerance or NaN, so running out of points is never success. Your conditions, given `at(from)`, `at(to)` and `constants`, are all within `condition_tolerance`. The solver checks both of these on every call, and the proof shows that nothing gets past those checks.
 - The curve is continuous. All along a piece, ends included, `at` gives the value of one cubic, so two pieces agree exactly where they meet. The cubic is worked out in floats, and its rounding isn't bounded. The constants, and the values and slopes that define the cubics, are finite.
-- The residuals were measured on the very curve and constants that you get, with your scales. Measuring gives the formula above, for the same cubics that `at` and `slope_at` read. It samples three places in each piece, and says nothing of the rest. It also takes each cubic's slope on trust, and that slope ignores an error as small as the rounding of the piece's values.
+- The residuals were measured on the very curve and constants that you get, with your scales. Measuring gives the formula above, for the same cubics that `at` and `slope_at` read. It samples three places in each piece, and says nothing of the rest. It also takes each cubic's slope on trust, and that slope ignores an error as small as the one above. The solver adds those errors up on every call, and the proof shows that no solution skips that check.
 - Solving doesn't start until the conditions have been counted, and a wrong number of them never gives a solution.
 - Each mesh that's solved on, after the first, comes from refining the last one that was measured, with its residuals and your tolerance. A refinement keeps every point, puts none inside a piece that's within tolerance, and adds as many as there are pieces over it. It fails with `mesh_limit` exactly when that would be too many, and then gives the worst residual.
 - `equations_not_finite` names an x at which your equations were really given finite numbers and gave back an infinity or a NaN. So if they do that at only one x, the order of your values can't change which is named.
@@ -77,6 +77,7 @@ These are proved for the functions that this package tries, and stet proves them
 ## What's only tested
 - **The numerical work:** that a solution is found at all, that it's accurate, that `slope_at` is the derivative of `at`, and that a piece's three samples are close to its worst. The tests use closed forms, standard hard problems, a plain model of the refinement, and generated problems whose residuals are measured again from outside. Those have lengths and heights from about 1e-6 to 1e6, scales of their own, an unknown constant and a jump.
 - **Large numbers:** that the errors which slopes ignore don't add up to a wrong curve, at levels up to 1e15, and that a large term doesn't make a problem look singular, up to 1e36. Values more than about 1e150 times their guesses and scales are out of reach.
+- **Narrow pieces:** that power laws as steep as x^(1/16) are solved, that a required point may be 1e-300 from 0, and that ignoring 1e-20 of a scale doesn't change a curve that's decided within 1e-36 of 0.
 - That the equations may jump at required points, however close those are.
 - **That `solve` hands your equations on unchanged** to the code that builds the curve and measures it. Each of those two is proved for the equations that it's given.
 - **Breakdowns:** that one is reported at all, in every order of the values, that `conditions_not_finite` means what it says, and that only a real overflow is put down to one. The generated problems have up to four values and two unknown constants.

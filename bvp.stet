@@ -53,9 +53,10 @@ pub data Options {
 // `residuals[i]` is for the piece from `mesh()[i]` to `mesh()[i + 1]`.
 pub type Solution {
   curve: Curve,
+  scales: List<F64>,
   pub readonly constants: List<F64>,
   pub readonly residuals: List<F64>,
-}
+} where scales.size >= curve.dimension
   claim @curve.is_finite() and all_finite(@constants)
 
 // A solution was asked about an x that's outside its interval.
@@ -81,9 +82,9 @@ pub fn Solution.at(self, x: F64) -> List<F64> fails Outside {
 // it returns the ones just after the jump.
 pub fn Solution.slope_at(self, x: F64) -> List<F64> fails Outside {
   claim succeeds == (@mesh()[0] <= x <= @mesh()[@mesh().size - 1])
-  claim if succeeds { @curve.has_slopes(x, result) }
+  claim if succeeds { @curve.has_slopes(x, @scales, result) }
 
-  @curve.slope_at(x) else fail Outside { x }
+  @curve.slope_at(x, @scales) else fail Outside { x }
 }
 
 // Finds a curve y(x) from `from` to `to`, and the unknown constants, such that
@@ -171,6 +172,7 @@ spec fn Solution.was_measured(self, scales: [F64]) -> Bool {
     identical(trial.curve, @curve)
       and identical(trial.constants, @constants)
       and identical(used_scales, scales)
+      and identical(@scales, scales)
       and identical(residuals, @residuals)
   }
 }
@@ -221,6 +223,18 @@ fn solve_and_refine<E>(
   }
 
   claim if succeeds { result.was_measured(scales) }
+
+  // The errors that those residuals ignore were added up along the same curve, and came to nothing.
+  claim if succeeds {
+    any drift.is_hidden(curve, residuals, used_scales, tolerance) returned is_hidden {
+      not is_hidden
+        and identical(curve, result.curve)
+        and identical(residuals, result.residuals)
+        and identical(used_scales, scales)
+        and identical(tolerance, options.tolerance)
+    }
+  }
+
   claim if succeeds {
     result.curve.dimension == dimension and result.constants.size == constants.size
   }
@@ -266,7 +280,12 @@ fn solve_and_refine<E>(
     has_converged =
       has_settled and not drift.is_hidden(trial.curve, residuals, scales, options.tolerance)
     if has_converged and fits {
-      return Solution { curve: trial.curve, constants: trial.constants, residuals }
+      return Solution {
+        curve: trial.curve,
+        scales: copy scales,
+        constants: trial.constants,
+        residuals,
+      }
     }
 
     // A mesh that's too coarse may have no solution, so it's worth trying again on a finer one.

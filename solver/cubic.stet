@@ -1,6 +1,10 @@
 // One value of the solution over one piece of the mesh. A position `t` runs from 0 at the piece's
 // start to 1 at its end.
 
+// Where a value is nearly 0, solving leaves noise in it that's far more than its rounding. An error
+// of this share of its scale is taken for such noise.
+pub const negligible_share = 1e-20
+
 // What the equations ask for at the three collocation points.
 pub data Slopes { start: F64, middle: F64, end: F64 }
 
@@ -59,16 +63,16 @@ pub fn Cubic.defect(self) -> F64 {
   @end - @start - @width / 6.0 * (@slopes.start + 4.0 * @slopes.middle + @slopes.end)
 }
 
-// Returns the derivative of `value` with respect to x.
-pub fn Cubic.slope(self, t: F64) -> F64 {
+// Returns the derivative of `value` with respect to x, for a value that has this scale.
+pub fn Cubic.slope(self, t: F64, scale: F64) -> F64 {
   rest = 1.0 - t
   ends = (rest - t) * (rest * @slopes.start - t * @slopes.end)
   parabola = ends + 4.0 * t * rest * @slopes.middle
 
-  // A defect that's only the rounding of the two values says nothing about the slope. Divided by a
+  // A defect that's only the noise in the two values says nothing about the slope. Divided by a
   // tiny width it would swamp it, and more so after each refinement. drift.stet sees to it that
   // such defects don't add up.
   defect = @defect()
-  rounding = 2.0 * F64.epsilon() * (@start.abs() + @end.abs())
-  if defect.abs() <= rounding { parabola } else { parabola + 6.0 * t * rest * defect / @width }
+  noise = 2.0 * F64.epsilon() * (@start.abs() + @end.abs()) + negligible_share * scale
+  if defect.abs() <= noise { parabola } else { parabola + 6.0 * t * rest * defect / @width }
 }

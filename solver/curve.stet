@@ -96,25 +96,28 @@ pub fn Curve.inside(self, x: F64) -> List<F64> {
 }
 
 // Says that these are the slopes of the piece that x is in. Where two meet, that's the later one.
-pub spec fn Curve.has_slopes(self, x: F64, slopes: [F64]) -> Bool {
+pub spec fn Curve.has_slopes(self, x: F64, scales: [F64], slopes: [F64]) -> Bool {
+  require scales.size >= @dimension
+
   last = @mesh.piece_count() - 1
   slopes.size == @dimension and every piece in 0..@mesh.piece_count() {
     if @mesh.points[piece] <= x and (x < @mesh.points[piece + 1] or piece == last) {
       every i in 0..@dimension {
-        identical(slopes[i], @cubic(piece, i).slope(@mesh.fraction(piece, x)))
+        identical(slopes[i], @cubic(piece, i).slope(@mesh.fraction(piece, x), scales[i]))
       }
     }
   }
 }
 
 // Returns none if x is outside the mesh.
-pub fn Curve.slope_at(self, x: F64) -> List<F64>? {
+pub fn Curve.slope_at(self, x: F64, scales: [F64]) -> List<F64>? {
+  require scales.size >= @dimension
   claim (result is not none) == @mesh.covers(x)
-  claim if result is some(slopes) { @has_slopes(x, slopes) }
+  claim if result is some(slopes) { @has_slopes(x, scales, slopes) }
 
   if not @mesh.covers(x) { return none }
   (piece, t) = @mesh.locate(x)
-  List.filled_by(@dimension, component => @cubic(piece, component).slope(t))
+  List.filled_by(@dimension, component => @cubic(piece, component).slope(t, scales[component]))
 }
 
 // Returns the values at each point of another mesh over the same interval.

@@ -17,10 +17,10 @@ fn sample() -> Curve {
 test "each x is read from its own piece" {
   x = each(0.0, 0.5, 1.0, 2.0, 3.0)
   expect sample().at(x) is some(values) and values == [x * x, -x]
-  expect sample().slope_at(x) is some(slopes) and slopes == [2.0 * x, -1.0]
+  expect sample().slope_at(x, [1.0, 1.0]) is some(slopes) and slopes == [2.0 * x, -1.0]
 }
 
 test "there's nothing outside the mesh" {
   x = each(-0.001, 3.001, F64.nan())
-  expect sample().at(x) is none and sample().slope_at(x) is none
+  expect sample().at(x) is none and sample().slope_at(x, [1.0, 1.0]) is none
 }

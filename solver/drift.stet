@@ -1,12 +1,13 @@
 // Checks what the residuals can't see. A piece's slope ignores a defect that's as small as the
-// rounding of its values. Real rounding cancels from one piece to the next, but an error that has
+// noise in its values. Real noise cancels from one piece to the next, but an error that has
 // been cut into pieces that small adds up.
 
+import ./cubic { negligible_share }
 import ./curve { Curve }
 import ./mesh { is_over }
 
 // Says whether some run of pieces, each within tolerance, rises by more or less than the equations
-// ask for, beyond what the tolerance and the rounding of its two ends allow.
+// ask for, beyond what the tolerance and the noise at its two ends allow.
 pub fn is_hidden(curve: Curve, residuals: [F64], scales: [F64], tolerance: F64) -> Bool {
   require residuals.size == curve.mesh.piece_count(), scales.size >= curve.dimension
 
@@ -26,7 +27,8 @@ pub fn is_hidden(curve: Curve, residuals: [F64], scales: [F64], tolerance: F64) 
       above = max(0.0, above + cubic.defect() - allowed)
       below = max(0.0, below - cubic.defect() - allowed)
       largest = max(largest, max(cubic.start.abs(), cubic.end.abs()))
-      if max(above, below) > 8.0 * F64.epsilon() * largest { return true }
+      noise = 8.0 * F64.epsilon() * largest + 2.0 * negligible_share * scales[i]
+      if max(above, below) > noise { return true }
     }
   }
 

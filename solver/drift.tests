@@ -25,3 +25,14 @@ test "an error that the residuals show or the tolerance allows isn't hidden" {
   expect not is_hidden(level, [0.75, 0.75], [1.0], 1e-4)
   expect not is_hidden(level, [0.75, 0.75], [1.0], 0.75)
 }
+
+// The equations ask for a level line, and each piece's error is small enough for it to ignore.
+test "errors far below the scale drift if they add up, and not if they cancel" {
+  scale = each(1e-6, 1.0, 1e6)
+  error = each(0.9e-20, -0.9e-20) * scale
+  residuals = List.filled(100, 0.0)
+  climbing = curve_of(List.filled_by(101, i => error * F64(i)), 0.0)
+  zigzag = curve_of(List.filled_by(101, i => error * F64(i % 2)), 0.0)
+  expect is_hidden(climbing, residuals, [scale], 1e-19)
+  expect not is_hidden(zigzag, residuals, [scale], 1e-25)
+}

@@ -18,9 +18,9 @@ spec fn of_value(cubic: Cubic, early: F64, late: F64, scale: F64, length: F64) -
   stored = cubic.slopes
   at_ends = max(stored.start.abs(), stored.end.abs())
   steepest = max(max(max(at_ends, early.abs()), stored.middle.abs()), late.abs())
-  early_gap = (cubic.slope(peaks[0]) - early).abs()
-  middle_gap = (cubic.slope(0.5) - stored.middle).abs()
-  late_gap = (cubic.slope(peaks[1]) - late).abs()
+  early_gap = (cubic.slope(peaks[0], scale) - early).abs()
+  middle_gap = (cubic.slope(0.5, scale) - stored.middle).abs()
+  late_gap = (cubic.slope(peaks[1], scale) - late).abs()
   max(max(early_gap, middle_gap), late_gap) / (steepest + scale / length)
 }
 
@@ -162,7 +162,7 @@ fn relative_error(cubic: Cubic, at_early: F64, at_late: F64, scale: F64, length:
 
   // The middle only has an error if Newton's method didn't converge.
   for (t, wanted) in [(early, at_early), (0.5, cubic.slopes.middle), (late, at_late)] {
-    error = max(error, (cubic.slope(t) - wanted).abs())
+    error = max(error, (cubic.slope(t, scale) - wanted).abs())
     steepness = max(steepness, wanted.abs())
   }
 
