@@ -262,6 +262,7 @@ test "a lone breakdown is named wherever it is, in every order of the values" {
 
   for order in [[0, 1, 2], [0, 2, 1], [1, 0, 2], [1, 2, 0], [2, 0, 1], [2, 1, 0]] {
     expect ring.watch(order, []).0 == ring_x(ring.place)
+    expect ring.watch(order, [0.0, ring_length]).0 == ring_x(ring.place)
   }
 }
 

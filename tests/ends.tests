@@ -81,3 +81,160 @@ test "a breakdown at a required end is named at exactly that end" {
     == :equations_not_finite(0.0)
   expect failure_of(() => rise((x, _) => 1.0 / (1.0 - x), both_ends)) == :equations_not_finite(1.0)
 }
+
+test "a breakdown at a required end is named if only the solution runs into it" {
+  end = each(0.0, 1.0)
+  failure = failure_of(
+    () => bvp.solve(
+      0.0,
+      1.0,
+      (x, y, _) => [if x == end { (1.0 - y[0]).sqrt() } else { y[0].cos() }],
+      (left, _, _) => [left[0] - 2.0],
+      _ => [0.0],
+      options: both_ends,
+    )
+  )
+  expect failure == :equations_not_finite(end)
+}
+
+type Gap = Int where 1 <= it <= 12
+type JumpPower = Int where -3 <= it <= 308
+
+table Span  | from: F64 | to: F64 {
+  from_zero | 0.0       | 1.0
+  to_zero   | -1e-3     | 0.0
+  fractions | 0.3       | 1.1
+  far_off   | -700.1    | -690.0
+}
+
+// How the equations at an end differ from those inside. A jump in `coefficient` or `constant` is
+// multiplied by something whose guess is 0.
+type Term = source | coefficient | constant
+
+// There may be another required point a few floats inside.
+data Jump { term: Term, power: JumpPower, is_negative: Bool, neighbor: Gap? }
+
+fn Jump.amount(self, y: F64, k: F64) -> F64 {
+  size = F64.powi(10.0, @power) * if @is_negative { -1.0 } else { 1.0 }
+  match @term {
+    :source => size
+    :coefficient => size * y.sin()
+    :constant => size * k.sin()
+  }
+}
+
+fn Jump.required_points(self, end: F64, other: F64) -> List<F64> {
+  gap = @neighbor else return [end]
+  var x = end
+  for _ in 0..gap { x = x.nextafter(other) }
+  [end, x]
+}
+
+// In terms of s, which runs from 0 to 1, y' = k + y inside. So y = e^s - 1 and k = 1.
+test "a finite jump at a required end has no effect on the solution" (
+  span: Span,
+  at_from: Jump?,
+  at_to: Jump?,
+) {
+  length = span.to - span.from
+  e = F64.exp(1.0)
+  var required_points = List<F64>()
+  if at_from is some(jump) { required_points += jump.required_points(span.from, span.to) }
+  if at_to is some(jump) { required_points += jump.required_points(span.to, span.from) }
+
+  solution = bvp.solve(
+    span.from,
+    span.to,
+    (x, y, k) => {
+      var slope = (k[0] + y[0]) / length
+      if x == span.from and at_from is some(jump) { slope += jump.amount(y[0], k[0]) }
+      if x == span.to and at_to is some(jump) { slope += jump.amount(y[0], k[0]) }
+      [slope]
+    },
+    (left, right, _) => [left[0], right[0] - e + 1.0],
+    _ => [0.0],
+    [0.0],
+    Options { required_points, max_points: 13 },
+  )
+  expect solution.constants[0].is_near(1.0, 1e-6)
+  expect solution.at(span.from + length / 2.0)[0].is_near(e.sqrt() - 1.0, 1e-6)
+  expect (solution.slope_at(span.from)[0] * length).is_near(1.0, 1e-6)
+  expect (solution.slope_at(span.to)[0] * length).is_near(e, 1e-6)
+}
+
+test "a jump at a required end may be a rounding error inside it" {
+  mirrored = rise((x, _) => if 1.0 - x < 1.0 { 2.0 } else { 5000.0 }, both_ends)
+  expect mirrored.at(1.0)[0].is_near(2.0, 1e-9) and mirrored.slope_at(0.0)[0].is_near(2.0, 1e-9)
+
+  rounded = rise((x, _) => if x + 4.0 < 5.0 { 2.0 } else { 5000.0 }, both_ends)
+  expect rounded.at(1.0)[0].is_near(2.0, 1e-9) and rounded.slope_at(1.0)[0].is_near(2.0, 1e-9)
+}
+
+test "a thin layer is found behind a jump at a required end" {
+  thickness = each(1e-2, 1e-4, 1e-6)
+  solution =
+    rise((x, _) => if x > 0.0 { (-x / thickness).exp() / thickness } else { 0.0 }, both_ends)
+  expect solution.at(1.0)[0].is_near(1.0, 1e-4)
+}
+
+// The root can't be taken of any value above the solution's.
+test "the equations may jump at a required end where a value is at the edge of their domain" {
+  solution = rise((x, y) => (-y).sqrt().powi(2) + if x < 1.0 { 0.0 } else { 7.0 }, both_ends)
+  expect solution.at(1.0)[0].is_near(0.0, 1e-9)
+}
+
+fn pellet_bend(x: F64, y: [F64]) -> F64 {
+  if x == 0.0 { 25.0 * y[0] / 3.0 } else { 25.0 * y[0] - 2.0 * y[1] / x }
+}
+
+// These have no jump, but their formulas go wrong a rounding error from an end.
+type Delicate = pellet | pellet_from_zero | huge_pellet | legendre | planck | cosine | root | layer
+
+fn Delicate.solve(self, options: Options) -> Solution {
+  match self {
+    :pellet => pellet(pellet_bend, 1.0, 1.0, options)
+    :pellet_from_zero => pellet(pellet_bend, 1.0, 0.0, options)
+    :huge_pellet => pellet(pellet_bend, 1e11, 1e11, options)
+    :legendre => bvp.solve(
+      0.0,
+      1.0,
+      (x, y, k) => {
+        if x == 1.0 { return [y[1], (k[0] - 2.0) * y[1] / 4.0] }
+        [y[1], (2.0 * x * y[1] - k[0] * y[0]) / (1.0 - x * x)]
+      },
+      (left, right, k) => [left[0], right[0] - 1.0, right[1] - k[0] / 2.0],
+      x => [2.5 * x * x * x - 1.4 * x, 7.5 * x * x - 1.5],
+      [11.0],
+      options,
+    )
+    :planck => rise((x, _) => if x == 0.0 { 1.0 } else { x / (x.exp() - 1.0) }, options)
+    :cosine => rise((x, _) => if x == 0.0 { 0.5 } else { (1.0 - x.cos()) / (x * x) }, options)
+    :root => bvp.solve(
+      0.0,
+      1.0,
+      (x, y, _) => [2.0 + (y[0] - x).sqrt()],
+      (left, _, _) => [left[0]],
+      x => [2.0 * x],
+      options: options,
+    )
+    :layer => rise((x, _) => 1e20 * (-1e20 * x).exp(), options)
+  }
+}
+
+// Anyone who passes `required_points: copy easier.mesh()` requires both ends.
+test "requiring the ends changes nothing for equations that don't jump there" {
+  problem = each(Delicate.all)
+  (plain, listed) = (problem.solve(Options {}), problem.solve(both_ends))
+  expect listed.mesh() == plain.mesh()
+  for x in [0.0, 0.5, 1.0] {
+    found = listed.at(x) + listed.slope_at(x)
+    for i, wanted in plain.at(x) + plain.slope_at(x) {
+      expect found[i].is_near(wanted, 1e-8 * (1.0 + wanted.abs()))
+    }
+  }
+}
+
+test "a pellet may have its limit at one required end, and a jump at the other" {
+  solution = pellet((x, y) => if x < 1.0 { pellet_bend(x, y) } else { -1e6 }, 1.0, 1.0, both_ends)
+  expect solution.at(0.0)[0].to_fixed(5) == "0.06738"
+}
