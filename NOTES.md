@@ -1,7 +1,6 @@
 # Notes
 
 ## Open questions about the spec
-- **May the equations jump at an end of the interval, if it's a required point?** Today they may not. With `if x < 1.0 { 1.0 } else { 2.0 }` from 0 to 1, the failure is `too_narrow`, and its advice to make 1 a required point doesn't help. Calling them just inside such an end would solve it. But a term such as `y[1] / x` would then no longer be named at 0, for anyone who passes `required_points: copy easier.mesh()`.
 - **Should a breakdown between the guess's points get a retry?** The middle of each piece is worked out from the guess and its slopes, so it can leave the equations' domain though the guess never does. y' = 1000 x (1 - ln y) with a guess of 1 is `equations_not_finite` at x = 0.05, and is solved with 20 starting pieces. The solver could try a finer mesh itself, but a real pole in a piece's middle would then be named later, or at another x.
 - **Should a failure at the mesh limit say that Newton's method hadn't converged?** A retry that runs out of points is `mesh_limit`, so a problem with no solution can be told to raise `max_points`. It could be `no_convergence`, but then a limit that really is too low wouldn't be named.
 
@@ -15,6 +14,7 @@
 7. When my equations break down at some x, and I'm told so, the x that I'm told is one where they do. They break down where they're given finite numbers, and give back an infinity or a NaN.
 8. Where they break down at only one x, the order in which I list my values doesn't change the x that I'm told.
 9. The errors that residuals ignore never add up to a wrong curve that's called a success.
+10. A finite jump in my equations at a point that I required, inside the interval or at an end, is never the reason that I get no solution.
 
 ## Other rules
 - A piece's residual is the relative error in its slope, as README.md defines it.
@@ -28,6 +28,9 @@
 - The first mesh is spaced evenly between each two required points.
 - Each refinement halves all of the pieces that are over tolerance. If there isn't room for all of them it fails, so it can stop short of `max_points`. Points are never removed.
 - At a required point inside the interval, the equations are called a few rounding errors to each side of it, and not on it, so a breakdown there is named at such an x. The exception is two required points with no number between them, where they're called at the first. Where slopes jump, `slope_at` gives the later piece's.
+- The equations may jump at an end only if it's a required point. They're then called a few rounding errors inside it, and the curve, its residuals and `slope_at` follow what they give there.
+- A required end is called as if it weren't required where the equations just inside it can't be trusted. That's if they break down there, if they're much less like those a millionth of the interval further in than the end's own are, as with `y[1] / x` and its limit, or if there's a layer in between that moves a value by more than the tolerance.
+- A breakdown at an end is no jump, and is named at exactly that end. A required end is tried with the values that each mesh starts from, and with those that it converges to.
 - The guess is called again on a finer mesh after a retry, and the equations and conditions are called with values that are only being tried. All three should give the same answer for the same arguments.
 - Before a problem is called singular, the equations and conditions are tried with one value at a time moved ever further, as far as 1e240 times its size, in case a large term hid its effect. A failure of theirs out there is passed on like any other.
 - If a problem has several solutions, the guess decides which is found.

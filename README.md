@@ -39,7 +39,7 @@ Pass these as in `options: bvp.Options { tolerance: 1e-8 }`.
 | `tolerance` | 1e-4 | The largest residual that a piece may have. |
 | `condition_tolerance` | 1e-6 | How far from zero a condition may be, in its own units. |
 | `scales` | 1 for each | For each value and then each constant, the size below which it counts as small. **Set these if your values are far below 1,** or nearly any curve will be close enough. Set them too if the sizes of your values are more than about 1e12 apart, or the problem may be taken for singular, and if a value that gets to about 1e12 starts from 0 as steeply as x^0.1 does. |
-| `required_points` | none | Points that the mesh has to have. The equations may jump at those that are inside the interval. Put one on any feature that's narrow enough to fall between the first mesh's points. |
+| `required_points` | none | Points that the mesh has to have. The equations may jump at any of them. List an end too if they jump there, and the curve and `slope_at` follow them just inside it. Put one on any feature that's narrow enough to fall between the first mesh's points. |
 | `starting_pieces` | 10 | About how many pieces the first mesh has. |
 | `max_points` | 100,000 | The mesh limit. With two equations, a full mesh takes under a second and about 60 MB. |
 | `max_iterations` | 50 | Newton steps on each mesh. |
@@ -56,10 +56,10 @@ The residual says how well the equations are met, and not how far the curve is f
 |-|-|
 | `wrong_condition_count`, `wrong_equation_count`, `too_many_starting_points`, `bad_…` | Mend the call, as the message says. |
 | `mesh_limit` | Raise `max_points` or `tolerance`. It says which piece fitted worst. If its residual stays large as you raise the limit, follow the advice for `no_convergence`. If it's NaN, look at your equations there. |
-| `too_narrow` | The equations jump or blow up at the place that it names. Make a jump a required point, or if it's at an end, take it out. |
+| `too_narrow` | The equations jump or blow up at the place that it names. Make a jump a required point, even if it's at an end. |
 | `no_convergence` | Improve the guess. One way is to solve an easier problem first, and pass `guess: x => easier.at(x)` with `required_points: copy easier.mesh()`. Or there may be no solution. If a value is more than about 1e7 times as large as its changes, solve for its difference from that level. |
 | `singular` | Check that the conditions pin the curve down. A guess of all zeros can't find a frequency. |
-| `equations_not_finite`, `conditions_not_finite` | Your function gave an infinity or a NaN. For the equations, it names an x where they did so for finite values. They're called at both ends, so give a term such as `y[1] / x` its limit at 0. If your guess is sound at that x, try more `starting_pieces`, since the curve between two points can stray from it. |
+| `equations_not_finite`, `conditions_not_finite` | Your function gave an infinity or a NaN. For the equations, it names an x where they did so for finite values. They're called at both ends, even required ones, so give a term such as `y[1] / x` its true limit at 0. If your guess is sound at that x, try more `starting_pieces`, since the curve between two points can stray from it. |
 | `overflow_at`, `overflow_in_conditions` | Your function's answers were finite, but so large or so steep that the solver's own numbers overflowed. Improve the guess, or change the units. |
 | `condition_not_met` | Divide that condition by its typical size, or raise `condition_tolerance`. |
 
@@ -78,7 +78,7 @@ These are proved for the functions that this package tries, and stet proves them
 - **The numerical work:** that a solution is found at all, that it's accurate, that `slope_at` is the derivative of `at`, and that a piece's three samples are close to its worst. The tests use closed forms, standard hard problems, a plain model of the refinement, and generated problems whose residuals are measured again from outside. Those have lengths and heights from about 1e-6 to 1e6, scales of their own, an unknown constant and a jump.
 - **Large numbers:** that the errors which slopes ignore don't add up to a wrong curve, at levels up to 1e15, and that a large term doesn't make a problem look singular, up to 1e36. Values more than about 1e150 times their guesses and scales are out of reach.
 - **Narrow pieces:** that power laws as steep as x^(1/16) are solved, that a required point may be 1e-300 from 0, and that ignoring 1e-20 of a scale doesn't change a curve that's decided within 1e-36 of 0.
-- That the equations may jump at required points, however close those are.
+- **Jumps:** that the equations may jump at required points, however close those are, and by up to 1e308 at a required end. And that requiring an end leaves alone equations that are given their limit there.
 - **That `solve` hands your equations on unchanged** to the code that builds the curve and measures it. Each of those two is proved for the equations that it's given.
 - **Breakdowns:** that one is reported at all, in every order of the values, that `conditions_not_finite` means what it says, and that only a real overflow is put down to one. The generated problems have up to four values and two unknown constants.
 - Which error a malformed problem gets.

@@ -12,6 +12,7 @@ import ./solver/calls {
 import ./solver/collocation { Trial }
 import ./solver/curve { Curve }
 import ./solver/drift
+import ./solver/ends
 import ./solver/errors
 import ./solver/mesh { Mesh, finer_still_spans, is_over }
 import ./solver/newton { Attempt }
@@ -33,7 +34,7 @@ pub data Options {
   // scale is 1, so set these for a problem whose values are all far smaller than that.
   scales: List<F64> = [],
 
-  // Points that the mesh has to have, in any order. The equations may jump at any but the two ends.
+  // Points that the mesh has to have, in any order. The equations may jump at any of them.
   required_points: List<F64> = [],
 
   // About how many pieces the first mesh has.
@@ -270,7 +271,10 @@ fn solve_and_refine<E>(
     // is quick for an importer's build to prove.
     decreases Int.max_value() - current.points.size
 
-    start = starting_trial(current, coarser, dimension, constants, equations, conditions, guess)
+    start = starting_trial(
+      current, coarser, dimension, constants, scales, options.tolerance, equations, conditions,
+      guess,
+    )
     Attempt { trial, has_converged: has_settled } =
       newton.solve(start, scales, options.max_iterations, equations, conditions)
     residuals = residual.measure(trial, scales, equations)
@@ -279,6 +283,7 @@ fn solve_and_refine<E>(
     // Newton's steps also get short when its derivatives are far too large.
     has_converged =
       has_settled and not drift.is_hidden(trial.curve, residuals, scales, options.tolerance)
+    if has_converged { ends.check_finite(trial, equations) }
     if has_converged and fits {
       return Solution {
         curve: trial.curve,
@@ -294,8 +299,8 @@ fn solve_and_refine<E>(
       retries += 1
     }
 
-    spec coarse = current
-    current = current.refined(residuals, options.tolerance, options.max_points)
+    spec coarse = trial.curve.mesh
+    current = trial.curve.mesh.refined(residuals, options.tolerance, options.max_points)
 
     // An importer's proof runs out of search without this step.
     proof finer_still_spans(coarse, current, first[0], first[first.size - 1], first)
@@ -309,26 +314,29 @@ fn starting_trial<E>(
   coarser: Trial?,
   dimension: Size,
   constants: [F64],
+  scales: [F64],
+  tolerance: F64,
   equations: fn(F64, [F64], [F64]) -> List<F64> fails E,
   conditions: fn([F64], [F64], [F64]) -> List<F64> fails E,
   guess: fn(F64) -> List<F64> fails E,
 ) -> Trial fails Error | E {
   proved require if coarser is some(solved) { solved.curve.mesh.has_ends_of(finer) }
   proved require all_finite(constants)
-  require dimension >= 1
+  require dimension >= 1, scales.size == dimension + constants.size
   require if coarser is some(solved) { solved.has_counts(dimension, constants.size) }
   claim if succeeds { result.has_counts(dimension, constants.size) }
-  claim if succeeds { identical(result.curve.mesh, finer) }
+  claim if succeeds { identical(result.curve.mesh.points, finer.points) }
   claim if succeeds {
     all_finite(result.curve.values) and all_finite(result.constants)
   }
 
   claim if succeeds and result.breakdown is some(x) { broke_down_at(x) }
-  claim never fails :equations_not_finite(_)
+  claim if fails :equations_not_finite(x) { broke_down_at(x) }
 
   if coarser is some(solved) {
     values = solved.curve.sampled(finer)
-    trial = collocation.evaluate(finer, values, solved.constants, equations, conditions)
+    seamed = ends.with_seams(finer, values, solved.constants, scales, tolerance, equations)
+    trial = collocation.evaluate(seamed, values, solved.constants, equations, conditions)
 
     // A coarse curve can swing so far between its points that the equations overflow there.
     if trial.is_finite() { return trial }
@@ -342,7 +350,8 @@ fn starting_trial<E>(
     values.append(checked_guess(x, dimension, guess))
   }
 
-  collocation.evaluate(finer, values, copy constants, equations, conditions)
+  seamed = ends.with_seams(finer, values, constants, scales, tolerance, equations)
+  collocation.evaluate(seamed, values, copy constants, equations, conditions)
 }
 
 fn check_mismatches(mismatches: [F64], tolerance: F64) fails Error {

@@ -163,7 +163,7 @@ fn slope_derivatives<E>(
 
 // Returns the derivatives of `function`, which gives `outputs` for `inputs`, with a column for each
 // input. Returns none if they aren't finite.
-inline fn differentiate<E>(
+pub inline fn differentiate<E>(
   take inputs: List<F64>,
   outputs: [F64],
   scales: [F64],

@@ -4,8 +4,13 @@ must not panic
 
 import ./errors { Error, Misfit }
 
-// `required` has the user's required points, in order.
-pub type Mesh { pub readonly points: List<F64>, required: List<F64> } where points.size >= 2
+// `required` has the user's required points, in order. A new or refined mesh has no seam at an end.
+pub type Mesh {
+  pub readonly points: List<F64>,
+  required: List<F64>,
+  starts_at_seam: Bool = false,
+  ends_at_seam: Bool = false,
+} where points.size >= 2
   claim is_increasing(@points) and (@points[@points.size - 1] - @points[0]).is_finite()
 
 pub spec fn is_increasing(points: [F64]) -> Bool {
@@ -111,20 +116,31 @@ pub fn Mesh.x_at(self, piece: Size, t: F64) -> F64 {
   if t == 1.0 { @points[piece + 1] } else { @points[piece] + t * @width(piece) }
 }
 
-// A seam is a required point between two pieces. The equations may jump there, as they do where a
-// rod changes from copper to steel.
-pub fn Mesh.is_seam(self, point: Size) -> Bool {
+pub fn Mesh.is_required(self, point: Size) -> Bool {
   require point < @points.size
 
   x = @points[point]
-  0 < point < @piece_count()
-    and @required.get(@required.partition_point(stop => stop < x)) is some(stop)
-    and stop == x
+  @required.get(@required.partition_point(stop => stop < x)) is some(stop) and stop == x
+}
+
+// A seam is a point at which the equations may jump, as they do where a rod changes from copper to
+// steel. Each required point between two pieces is one, and ends.stet decides for the two ends.
+pub fn Mesh.is_seam(self, point: Size) -> Bool {
+  require point < @points.size
+
+  if point == 0 { return @starts_at_seam }
+  if point == @piece_count() { @ends_at_seam } else { @is_required(point) }
+}
+
+pub fn Mesh.with_end_seams(self, starts_at_seam: Bool, ends_at_seam: Bool) -> Mesh {
+  claim identical(result.points, @points)
+
+  Mesh { ..self, starts_at_seam, ends_at_seam }
 }
 
 // Returns the x at which to evaluate the equations for a place in a piece. It keeps clear of a
 // seam, so that each side sees its own equations. Between two seams with no number between them,
-// every place gets the first.
+// every place gets the first, unless that's the interval's start.
 pub fn Mesh.sample_x(self, piece: Size, t: F64) -> F64 {
   require piece < @piece_count()
 
@@ -135,7 +151,7 @@ pub fn Mesh.sample_x(self, piece: Size, t: F64) -> F64 {
   var x = @x_at(piece, t)
   if @is_seam(piece) { x = max(x, just_inside(from, to)) }
   if @is_seam(piece + 1) { x = min(x, just_inside(to, from)) }
-  x
+  if @starts_at_seam and x == @points[0] { to } else { x }
 }
 
 // Returns an x that's a few rounding errors from one end of a piece, toward the other.

@@ -188,7 +188,7 @@ fn pellet_bend(x: F64, y: [F64]) -> F64 {
 }
 
 // These have no jump, but their formulas go wrong a rounding error from an end.
-type Delicate = pellet | pellet_from_zero | huge_pellet | legendre | planck | cosine | root | layer
+type Delicate = pellet | pellet_from_zero | huge_pellet | legendre | planck | cosine | layer
 
 fn Delicate.solve(self, options: Options) -> Solution {
   match self {
@@ -209,14 +209,6 @@ fn Delicate.solve(self, options: Options) -> Solution {
     )
     :planck => rise((x, _) => if x == 0.0 { 1.0 } else { x / (x.exp() - 1.0) }, options)
     :cosine => rise((x, _) => if x == 0.0 { 0.5 } else { (1.0 - x.cos()) / (x * x) }, options)
-    :root => bvp.solve(
-      0.0,
-      1.0,
-      (x, y, _) => [2.0 + (y[0] - x).sqrt()],
-      (left, _, _) => [left[0]],
-      x => [2.0 * x],
-      options: options,
-    )
     :layer => rise((x, _) => 1e20 * (-1e20 * x).exp(), options)
   }
 }
@@ -232,6 +224,25 @@ test "requiring the ends changes nothing for equations that don't jump there" {
       expect found[i].is_near(wanted, 1e-8 * (1.0 + wanted.abs()))
     }
   }
+}
+
+// At the start, the root can't be taken a rounding error further on.
+fn rooted(options: Options) -> Solution {
+  bvp.solve(
+    0.0,
+    1.0,
+    (x, y, _) => [2.0 + (y[0] - x).sqrt()],
+    (left, _, _) => [left[0]],
+    x => [2.0 * x],
+    options: options,
+  )
+}
+
+// The signs of rounding errors decide which meshes converge, so a seam at 1 changes the mesh.
+test "a curve may start at a required end on the edge of the equations' domain" {
+  plain = rooted(Options {})
+  expect rooted(Options { required_points: [0.0] }).mesh() == plain.mesh()
+  expect rooted(both_ends).at(1.0)[0].is_near(plain.at(1.0)[0], 1e-4)
 }
 
 test "a pellet may have its limit at one required end, and a jump at the other" {
