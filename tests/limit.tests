@@ -39,3 +39,79 @@ test "the mesh limit only asks for more points for a sound slab" {
   options = Options { tolerance: 1e-10, max_points: 100 }
   expect is_told_converged(failure_of(() => slab(1.0, options)))
 }
+
+type Limit = Int where 11 <= it <= 200
+type LevelPower = Int where 0 <= it <= 14
+type RatePower = Int where 2 <= it <= 9
+type Digits = Int where 2 <= it <= 25
+
+fn ten_to(power: Int) -> F64 { F64.powi(10.0, power) }
+
+// What rules a solution out. The curve may rise everywhere and yet have to end where it began, or a
+// condition may never be 0.
+type Obstacle = equation | condition
+
+// Far from 0, Newton's steps are short enough to look settled, though they've solved nothing.
+test "a problem with no solution is never said to have converged, at any level" (
+  obstacle: Obstacle,
+  level_power: LevelPower,
+  max_points: Limit,
+) {
+  level = ten_to(level_power)
+  failure = failure_of(
+    () => bvp.solve(
+      0.0,
+      1.0,
+      (x, y, _) => [
+        if obstacle is :equation { 1.0 + (y[0] - level).powi(2) } else { 0.0 },
+        (30.0 * x).cos(),
+      ],
+      (left, right, _) => [
+        if obstacle is :equation { left[0] - right[0] } else { 1.0 + (left[0] - level).powi(2) },
+        left[1],
+      ],
+      x => [level + 1.0, (30.0 * x).sin() / 30.0],
+      options: Options { max_points, tolerance: 1e-7, max_iterations: 8 },
+    )
+  )
+  expect failure is :no_convergence or not is_told_converged(failure)
+}
+
+// These are linear, so Newton's method solves them on any mesh. But the rounding of the values
+// leaves errors that are far over tolerance, when they're high or the equations are stiff.
+test "a sound problem is always said to have converged, however stiff, high or exact" (
+  rate_power: RatePower,
+  level_power: LevelPower,
+  digits: Digits,
+  max_points: Limit,
+  is_periodic: Bool,
+) {
+  (rate, level) = (ten_to(rate_power), ten_to(level_power))
+  _ = bvp.solve(
+    0.0,
+    1.0,
+    (x, y, _) => [rate * (level + (40.0 * x).cos() - y[0])],
+    (left, right, _) => [left[0] - if is_periodic { right[0] } else { level }],
+    _ => [level],
+    options: Options { max_points, tolerance: ten_to(-digits), condition_tolerance: 1.0 },
+  ) catch e {
+    expect is_told_converged(e)
+    return
+  }
+}
+
+// 0.0001 y'' = y + y², on which Newton's method fails until the first mesh has been refined.
+test "the mesh limit speaks of the last mesh, and not of an earlier one" {
+  (max_points, has_converged) = each((11, false), (400, true))
+  failure = failure_of(
+    () => bvp.solve(
+      0.0,
+      1.0,
+      (_, y, _) => [y[1], 1e4 * (y[0] + y[0] * y[0])],
+      (left, right, _) => [left[0] - 1.0, right[0]],
+      x => [1.0 - x, -1.0],
+      options: Options { max_points, tolerance: 1e-10 },
+    )
+  )
+  expect is_told_converged(failure) == has_converged
+}
