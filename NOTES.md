@@ -2,7 +2,6 @@
 
 ## Open questions about the spec
 - **Should a breakdown between the guess's points get a retry?** The middle of each piece is worked out from the guess and its slopes, so it can leave the equations' domain though the guess never does. y' = 1000 x (1 - ln y) with a guess of 1 is `equations_not_finite` at x = 0.05, and is solved with 20 starting pieces. The solver could try a finer mesh itself, but a real pole in a piece's middle would then be named later, or at another x.
-- **Should a failure at the mesh limit say that Newton's method hadn't converged?** A retry that runs out of points is `mesh_limit`, so a problem with no solution can be told to raise `max_points`. It could be `no_convergence`, but then a limit that really is too low wouldn't be named.
 
 ## What must always hold
 1. The mesh strictly increases.
@@ -15,6 +14,7 @@
 8. Where they break down at only one x, the order in which I list my values doesn't change the x that I'm told.
 9. The errors that residuals ignore never add up to a wrong curve that's called a success.
 10. A finite jump in my equations at a point that I required, inside the interval or at an end, is never the reason that I get no solution.
+11. When I hit the mesh limit, I'm told truly whether Newton's method had converged.
 
 ## Other rules
 - A piece's residual is the relative error in its slope, as README.md defines it.
@@ -22,7 +22,8 @@
 - A piece's slope and residual ignore an error in how much a value rises across it, if that's no larger than the rounding of its two values plus 1e-20 of the value's scale. Nothing else is ignored, so a narrow piece is still refined if the slope that the equations ask for doesn't fit a parabola. If such errors add up to more than the tolerance over a run of pieces, Newton's method hasn't converged.
 - A solution's constants are finite. A constant that runs off to infinity is `no_convergence`, even if the conditions would be met there.
 - If the equations break down at several places for the guess, the first that's met is named. That's the leftmost piece's start, then its end, then its middle.
-- Hitting the mesh limit is a failure that names the worst piece, and returns no curve. A residual that's NaN is the worst of all.
+- Hitting the mesh limit is a failure that names the worst piece, and returns no curve. A residual that's NaN is the worst of all. That goes for a retry that runs out of points too.
+- A `Misfit` says that Newton's method converged only if its steps settled on the last mesh, and the curve bears that out. It has to meet the conditions, and rise as the equations ask to within the tolerance or 1e-6, whichever is more. Errors that rounding the values would cause don't count against it.
 - `from` has to be less than `to`. A backward interval is refused, and isn't turned around.
 - Required points may be unsorted, repeated or at the ends. One outside the interval is refused.
 - The first mesh is spaced evenly between each two required points.

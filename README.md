@@ -55,7 +55,7 @@ The residual says how well the equations are met, and not how far the curve is f
 | Error | What to do |
 |-|-|
 | `wrong_condition_count`, `wrong_equation_count`, `too_many_starting_points`, `bad_…` | Mend the call, as the message says. |
-| `mesh_limit` | Raise `max_points` or `tolerance`. It says which piece fitted worst. If its residual stays large as you raise the limit, follow the advice for `no_convergence`. If it's NaN, look at your equations there. |
+| `mesh_limit(misfit)` | If `misfit.has_converged`, raise `max_points` or `tolerance`. If not, Newton's method didn't converge on the last mesh, so follow the advice for `no_convergence` first, though a mesh that's far too coarse can do that too. `from`, `to` and `residual` say which piece fitted worst. If the residual is NaN, look at your equations there. |
 | `too_narrow` | The equations jump or blow up at the place that it names. Make a jump a required point, even if it's at an end. |
 | `no_convergence` | Improve the guess. One way is to solve an easier problem first, and pass `guess: x => easier.at(x)` with `required_points: copy easier.mesh()`. Or there may be no solution. If a value is more than about 1e7 times as large as its changes, solve for its difference from that level. |
 | `singular` | Check that the conditions pin the curve down. A guess of all zeros can't find a frequency. |
@@ -71,12 +71,14 @@ These are proved for the functions that this package tries, and stet proves them
 - The residuals were measured on the very curve and constants that you get, with your scales. Measuring gives the formula above, for the same cubics that `at` and `slope_at` read. It samples three places in each piece, and says nothing of the rest. It also takes each cubic's slope on trust, and that slope ignores an error as small as the one above. The solver adds those errors up on every call, and the proof shows that no solution skips that check.
 - Solving doesn't start until the conditions have been counted, and a wrong number of them never gives a solution.
 - Each mesh that's solved on, after the first, comes from refining the last one that was measured, with its residuals and your tolerance. A refinement keeps every point, puts none inside a piece that's within tolerance, and adds as many as there are pieces over it. It fails with `mesh_limit` exactly when that would be too many, and then gives the worst residual.
+- `mesh_limit` has `has_converged` just when Newton's method reported convergence on the last mesh, and the solver's two checks of that report passed. That the report and the checks are right is only tested.
 - `equations_not_finite` names an x at which your equations were really given finite numbers and gave back an infinity or a NaN. So if they do that at only one x, the order of your values can't change which is named.
 - Every call ends, if your functions do. The package has no `panic`, and none of its indexes, sums or other run-time checks can fail. It can still run out of memory, and your own functions can still panic.
 
 ## What's only tested
 - **The numerical work:** that a solution is found at all, that it's accurate, that `slope_at` is the derivative of `at`, and that a piece's three samples are close to its worst. The tests use closed forms, standard hard problems, a plain model of the refinement, and generated problems whose residuals are measured again from outside. Those have lengths and heights from about 1e-6 to 1e6, scales of their own, an unknown constant and a jump.
 - **Large numbers:** that the errors which slopes ignore don't add up to a wrong curve, at levels up to 1e15, and that a large term doesn't make a problem look singular, up to 1e36. Values more than about 1e150 times their guesses and scales are out of reach.
+- **`has_converged`:** that it's false for problems with no solution, and true for linear ones however stiff, at levels up to 1e14.
 - **Narrow pieces:** that power laws as steep as x^(1/16) are solved, that a required point may be 1e-300 from 0, and that ignoring 1e-20 of a scale doesn't change a curve that's decided within 1e-36 of 0.
 - **Jumps:** that the equations may jump at required points, however close those are, and by up to 1e308 at a required end. And that requiring an end leaves alone equations that are given their limit there.
 - **That `solve` hands your equations on unchanged** to the code that builds the curve and measures it. Each of those two is proved for the equations that it's given.

@@ -6,6 +6,7 @@ pub module
 must only panic explicitly
 must terminate
 
+import ./solver/balance
 import ./solver/calls {
   all_finite, broke_down_at, checked_guess, counted_conditions, counted_equations,
 }
@@ -242,6 +243,15 @@ fn solve_and_refine<E>(
 
   claim if fails :equations_not_finite(x) { broke_down_at(x) }
 
+  // The mesh limit says that Newton's method converged just if it said so on the last mesh, and
+  // both checks of its word bore it out.
+  claim if fails :mesh_limit(misfit) {
+    misfit.has_converged
+      == ((last newton.solve returned Attempt { has_converged: true, .. })
+        and (last drift.is_hidden returned false)
+        and (last balance.is_reached returned true))
+  }
+
   // Pieces are chosen for halving by their latest residuals and the user's tolerance.
   claim before Mesh.refined(_, residuals, tolerance, _) {
     last residual.measure returned residuals and identical(tolerance, options.tolerance)
@@ -300,7 +310,14 @@ fn solve_and_refine<E>(
     }
 
     spec coarse = trial.curve.mesh
-    current = trial.curve.mesh.refined(residuals, options.tolerance, options.max_points)
+    current = trial.curve.mesh.refined(residuals, options.tolerance, options.max_points) catch e {
+      fail e.with_convergence(
+        has_converged
+          and balance.is_reached(
+            trial, scales, options.tolerance, options.condition_tolerance, equations, conditions,
+          )
+      )
+    }
 
     // An importer's proof runs out of search without this step.
     proof finer_still_spans(coarse, current, first[0], first[first.size - 1], first)

@@ -2,8 +2,9 @@
 
 pub data Count { needed: Size, given: Size }
 
-// The piece of the mesh that stood in the way of a solution.
-pub data Misfit { from: F64, to: F64, residual: F64 }
+// The piece of the mesh that stood in the way of a solution, and whether Newton's method had
+// converged on that mesh. If it hadn't, the residual may say little about the piece.
+pub data Misfit { from: F64, to: F64, residual: F64, has_converged: Bool = true }
 
 pub type Error =
   | bad_interval
@@ -46,9 +47,19 @@ Error is Shown {
       :no_convergence =>
         "Newton's method didn't converge, so the guess is too far off or there's no solution"
       :condition_not_met(index) => "condition {index} can't be brought within `condition_tolerance`"
+      :mesh_limit(misfit) if not misfit.has_converged => "{describe(misfit)}, and refining would go over `max_points`, but Newton's method didn't converge on that mesh, so the guess may be too far off or there may be no solution"
       :mesh_limit(misfit) => "{describe(misfit)}, and refining would go over `max_points`"
       :too_narrow(misfit) => "{describe(misfit)}, and is too narrow to divide (if the equations jump there, make it a required point)"
     }
+  }
+}
+
+// A mesh knows nothing of Newton's method, so its failures are completed with this.
+pub fn Error.with_convergence(self, has_converged: Bool) -> Error {
+  match self {
+    :mesh_limit(misfit) => :mesh_limit(Misfit { ..misfit, has_converged })
+    :too_narrow(misfit) => :too_narrow(Misfit { ..misfit, has_converged })
+    else => self
   }
 }
 

@@ -159,7 +159,7 @@ fn Position.moved<E>(
 }
 
 // Returns how large each value gets anywhere, and then each constant, but no less than its scale.
-fn magnitudes_of(trial: Trial, scales: [F64]) -> List<F64> {
+pub fn magnitudes_of(trial: Trial, scales: [F64]) -> List<F64> {
   require scales.size == trial.unknown_count()
   claim result.size == scales.size
 

@@ -53,8 +53,41 @@ fn turn_a_ring() {
   report("a ring", solution.mesh().size, (solution.at(0.5)[7] - F64.exp(0.5)).abs(), 1e-7, start)
 }
 
+data WrongFailure { problem: Text }
+
+// y'' = -4 e^y has no solution, so each retry halves every piece.
+fn failure_past_ignition(options: Options) -> bvp.Error? {
+  _ = bvp.solve(
+    0.0,
+    1.0,
+    (_, y, _) => [y[1], -4.0 * y[0].exp()],
+    (left, right, _) => [left[0], right[0]],
+    _ => [0.0, 0.0],
+    options: options,
+  ) catch e {
+    return e
+  }
+
+  none
+}
+
+fn ignite_a_slab() {
+  start = Clock.monotonic()
+  if failure_past_ignition(Options {}) is not some(:no_convergence) {
+    fail WrongFailure { problem: "a slab that runs out of retries" }
+  }
+
+  failure = failure_past_ignition(Options { starting_pieces: 1000 })
+  if not (failure is some(:mesh_limit(misfit)) and not misfit.has_converged) {
+    fail WrongFailure { problem: "a slab that runs out of points" }
+  }
+
+  Console.print("a slab past ignition: refused in {Clock.monotonic() - start}")
+}
+
 fn main() {
   fill_the_mesh()
   follow_a_wave()
   turn_a_ring()
+  ignite_a_slab()
 }

@@ -19,20 +19,31 @@ fn slab(heat: F64, options: Options) -> Solution {
   )
 }
 
-// Returns what a failure at the mesh limit says about Newton's method.
+// Returns what a failure at the mesh limit says about Newton's method, in its field and its words.
 fn is_told_converged(failure: Error) -> Bool {
   :mesh_limit(misfit) = failure else panic("it failed in another way: {failure}")
   plain = "the piece from {misfit.from} to {misfit.to} has a residual of {misfit.residual}, and refining would go over `max_points`"
-  if "{failure}" == plain { return true }
-
-  expect "{failure}"
-    == plain
-      + ", but Newton's method didn't converge on that mesh, so the guess may be too far off or there may be no solution"
-  false
+  warning = ", but Newton's method didn't converge on that mesh, so the guess may be too far off or there may be no solution"
+  expect "{failure}" == if misfit.has_converged { plain } else { plain + warning }
+  misfit.has_converged
 }
 
 test "the mesh limit says that Newton's method didn't converge for a slab past ignition" {
   expect not is_told_converged(failure_of(() => slab(4.0, Options { max_points: 100 })))
+}
+
+test "a piece that's too narrow says whether Newton's method converged too" {
+  has_root = each(false, true)
+  failure = failure_of(
+    () => bvp.solve(
+      1.0,
+      1.0 + F64.epsilon(),
+      (x, _, _) => [if x > 1.0 { 1e20 } else { 0.0 }],
+      (left, _, _) => [left[0] * left[0] + if has_root { -1.0 } else { 1.0 }],
+      _ => [3.0],
+    )
+  )
+  expect failure is :too_narrow(misfit) and misfit.has_converged == has_root
 }
 
 test "the mesh limit only asks for more points for a sound slab" {
