@@ -71,7 +71,7 @@ These are proved for the functions that this package tries, and stet proves them
 - The residuals were measured on the very curve and constants that you get, with your scales. Measuring gives the formula above, for the same cubics that `at` and `slope_at` read. It samples three places in each piece, and says nothing of the rest. It also takes each cubic's slope on trust, and that slope ignores an error as small as the one above. The solver adds those errors up on every call, and the proof shows that no solution skips that check.
 - Solving doesn't start until the conditions have been counted, and a wrong number of them never gives a solution.
 - Each mesh that's solved on, after the first, comes from refining the last one that was measured, with its residuals and your tolerance. A refinement keeps every point, puts none inside a piece that's within tolerance, and adds as many as there are pieces over it. It fails with `mesh_limit` exactly when that would be too many, and then gives the worst residual.
-- `mesh_limit` has `has_converged` just when Newton's method reported convergence on the last mesh, and the solver's two checks of that report passed. That the report and the checks are right is only tested.
+- When a refinement hits the mesh limit, the failure has `has_converged` just if Newton's method reported convergence on the last mesh, and the solver's two checks of that report passed. That the report and the checks are right is only tested.
 - `equations_not_finite` names an x at which your equations were really given finite numbers and gave back an infinity or a NaN. So if they do that at only one x, the order of your values can't change which is named.
 - Every call ends, if your functions do. The package has no `panic`, and none of its indexes, sums or other run-time checks can fail. It can still run out of memory, and your own functions can still panic.
 

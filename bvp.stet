@@ -245,7 +245,7 @@ fn solve_and_refine<E>(
 
   // The mesh limit says that Newton's method converged just if it said so on the last mesh, and
   // both checks of its word bore it out.
-  claim if fails :mesh_limit(misfit) {
+  claim if Mesh.refined failed :mesh_limit(_) and fails :mesh_limit(misfit) {
     misfit.has_converged
       == ((last newton.solve returned Attempt { has_converged: true, .. })
         and (last drift.is_hidden returned false)
@@ -274,6 +274,7 @@ fn solve_and_refine<E>(
   loop {
     invariant current.spans(first[0], first[first.size - 1], first)
     invariant current.points.size <= options.max_points
+    invariant Mesh.refined never failed
     invariant if coarser is some(solved) { solved.curve.mesh.has_ends_of(current) }
     invariant if coarser is some(solved) { solved.has_counts(dimension, constants.size) }
 

@@ -22,6 +22,7 @@ pub fn is_reached<E>(
 ) -> Bool fails Error | E {
   require scales.size == trial.unknown_count()
   claim never fails :equations_not_finite(_)
+  claim never fails :mesh_limit(_)
 
   var slope_limit = max(tolerance, least_tolerance)
   var mismatch_limits = List.filled(scales.size, condition_tolerance)
