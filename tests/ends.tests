@@ -171,7 +171,7 @@ test "a jump at a required end may be a rounding error inside it" {
 }
 
 test "a thin layer is found behind a jump at a required end" {
-  thickness = each(1e-2, 1e-4, 1e-6)
+  thickness = each(1e-2, 1e-4, 1e-6, 1e-9, 1e-12)
   solution =
     rise((x, _) => if x > 0.0 { (-x / thickness).exp() / thickness } else { 0.0 }, both_ends)
   expect solution.at(1.0)[0].is_near(1.0, 1e-4)
@@ -238,11 +238,55 @@ fn rooted(options: Options) -> Solution {
   )
 }
 
-// The signs of rounding errors decide which meshes converge, so a seam at 1 changes the mesh.
+// The signs of rounding errors decide which meshes converge, so the least change would show.
 test "a curve may start at a required end on the edge of the equations' domain" {
-  plain = rooted(Options {})
-  expect rooted(Options { required_points: [0.0] }).mesh() == plain.mesh()
-  expect rooted(both_ends).at(1.0)[0].is_near(plain.at(1.0)[0], 1e-4)
+  (plain, listed) = (rooted(Options {}), rooted(both_ends))
+  expect listed.mesh() == plain.mesh() and listed.at(1.0) == plain.at(1.0)
+}
+
+type Shortness = Int where 0 <= it <= 4
+
+// Each loses its digits near 0.
+type Quotient = cosine | sine | exponential | second_order
+
+fn Quotient.at(self, u: F64) -> F64 {
+  match self {
+    :cosine => if u == 0.0 { 0.5 } else { (1.0 - u.cos()) / (u * u) }
+    :sine => if u == 0.0 { 1.0 / 6.0 } else { (u - u.sin()) / u.powi(3) }
+    :exponential => if u == 0.0 { 1.0 } else { (u.exp() - 1.0) / u }
+    :second_order => if u == 0.0 { 0.5 } else { (u.exp() - 1.0 - u) / (u * u) }
+  }
+}
+
+test "a quotient that's given its limit at a required end keeps it, however short the interval" (
+  quotient: Quotient,
+  shortness: Shortness,
+  span: Span,
+  is_at_start: Bool,
+) {
+  length = span.to - span.from
+  end = if is_at_start { span.from } else { span.to }
+  rate = F64.powi(0.1, shortness) / length
+  solution = bvp.solve(
+    span.from,
+    span.to,
+    (x, _, _) => [quotient.at(rate * (x - end).abs()) / length],
+    (left, _, _) => [left[0]],
+    _ => [0.0],
+    options: Options { required_points: [end], max_points: 11 },
+  )
+  expect (solution.slope_at(end)[0] * length).is_near(quotient.at(0.0), 1e-4)
+}
+
+// Below 0.5, and so anywhere near the guess, there's no sign of the jump.
+test "a jump at a required end is found if it only shows at the solution's values" {
+  size = F64.powi(10.0, each(0, 2, 6, 20, 100)) * each(1.0, -1.0)
+  exponent = each(1, 2, 4)
+  solution = rise(
+    (x, y) => 1.0 + if x == 1.0 { size * max(0.0, y - 0.5).powi(exponent) } else { 0.0 },
+    both_ends,
+  )
+  expect solution.at(1.0)[0].is_near(1.0, 1e-9) and solution.slope_at(1.0)[0].is_near(1.0, 1e-9)
 }
 
 test "a pellet may have its limit at one required end, and a jump at the other" {
