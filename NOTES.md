@@ -1,7 +1,7 @@
 # Notes
 
 ## Open questions about the spec
-- **Should a breakdown between the guess's points get a retry?** The middle of each piece is worked out from the guess and its slopes, so it can leave the equations' domain though the guess never does. y' = 1000 x (1 - ln y) with a guess of 1 is `equations_not_finite` at x = 0.05, and is solved with 20 starting pieces. The solver could try a finer mesh itself, but a real pole in a piece's middle would then be named later, or at another x.
+- **Does a wrong limit for a term such as `y[1] / x` count as a finite jump (rule 10)?** Today it doesn't, since the equations just inside the end blow up for any `y[1]` but the true one. So a pellet with `if x == 0.0 { 0.0 }` fails even if 0 is required, and README.md asks for the true limit. Solving it would mean working the limit out.
 
 ## What must always hold
 1. The mesh strictly increases.
@@ -19,19 +19,20 @@
 ## Other rules
 - A piece's residual is the relative error in its slope, as README.md defines it.
 - Success is judged by the residuals and the conditions, and not by the curve's error. README.md has to keep its warning about a problem that only just lacks a solution.
-- A piece's slope and residual ignore an error in how much a value rises across it, if that's no larger than the rounding of its two values plus 1e-20 of the value's scale. Nothing else is ignored, so a narrow piece is still refined if the slope that the equations ask for doesn't fit a parabola. If such errors add up to more than the tolerance over a run of pieces, Newton's method hasn't converged.
+- A piece's slope and residual ignore an error in how much a value rises across it, if that's no larger than the rounding of its two values plus 1e-20 of the value's scale. If such errors add up to more than the tolerance over a run of pieces, Newton's method hasn't converged. Nothing else is ignored, however narrow the piece.
 - A solution's constants are finite. A constant that runs off to infinity is `no_convergence`, even if the conditions would be met there.
 - If the equations break down at several places for the guess, the first that's met is named. That's the leftmost piece's start, then its end, then its middle.
+- A breakdown between the guess's points gets no retry. README.md has to keep its advice on `starting_pieces`.
 - Hitting the mesh limit is a failure that names the worst piece, and returns no curve. A residual that's NaN is the worst of all. That goes for a retry that runs out of points too.
 - A `Misfit` says that Newton's method converged only if its steps settled on the last mesh, and the curve bears that out. It has to meet the conditions, and rise as the equations ask to within the tolerance or 1e-6, whichever is more. Errors that rounding the values would cause don't count against it.
 - `from` has to be less than `to`. A backward interval is refused, and isn't turned around.
 - Required points may be unsorted, repeated or at the ends. One outside the interval is refused.
 - The first mesh is spaced evenly between each two required points.
 - Each refinement halves all of the pieces that are over tolerance. If there isn't room for all of them it fails, so it can stop short of `max_points`. Points are never removed.
-- At a required point inside the interval, the equations are called a few rounding errors to each side of it, and not on it, so a breakdown there is named at such an x. The exception is two required points with no number between them, where they're called at the first. Where slopes jump, `slope_at` gives the later piece's.
-- The equations may jump at an end only if it's a required point. They're then called a few rounding errors inside it, and the curve, its residuals and `slope_at` follow what they give there.
-- A required end is called as if it weren't required where the equations just inside it can't be trusted. That's if they break down there, if they're much less like those a millionth of the interval further in than the end's own are, as with `y[1] / x` and its limit, or if there's a layer in between that moves a value by more than the tolerance.
-- A breakdown at an end is no jump, and is named at exactly that end. A required end is tried with the values that each mesh starts from, and with those that it converges to.
+- At a required point inside the interval, the equations are called a few rounding errors to each side of it, and not on it, so a breakdown there is named at such an x. The exception is two required points with no number between them, where they're called at the first, or at the second if the first is the interval's start. Where slopes jump, `slope_at` gives the later piece's.
+- The equations may jump at an end only if it's a required point. They're then called a few rounding errors inside it, and the curve, its residuals and `slope_at` follow what they give there. That's so even if no jump shows at the guess. So where rounding decides which solution is found, or whether one is, requiring an end can change that.
+- A required end is called as if it weren't required where the equations just inside it can't be trusted. That's if they break down there, if there's a layer in between that moves a value by more than the tolerance, or if they blow up or have lost their digits while the end's own are like those further in, as with `y[1] / x` and its limit.
+- A breakdown at a required end is no jump, and is named at exactly that end. The end is tried with the values that each mesh starts from, and with those that it converges to.
 - The guess is called again on a finer mesh after a retry, and the equations and conditions are called with values that are only being tried. All three should give the same answer for the same arguments.
 - Before a problem is called singular, the equations and conditions are tried with one value at a time moved ever further, as far as 1e240 times its size, in case a large term hid its effect. A failure of theirs out there is passed on like any other.
 - If a problem has several solutions, the guess decides which is found.

@@ -56,7 +56,7 @@ The residual says how well the equations are met, and not how far the curve is f
 |-|-|
 | `wrong_condition_count`, `wrong_equation_count`, `too_many_starting_points`, `bad_…` | Mend the call, as the message says. |
 | `mesh_limit(misfit)` | If `misfit.has_converged`, raise `max_points` or `tolerance`. If not, Newton's method didn't converge on the last mesh, so follow the advice for `no_convergence` first, though a mesh that's far too coarse can do that too. `from`, `to` and `residual` say which piece fitted worst. If the residual is NaN, look at your equations there. |
-| `too_narrow` | The equations jump or blow up at the place that it names. Make a jump a required point, even if it's at an end. |
+| `too_narrow` | The equations jump or blow up at the place that it names. Make a jump a required point, even if it's at an end. A steep power law such as (1 - x)^0.1 can do this too, since floats are only dense enough for it near 0, so measure x from where it starts. |
 | `no_convergence` | Improve the guess. One way is to solve an easier problem first, and pass `guess: x => easier.at(x)` with `required_points: copy easier.mesh()`. Or there may be no solution. If a value is more than about 1e7 times as large as its changes, solve for its difference from that level. |
 | `singular` | Check that the conditions pin the curve down. A guess of all zeros can't find a frequency. |
 | `equations_not_finite`, `conditions_not_finite` | Your function gave an infinity or a NaN. For the equations, it names an x where they did so for finite values. They're called at both ends, even required ones, so give a term such as `y[1] / x` its true limit at 0. If your guess is sound at that x, try more `starting_pieces`, since the curve between two points can stray from it. |
@@ -68,7 +68,7 @@ These are proved for the functions that this package tries, and stet proves them
 - A solution's mesh strictly increases, runs from `from` to `to`, has every required point and has at most `max_points` points.
 - A solution has one residual for each piece, and none is over tolerance or NaN, so running out of points is never success. Your conditions, given `at(from)`, `at(to)` and `constants`, are all within `condition_tolerance`. The solver checks both of these on every call, and the proof shows that nothing gets past those checks.
 - The curve is continuous. All along a piece, ends included, `at` gives the value of one cubic, so two pieces agree exactly where they meet. The cubic is worked out in floats, and its rounding isn't bounded. The constants, and the values and slopes that define the cubics, are finite.
-- The residuals were measured on the very curve and constants that you get, with your scales. Measuring gives the formula above, for the same cubics that `at` and `slope_at` read. It samples three places in each piece, and says nothing of the rest. It also takes each cubic's slope on trust, and that slope ignores an error as small as the one above. The solver adds those errors up on every call, and the proof shows that no solution skips that check.
+- The residuals were measured on the very curve and constants that you get, with your scales. Measuring gives the formula above, for the same cubics that `at` and `slope_at` read. It samples three places in each piece, and says nothing of the rest. It also takes each cubic's slope on trust, and that slope ignores an error of up to 1e-20 of a value's scale, plus its rounding. The solver adds those errors up on every call, and the proof shows that no solution skips that check.
 - Solving doesn't start until the conditions have been counted, and a wrong number of them never gives a solution.
 - Each mesh that's solved on, after the first, comes from refining the last one that was measured, with its residuals and your tolerance. A refinement keeps every point, puts none inside a piece that's within tolerance, and adds as many as there are pieces over it. It fails with `mesh_limit` exactly when that would be too many, and then gives the worst residual.
 - When a refinement hits the mesh limit, the failure has `has_converged` just if Newton's method reported convergence on the last mesh, and the solver's two checks of that report passed. That the report and the checks are right is only tested.
@@ -80,7 +80,7 @@ These are proved for the functions that this package tries, and stet proves them
 - **Large numbers:** that the errors which slopes ignore don't add up to a wrong curve, at levels up to 1e15, and that a large term doesn't make a problem look singular, up to 1e36. Values more than about 1e150 times their guesses and scales are out of reach.
 - **`has_converged`:** that it's false for problems with no solution, and true for linear ones however stiff, at levels up to 1e14.
 - **Narrow pieces:** that power laws as steep as x^(1/16) are solved, that a required point may be 1e-300 from 0, and that ignoring 1e-20 of a scale doesn't change a curve that's decided within 1e-36 of 0.
-- **Jumps:** that the equations may jump at required points, however close those are, and by up to 1e308 at a required end. And that requiring an end leaves alone equations that are given their limit there.
+- **Jumps:** that the equations may jump at required points, however close those are, and by up to 1e308 at a required end. And that equations which are given their limit at a required end keep it.
 - **That `solve` hands your equations on unchanged** to the code that builds the curve and measures it. Each of those two is proved for the equations that it's given.
 - **Breakdowns:** that one is reported at all, in every order of the values, that `conditions_not_finite` means what it says, and that only a real overflow is put down to one. The generated problems have up to four values and two unknown constants.
 - Which error a malformed problem gets.

@@ -1,9 +1,9 @@
 // Decides where to call the equations for an end of the interval that's a required point.
 //
-// They may jump there, so as a rule it's a seam, and they're called just inside it. But that's no
-// good for a term such as `y[1] / x` or `(1 - cos x) / x²` that's given its limit at the end. A
-// rounding error away, the first is huge for any value but the true one, and the second has lost
-// all of its digits.
+// They may jump there, even if no jump shows at the guess. So as a rule it's a seam, and they're
+// called just inside it. But that's no good for a term such as `y[1] / x` or `(1 - cos x) / x²`
+// that's given its limit at the end. A rounding error away, the first is huge for any value but the
+// true one, and the second has lost all of its digits.
 
 import ./calls { broke_down_at, watched_equations }
 import ./collocation { Trial }
@@ -12,8 +12,8 @@ import ./jacobian
 import ./matrix { Matrix }
 import ./mesh { Mesh }
 
-// This far along the interval, such terms have recovered, and the equations have hardly changed.
-const clear_share = 1e-6
+// This far along the end's piece, such terms have recovered.
+const clear_t = 1.0 / 32.0
 
 // Returns the mesh with a seam at each end that should have one, for these values at its points.
 pub fn with_seams<E>(
@@ -54,7 +54,6 @@ fn needs_seam<E>(
   seamed = mesh.with_end_seams(true, true)
   end_x = mesh.x_at(piece, t)
   inside_x = seamed.sample_x(piece, t)
-  clear_t = min(clear_share * mesh.length() / mesh.width(piece), 0.5)
   clear_x = seamed.sample_x(piece, (t - clear_t).abs())
 
   // A breakdown is no jump. Without a seam, one at these values is named in its turn.
@@ -68,9 +67,10 @@ fn needs_seam<E>(
     if probe.distance(nearest, inside) * skipped_share > tolerance { return false }
   }
 
-  // The end's own equations are kept only if they're plainly the more like those further in.
+  // If the end fits in with the equations further on, it may be those just inside that are wrong.
   clear = probe.response(clear_x, equations) else return true
-  not 2.0 * probe.distance(at_end, clear) < probe.distance(inside, clear)
+  fits_in = 2.0 * probe.distance(at_end, clear) < probe.distance(inside, clear)
+  not fits_in or probe.is_layer(end_x, inside_x, clear_x, inside, clear, equations)
 }
 
 // One end's values, with which the equations are tried at several x.
@@ -133,6 +133,40 @@ fn Probe.distance(self, from: Response, to: Response) -> F64 {
   }
 
   distance
+}
+
+// Says whether the equations go from `inside` to `clear` as they would in a thin layer, and not as
+// they do if they blow up at the end, or have lost their digits.
+fn Probe.is_layer<E>(
+  self,
+  end_x: F64,
+  inside_x: F64,
+  clear_x: F64,
+  inside: Response,
+  clear: Response,
+  equations: fn(F64, [F64], [F64]) -> List<F64> fails E,
+) -> Bool fails Error | E {
+  require @fits(inside), @fits(clear)
+
+  // This closes in on the depth at which they've gone a quarter of the way.
+  whole = @distance(clear, inside)
+  var shallow = (inside_x - end_x).abs(), shallow_change = 0.0
+  var deep = (clear_x - end_x).abs(), deep_change = whole
+  for _ in 0..20 {
+    depth = shallow.sqrt() * deep.sqrt()
+    response = @response(end_x + depth.copysign(clear_x - end_x), equations) else return false
+    change = @distance(response, inside)
+    if change > whole / 4.0 {
+      deep = depth
+      deep_change = change
+    } else {
+      shallow = depth
+      shallow_change = change
+    }
+  }
+
+  // A blow-up gets there at once, and lost digits come back in steps.
+  shallow > 4.0 * (inside_x - end_x).abs() and deep_change - shallow_change < whole / 16.0
 }
 
 // Fails if the equations break down at an end that has a seam, where solving doesn't look at them.
