@@ -96,6 +96,8 @@ pub fn measure<E>(
   var residuals = List<F64>()
   for piece in 0..trial.curve.mesh.piece_count() {
     invariant residuals.size == piece
+
+    // A residual is never touched again once it's measured, so each stays its piece's own.
     invariant every done, residual in residuals {
       is_residual(residual, trial.curve, trial.constants, done, scales, equations)
     }
