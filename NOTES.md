@@ -1,7 +1,7 @@
 # Notes
 
 ## Open questions about the spec
-- **Does a wrong limit for a term such as `y[1] / x` count as a finite jump (rule 10)?** Today it doesn't, since the equations just inside the end blow up for any `y[1]` but the true one. So a pellet with `if x == 0.0 { 0.0 }` fails even if 0 is required, and README.md asks for the true limit. Solving it would mean working the limit out.
+None.
 
 ## What must always hold
 1. The mesh strictly increases.
@@ -15,10 +15,18 @@
 9. The errors that residuals ignore never add up to a wrong curve that's called a success.
 10. A finite jump in my equations at a point that I required, inside the interval or at an end, is never the reason that I get no solution.
 11. When I hit the mesh limit, I'm told truly whether Newton's method had converged.
+12. When I ask for an accuracy, success means that every estimate is within it, and the estimates are those of the very curve and constants that I get.
+13. If I don't ask for an accuracy, that option changes no answer and costs no time.
 
 ## Other rules
 - A piece's residual is the relative error in its slope, as README.md defines it.
-- Success is judged by the residuals and the conditions, and not by the curve's error. README.md has to keep its warning about a problem that only just lacks a solution.
+- Without `accuracy`, success is judged by the residuals and the conditions, and not by the curve's error. README.md has to keep its warning about a problem that only just lacks a solution, and to offer `accuracy` wherever it warns of a wrong success.
+- An `accuracy` that isn't finite and more than 0 is `bad_accuracy`, before any of my functions is called.
+- An estimate is twice the largest gap between my solution and its check, at the ends and middles of the check's pieces. The check starts from my solution, with every piece halved that can be. Its points don't count toward `max_points`. If it doesn't converge, or the solver fails on it, its estimates are infinite.
+- An estimate is within the accuracy if it's finite, and at most `accuracy` times its size. Sizes are read from my solution, and not from its check. A scale that I gave is a floor for a size, and no other scale is.
+- A solution that's accurate enough is returned as it is. Otherwise the solver carries on from it, and may lower the tolerance and the scales, but never raises them. Rules 4 and 5 speak of the tolerance in force.
+- While it carries on, a retry goes back to the last solution that was checked, and not to my guess. `max_retries` counts the retries of the whole call.
+- A call that fails without `accuracy` fails in the same way with it. Once a first solution is found, any failure of the solver's own is the cause in an `accuracy_not_reached`. That names what was furthest over at the last check, as a share of its size, and the first wins a tie. A failure of my own functions is always passed on, even if it's a `bvp.Error`.
 - A piece's slope and residual ignore an error in how much a value rises across it, if that's no larger than the rounding of its two values plus 1e-20 of the value's scale. If such errors add up to more than the tolerance over a run of pieces, Newton's method hasn't converged. Nothing else is ignored, however narrow the piece.
 - A solution's constants are finite. A constant that runs off to infinity is `no_convergence`, even if the conditions would be met there.
 - If the equations break down at several places for the guess, the first that's met is named. That's the leftmost piece's start, then its end, then its middle.
@@ -32,6 +40,7 @@
 - At a required point inside the interval, the equations are called a few rounding errors to each side of it, and not on it, so a breakdown there is named at such an x. The exception is two required points with no number between them, where they're called at the first, or at the second if the first is the interval's start. Where slopes jump, `slope_at` gives the later piece's.
 - The equations may jump at an end only if it's a required point. They're then called a few rounding errors inside it, and the curve, its residuals and `slope_at` follow what they give there. That's so even if no jump shows at the guess. So where rounding decides which solution is found, or whether one is, requiring an end can change that.
 - A required end is called as if it weren't required where the equations just inside it can't be trusted. That's if they break down there, if there's a layer in between that moves a value by more than the tolerance, or if they blow up or have lost their digits while the end's own are like those further in, as with `y[1] / x` and its limit.
+- A wrong limit for a term such as `y[1] / x` is no finite jump (rule 10), since the equations just inside the end blow up. So it can fail even at a required end, and README.md has to ask for the true limit.
 - A breakdown at a required end is no jump, and is named at exactly that end. The end is tried with the values that each mesh starts from, and with those that it converges to.
 - The guess is called again on a finer mesh after a retry, and the equations and conditions are called with values that are only being tried. All three should give the same answer for the same arguments.
 - Before a problem is called singular, the equations and conditions are tried with one value at a time moved ever further, as far as 1e240 times its size, in case a large term hid its effect. A failure of theirs out there is passed on like any other.
