@@ -132,8 +132,13 @@ pub fn Mesh.is_seam(self, point: Size) -> Bool {
   if point == @piece_count() { @ends_at_seam } else { @is_required(point) }
 }
 
+// Says that two meshes have the same points, and the same record of which ones were required.
+pub spec fn Mesh.is_same_but_for_end_seams(self, other: Mesh) -> Bool {
+  identical(@points, other.points) and identical(@required, other.required)
+}
+
 pub fn Mesh.with_end_seams(self, starts_at_seam: Bool, ends_at_seam: Bool) -> Mesh {
-  claim identical(result.points, @points)
+  claim result.is_same_but_for_end_seams(self)
 
   Mesh { ..self, starts_at_seam, ends_at_seam }
 }
@@ -216,6 +221,7 @@ pub fn Mesh.refined(self, residuals: [F64], tolerance: F64, max_points: Int) -> 
   }
 
   claim if succeeds { result.spans(@points[0], @points[@points.size - 1], @points) }
+  claim if succeeds { identical(result.required, @required) }
 
   // Nothing is put inside a piece that's within tolerance.
   claim if succeeds {
