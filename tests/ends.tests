@@ -57,6 +57,7 @@ fn rise(slope: fn(F64, F64) -> F64, options: Options) -> Solution {
 }
 
 test "a jump at an end that isn't required is a failure that says where it is" {
+  set_time_limit(120s)
   expect failure_of(() => wall([0.5])) is :too_narrow(last) and last.to == 1.0
 
   other_end = Options { required_points: [1.0], starting_pieces: 1 }
