@@ -52,12 +52,14 @@ pub data Options {
   max_retries: Size = 8,
 }
 
-// `residuals[i]` is for the piece from `mesh()[i]` to `mesh()[i + 1]`.
+// `residuals[i]` is for the piece from `mesh()[i]` to `mesh()[i + 1]`. The residuals are measured
+// by `scales`, and are within `tolerance`.
 pub type Solution {
   curve: Curve,
-  scales: List<F64>,
   pub readonly constants: List<F64>,
   pub readonly residuals: List<F64>,
+  pub readonly tolerance: F64,
+  pub readonly scales: List<F64>,
 } where scales.size >= curve.dimension
   claim @curve.is_finite() and all_finite(@constants)
 
@@ -298,9 +300,10 @@ fn solve_and_refine<E>(
     if has_converged and fits {
       return Solution {
         curve: trial.curve,
-        scales: copy scales,
         constants: trial.constants,
         residuals,
+        tolerance: options.tolerance,
+        scales: copy scales,
       }
     }
 

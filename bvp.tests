@@ -34,6 +34,14 @@ test "the error shrinks with the tolerance" {
   expect solution.residuals.all(residual => residual <= tolerance)
 }
 
+test "a solution tells its tolerance and its scales" {
+  plain = sine(Options {})
+  expect plain.tolerance == 1e-4 and plain.scales == [1.0, 1.0]
+
+  scaled = sine(Options { tolerance: 1e-3, scales: [0.5, 3.0] })
+  expect scaled.tolerance == 1e-3 and scaled.scales == [0.5, 3.0]
+}
+
 test "a solution has values and slopes up to its ends, and none beyond" {
   solution = sine(Options {})
   expect solution.at(2.0)[0].is_near(F64.sin(2.0), 1e-14)
