@@ -269,6 +269,22 @@ pub fn Mesh.refined(self, residuals: [F64], tolerance: F64, max_points: Int) -> 
   Mesh { points, required: copy @required }
 }
 
+// Returns this mesh with a new point in the middle of each piece that has room for one.
+pub fn Mesh.halved(self) -> Mesh {
+  var points: List<F64> = [@points[0]]
+  for piece in 0..@piece_count() {
+    invariant points.size >= 1 + piece
+    invariant is_increasing(points) and points[0] == @points[0]
+    invariant points[points.size - 1] == @points[piece]
+
+    middle = @x_at(piece, 0.5)
+    if @points[piece] < middle < @points[piece + 1] { points.push(middle) }
+    points.push(@points[piece + 1])
+  }
+
+  Mesh { points, required: copy @required }
+}
+
 fn Mesh.worst_misfit(self, residuals: [F64]) -> Misfit {
   require residuals.size == @piece_count()
 

@@ -46,3 +46,10 @@ test "a piece with no numbers inside it can't be halved" {
   mesh = Mesh.new(1.0, 1.0 + F64.epsilon(), [], 1)
   expect mesh.refined([1.0], 0.1, 100) fails :too_narrow(_)
 }
+
+test "halving a whole mesh passes over a piece that's too narrow, and keeps the seams" {
+  next = 1.0 + F64.epsilon()
+  mesh = Mesh.new(0.0, next, [1.0], 2).halved()
+  expect mesh.points == [0.0, 0.25, 0.5, 0.75, 1.0, next]
+  expect mesh.is_seam(4) and not mesh.is_seam(2)
+}

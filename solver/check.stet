@@ -1,0 +1,91 @@
+// Estimates how far off a solution is, by comparing it with its check. That's the same solution,
+// found again with every piece halved.
+
+import ./balance
+import ./collocation { Trial }
+import ./curve { Curve }
+import ./ends
+import ./errors { Error }
+import ./mesh { Mesh }
+import ./newton { Attempt }
+
+// What the search for a check is held to.
+pub data Limits { tolerance: F64, condition_tolerance: F64, max_iterations: Size }
+
+// `errors` has an estimate for each value and then each constant. If the check couldn't be found,
+// they're infinite, and `failure` says why.
+pub data Report { errors: List<F64>, failure: Error? = none }
+
+pub fn run<E>(
+  curve: Curve,
+  constants: [F64],
+  scales: [F64],
+  limits: Limits,
+  equations: fn(F64, [F64], [F64]) -> List<F64> fails E,
+  conditions: fn([F64], [F64], [F64]) -> List<F64> fails E,
+) -> Report fails E {
+  require scales.size == curve.dimension + constants.size
+  claim if succeeds { result.errors.size == scales.size }
+
+  check = find(curve, constants, scales, limits, equations, conditions) catch Error(failure) {
+    return Report { errors: List.filled(scales.size, F64.infinity()), failure }
+  }
+
+  Report { errors: doubled_gaps(curve, constants, check) }
+}
+
+// The search starts from the solution, and never from the guess, which could lead to another one.
+fn find<E>(
+  curve: Curve,
+  constants: [F64],
+  scales: [F64],
+  limits: Limits,
+  equations: fn(F64, [F64], [F64]) -> List<F64> fails E,
+  conditions: fn([F64], [F64], [F64]) -> List<F64> fails E,
+) -> Trial fails Error | E {
+  require scales.size == curve.dimension + constants.size
+  claim if succeeds { result.has_counts(curve.dimension, constants.size) }
+
+  finer = curve.mesh.halved()
+  values = curve.sampled(finer)
+  seamed = ends.with_seams(finer, values, constants, scales, limits.tolerance, equations)
+  start = collocation.evaluate(seamed, values, copy constants, equations, conditions)
+  Attempt { trial, has_converged: has_settled } =
+    newton.solve(start, scales, limits.max_iterations, equations, conditions)
+  has_converged = has_settled
+    and balance.is_reached(
+      trial, scales, limits.tolerance, limits.condition_tolerance, equations, conditions,
+    )
+  if not has_converged { fail Error.no_convergence }
+
+  trial
+}
+
+// Values are compared at the ends and the middles of the check's pieces.
+fn places(mesh: Mesh) -> List<F64> { mesh.halved().halved().points }
+
+fn doubled_gaps(curve: Curve, constants: [F64], check: Trial) -> List<F64> {
+  require check.has_counts(curve.dimension, constants.size)
+  claim result.size == curve.dimension + constants.size
+
+  var gaps = List.filled(curve.dimension, 0.0)
+  for x in places(curve.mesh) {
+    (own, checked) = (curve.inside(x), check.curve.inside(x))
+    for i, edit gap in gaps { gap = max(gap, 2.0 * (own[i] - checked[i]).abs()) }
+  }
+
+  gaps + List.filled_by(constants.size, i => 2.0 * (constants[i] - check.constants[i]).abs())
+}
+
+// Returns each value's largest magnitude at the places that are compared, and then each constant's.
+pub fn magnitudes(curve: Curve, constants: [F64]) -> List<F64> {
+  claim result.size == curve.dimension + constants.size
+
+  var peaks = List.filled(curve.dimension, 0.0)
+  for x in places(curve.mesh) {
+    values = curve.inside(x)
+    for i, edit peak in peaks { peak = max(peak, values[i].abs()) }
+  }
+
+  peaks + constants.map(constant => constant.abs())
+}
