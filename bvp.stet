@@ -6,10 +6,12 @@ pub module
 must only panic explicitly
 must terminate
 
+import ./solver/accuracy { Goal }
 import ./solver/balance
 import ./solver/calls {
   all_finite, broke_down_at, checked_guess, counted_conditions, counted_equations,
 }
+import ./solver/check { Limits }
 import ./solver/collocation { Trial }
 import ./solver/curve { Curve }
 import ./solver/drift
@@ -22,6 +24,8 @@ import ./solver/residual
 pub type Error = errors.Error
 pub type Count = errors.Count
 pub type Misfit = errors.Misfit
+pub type Shortfall = errors.Shortfall
+pub type Unknown = errors.Unknown
 
 pub data Options {
   // The largest residual that a piece may have.
@@ -50,6 +54,10 @@ pub data Options {
   // How many times the search may go back to the guess, on a finer mesh, when Newton's method
   // doesn't converge.
   max_retries: Size = 8,
+
+  // The largest estimated error that a value or a constant may have, as a share of its size. A size
+  // is at least its scale only if `scales` is given. With none, no errors are estimated.
+  accuracy: F64? = none,
 }
 
 // `residuals[i]` is for the piece from `mesh()[i]` to `mesh()[i + 1]`. The residuals are measured
@@ -60,7 +68,11 @@ pub type Solution {
   pub readonly residuals: List<F64>,
   pub readonly tolerance: F64,
   pub readonly scales: List<F64>,
-} where scales.size >= curve.dimension
+
+  // How far off each value and then each constant may be, in its own units. These are estimates and
+  // not bounds. The list is empty unless an accuracy was asked for.
+  pub readonly errors: List<F64> = [],
+} where scales.size == curve.dimension + constants.size
   claim @curve.is_finite() and all_finite(@constants)
 
 // A solution was asked about an x that's outside its interval.
@@ -166,7 +178,34 @@ pub fn solve<E>(
   (left, right) = (solution.curve.inside(from), solution.curve.inside(to))
   mismatches = counted_conditions(left, right, solution.constants, conditions)
   check_mismatches(mismatches, options.condition_tolerance)
-  solution
+
+  wanted = options.accuracy else return solution
+  floors = solution.scales.map(scale => if options.scales.is_empty() { 0.0 } else { scale })
+  make_accurate(solution, Goal { accuracy: wanted, floors }, options, equations, conditions)
+}
+
+// Returns the solution with its estimates, if they meet the goal.
+fn make_accurate<E>(
+  take solution: Solution,
+  goal: Goal,
+  options: Options,
+  equations: fn(F64, [F64], [F64]) -> List<F64> fails E,
+  conditions: fn([F64], [F64], [F64]) -> List<F64> fails E,
+) -> Solution fails Error | E {
+  require goal.floors.size == solution.scales.size
+
+  limits = Limits {
+    tolerance: solution.tolerance,
+    condition_tolerance: options.condition_tolerance,
+    max_iterations: options.max_iterations,
+  }
+
+  magnitudes = check.magnitudes(solution.curve, solution.constants)
+  report =
+    check.run(solution.curve, solution.constants, solution.scales, limits, equations, conditions)
+  shortfall = goal.shortfall(report.errors, magnitudes, solution.curve.dimension)
+    else return Solution { ..solution, errors: report.errors }
+  fail Error.accuracy_not_reached(Shortfall { ..shortfall, cause: report.failure })
 }
 
 // This names a call, and doesn't call the equations itself, since an importer's proof of that can
@@ -184,6 +223,7 @@ spec fn Solution.was_measured(self, scales: [F64]) -> Bool {
 fn Options.check(self) fails Error {
   if not (is_positive(@tolerance) and is_positive(@condition_tolerance)) { fail :bad_tolerance }
   if @starting_pieces >= @max_points { fail :too_many_starting_points }
+  if @accuracy is some(wanted) and not is_positive(wanted) { fail :bad_accuracy }
 }
 
 fn Options.scales_for(self, unknowns: Size) -> List<F64> fails Error {
