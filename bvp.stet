@@ -171,41 +171,96 @@ pub fn solve<E>(
   )
 
   scales = options.scales_for(n + constants.size)
-  solution =
-    solve_and_refine(first_mesh, n, constants, scales, options, equations, conditions, guess)
-
-  // The conditions are asked again, about the very numbers that the user will read at the ends.
-  (left, right) = (solution.curve.inside(from), solution.curve.inside(to))
-  mismatches = counted_conditions(left, right, solution.constants, conditions)
-  check_mismatches(mismatches, options.condition_tolerance)
+  var retries_left = options.max_retries
+  solution = solve_and_refine(
+    first_mesh,
+    n,
+    constants,
+    scales,
+    options,
+    edit retries_left,
+    equations,
+    conditions,
+    guess,
+  )
+  solution.check_conditions(from, to, options.condition_tolerance, conditions)
 
   wanted = options.accuracy else return solution
   floors = solution.scales.map(scale => if options.scales.is_empty() { 0.0 } else { scale })
-  make_accurate(solution, Goal { accuracy: wanted, floors }, options, equations, conditions)
+  goal = Goal { accuracy: wanted, floors }
+  make_accurate(solution, from, to, goal, options, edit retries_left, equations, conditions)
 }
 
-// Returns the solution with its estimates, if they meet the goal.
+// Asks the conditions again, about the very numbers that the user will read at the ends.
+fn Solution.check_conditions<E>(
+  self,
+  from: F64,
+  to: F64,
+  tolerance: F64,
+  conditions: fn([F64], [F64], [F64]) -> List<F64> fails E,
+) fails Error | E {
+  mismatches = counted_conditions(@curve.inside(from), @curve.inside(to), @constants, conditions)
+  check_mismatches(mismatches, tolerance)
+}
+
+// A round that adds no point can still help, by taking Newton's method further. The mesh limit
+// would never end a run of those.
+const max_idle_rounds = 20
+
+// Checks the solution, and carries on from it until its estimates meet the goal.
 fn make_accurate<E>(
-  take solution: Solution,
+  take first: Solution,
+  from: F64,
+  to: F64,
   goal: Goal,
   options: Options,
+  edit retries_left: Size,
   equations: fn(F64, [F64], [F64]) -> List<F64> fails E,
   conditions: fn([F64], [F64], [F64]) -> List<F64> fails E,
 ) -> Solution fails Error | E {
-  require goal.floors.size == solution.scales.size
+  require goal.floors.size == first.scales.size
 
-  limits = Limits {
-    tolerance: solution.tolerance,
-    condition_tolerance: options.condition_tolerance,
-    max_iterations: options.max_iterations,
+  var solution = take first, tighter = copy options, idle_rounds_left: Size = max_idle_rounds
+  loop {
+    invariant solution.scales.size == goal.floors.size
+    decreases (idle_rounds_left, Int.max_value() - solution.mesh().size)
+
+    limits = Limits {
+      tolerance: solution.tolerance,
+      condition_tolerance: options.condition_tolerance,
+      max_iterations: options.max_iterations,
+    }
+
+    curve = solution.curve
+    magnitudes = check.magnitudes(curve, solution.constants)
+    report = check.run(curve, solution.constants, solution.scales, limits, equations, conditions)
+    shortfall = goal.shortfall(report.errors, magnitudes, curve.dimension)
+      else return Solution { ..solution, errors: report.errors }
+    if idle_rounds_left == 0 { fail shortfall.stopped_by(report.failure) }
+
+    tighter.tolerance = goal.lowered_tolerance(solution.tolerance, solution.residuals, shortfall)
+    next = {
+      // The solution takes the guess's place, so that a retry can't lead to a different one.
+      finer = solve_and_refine(
+        curve.mesh,
+        curve.dimension,
+        solution.constants,
+        solution.scales,
+        tighter,
+        edit retries_left,
+        equations,
+        conditions,
+        x => curve.inside(x),
+      )
+      finer.check_conditions(from, to, options.condition_tolerance, conditions)
+      finer
+    } catch Error(cause) {
+      fail shortfall.stopped_by(cause)
+    }
+
+    if next.mesh().size <= solution.mesh().size { idle_rounds_left -= 1 }
+    solution = next
   }
-
-  magnitudes = check.magnitudes(solution.curve, solution.constants)
-  report =
-    check.run(solution.curve, solution.constants, solution.scales, limits, equations, conditions)
-  shortfall = goal.shortfall(report.errors, magnitudes, solution.curve.dimension)
-    else return Solution { ..solution, errors: report.errors }
-  fail Error.accuracy_not_reached(Shortfall { ..shortfall, cause: report.failure })
 }
 
 // This names a call, and doesn't call the equations itself, since an importer's proof of that can
@@ -247,6 +302,7 @@ fn solve_and_refine<E>(
   constants: [F64],
   scales: [F64],
   options: Options,
+  edit retries_left: Size,
   equations: fn(F64, [F64], [F64]) -> List<F64> fails E,
   conditions: fn([F64], [F64], [F64]) -> List<F64> fails E,
   guess: fn(F64) -> List<F64> fails E,
@@ -312,7 +368,7 @@ fn solve_and_refine<E>(
     }
   }
 
-  var current = first_mesh, coarser: Trial? = none, retries = 0
+  var current = first_mesh, coarser: Trial? = none
   loop {
     invariant current.spans(first[0], first[first.size - 1], first)
     invariant current.points.size <= options.max_points
@@ -349,8 +405,8 @@ fn solve_and_refine<E>(
 
     // A mesh that's too coarse may have no solution, so it's worth trying again on a finer one.
     if not has_converged {
-      if fits or retries == options.max_retries { fail Error.no_convergence }
-      retries += 1
+      if fits or retries_left == 0 { fail Error.no_convergence }
+      retries_left -= 1
     }
 
     spec coarse = trial.curve.mesh

@@ -1,4 +1,4 @@
-// Decides whether a solution is accurate enough.
+// Decides whether a solution is accurate enough, and what to ask of the next one if it isn't.
 
 import ./errors { Error, Shortfall }
 
@@ -26,4 +26,13 @@ pub fn Goal.shortfall(self, errors: [F64], magnitudes: [F64], dimension: Size) -
   }
 
   worst
+}
+
+// Returns a tolerance that the worst pieces are over, unless every piece fits exactly.
+pub fn Goal.lowered_tolerance(self, tolerance: F64, residuals: [F64], shortfall: Shortfall) -> F64 {
+  // Halving a piece divides its residual by about 8, and its error by about 16. The cut is kept to
+  // what one halving gives, since overshooting could run into the mesh limit for nothing.
+  excess = shortfall.estimate / shortfall.size / @accuracy
+  lowered = (residuals.max() else 0.0) / excess.pow(0.75).clamp(2.0, 6.0)
+  if 0.0 < lowered < tolerance { lowered } else { tolerance }
 }

@@ -91,6 +91,10 @@ pub fn Error.with_convergence(self, has_converged: Bool) -> Error {
   }
 }
 
+pub fn Shortfall.stopped_by(self, cause: Error?) -> Error {
+  :accuracy_not_reached(Shortfall { ..self, cause })
+}
+
 fn describe(misfit: Misfit) -> Text {
   "the piece from {misfit.from} to {misfit.to} has a residual of {misfit.residual}"
 }

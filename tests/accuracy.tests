@@ -1,6 +1,7 @@
 // Checks what a caller gets by asking for an accuracy.
 
 import bvp { Error, Misfit, Options, Shortfall, Solution }
+import math { pi }
 
 fn failure_of(attempt: fn() -> Solution fails Error) -> Error {
   _ = attempt() catch e { return e }
@@ -116,4 +117,127 @@ test "falling short says what was furthest over, and what stopped the work" {
   cause = Error.mesh_limit(Misfit { from: 0.5, to: 0.75, residual: 0.25 })
   expect "{Error.accuracy_not_reached(Shortfall { ..stuck, unknown: :value(0), cause })}"
     == "value 0 isn't within `accuracy`, with an estimated error of 0.5 and a size of 2, and the work stopped because {cause}{advice}"
+}
+
+// Returns one value's largest error, over many more places than the check compares.
+fn true_error(solution: Solution, index: Size, exact: fn(F64) -> F64) -> F64 {
+  points = solution.mesh()
+  var worst = 0.0
+  for i in 1..points.size {
+    for step in 0..=10 {
+      x = min(points[i - 1] + F64(step) / 10.0 * (points[i] - points[i - 1]), points[i])
+      worst = max(worst, (solution.at(x)[index] - exact(x)).abs())
+    }
+  }
+
+  worst
+}
+
+test "the solver carries on until it's accurate enough" {
+  solution = sine(Options { accuracy: 1e-10 })
+  error = true_error(solution, 0, x => x.sin() / F64.sin(1.0))
+  expect error <= 1e-10 and error <= solution.errors[0] <= 4.0 * error
+  expect solution.tolerance < 1e-4
+  expect solution.residuals.all(residual => residual <= solution.tolerance)
+}
+
+test "the mesh limit stops the work, and the last check is reported" {
+  shortfall = shortfall_of(() => sine(Options { accuracy: 1e-10, max_points: 11 }))
+  expect shortfall.unknown == :value(0) and shortfall.size.is_near(1.0, 1e-15)
+  expect shortfall.estimate == sine(Options { accuracy: 1e-3 }).errors[0]
+  expect shortfall.cause is some(:mesh_limit(misfit)) and misfit.has_converged
+
+  // On twice the pieces, the error is a sixteenth.
+  later = shortfall_of(() => sine(Options { accuracy: 1e-10, max_points: 21 }))
+  expect (shortfall.estimate / later.estimate).is_near(16.0, 0.5)
+}
+
+test "a shaft near resonance is solved accurately, and one at resonance isn't solved" {
+  expect sine(Options { accuracy: 1e-6 }, 3.1415).at(1.57075)[0].is_near(10792.89, 0.02)
+  expect sine(Options { accuracy: 1e-3, max_points: 500 }, pi) fails Error.accuracy_not_reached(_)
+}
+
+// A slab that heats itself has two steady states, or none once the heat is over 3.5138.
+fn slab(heat: F64, options: Options) -> Solution {
+  bvp.solve(
+    0.0,
+    1.0,
+    (_, y, _) => [y[1], -heat * y[0].exp()],
+    (left, right, _) => [left[0], right[0]],
+    x => [12.0 * x * (1.0 - x), 12.0 - 24.0 * x],
+    options: options,
+  )
+}
+
+test "carrying on keeps to the hotter of a slab's two solutions" {
+  expect slab(1.0, Options { accuracy: 1e-8 }).at(0.5)[0].is_near(4.09146725, 5e-8)
+}
+
+// y' = slope(x) from 0 to 1, with y(0) = 0.
+fn rise<E>(slope: fn(F64) -> F64 fails E, options: Options) -> Solution fails Error | E {
+  bvp.solve(0.0, 1.0, (x, _, _) => [slope(x)], (left, _, _) => [left[0]], _ => [0.0], [], options)
+}
+
+test "a power law is solved accurately" {
+  expect rise(x => x.pow(1.0 / 7.0), Options { accuracy: 1e-7 }).at(1.0)[0].is_near(0.875, 1e-7)
+}
+
+test "a call that fails without an accuracy fails in the same way with one" {
+  (heat, options) = each(
+    (4.0, Options { max_retries: 1 }),
+    (1.0, Options { max_points: 12 }),
+    (1.0, Options { scales: [1.0] }),
+    (F64.nan(), Options {}),
+  )
+  expect failure_of(() => slab(heat, Options { ..options, accuracy: 1e-6 }))
+    == failure_of(() => slab(heat, options))
+}
+
+test "a condition that the first solution can't meet is the same failure with an accuracy" {
+  expect bvp.solve(
+    0.0,
+    1.0,
+    (_, _, _) => [0.0],
+    (left, _, _) => [1e20 * (left[0] * left[0] - 2.0)],
+    _ => [1.0],
+    options: Options { accuracy: each(1e-3, 1e-30) },
+  ) fails Error.condition_not_met(0)
+}
+
+data Stopped {}
+
+// Only the first check calls the equations at 0.025, and only a finer mesh's residuals near 0.0106.
+test "a failure of the user's own is passed on, even if it's one of the package's" {
+  place = each(0.025, 0.0106)
+  options = Options { accuracy: 1e-10 }
+  expect rise(
+    x => if x.is_near(place, 1e-4) { fail Stopped {} } else { x.exp() },
+    options,
+  ) fails Stopped {}
+  expect refusing_near(place, Options {}) succeeds
+  expect refusing_near(place, options) fails Error.singular
+}
+
+fn refusing_near(place: F64, options: Options) -> Solution fails Error {
+  rise(x => if x.is_near(place, 1e-4) { fail Error.singular } else { x.exp() }, options)
+}
+
+// With a slope of 0, every piece fits exactly, so no mesh of the solution's own gets to 0.025.
+test "a breakdown that only a finer mesh meets is what stopped the work" {
+  height = each(0.0, 1.0)
+  shortfall = shortfall_of(
+    () => rise(x => if x == 0.025 { F64.nan() } else { height * x.exp() }, Options {
+      accuracy: 0.1,
+    })
+  )
+  expect shortfall.estimate == F64.infinity()
+  expect shortfall.cause == Error.equations_not_finite(0.025)
+}
+
+test "a bump that only the check sees is no success, though no piece can be halved" {
+  shortfall = shortfall_of(() => rise(x => max(0.0, 1.0 - 1e3 * (x - 0.025).abs()), Options {
+    accuracy: 0.1,
+  }))
+
+  expect shortfall.size == 0.0 and shortfall.estimate > 0.0 and shortfall.cause is none
 }
