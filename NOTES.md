@@ -23,8 +23,10 @@ None.
 - Without `accuracy`, success is judged by the residuals and the conditions, and not by the curve's error. README.md has to keep its warning about a problem that only just lacks a solution, and to offer `accuracy` wherever it warns of a wrong success.
 - An `accuracy` that isn't finite and more than 0 is `bad_accuracy`, before any of my functions is called.
 - An estimate is twice the largest gap between my solution and its check, at the ends and middles of the check's pieces. The check starts from my solution, with every piece halved that can be. Its points don't count toward `max_points`. If it doesn't converge, or the solver fails on it, its estimates are infinite.
+- A check has to converge by the values' own sizes, however tiny, unless I gave scales. If it only converges by scales of 1, it can show what's over the accuracy, but can't pass a solution.
 - An estimate is within the accuracy if it's finite, and at most `accuracy` times its size. Sizes are read from my solution, and not from its check. A scale that I gave is a floor for a size, and no other scale is.
 - A solution that's accurate enough is returned as it is. Otherwise the solver carries on from it, and may lower the tolerance and the scales, but never raises them. Rules 4 and 5 speak of the tolerance in force.
+- The work also ends after 8 rounds that add no point, as when every piece fits exactly. The cause is then the last check's failure, if it had one.
 - While it carries on, a retry goes back to the last solution that was checked, and not to my guess. `max_retries` counts the retries of the whole call.
 - A call that fails without `accuracy` fails in the same way with it. Once a first solution is found, any failure of the solver's own is the cause in an `accuracy_not_reached`. That names what was furthest over at the last check, as a share of its size, and the first wins a tie. A failure of my own functions is always passed on, even if it's a `bvp.Error`.
 - A piece's slope and residual ignore an error in how much a value rises across it, if that's no larger than the rounding of its two values plus 1e-20 of the value's scale. If such errors add up to more than the tolerance over a run of pieces, Newton's method hasn't converged. Nothing else is ignored, however narrow the piece.

@@ -11,7 +11,7 @@ import ./solver/balance
 import ./solver/calls {
   all_finite, broke_down_at, checked_guess, counted_conditions, counted_equations,
 }
-import ./solver/check { Limits }
+import ./solver/check { Report, Settings }
 import ./solver/collocation { Trial }
 import ./solver/curve { Curve }
 import ./solver/drift
@@ -177,6 +177,7 @@ pub fn solve<E>(
     n,
     constants,
     scales,
+    scales,
     options,
     edit retries_left,
     equations,
@@ -186,8 +187,12 @@ pub fn solve<E>(
   solution.check_conditions(from, to, options.condition_tolerance, conditions)
 
   wanted = options.accuracy else return solution
-  floors = solution.scales.map(scale => if options.scales.is_empty() { 0.0 } else { scale })
-  goal = Goal { accuracy: wanted, floors }
+  goal = Goal {
+    accuracy: wanted,
+    scales: solution.scales,
+    has_floors: not options.scales.is_empty(),
+  }
+
   make_accurate(solution, from, to, goal, options, edit retries_left, equations, conditions)
 }
 
@@ -205,7 +210,7 @@ fn Solution.check_conditions<E>(
 
 // A round that adds no point can still help, by taking Newton's method further. The mesh limit
 // would never end a run of those.
-const max_idle_rounds = 20
+const max_idle_rounds = 8
 
 // Checks the solution, and carries on from it until its estimates meet the goal.
 fn make_accurate<E>(
@@ -218,34 +223,34 @@ fn make_accurate<E>(
   equations: fn(F64, [F64], [F64]) -> List<F64> fails E,
   conditions: fn([F64], [F64], [F64]) -> List<F64> fails E,
 ) -> Solution fails Error | E {
-  require goal.floors.size == first.scales.size
+  require goal.scales.size == first.scales.size
 
   var solution = take first, tighter = copy options, idle_rounds_left: Size = max_idle_rounds
   loop {
-    invariant solution.scales.size == goal.floors.size
+    invariant solution.scales.size == goal.scales.size
     decreases (idle_rounds_left, Int.max_value() - solution.mesh().size)
-
-    limits = Limits {
-      tolerance: solution.tolerance,
-      condition_tolerance: options.condition_tolerance,
-      max_iterations: options.max_iterations,
-    }
 
     curve = solution.curve
     magnitudes = check.magnitudes(curve, solution.constants)
-    report = check.run(curve, solution.constants, solution.scales, limits, equations, conditions)
+    report = solution.checked(goal, magnitudes, options, equations, conditions)
     shortfall = goal.shortfall(report.errors, magnitudes, curve.dimension)
       else return Solution { ..solution, errors: report.errors }
     if idle_rounds_left == 0 { fail shortfall.stopped_by(report.failure) }
 
-    tighter.tolerance = goal.lowered_tolerance(solution.tolerance, solution.residuals, shortfall)
+    // Residuals that were measured by other scales say nothing about the tolerance that's needed.
+    scales = goal.lowered_scales(solution.scales, magnitudes)
+    if scales == solution.scales {
+      tighter.tolerance = goal.lowered_tolerance(solution.tolerance, solution.residuals, shortfall)
+    }
+
     next = {
       // The solution takes the guess's place, so that a retry can't lead to a different one.
       finer = solve_and_refine(
         curve.mesh,
         curve.dimension,
         solution.constants,
-        solution.scales,
+        scales,
+        goal.lenient_scales(scales),
         tighter,
         edit retries_left,
         equations,
@@ -261,6 +266,39 @@ fn make_accurate<E>(
     if next.mesh().size <= solution.mesh().size { idle_rounds_left -= 1 }
     solution = next
   }
+}
+
+// Solves for the solution's check, and estimates its errors from that.
+fn Solution.checked<E>(
+  self,
+  goal: Goal,
+  magnitudes: [F64],
+  options: Options,
+  equations: fn(F64, [F64], [F64]) -> List<F64> fails E,
+  conditions: fn([F64], [F64], [F64]) -> List<F64> fails E,
+) -> Report fails E {
+  require goal.scales.size == @scales.size, magnitudes.size == @scales.size
+  claim if succeeds { result.errors.size == @scales.size }
+
+  // With a scale that's far above a value's size, Newton's method stops wherever it starts, and the
+  // check would agree with any curve.
+  scales = goal.lowered_scales(@scales, magnitudes)
+  var settings = Settings {
+    scales,
+    lenient_scales: goal.lenient_scales(scales),
+    tolerance: @tolerance,
+    condition_tolerance: options.condition_tolerance,
+    max_iterations: options.max_iterations,
+  }
+
+  report = check.run(@curve, @constants, settings, equations, conditions)
+  if report.failure is none or settings.lenient_scales == goal.scales { return report }
+
+  // Something whose true size is 0 is all noise, so Newton's method can't settle it by that size.
+  // A check by the first scales can show which it is, but is too blunt to pass a solution.
+  settings = Settings { ..settings, scales: goal.scales, lenient_scales: goal.scales }
+  blunt = check.run(@curve, @constants, settings, equations, conditions)
+  if goal.shortfall(blunt.errors, magnitudes, @curve.dimension) is none { report } else { blunt }
 }
 
 // This names a call, and doesn't call the equations itself, since an importer's proof of that can
@@ -296,11 +334,13 @@ fn Options.scales_for(self, unknowns: Size) -> List<F64> fails Error {
 
 fn is_positive(number: F64) -> Bool { number > 0.0 and number.is_finite() }
 
+// `lenient_scales` are only for Newton's method, where it doesn't converge by `scales`.
 fn solve_and_refine<E>(
   first_mesh: Mesh,
   dimension: Size,
   constants: [F64],
   scales: [F64],
+  lenient_scales: [F64],
   options: Options,
   edit retries_left: Size,
   equations: fn(F64, [F64], [F64]) -> List<F64> fails E,
@@ -308,6 +348,7 @@ fn solve_and_refine<E>(
   guess: fn(F64) -> List<F64> fails E,
 ) -> Solution fails Error | E {
   require dimension >= 1, scales.size == dimension + constants.size
+  require lenient_scales.size == scales.size
   proved require first_mesh.points.size <= options.max_points and all_finite(constants)
 
   spec first = first_mesh.points
@@ -384,8 +425,9 @@ fn solve_and_refine<E>(
       current, coarser, dimension, constants, scales, options.tolerance, equations, conditions,
       guess,
     )
-    Attempt { trial, has_converged: has_settled } =
-      newton.solve(start, scales, options.max_iterations, equations, conditions)
+    Attempt { trial, has_converged: has_settled } = newton.solve_by_either(
+      start, scales, lenient_scales, options.max_iterations, equations, conditions,
+    )
     residuals = residual.measure(trial, scales, equations)
     fits = not residuals.any(residual => is_over(residual, options.tolerance))
 

@@ -9,8 +9,14 @@ import ./errors { Error }
 import ./mesh { Mesh }
 import ./newton { Attempt }
 
-// What the search for a check is held to.
-pub data Limits { tolerance: F64, condition_tolerance: F64, max_iterations: Size }
+// What the search for a check is held to. It falls back on `lenient_scales` if it doesn't converge.
+pub data Settings {
+  scales: List<F64>,
+  lenient_scales: List<F64>,
+  tolerance: F64,
+  condition_tolerance: F64,
+  max_iterations: Size,
+} where lenient_scales.size == scales.size
 
 // `errors` has an estimate for each value and then each constant. If the check couldn't be found,
 // they're infinite, and `failure` says why.
@@ -19,16 +25,15 @@ pub data Report { errors: List<F64>, failure: Error? = none }
 pub fn run<E>(
   curve: Curve,
   constants: [F64],
-  scales: [F64],
-  limits: Limits,
+  settings: Settings,
   equations: fn(F64, [F64], [F64]) -> List<F64> fails E,
   conditions: fn([F64], [F64], [F64]) -> List<F64> fails E,
 ) -> Report fails E {
-  require scales.size == curve.dimension + constants.size
-  claim if succeeds { result.errors.size == scales.size }
+  require settings.scales.size == curve.dimension + constants.size
+  claim if succeeds { result.errors.size == settings.scales.size }
 
-  check = find(curve, constants, scales, limits, equations, conditions) catch Error(failure) {
-    return Report { errors: List.filled(scales.size, F64.infinity()), failure }
+  check = find(curve, constants, settings, equations, conditions) catch Error(failure) {
+    return Report { errors: List.filled(settings.scales.size, F64.infinity()), failure }
   }
 
   Report { errors: doubled_gaps(curve, constants, check) }
@@ -38,23 +43,24 @@ pub fn run<E>(
 fn find<E>(
   curve: Curve,
   constants: [F64],
-  scales: [F64],
-  limits: Limits,
+  settings: Settings,
   equations: fn(F64, [F64], [F64]) -> List<F64> fails E,
   conditions: fn([F64], [F64], [F64]) -> List<F64> fails E,
 ) -> Trial fails Error | E {
-  require scales.size == curve.dimension + constants.size
+  require settings.scales.size == curve.dimension + constants.size
   claim if succeeds { result.has_counts(curve.dimension, constants.size) }
 
   finer = curve.mesh.halved()
   values = curve.sampled(finer)
-  seamed = ends.with_seams(finer, values, constants, scales, limits.tolerance, equations)
+  seamed = ends.with_seams(finer, values, constants, settings.scales, settings.tolerance, equations)
   start = collocation.evaluate(seamed, values, copy constants, equations, conditions)
-  Attempt { trial, has_converged: has_settled } =
-    newton.solve(start, scales, limits.max_iterations, equations, conditions)
+  Attempt { trial, has_converged: has_settled } = newton.solve_by_either(
+    start, settings.scales, settings.lenient_scales, settings.max_iterations, equations, conditions,
+  )
   has_converged = has_settled
     and balance.is_reached(
-      trial, scales, limits.tolerance, limits.condition_tolerance, equations, conditions,
+      trial, settings.lenient_scales, settings.tolerance, settings.condition_tolerance, equations,
+      conditions,
     )
   if not has_converged { fail Error.no_convergence }
 

@@ -1,4 +1,13 @@
-const limits = Limits { tolerance: 1e-4, condition_tolerance: 1e-6, max_iterations: 50 }
+fn plain_settings(unknowns: Size) -> Settings {
+  scales = List.filled(unknowns, 1.0)
+  Settings {
+    scales,
+    lenient_scales: scales,
+    tolerance: 1e-4,
+    condition_tolerance: 1e-6,
+    max_iterations: 50,
+  }
+}
 
 fn one_piece(values: [F64], constants: [F64], slope: fn(F64) -> F64) -> Curve {
   collocation.evaluate(
@@ -15,8 +24,7 @@ test "an estimate is twice the largest gap, for a value and for a constant" {
   report = run(
     one_piece([0.0, 1.0], [2.75], x => 4.0 * x.powi(3)),
     [2.75],
-    [1.0, 1.0],
-    limits,
+    plain_settings(2),
     (x, _, _) => [4.0 * x.powi(3)],
     (left, _, k) => [left[0], k[0] - 3.0],
   )
@@ -30,8 +38,7 @@ test "a gap that only shows in the middles of the check's pieces is counted" {
   report = run(
     one_piece([0.0, 0.0], [], _ => 0.0),
     [],
-    [1.0],
-    limits,
+    plain_settings(1),
     (x, _, _) => [if x == 0.5 { 4.0 } else if x == 0.25 or x == 0.75 { -1.0 } else { 0.0 }],
     (left, _, _) => [left[0]],
   )
@@ -50,16 +57,14 @@ test "a check that breaks down or doesn't converge has infinite estimates, and s
   expect run(
     level,
     [1.0],
-    [1.0, 1.0],
-    limits,
+    plain_settings(2),
     (x, _, _) => [0.0 / (x - 0.25)],
     (left, _, k) => [left[0], k[0] - 1.0],
   ) == Report { errors: infinite, failure: Error.equations_not_finite(0.25) }
   expect run(
     level,
     [1.0],
-    [1.0, 1.0],
-    limits,
+    plain_settings(2),
     (_, _, _) => [0.0],
     (left, _, k) => [left[0], k[0] * k[0] + 1.0],
   ) == Report { errors: infinite, failure: Error.no_convergence }

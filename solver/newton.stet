@@ -92,6 +92,32 @@ pub fn solve<E>(
   Attempt { trial, has_converged: false }
 }
 
+// Solves by `scales`, and if that doesn't converge, starts again by `lenient_scales`.
+pub fn solve_by_either<E>(
+  take start: Trial,
+  scales: [F64],
+  lenient_scales: [F64],
+  max_iterations: Size,
+  equations: fn(F64, [F64], [F64]) -> List<F64> fails E,
+  conditions: fn([F64], [F64], [F64]) -> List<F64> fails E,
+) -> Attempt fails Error | E {
+  require scales.size == start.unknown_count(), lenient_scales.size == scales.size
+
+  spec starts_finite = all_finite((old start).curve.values) and all_finite((old start).constants)
+
+  claim if succeeds and starts_finite { result.trial.has_finite_numbers() }
+  claim if succeeds { result.trial.unknown_count() == scales.size }
+  claim if succeeds { result.trial.has_sizes_of(old start) }
+  claim if succeeds { identical(result.trial.curve.mesh, (old start).curve.mesh) }
+
+  if scales != lenient_scales {
+    attempt = solve(copy start, scales, max_iterations, equations, conditions)
+    if attempt.has_converged { return attempt }
+  }
+
+  solve(start, lenient_scales, max_iterations, equations, conditions)
+}
+
 // Takes as much of the step as makes progress. Returns none if there's no use in going on.
 fn damped_step<E>(
   from: Position,

@@ -87,6 +87,17 @@ test "a constant whose true size is 0 needs a scale" {
   expect scaled.mesh().size == 11 and is_within_a_percent(scaled.errors, [1.35e-6, 1.12e-7])
 }
 
+test "a constant that's nearly 0 is found, beside a far larger term" {
+  solution = exponential(1e-10, Options { accuracy: 1e-3 })
+  expect solution.constants[0].is_near(1e-10, 1e-13)
+}
+
+test "a constant that has shrunk to rounding noise is still the one that's named" {
+  options = Options { accuracy: 1e-9, starting_pieces: 400, max_points: 401, max_iterations: 5 }
+  shortfall = shortfall_of(() => exponential(0.0, options))
+  expect shortfall.unknown == :constant(0) and shortfall.estimate < 1e-12
+}
+
 test "the check lets the equations jump at required points, even at an end" {
   wall = bvp.solve(
     0.0,
