@@ -63,8 +63,11 @@ fn find<E>(
       conditions,
     )
   if not has_converged { fail Error.no_convergence }
+  if trial.curve.values != values or trial.constants != constants { return trial }
 
-  trial
+  // Newton's method leaves out a last step that it takes for noise. If that was its first too, the
+  // check would agree with the solution only because it had never moved.
+  newton.whole_step(trial, settings.scales, equations, conditions) else trial
 }
 
 // Values are compared at the ends and the middles of the check's pieces.

@@ -118,6 +118,22 @@ pub fn solve_by_either<E>(
   solve(start, lenient_scales, max_iterations, equations, conditions)
 }
 
+// Takes one whole step, whether or not it makes progress. Returns none if that can't be done.
+pub fn whole_step<E>(
+  trial: Trial,
+  scales: [F64],
+  equations: fn(F64, [F64], [F64]) -> List<F64> fails E,
+  conditions: fn([F64], [F64], [F64]) -> List<F64> fails E,
+) -> Trial? fails Error | E {
+  require scales.size == trial.unknown_count()
+  claim if succeeds and result is some(next) { next.has_sizes_of(trial) }
+
+  magnitudes = magnitudes_of(trial, scales)
+  factors = try jacobian.factor(trial, scales, magnitudes, equations, conditions)
+  next = position(trial, factors, magnitudes).moved(1.0, equations, conditions)
+  if next.is_finite() { next } else { none }
+}
+
 // Takes as much of the step as makes progress. Returns none if there's no use in going on.
 fn damped_step<E>(
   from: Position,

@@ -252,3 +252,22 @@ test "a bump that only the check sees is no success, though no piece can be halv
 
   expect shortfall.size == 0.0 and shortfall.estimate > 0.0 and shortfall.cause is none
 }
+
+// At a double root, Newton's method comes to a stop about 1e-8 short, and takes the rest for noise.
+fn touching(options: Options) -> Solution {
+  bvp.solve(
+    0.0,
+    1.0,
+    (_, _, _) => [0.0],
+    (left, _, _) => [(left[0] - 1.0).powi(2)],
+    _ => [2.0],
+    [],
+    options,
+  )
+}
+
+test "a check that stalls where it starts doesn't vouch for the solution" {
+  expect touching(Options {}).at(0.5)[0] - 1.0 > 1e-9
+  expect touching(Options { accuracy: 1e-6 }).errors[0] > 1e-9
+  expect touching(Options { accuracy: 1e-12, max_points: 50 }) fails Error.accuracy_not_reached(_)
+}
