@@ -11,16 +11,20 @@ fn report(problem: Str, points: Size, error: F64, allowed: F64, start: Monotonic
 }
 
 // y'' = 2y³, whose solution is 1 / (1 + x).
-fn fill_the_mesh() {
-  start = Clock.monotonic()
-  solution = bvp.solve(
+fn reciprocal(options: Options) -> bvp.Solution {
+  bvp.solve(
     0.0,
     1.0,
     (_, y, _) => [y[1], 2.0 * y[0].powi(3)],
     (left, right, _) => [left[0] - 1.0, right[0] - 0.5],
     _ => [1.0, 0.0],
-    options: Options { starting_pieces: Options {}.max_points - 1, tolerance: 1e-12 },
+    options: options,
   )
+}
+
+fn fill_the_mesh() {
+  start = Clock.monotonic()
+  solution = reciprocal(Options { starting_pieces: Options {}.max_points - 1, tolerance: 1e-12 })
   report("a full mesh", solution.mesh().size, (solution.at(0.6)[0] - 0.625).abs(), 1e-12, start)
 }
 
@@ -85,9 +89,33 @@ fn ignite_a_slab() {
   Console.print("a slab past ignition: refused in {Clock.monotonic() - start}")
 }
 
+// The check has twice as many pieces as the mesh limit allows a solution.
+fn check_a_full_mesh() {
+  start = Clock.monotonic()
+  solution = reciprocal(Options { starting_pieces: Options {}.max_points - 1, accuracy: 1e-12 })
+  report("a full mesh, checked", solution.mesh().size, solution.errors[0], 1e-12, start)
+}
+
+// No curve of floats is this accurate, so the work goes on from ten pieces to the mesh limit.
+fn ask_too_much() {
+  start = Clock.monotonic()
+  _ = reciprocal(Options { accuracy: 1e-20 }) catch e {
+    if not (e is :accuracy_not_reached(shortfall) and shortfall.cause is some(:mesh_limit(_))) {
+      fail e
+    }
+
+    Console.print("an accuracy finer than rounding: refused in {Clock.monotonic() - start}")
+    return
+  }
+
+  fail WrongFailure { problem: "an accuracy finer than rounding" }
+}
+
 fn main() {
   fill_the_mesh()
   follow_a_wave()
   turn_a_ring()
   ignite_a_slab()
+  check_a_full_mesh()
+  ask_too_much()
 }

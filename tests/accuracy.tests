@@ -271,3 +271,19 @@ test "a check that stalls where it starts doesn't vouch for the solution" {
   expect touching(Options { accuracy: 1e-6 }).errors[0] > 1e-9
   expect touching(Options { accuracy: 1e-12, max_points: 50 }) fails Error.accuracy_not_reached(_)
 }
+
+// On a mesh of two points, y(1) is 25/24 and not 1, and then the condition can be met exactly.
+test "a condition that only a later solution can't meet is what stopped the work" {
+  shortfall = shortfall_of(
+    () => bvp.solve(
+      0.0,
+      1.0,
+      (x, _, _) => [5.0 * x.powi(4)],
+      (left, right, k) => [left[0], 1e20 * (k[0] * k[0] - if right[0] > 1.02 { 1.0 } else { 2.0 })],
+      x => [1.04 * x],
+      [1.0],
+      Options { accuracy: 1e-6, tolerance: 1.0, starting_pieces: 1 },
+    )
+  )
+  expect shortfall.cause == Error.condition_not_met(1)
+}

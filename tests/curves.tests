@@ -227,3 +227,63 @@ test "at any level, a solution rises by what its equations add up to" (
     expect (solution.at(piece.to)[own] - start).is_near(asked, 2e-4 + rounding)
   }
 }
+
+fn with_middles(points: [F64]) -> List<F64> {
+  List.filled_by(2 * points.size - 1, i => (points[i / 2] + points[(i + 1) / 2]) / 2.0)
+}
+
+// Finds the check as a caller could. The tolerance is so loose that no point is added.
+fn Rod.model_check(self, solution: Solution) -> Solution {
+  bvp.solve(
+    @x_at(0.0),
+    @x_at(1.0),
+    (x, y, constants) => @equations(x, y, constants),
+    (left, right, constants) => @conditions(left, right, constants),
+    x => solution.at(x),
+    solution.constants,
+    Options {
+      tolerance: 1e9,
+      scales: @scales([0, 0, 0]),
+      required_points: with_middles(solution.mesh()),
+      starting_pieces: 1,
+    },
+  )
+}
+
+test "the estimates are the solution's own, are within the accuracy, and cover its true error" (
+  rod: Rod,
+  powers: [SmallPower; 3]?,
+  digits: Digits,
+) {
+  accuracy = ten_to(-1 - digits)
+  floors: List<F64> = if powers is some(given) { rod.scales(given) } else { [0.0, 0.0, 0.0] }
+  options = Options { tolerance: 1e-2, scales: if powers is none { [] } else { floors } }
+  plain = rod.solve(options)
+  solution = rod.solve(Options { ..options, accuracy })
+
+  check = rod.model_check(solution)
+  var gaps = [0.0, 0.0, (solution.constants[0] - check.constants[0]).abs()]
+  var sizes = [floors[0], floors[1], max(floors[2], solution.constants[0].abs())]
+  for x in with_middles(check.mesh()) {
+    for i, value in solution.at(x) {
+      gaps[i] = max(gaps[i], (value - check.at(x)[i]).abs())
+      sizes[i] = max(sizes[i], value.abs())
+    }
+
+    expect solution.at(x)[0].is_near(rod.exact_u(x) * rod.units()[0], solution.errors[0])
+  }
+
+  expect solution.errors.size == 3
+  for i, estimate in solution.errors {
+    expect estimate.is_near(2.0 * gaps[i], 1e-3 * accuracy * sizes[i])
+    expect estimate <= accuracy * sizes[i] and solution.scales[i] <= plain.scales[i]
+  }
+
+  expect solution.tolerance <= plain.tolerance and plain.mesh().all(x => solution.mesh().has(x))
+  sampled = [0.5 - 1.0 / F64.sqrt(12.0), 0.5, 0.5 + 1.0 / F64.sqrt(12.0)]
+  for i, piece in pieces_of(solution) {
+    expect solution.residuals[i] <= solution.tolerance
+    expect rod.residual(solution, solution.scales, piece, sampled)
+      .is_near(solution.residuals[i], 1e-10)
+  }
+}

@@ -116,3 +116,24 @@ test "the check isn't lenient where it needn't be" {
   )
   expect solution.at(1.0)[0].is_near(unit * F64.powi(1.01, 4), solution.errors[0])
 }
+
+// 0.0001 y'' = y + y² in these units, on which Newton's method fails until the mesh is refined.
+fn thin_reaction(unit: F64, options: Options) -> Solution {
+  bvp.solve(
+    0.0,
+    1.0,
+    (_, y, _) => [y[1], 1e4 * (y[0] + y[0] * y[0] / unit)],
+    (left, right, _) => [left[0] - unit, right[0]],
+    x => [unit * (1.0 - x), -unit],
+    options: options,
+  )
+}
+
+test "carrying on may retry, as often as the options allow" {
+  solution = thin_reaction(1e-12, Options { accuracy: 1e-5 })
+  expect solution.at(0.0)[1].is_near(-1e-10 * F64.sqrt(5.0 / 3.0), 1e-15)
+  expect thin_reaction(1e-12, Options {
+    accuracy: 1e-5,
+    max_retries: 0,
+  }) fails Error.accuracy_not_reached(shortfall) and shortfall.cause == Error.no_convergence
+}
