@@ -31,6 +31,15 @@ pub fn run<E>(
 ) -> Report fails E {
   require settings.scales.size == curve.dimension + constants.size
   claim if succeeds { result.errors.size == settings.scales.size }
+  claim if succeeds and result.failure is not none {
+    every error in result.errors { error == F64.infinity() }
+  }
+
+  claim if succeeds and result.failure is none {
+    last find returned check
+      and last doubled_gaps(curve, constants, check) returned errors
+      and identical(errors, result.errors)
+  }
 
   check = find(curve, constants, settings, equations, conditions) catch Error(failure) {
     return Report { errors: List.filled(settings.scales.size, F64.infinity()), failure }
@@ -71,30 +80,49 @@ fn find<E>(
 }
 
 // Values are compared at the ends and the middles of the check's pieces.
-fn places(mesh: Mesh) -> List<F64> { mesh.halved().halved().points }
+fn places(mesh: Mesh) -> Mesh { mesh.halved().halved() }
+
+// Returns each value's largest magnitude in a list that has `dimension` numbers for each place.
+fn peaks(numbers: [F64], dimension: Size) -> List<F64> {
+  require dimension >= 1
+  claim result.size == dimension
+  claim every i, peak in result { is_peak(peak, numbers, numbers.size, dimension, i) }
+
+  var largest = List.filled(dimension, 0.0)
+  for at, number in numbers {
+    invariant largest.size == dimension
+    invariant every i, peak in largest { is_peak(peak, numbers, at, dimension, i) }
+
+    largest[at % dimension] = max(largest[at % dimension], number.abs())
+  }
+
+  largest
+}
+
+// A NaN spreads to the peak, and so is never within an accuracy.
+spec fn is_peak(peak: F64, numbers: [F64], count: Int, dimension: Int, index: Int) -> Bool {
+  require count <= numbers.size, dimension >= 1
+
+  peak.is_nan()
+    or ((every at in 0..count { at % dimension != index or numbers[at].abs() <= peak })
+      and (peak == 0.0
+        or any at in 0..count { at % dimension == index and numbers[at].abs() == peak }))
+}
 
 fn doubled_gaps(curve: Curve, constants: [F64], check: Trial) -> List<F64> {
   require check.has_counts(curve.dimension, constants.size)
   claim result.size == curve.dimension + constants.size
 
-  var gaps = List.filled(curve.dimension, 0.0)
-  for x in places(curve.mesh) {
-    (own, checked) = (curve.inside(x), check.curve.inside(x))
-    for i, edit gap in gaps { gap = max(gap, 2.0 * (own[i] - checked[i]).abs()) }
-  }
-
-  gaps + List.filled_by(constants.size, i => 2.0 * (constants[i] - check.constants[i]).abs())
+  compared = places(curve.mesh)
+  (own, checked) = (curve.sampled(compared), check.curve.sampled(compared))
+  peaks(List.filled_by(own.size, i => 2.0 * (own[i] - checked[i])), curve.dimension)
+    + List.filled_by(constants.size, i => 2.0 * (constants[i] - check.constants[i]).abs())
 }
 
 // Returns each value's largest magnitude at the places that are compared, and then each constant's.
 pub fn magnitudes(curve: Curve, constants: [F64]) -> List<F64> {
   claim result.size == curve.dimension + constants.size
 
-  var peaks = List.filled(curve.dimension, 0.0)
-  for x in places(curve.mesh) {
-    values = curve.inside(x)
-    for i, edit peak in peaks { peak = max(peak, values[i].abs()) }
-  }
-
-  peaks + constants.map(constant => constant.abs())
+  peaks(curve.sampled(places(curve.mesh)), curve.dimension)
+    + constants.map(constant => constant.abs())
 }

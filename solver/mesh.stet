@@ -271,6 +271,9 @@ pub fn Mesh.refined(self, residuals: [F64], tolerance: F64, max_points: Int) -> 
 
 // Returns this mesh with a new point in the middle of each piece that has room for one.
 pub fn Mesh.halved(self) -> Mesh {
+  claim result.spans(@points[0], @points[@points.size - 1], @points)
+  claim identical(result.required, @required)
+
   var points: List<F64> = [@points[0]]
   for piece in 0..@piece_count() {
     invariant points.size >= 1 + piece
