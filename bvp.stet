@@ -134,10 +134,38 @@ pub fn solve<E>(
       and every residual in result.residuals { residual <= options.tolerance }
   }
 
-  // The residuals were measured on the curve and constants that are returned, with the user's
-  // scales. `residual.measure` claims what that gives.
+  // The residuals were measured on the curve and constants that are returned, with the scales that
+  // are returned. `residual.measure` claims what that gives.
+  claim if succeeds { result.was_measured(result.scales) and result.fits(options) }
+
+  // Without an accuracy, those are the user's tolerance and scales, and there's no further work.
+  claim if succeeds and options.accuracy is none {
+    identical(result.scales, options.scales_for(result.curve.dimension + result.constants.size))
+      and result.tolerance == options.tolerance
+      and result.errors.is_empty()
+  }
+
+  claim before make_accurate {
+    options.accuracy is not none and Solution.check_conditions returned _
+  }
+
+  // With one, no scale is raised, and the estimates are the solution's own and are within it.
   claim if succeeds {
-    result.was_measured(options.scales_for(result.curve.dimension + result.constants.size))
+    is_lowered(result.scales, options.scales_for(result.curve.dimension + result.constants.size))
+  }
+
+  claim if succeeds and options.accuracy is not none { result.was_checked() }
+  claim if succeeds and options.accuracy is some(wanted) {
+    magnitudes = check.magnitudes(result.curve, result.constants)
+    result.errors.size == magnitudes.size and every i, error in result.errors {
+      size = if options.scales.is_empty() {
+        magnitudes[i]
+      } else {
+        max(magnitudes[i], options.scales[i])
+      }
+
+      error.is_finite() and error <= wanted * size
+    }
   }
 
   // The curve that's returned meets the conditions.
@@ -152,7 +180,8 @@ pub fn solve<E>(
 
   // Solving only starts once the conditions have been counted.
   claim before solve_and_refine { counted_conditions(constants: constants) returned _ }
-  claim before counted_equations { counted_conditions(constants: constants) returned _ }
+  claim before make_accurate { counted_conditions(constants: constants) returned _ }
+  claim never uses counted_equations except [solve_and_refine, make_accurate]
   claim if succeeds {
     conditions(guess(from), guess(to), constants).size == guess(from).size + constants.size
   }
@@ -224,10 +253,60 @@ fn make_accurate<E>(
   conditions: fn([F64], [F64], [F64]) -> List<F64> fails E,
 ) -> Solution fails Error | E {
   require goal.scales.size == first.scales.size
+  proved require first.fits(options) and is_lowered(first.scales, goal.scales)
+
+  spec was = old first
+
+  claim if succeeds and was.curve.mesh.spans(from, to, options.required_points) {
+    result.curve.mesh.spans(from, to, options.required_points)
+  }
+
+  claim if succeeds {
+    result.fits(options) and is_lowered(result.scales, goal.scales)
+  }
+
+  claim if succeeds {
+    result.curve.dimension == was.curve.dimension and result.constants.size == was.constants.size
+  }
+
+  claim if succeeds {
+    result.has_answer_of(was) or result.was_measured(result.scales)
+  }
+
+  claim if succeeds {
+    result.has_answer_of(was) or result.meets(from, to, options.condition_tolerance, conditions)
+  }
+
+  claim if succeeds { result.was_checked() }
+  claim if succeeds {
+    magnitudes = check.magnitudes(result.curve, result.constants)
+    result.errors.size == magnitudes.size
+      and every i, error in result.errors { goal.allows(i, error, magnitudes[i]) }
+  }
+
+  claim if fails Error(failure) { failure is :accuracy_not_reached(_) }
+
+  // This follows from the claim above, but saves the proof of `solve` minutes of reading this code.
+  claim if fails :equations_not_finite(x) { broke_down_at(x) }
+
+  // Each round starts on the mesh that was last checked, so only refining adds a point.
+  claim before solve_and_refine(start) {
+    last Solution.checked(latest) returned _ and identical(start, latest.curve.mesh)
+  }
 
   var solution = take first, tighter = copy options, idle_rounds_left: Size = max_idle_rounds
   loop {
     invariant solution.scales.size == goal.scales.size
+    invariant solution.curve.dimension == was.curve.dimension
+    invariant if was.curve.mesh.spans(from, to, options.required_points) {
+      solution.curve.mesh.spans(from, to, options.required_points)
+    }
+
+    invariant solution.fits(options) and is_lowered(solution.scales, goal.scales)
+    invariant tighter.tolerance <= options.tolerance and tighter.max_points == options.max_points
+    invariant solution.has_answer_of(was) or solution.was_measured(solution.scales)
+    invariant solution.has_answer_of(was)
+      or solution.meets(from, to, options.condition_tolerance, conditions)
     decreases (idle_rounds_left, Int.max_value() - solution.mesh().size)
 
     curve = solution.curve
@@ -263,6 +342,7 @@ fn make_accurate<E>(
       fail shortfall.stopped_by(cause)
     }
 
+    prove is_lowered(next.scales, goal.scales)
     if next.mesh().size <= solution.mesh().size { idle_rounds_left -= 1 }
     solution = next
   }
@@ -313,6 +393,46 @@ spec fn Solution.was_measured(self, scales: [F64]) -> Bool {
   }
 }
 
+// Says that the estimates came from a check of this very curve and constants.
+spec fn Solution.was_checked(self) -> Bool {
+  any check.run(curve, constants) returned report {
+    identical(curve, @curve)
+      and identical(constants, @constants)
+      and identical(report.errors, @errors)
+  }
+}
+
+spec fn Solution.fits(self, options: Options) -> Bool {
+  @mesh().size <= options.max_points
+    and @residuals.size == @mesh().size - 1
+    and @tolerance <= options.tolerance
+    and every residual in @residuals { residual <= @tolerance }
+}
+
+spec fn is_lowered(scales: [F64], first: [F64]) -> Bool {
+  scales.size == first.size and every i in 0..first.size { 0.0 < scales[i] <= first[i] }
+}
+
+spec fn Solution.meets<E>(
+  self,
+  from: F64,
+  to: F64,
+  tolerance: F64,
+  conditions: fn([F64], [F64], [F64]) -> List<F64> fails E,
+) -> Bool {
+  conditions(@curve.inside(from), @curve.inside(to), @constants) returns mismatches
+    and mismatches.size == @scales.size
+    and every mismatch in mismatches { mismatch.abs() <= tolerance }
+}
+
+// Says that the two differ only in their estimates.
+spec fn Solution.has_answer_of(self, other: Solution) -> Bool {
+  identical(@curve, other.curve)
+    and identical(@constants, other.constants)
+    and identical(@residuals, other.residuals)
+    and identical(@scales, other.scales)
+}
+
 fn Options.check(self) fails Error {
   if not (is_positive(@tolerance) and is_positive(@condition_tolerance)) { fail :bad_tolerance }
   if @starting_pieces >= @max_points { fail :too_many_starting_points }
@@ -321,6 +441,7 @@ fn Options.check(self) fails Error {
 
 fn Options.scales_for(self, unknowns: Size) -> List<F64> fails Error {
   claim if succeeds { result.size == unknowns }
+  claim if succeeds and not @scales.is_empty() { identical(result, @scales) }
   claim if succeeds {
     every i, scale in result {
       scale == if @scales.is_empty() { 1.0 } else { @scales[i] }
@@ -364,6 +485,9 @@ fn solve_and_refine<E>(
   }
 
   claim if succeeds { result.was_measured(scales) }
+  claim if succeeds {
+    identical(result.tolerance, options.tolerance) and result.errors.is_empty()
+  }
 
   // The errors that those residuals ignore were added up along the same curve, and came to nothing.
   claim if succeeds {
@@ -386,7 +510,7 @@ fn solve_and_refine<E>(
   // both checks of its word bore it out.
   claim if Mesh.refined failed :mesh_limit(_) and fails :mesh_limit(misfit) {
     misfit.has_converged
-      == ((last newton.solve returned Attempt { has_converged: true, .. })
+      == ((last newton.solve_by_either returned Attempt { has_converged: true, .. })
         and (last drift.is_hidden returned false)
         and (last balance.is_reached returned true))
   }

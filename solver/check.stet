@@ -2,6 +2,7 @@
 // found again with every piece halved.
 
 import ./balance
+import ./calls { broke_down_at }
 import ./collocation { Trial }
 import ./curve { Curve }
 import ./ends
@@ -58,6 +59,7 @@ fn find<E>(
 ) -> Trial fails Error | E {
   require settings.scales.size == curve.dimension + constants.size
   claim if succeeds { result.has_counts(curve.dimension, constants.size) }
+  claim if fails :equations_not_finite(x) { broke_down_at(x) }
 
   finer = curve.mesh.halved()
   values = curve.sampled(finer)

@@ -109,6 +109,13 @@ pub fn solve_by_either<E>(
   claim if succeeds { result.trial.unknown_count() == scales.size }
   claim if succeeds { result.trial.has_sizes_of(old start) }
   claim if succeeds { identical(result.trial.curve.mesh, (old start).curve.mesh) }
+  claim if fails :equations_not_finite(x) {
+    identical((old start).breakdown, some(x)) or broke_down_at(x)
+  }
+
+  claim if succeeds {
+    last solve returned attempt and attempt.has_converged == result.has_converged
+  }
 
   if scales != lenient_scales {
     attempt = solve(copy start, scales, max_iterations, equations, conditions)
