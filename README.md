@@ -30,27 +30,57 @@ fn main() {
 | `constants` | The constants that were found. |
 | `mesh()` | The points between the pieces, with both ends. |
 | `residuals` | One number for each piece. |
+| `tolerance`, `scales` | Those that it ended with, by which its residuals are measured. They're yours, unless `accuracy` lowered them. |
+| `errors` | With `accuracy`, an estimated error for each value and then each constant, in its own units. Without, it's empty. |
 
 ## Options
 Pass these as in `options: bvp.Options { tolerance: 1e-8 }`.
 
 | Option | Default | What it sets |
 |-|-|-|
+| `accuracy` | none | The largest estimated error that a value or a constant may have, as a share of its size. See "Asking for an accuracy". |
 | `tolerance` | 1e-4 | The largest residual that a piece may have. |
 | `condition_tolerance` | 1e-6 | How far from zero a condition may be, in its own units. |
-| `scales` | 1 for each | For each value and then each constant, the size below which it counts as small. **Set these if your values are far below 1,** or nearly any curve will be close enough. Set them too if the sizes of your values are more than about 1e12 apart, or the problem may be taken for singular, and if a value that gets to about 1e12 starts from 0 as steeply as x^0.1 does. |
-| `required_points` | none | Points that the mesh has to have. The equations may jump at any of them. List an end too if they jump there, and the curve and `slope_at` follow them just inside it. Put one on any feature that's narrow enough to fall between the first mesh's points. |
+| `scales` | 1 for each | For each value and then each constant, the size below which it counts as small. **If your values are far below 1, set these or ask for an `accuracy`,** or nearly any curve will be close enough. Set them in any case if the sizes of your values are more than about 1e12 apart, or the problem may be taken for singular, and if a value that gets to about 1e12 starts from 0 as steeply as x^0.1 does. |
+| `required_points` | none | Points that the mesh has to have. The equations may jump at any of them. List an end too if they jump there, and the curve and `slope_at` follow them just inside it. Put one on any feature that's narrow enough to fall between the first mesh's points, or it may be missed. Asking for an `accuracy` catches some of those, but not all. |
 | `starting_pieces` | 10 | About how many pieces the first mesh has. |
 | `max_points` | 100,000 | The mesh limit. With two equations, a full mesh takes under a second and about 60 MB. |
 | `max_iterations` | 50 | Newton steps on each mesh. |
-| `max_retries` | 8 | Fresh starts from the guess, on a finer mesh, when those steps don't converge. |
+| `max_retries` | 8 | Fresh starts from the guess, on a finer mesh, when those steps don't converge. They're counted over the whole call. |
 
 A piece's **residual** is the largest gap between a value's slope and what the equations ask for, divided by `steepest + scale / (to - from)`, where `steepest` is the most that they ask for on that piece. It's sampled at the two places where a cubic's gap peaks, and in the middle. It ignores an error in how much a value rises across the piece, if that's no more than 1e-20 of the value's scale, plus its rounding. So does `slope_at`.
 
-The residual says how well the equations are met, and not how far the curve is from the true one. The curve's error is usually the smaller of the two. But a problem that only just lacks a solution, such as y'' = -y with y(0) = 0 and y(π) = 1, can be met closely by a huge curve. If in doubt, solve again with a tighter tolerance, and see that the answer stays put.
+The residual says how well the equations are met, and not how far the curve is from the true one. The curve's error is usually the smaller of the two. But a problem that only just lacks a solution, such as y'' = -y with y(0) = 0 and y(π) = 1, can be met closely by a huge curve. If in doubt, ask for an `accuracy`, which checks that the answer stays put.
+
+## Asking for an accuracy
+This shaft is so near resonance that a curve within the default tolerance is 2% off. With `accuracy`, the solver carries on until its estimate of the error is small enough, and tells you that estimate.
+
+```stet
+import you/bvp
+
+fn main() {
+  shaft = bvp.solve(
+    from: 0.0,
+    to: 3.1415,
+    equations: (_x, y, _k) => [y[1], -y[0]],
+    conditions: (left, right, _k) => [left[0], right[0] - 1.0],
+    guess: _x => [0.0, 0.0],
+    options: bvp.Options { accuracy: 1e-6 },
+  )
+
+  middle = shaft.at(1.57075)[0]
+  Console.print("{middle.to_fixed(3)} ± {shaft.errors[0].to_fixed(3)}")  // 10792.886 ± 0.007
+}
+```
+
+- **An estimate** is twice the largest gap between your solution and its check. The check is the same solution, found again with every piece halved, except any that's too narrow to halve. Values are compared at the ends and middles of the check's pieces. Its points aren't in your mesh, and don't count toward `max_points`. A check that doesn't converge gives infinite estimates.
+- **Accurate enough** means that each estimate is at most `accuracy` times its size. A value's size is its largest magnitude at those places, and a constant's is its magnitude. If you give `scales`, a size is at least its scale. If you don't, a tiny value is judged by its own size, so **something whose true size is 0 needs a scale.**
+- **Getting there.** If the solution that you'd get without `accuracy` is accurate enough, you get that very one. If not, the solver carries on from it with a lower tolerance or lower scales, and any retry goes back to it and not to your guess. With two equations, solving and checking a full mesh takes about a second and 120 MB.
+
+**An estimate is no bound.** A feature that both meshes miss still needs a required point. An error that halving doesn't shrink can be underestimated, such as one that comes from rounding. And values below about 1e-10 still need `scales` that fit them if the problem is nonlinear and has several solutions, since the first solve can then stray far from your guess.
 
 ## When it fails
-`solve` returns a solution only if it converged, every piece is within tolerance and every condition is met. Otherwise it fails with a `bvp.Error`, which prints as a sentence. A failure in one of your own functions is passed on as it is.
+`solve` returns a solution only if it converged, every piece is within tolerance, every condition is met and every estimate is within any `accuracy`. Otherwise it fails with a `bvp.Error`, which prints as a sentence. A failure in one of your own functions is passed on as it is.
 
 | Error | What to do |
 |-|-|
@@ -61,6 +91,7 @@ The residual says how well the equations are met, and not how far the curve is f
 | `singular` | Check that the conditions pin the curve down. A guess of all zeros can't find a frequency. |
 | `equations_not_finite`, `conditions_not_finite` | Your function gave an infinity or a NaN. For the equations, it names an x where they did so for finite values. They're called at both ends, even required ones, so give a term such as `y[1] / x` its true limit at 0. If your guess is sound at that x, try more `starting_pieces`, since the curve between two points can stray from it. |
 | `overflow_at`, `overflow_in_conditions` | Your function's answers were finite, but so large or so steep that the solver's own numbers overflowed. Improve the guess, or change the units. |
+| `accuracy_not_reached(shortfall)` | `shortfall.unknown` is the `value(i)` or `constant(i)` that was furthest over at the last check, and `estimate` and `size` are its own. If its true size is 0, give `scales`. Give it a small scale too if it grows by many powers of ten from a tiny start. `cause` is the failure that stopped the work, if one did, so follow its advice, or ask for less accuracy. If there's none, the check may have found a narrow feature that needs a required point. Or there may be no solution. A call that fails without `accuracy` fails in the same way with it, and not in this one. |
 | `condition_not_met` | Divide that condition by its typical size, or raise `condition_tolerance`. |
 
 ## What's proved
@@ -68,15 +99,19 @@ These are proved for the functions that this package tries, and stet proves them
 - A solution's mesh strictly increases, runs from `from` to `to`, has every required point and has at most `max_points` points.
 - A solution has one residual for each piece, and none is over tolerance or NaN, so running out of points is never success. Your conditions, given `at(from)`, `at(to)` and `constants`, are all within `condition_tolerance`. The solver checks both of these on every call, and the proof shows that nothing gets past those checks.
 - The curve is continuous. All along a piece, ends included, `at` gives the value of one cubic, so two pieces agree exactly where they meet. The cubic is worked out in floats, and its rounding isn't bounded. The constants, and the values and slopes that define the cubics, are finite.
-- The residuals were measured on the very curve and constants that you get, with your scales. Measuring gives the formula above, for the same cubics that `at` and `slope_at` read. It samples three places in each piece, and says nothing of the rest. It also takes each cubic's slope on trust, and that slope ignores an error of up to 1e-20 of a value's scale, plus its rounding. The solver adds those errors up on every call, and the proof shows that no solution skips that check.
+- The residuals were measured on the very curve and constants that you get, with the scales that you get. Measuring gives the formula above, for the same cubics that `at` and `slope_at` read. It samples three places in each piece, and says nothing of the rest. It also takes each cubic's slope on trust, and that slope ignores an error of up to 1e-20 of a value's scale, plus its rounding. The solver adds those errors up on every call, and the proof shows that no solution skips that check.
+- With `accuracy`, a solution has an estimate for each value and each constant, and each is finite and at most `accuracy` times its size. The solver checks this on every call, and the proof shows that nothing gets past that. The estimates and the sizes were worked out from the very curve and constants that you get, and a check that the solver counts as failed gives infinite estimates. That their numbers follow the definitions above is only tested.
+- A solution's tolerance and scales are never above yours. Without `accuracy` they're yours, there are no estimates, and the work toward an accuracy never starts. With it, that work only starts once a first solution has passed every other check, and can only fail with `accuracy_not_reached`.
 - Solving doesn't start until the conditions have been counted, and a wrong number of them never gives a solution.
-- Each mesh that's solved on, after the first, comes from refining the last one that was measured, with its residuals and your tolerance. A refinement keeps every point, puts none inside a piece that's within tolerance, and adds as many as there are pieces over it. It fails with `mesh_limit` exactly when that would be too many, and then gives the worst residual.
+- Starting on a mesh keeps its points and its record of which ones you required. Refining it, or halving it for a check, keeps that record too.
+- Apart from a check's, each new mesh comes from refining the last one that was measured, with its residuals and the tolerance in force. A refinement keeps every point, puts none inside a piece that's within tolerance, and adds as many as there are pieces over it. It fails with `mesh_limit` exactly when that would be too many, and then gives the worst residual.
 - When a refinement hits the mesh limit, the failure has `has_converged` just if Newton's method reported convergence on the last mesh, and the solver's two checks of that report passed. That the report and the checks are right is only tested.
 - `equations_not_finite` names an x at which your equations were really given finite numbers and gave back an infinity or a NaN. So if they do that at only one x, the order of your values can't change which is named.
 - Every call ends, if your functions do. The package has no `panic`, and none of its indexes, sums or other run-time checks can fail. It can still run out of memory, and your own functions can still panic.
 
 ## What's only tested
 - **The numerical work:** that a solution is found at all, that it's accurate, that `slope_at` is the derivative of `at`, and that a piece's three samples are close to its worst. The tests use closed forms, standard hard problems, a plain model of the refinement, and generated problems whose residuals are measured again from outside. Those have lengths and heights from about 1e-6 to 1e6, scales of their own, an unknown constant and a jump.
+- **Estimates:** that they match a plain model of the check and cover the true error, on generated problems of those lengths and heights, and that a check isn't fooled by values as small as 1e-20. Also that an accuracy is reached at all, that the solver keeps to the same solution, that one that's accurate enough is returned unchanged, what `accuracy_not_reached` reports, and that your own failures are passed on.
 - **Large numbers:** that the errors which slopes ignore don't add up to a wrong curve, at levels up to 1e15, and that a large term doesn't make a problem look singular, up to 1e36. Values more than about 1e150 times their guesses and scales are out of reach.
 - **`has_converged`:** that it's false for problems with no solution, and true for linear ones however stiff, at levels up to 1e14.
 - **Narrow pieces:** that power laws as steep as x^(1/16) are solved, that a required point may be 1e-300 from 0, and that ignoring 1e-20 of a scale doesn't change a curve that's decided within 1e-36 of 0.
