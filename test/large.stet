@@ -10,50 +10,73 @@ fn report(problem: Str, points: Size, error: F64, allowed: F64, start: Monotonic
   Console.print("{problem}: {points} points in {Clock.monotonic() - start}")
 }
 
-// y'' = 2y³, whose solution is 1 / (1 + x).
-fn reciprocal(options: Options) -> bvp.Solution {
+const wave_rate = 2000.0 * pi
+const ring_size = 40
+
+type Problem = reciprocal | wave | ring | slab
+
+// There's just one call of `bvp.solve`, since each one has all of the package's claims proved
+// again.
+fn Problem.solve(self, options: Options) -> bvp.Solution {
   bvp.solve(
     0.0,
     1.0,
-    (_, y, _) => [y[1], 2.0 * y[0].powi(3)],
-    (left, right, _) => [left[0] - 1.0, right[0] - 0.5],
-    _ => [1.0, 0.0],
+    (x, y, _) => @equations(x, y),
+    (left, right, _) => @conditions(left, right),
+    _ => @guess(),
     options: options,
   )
 }
 
+fn Problem.equations(self, x: F64, y: [F64]) -> List<F64> {
+  match self {
+    :reciprocal => [y[1], 2.0 * y[0].powi(3)]
+    :wave => [wave_rate * (wave_rate * x).cos() + (wave_rate * x).sin() - y[0]]
+    :ring => List.filled_by(ring_size, i => y[(i + 1) % ring_size])
+    :slab => [y[1], -4.0 * y[0].exp()]
+  }
+}
+
+fn Problem.conditions(self, left: [F64], right: [F64]) -> List<F64> {
+  match self {
+    :reciprocal => [left[0] - 1.0, right[0] - 0.5]
+    :wave => [left[0] + right[0]]
+    :ring => List.filled_by(ring_size, i => left[i] + right[i] - 1.0 - F64.exp(1.0))
+    :slab => [left[0], right[0]]
+  }
+}
+
+fn Problem.guess(self) -> List<F64> {
+  match self {
+    :reciprocal => [1.0, 0.0]
+    :wave => [0.0]
+    :ring => List.filled(ring_size, 0.0)
+    :slab => [0.0, 0.0]
+  }
+}
+
+// y'' = 2y³, whose solution is 1 / (1 + x).
 fn fill_the_mesh() {
   start = Clock.monotonic()
-  solution = reciprocal(Options { starting_pieces: Options {}.max_points - 1, tolerance: 1e-12 })
+  solution = Problem.reciprocal.solve(Options {
+    starting_pieces: Options {}.max_points - 1,
+    tolerance: 1e-12,
+  })
+
   report("a full mesh", solution.mesh().size, (solution.at(0.6)[0] - 0.625).abs(), 1e-12, start)
 }
 
 // A wave with a thousand crests, which refinement has to find from ten pieces.
 fn follow_a_wave() {
   start = Clock.monotonic()
-  rate = 2000.0 * pi
-  solution = bvp.solve(
-    0.0,
-    1.0,
-    (x, y, _) => [rate * (rate * x).cos() + (rate * x).sin() - y[0]],
-    (left, right, _) => [left[0] + right[0]],
-    _ => [0.0],
-  )
+  solution = Problem.wave.solve(Options {})
   report("a long wave", solution.mesh().size, (solution.at(0.50025)[0] - 1.0).abs(), 1e-4, start)
 }
 
 // Forty values, each of which feeds the next around a ring. All of them are e^x.
 fn turn_a_ring() {
   start = Clock.monotonic()
-  n = 40
-  solution = bvp.solve(
-    0.0,
-    1.0,
-    (_, y, _) => List.filled_by(n, i => y[(i + 1) % n]),
-    (left, right, _) => List.filled_by(n, i => left[i] + right[i] - 1.0 - F64.exp(1.0)),
-    _ => List.filled(n, 0.0),
-    options: Options { tolerance: 1e-7 },
-  )
+  solution = Problem.ring.solve(Options { tolerance: 1e-7 })
   report("a ring", solution.mesh().size, (solution.at(0.5)[7] - F64.exp(0.5)).abs(), 1e-7, start)
 }
 
@@ -61,16 +84,7 @@ data WrongFailure { problem: Text }
 
 // y'' = -4 e^y has no solution, so each retry halves every piece.
 fn failure_past_ignition(options: Options) -> bvp.Error? {
-  _ = bvp.solve(
-    0.0,
-    1.0,
-    (_, y, _) => [y[1], -4.0 * y[0].exp()],
-    (left, right, _) => [left[0], right[0]],
-    _ => [0.0, 0.0],
-    options: options,
-  ) catch e {
-    return e
-  }
+  _ = Problem.slab.solve(options) catch e { return e }
 
   none
 }
@@ -92,14 +106,18 @@ fn ignite_a_slab() {
 // The check has twice as many pieces as the mesh limit allows a solution.
 fn check_a_full_mesh() {
   start = Clock.monotonic()
-  solution = reciprocal(Options { starting_pieces: Options {}.max_points - 1, accuracy: 1e-12 })
+  solution = Problem.reciprocal.solve(Options {
+    starting_pieces: Options {}.max_points - 1,
+    accuracy: 1e-12,
+  })
+
   report("a full mesh, checked", solution.mesh().size, solution.errors[0], 1e-12, start)
 }
 
 // No curve of floats is this accurate, so the work goes on from ten pieces to the mesh limit.
 fn ask_too_much() {
   start = Clock.monotonic()
-  _ = reciprocal(Options { accuracy: 1e-20 }) catch e {
+  _ = Problem.reciprocal.solve(Options { accuracy: 1e-20 }) catch e {
     if not (e is :accuracy_not_reached(shortfall) and shortfall.cause is some(:mesh_limit(_))) {
       fail e
     }
