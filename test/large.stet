@@ -28,21 +28,26 @@ fn Problem.solve(self, options: Options) -> bvp.Solution {
   )
 }
 
+data MissingValue { index: Int }
+
+// A plain index in these functions would have to be proved through the whole solver, which is slow.
+fn item(values: [F64], index: Int) -> F64 { values.get(index) else fail MissingValue { index } }
+
 fn Problem.equations(self, x: F64, y: [F64]) -> List<F64> {
   match self {
-    :reciprocal => [y[1], 2.0 * y[0].powi(3)]
-    :wave => [wave_rate * (wave_rate * x).cos() + (wave_rate * x).sin() - y[0]]
-    :ring => List.filled_by(ring_size, i => y[(i + 1) % ring_size])
-    :slab => [y[1], -4.0 * y[0].exp()]
+    :reciprocal => [item(y, 1), 2.0 * item(y, 0).powi(3)]
+    :wave => [wave_rate * (wave_rate * x).cos() + (wave_rate * x).sin() - item(y, 0)]
+    :ring => List.filled_by(ring_size, i => item(y, (i + 1) % ring_size))
+    :slab => [item(y, 1), -4.0 * item(y, 0).exp()]
   }
 }
 
 fn Problem.conditions(self, left: [F64], right: [F64]) -> List<F64> {
   match self {
-    :reciprocal => [left[0] - 1.0, right[0] - 0.5]
-    :wave => [left[0] + right[0]]
-    :ring => List.filled_by(ring_size, i => left[i] + right[i] - 1.0 - F64.exp(1.0))
-    :slab => [left[0], right[0]]
+    :reciprocal => [item(left, 0) - 1.0, item(right, 0) - 0.5]
+    :wave => [item(left, 0) + item(right, 0)]
+    :ring => List.filled_by(ring_size, i => item(left, i) + item(right, i) - 1.0 - F64.exp(1.0))
+    :slab => [item(left, 0), item(right, 0)]
   }
 }
 
@@ -84,7 +89,7 @@ data WrongFailure { problem: Text }
 
 // y'' = -4 e^y has no solution, so each retry halves every piece.
 fn failure_past_ignition(options: Options) -> bvp.Error? {
-  _ = Problem.slab.solve(options) catch e { return e }
+  _ = Problem.slab.solve(options) catch bvp.Error(e) { return e }
 
   none
 }
@@ -117,7 +122,7 @@ fn check_a_full_mesh() {
 // No curve of floats is this accurate, so the work goes on from ten pieces to the mesh limit.
 fn ask_too_much() {
   start = Clock.monotonic()
-  _ = Problem.reciprocal.solve(Options { accuracy: 1e-20 }) catch e {
+  _ = Problem.reciprocal.solve(Options { accuracy: 1e-20 }) catch bvp.Error(e) {
     if not (e is :accuracy_not_reached(shortfall) and shortfall.cause is some(:mesh_limit(_))) {
       fail e
     }
