@@ -72,6 +72,10 @@ pub type Solution {
   // How far off each value and then each constant may be, in its own units. These are estimates and
   // not bounds. The list is empty unless an accuracy was asked for.
   pub readonly errors: List<F64> = [],
+
+  // What the estimates were judged against. The claims read these, since an importer can't prove
+  // one that calls `check.magnitudes`.
+  magnitudes: List<F64> = [],
 } where scales.size == curve.dimension + constants.size
   claim @curve.is_finite() and all_finite(@constants)
 
@@ -140,7 +144,7 @@ pub fn solve<E>(
 
   // Without an accuracy, those are the user's tolerance and scales, and there's no further work.
   claim if succeeds and options.accuracy is none {
-    identical(result.scales, options.scales_for(result.curve.dimension + result.constants.size))
+    (every i, scale in result.scales { scale == options.scale(i) })
       and result.tolerance == options.tolerance
       and result.errors.is_empty()
   }
@@ -151,21 +155,23 @@ pub fn solve<E>(
 
   // With one, no scale is raised, and the estimates are the solution's own and are within it.
   claim if succeeds {
-    is_lowered(result.scales, options.scales_for(result.curve.dimension + result.constants.size))
+    every i, scale in result.scales { scale <= options.scale(i) }
   }
 
-  claim if succeeds and options.accuracy is not none { result.was_checked() }
+  claim if succeeds and options.accuracy is not none { result.was_checked() and result.was_sized() }
   claim if succeeds and options.accuracy is some(wanted) {
-    magnitudes = check.magnitudes(result.curve, result.constants)
-    result.errors.size == magnitudes.size and every i, error in result.errors {
-      size = if options.scales.is_empty() {
-        magnitudes[i]
-      } else {
-        max(magnitudes[i], options.scales[i])
-      }
+    magnitudes = result.magnitudes
+    result.errors.size == result.scales.size
+      and magnitudes.size == result.scales.size
+      and every i, error in result.errors {
+        size = if options.scales.is_empty() {
+          magnitudes[i]
+        } else {
+          max(magnitudes[i], options.scales[i])
+        }
 
-      error.is_finite() and error <= wanted * size
-    }
+        error.is_finite() and error <= wanted * size
+      }
   }
 
   // The curve that's returned meets the conditions.
@@ -222,7 +228,12 @@ pub fn solve<E>(
     has_floors: not options.scales.is_empty(),
   }
 
-  make_accurate(solution, from, to, goal, options, edit retries_left, equations, conditions)
+  accurate =
+    make_accurate(solution, from, to, goal, options, edit retries_left, equations, conditions)
+
+  // It has passed this already, but an importer's proof can't carry that fact around a loop.
+  accurate.check_conditions(from, to, options.condition_tolerance, conditions)
+  accurate
 }
 
 // Asks the conditions again, about the very numbers that the user will read at the ends.
@@ -253,7 +264,7 @@ fn make_accurate<E>(
   conditions: fn([F64], [F64], [F64]) -> List<F64> fails E,
 ) -> Solution fails Error | E {
   require goal.scales.size == first.scales.size
-  proved require first.fits(options) and is_lowered(first.scales, goal.scales)
+  proved require first.fits(options)
 
   spec was = old first
 
@@ -262,7 +273,7 @@ fn make_accurate<E>(
   }
 
   claim if succeeds {
-    result.fits(options) and is_lowered(result.scales, goal.scales)
+    result.fits(options) and is_lowered(result.scales, was.scales)
   }
 
   claim if succeeds {
@@ -273,14 +284,11 @@ fn make_accurate<E>(
     result.has_answer_of(was) or result.was_measured(result.scales)
   }
 
+  claim if succeeds { result.was_checked() and result.was_sized() }
   claim if succeeds {
-    result.has_answer_of(was) or result.meets(from, to, options.condition_tolerance, conditions)
-  }
-
-  claim if succeeds { result.was_checked() }
-  claim if succeeds {
-    magnitudes = check.magnitudes(result.curve, result.constants)
-    result.errors.size == magnitudes.size
+    magnitudes = result.magnitudes
+    result.errors.size == result.scales.size
+      and magnitudes.size == result.scales.size
       and every i, error in result.errors { goal.allows(i, error, magnitudes[i]) }
   }
 
@@ -302,18 +310,16 @@ fn make_accurate<E>(
       solution.curve.mesh.spans(from, to, options.required_points)
     }
 
-    invariant solution.fits(options) and is_lowered(solution.scales, goal.scales)
+    invariant solution.fits(options) and is_lowered(solution.scales, was.scales)
     invariant tighter.tolerance <= options.tolerance and tighter.max_points == options.max_points
     invariant solution.has_answer_of(was) or solution.was_measured(solution.scales)
-    invariant solution.has_answer_of(was)
-      or solution.meets(from, to, options.condition_tolerance, conditions)
     decreases (idle_rounds_left, Int.max_value() - solution.mesh().size)
 
     curve = solution.curve
     magnitudes = check.magnitudes(curve, solution.constants)
     report = solution.checked(goal, magnitudes, options, equations, conditions)
     shortfall = goal.shortfall(report.errors, magnitudes, curve.dimension)
-      else return Solution { ..solution, errors: report.errors }
+      else return Solution { ..solution, errors: report.errors, magnitudes }
     if idle_rounds_left == 0 { fail shortfall.stopped_by(report.failure) }
 
     // Residuals that were measured by other scales say nothing about the tolerance that's needed.
@@ -342,7 +348,8 @@ fn make_accurate<E>(
       fail shortfall.stopped_by(cause)
     }
 
-    prove is_lowered(next.scales, goal.scales)
+    // The proof of the invariant runs out of search without this step.
+    prove is_lowered(next.scales, was.scales)
     if next.mesh().size <= solution.mesh().size { idle_rounds_left -= 1 }
     solution = next
   }
@@ -402,6 +409,15 @@ spec fn Solution.was_checked(self) -> Bool {
   }
 }
 
+// Says the same of the magnitudes.
+spec fn Solution.was_sized(self) -> Bool {
+  any check.magnitudes(curve, constants) returned magnitudes {
+    identical(curve, @curve)
+      and identical(constants, @constants)
+      and identical(magnitudes, @magnitudes)
+  }
+}
+
 spec fn Solution.fits(self, options: Options) -> Bool {
   @mesh().size <= options.max_points
     and @residuals.size == @mesh().size - 1
@@ -410,19 +426,8 @@ spec fn Solution.fits(self, options: Options) -> Bool {
 }
 
 spec fn is_lowered(scales: [F64], first: [F64]) -> Bool {
-  scales.size == first.size and every i in 0..first.size { 0.0 < scales[i] <= first[i] }
-}
-
-spec fn Solution.meets<E>(
-  self,
-  from: F64,
-  to: F64,
-  tolerance: F64,
-  conditions: fn([F64], [F64], [F64]) -> List<F64> fails E,
-) -> Bool {
-  conditions(@curve.inside(from), @curve.inside(to), @constants) returns mismatches
-    and mismatches.size == @scales.size
-    and every mismatch in mismatches { mismatch.abs() <= tolerance }
+  scales.size == first.size
+    and every i in 0..first.size { 0.0 < scales[i] < first[i] or identical(scales[i], first[i]) }
 }
 
 // Says that the two differ only in their estimates.
@@ -438,6 +443,8 @@ fn Options.check(self) fails Error {
   if @starting_pieces >= @max_points { fail :too_many_starting_points }
   if @accuracy is some(wanted) and not is_positive(wanted) { fail :bad_accuracy }
 }
+
+spec fn Options.scale(self, index: Int) -> F64 { @scales.get(index) else 1.0 }
 
 fn Options.scales_for(self, unknowns: Size) -> List<F64> fails Error {
   claim if succeeds { result.size == unknowns }
@@ -608,6 +615,7 @@ fn starting_trial<E>(
   require dimension >= 1, scales.size == dimension + constants.size
   require if coarser is some(solved) { solved.has_counts(dimension, constants.size) }
   claim if succeeds { result.has_counts(dimension, constants.size) }
+  claim if succeeds { identical(result.curve.mesh.points, finer.points) }
   claim if succeeds { result.curve.mesh.is_same_but_for_end_seams(finer) }
   claim if succeeds {
     all_finite(result.curve.values) and all_finite(result.constants)

@@ -25,6 +25,9 @@ pub fn with_seams<E>(
   equations: fn(F64, [F64], [F64]) -> List<F64> fails E,
 ) -> Mesh fails Error | E {
   require constants.size < scales.size, scales.size - constants.size <= values.size
+
+  // An importer's build proves guards from the first of these, and can't read the second.
+  claim if succeeds { identical(result.points, mesh.points) }
   claim if succeeds { result.is_same_but_for_end_seams(mesh) }
   claim if fails :equations_not_finite(x) { broke_down_at(x) }
 

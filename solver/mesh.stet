@@ -138,6 +138,7 @@ pub spec fn Mesh.is_same_but_for_end_seams(self, other: Mesh) -> Bool {
 }
 
 pub fn Mesh.with_end_seams(self, starts_at_seam: Bool, ends_at_seam: Bool) -> Mesh {
+  claim identical(result.points, @points)
   claim result.is_same_but_for_end_seams(self)
 
   Mesh { ..self, starts_at_seam, ends_at_seam }

@@ -20,6 +20,8 @@ then
   exit 1
 fi
 
+if stet check -v deps/you.bvp/bvp.stet 2>&1 | grep 'left to the prover of claims'; then exit 1; fi
+
 # The equations can fail in a way of their own, which makes a new instance of the generic code. The
 # user's claim relies on those of `solve`, so they're proved again for that instance.
 cat > src/main.stet <<'END'
@@ -42,6 +44,7 @@ fn grow() -> bvp.Solution {
 // One solution is the guess for the next, as the README advises.
 fn grow_again(easier: bvp.Solution) -> bvp.Solution {
   claim if succeeds { every residual in result.residuals { residual <= 1e-4 } }
+  claim if succeeds { every error in result.errors { error.is_finite() } }
 
   bvp.solve(
     from: 0.0,
@@ -49,6 +52,7 @@ fn grow_again(easier: bvp.Solution) -> bvp.Solution {
     equations: (_x, y, _k) => [y[0]],
     conditions: (left, _right, _k) => [left[0] - 1.0],
     guess: x => easier.at(x),
+    options: bvp.Options { accuracy: 1e-9 },
   )
 }
 
