@@ -1,7 +1,7 @@
 # Notes
 
 ## Open questions about the spec
-None.
+- **Should carrying on keep to the first solution, or to my guess, where they're far apart?** Today it keeps to the first solution. But with tiny values and no scales, that can be nowhere near the guess. A hot slab in units of 1e-12, with a guess near its upper solution, ends at an accurate lower one. README.md asks for scales there.
 
 ## What must always hold
 1. The mesh strictly increases.
