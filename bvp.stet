@@ -304,12 +304,14 @@ fn make_accurate<E>(
 
   var solution = take first, tighter = copy options, idle_rounds_left: Size = max_idle_rounds
   loop {
+    // Each round's solution is for the same problem, on a mesh with the same required points.
     invariant solution.scales.size == goal.scales.size
     invariant solution.curve.dimension == was.curve.dimension
     invariant if was.curve.mesh.spans(from, to, options.required_points) {
       solution.curve.mesh.spans(from, to, options.required_points)
     }
 
+    // It keeps every promise that the first one did, since the options only get tighter.
     invariant solution.fits(options) and is_lowered(solution.scales, was.scales)
     invariant tighter.tolerance <= options.tolerance and tighter.max_points == options.max_points
     invariant solution.has_answer_of(was) or solution.was_measured(solution.scales)

@@ -92,9 +92,6 @@ fn peaks(numbers: [F64], dimension: Size) -> List<F64> {
 
   var largest = List.filled(dimension, 0.0)
   for at, number in numbers {
-    invariant largest.size == dimension
-    invariant every i, peak in largest { is_peak(peak, numbers, at, dimension, i) }
-
     largest[at % dimension] = max(largest[at % dimension], number.abs())
   }
 

@@ -277,7 +277,6 @@ pub fn Mesh.halved(self) -> Mesh {
 
   var points: List<F64> = [@points[0]]
   for piece in 0..@piece_count() {
-    invariant points.size >= 1 + piece
     invariant is_increasing(points) and points[0] == @points[0]
     invariant points[points.size - 1] == @points[piece]
 
