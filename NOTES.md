@@ -1,7 +1,7 @@
 # Notes
 
 ## Open questions about the spec
-- **Should carrying on keep to the first solution, or to my guess, where they're far apart?** Today it keeps to the first solution. But with tiny values and no scales, that can be nowhere near the guess. A hot slab in units of 1e-12, with a guess near its upper solution, ends at an accurate lower one. README.md asks for scales there.
+- **Where should the ends and my required points go, if they aren't picked from my starting mesh?** The ticket's first mesh is just the picked points, but rule 2 needs them. Today they're added after the picking, so they don't change which points are picked, and the first mesh can have more than `starting_pieces` pieces.
 
 ## What must always hold
 1. The mesh strictly increases.
@@ -17,6 +17,8 @@
 11. When I hit the mesh limit, I'm told truly whether Newton's method had converged.
 12. When I ask for an accuracy, success means that every estimate is within it, and the estimates are those of the very curve and constants that I get.
 13. If I don't ask for an accuracy, that option changes no answer and costs no time.
+14. The order of my starting mesh, and any repeats in it, never change the answer.
+15. If I give no starting mesh, that option changes no answer and costs no time.
 
 ## Other rules
 - A piece's residual is the relative error in its slope, as README.md defines it.
@@ -26,6 +28,7 @@
 - A check has to converge by the values' own sizes, however tiny, unless I gave scales. If it only converges by scales of 1, it can show what's over the accuracy, but can't pass a solution.
 - An estimate is within the accuracy if it's finite, and at most `accuracy` times its size. Sizes are read from my solution, and not from its check. A scale that I gave is a floor for a size, and no other scale is.
 - A solution that's accurate enough is returned as it is. Otherwise the solver carries on from it, and may lower the tolerance and the scales, but never raises them. Rules 4 and 5 speak of the tolerance in force.
+- Carrying on keeps to the first solution, even if that's far from my guess. README.md has to keep its advice on `scales` for tiny values.
 - The work also ends after 8 rounds that add no point, as when every piece fits exactly. The cause is then the last check's failure, if it had one.
 - While it carries on, a retry goes back to the last solution that was checked, and not to my guess. `max_retries` counts the retries of the whole call.
 - A call that fails without `accuracy` fails in the same way with it. Once a first solution is found, any failure of the solver's own is the cause in an `accuracy_not_reached`. That names what was furthest over at the last check, as a share of its size, and the first wins a tie. A failure of my own functions is always passed on, even if it's a `bvp.Error`.
@@ -37,7 +40,12 @@
 - A `Misfit` says that Newton's method converged only if its steps settled on the last mesh, and the curve bears that out. It has to meet the conditions, and rise as the equations ask to within the tolerance or 1e-6, whichever is more. Errors that rounding the values would cause don't count against it.
 - `from` has to be less than `to`. A backward interval is refused, and isn't turned around.
 - Required points may be unsorted, repeated or at the ends. One outside the interval is refused.
-- The first mesh is spaced evenly between each two required points.
+- Without a starting mesh, the first mesh is spaced evenly between each two required points.
+- A starting mesh with a point that isn't finite is `bad_starting_mesh`, before any of my functions is called. The failure names no point, since which comes first depends on the order (rule 14).
+- A starting mesh's points that are in the interval are sorted, with repeats counted once, and numbered from 0 to n. A point of -0 counts as 0. With m for `starting_pieces`, or 1 if that's 0, all are picked if n is at most m. Otherwise those numbered i × n / m, rounded down, are picked, for each i from 0 to m.
+- The first mesh is then the picked points, the ends and my required points, even if none was picked. Only those count toward `max_points`, though `starting_pieces` still has to be less than that.
+- A picked point is an ordinary one, and the equations are called right on it, unless I also required it.
+- README.md has to advise `starting_mesh` for starting from an easier problem, with an example that steps a parameter.
 - Each refinement halves all of the pieces that are over tolerance. If there isn't room for all of them it fails, so it can stop short of `max_points`. Points are never removed.
 - At a required point inside the interval, the equations are called a few rounding errors to each side of it, and not on it, so a breakdown there is named at such an x. The exception is two required points with no number between them, where they're called at the first, or at the second if the first is the interval's start. Where slopes jump, `slope_at` gives the later piece's.
 - The equations may jump at an end only if it's a required point. They're then called a few rounding errors inside it, and the curve, its residuals and `slope_at` follow what they give there. That's so even if no jump shows at the guess. So where rounding decides which solution is found, or whether one is, requiring an end can change that.
