@@ -20,6 +20,7 @@ import ./solver/errors
 import ./solver/mesh { Mesh, finer_still_spans, is_over }
 import ./solver/newton { Attempt }
 import ./solver/residual
+import ./solver/starting
 
 pub type Error = errors.Error
 pub type Count = errors.Count
@@ -41,6 +42,10 @@ pub data Options {
 
   // Points that the mesh has to have, in any order. The equations may jump at any of them.
   required_points: List<F64> = [],
+
+  // Points to pick the first mesh from, in any order, such as an easier problem's mesh. If the list
+  // is empty, the first mesh is spaced evenly.
+  starting_mesh: List<F64> = [],
 
   // About how many pieces the first mesh has.
   starting_pieces: Size = 10,
@@ -193,7 +198,7 @@ pub fn solve<E>(
   }
 
   options.check()
-  first_mesh = Mesh.new(from, to, options.required_points, options.starting_pieces)
+  first_mesh = options.first_mesh(from, to)
   if first_mesh.points.size > options.max_points { fail Error.too_many_starting_points }
   if not all_finite(constants) { fail Error.bad_constants }
 
@@ -444,6 +449,17 @@ fn Options.check(self) fails Error {
   if not (is_positive(@tolerance) and is_positive(@condition_tolerance)) { fail :bad_tolerance }
   if @starting_pieces >= @max_points { fail :too_many_starting_points }
   if @accuracy is some(wanted) and not is_positive(wanted) { fail :bad_accuracy }
+  if not all_finite(@starting_mesh) { fail :bad_starting_mesh }
+}
+
+fn Options.first_mesh(self, from: F64, to: F64) -> Mesh fails Error {
+  if @starting_mesh.is_empty() {
+    return Mesh.new(from, to, @required_points, @starting_pieces)
+  }
+
+  // The mesh always has the ends and the required points, whether or not they're picked.
+  bare = Mesh.new(from, to, @required_points, 1)
+  bare.with_points(starting.pick(@starting_mesh, from, to, @starting_pieces))
 }
 
 spec fn Options.scale(self, index: Int) -> F64 { @scales.get(index) else 1.0 }

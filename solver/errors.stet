@@ -19,6 +19,7 @@ pub type Error =
   | bad_tolerance
   | bad_accuracy
   | bad_scales
+  | bad_starting_mesh
   | too_many_starting_points
   | bad_guess(F64)
   | bad_constants
@@ -52,6 +53,7 @@ fn Error.summary(self) -> Text {
     :bad_tolerance => "a tolerance has to be finite and more than 0"
     :bad_accuracy => "`accuracy` has to be finite and more than 0"
     :bad_scales => "`scales` needs a positive number for each value and each constant"
+    :bad_starting_mesh => "`starting_mesh` has a point that isn't finite"
     :too_many_starting_points =>
       "`starting_pieces` and `required_points` would go over `max_points`"
     :bad_guess(x) => "the guess at x = {x} is empty, isn't finite, or has changed its length"

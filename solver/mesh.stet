@@ -82,6 +82,18 @@ fn extend_evenly(edit points: List<F64>, stop: F64, length: F64, pieces: Size) {
   points.push(stop)
 }
 
+// Returns this mesh with any of these points that are inside it. They aren't required ones.
+pub fn Mesh.with_points(self, extra: [F64]) -> Mesh {
+  to = @points[@points.size - 1]
+  var points: List<F64> = [@points[0]]
+  for x in (copy @points + extra).sorted() {
+    if points[points.size - 1] < x < to { points.push(x) }
+  }
+
+  points.push(to)
+  Mesh { points, required: copy @required }
+}
+
 pub spec fn Mesh.spans(self, from: F64, to: F64, required: [F64]) -> Bool {
   @points[0] == from and @points[@points.size - 1] == to and every x in required { @points.has(x) }
 }

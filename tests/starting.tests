@@ -1,0 +1,162 @@
+// Checks what a caller gets by giving a starting mesh.
+
+import bvp { Error, Options, Solution }
+
+// y' = slope(x) from 0 to 1, with y(0) = 0.
+fn rise(slope: fn(F64) -> F64, options: Options) -> Solution {
+  bvp.solve(0.0, 1.0, (x, _, _) => [slope(x)], (left, _, _) => [left[0]], _ => [0.0], [], options)
+}
+
+// Every piece fits this exactly, so its mesh is the first mesh.
+fn line(options: Options) -> Solution { rise(_ => 1.0, options) }
+
+// y'' = -y from y(0) = 0 to y(1) = 1.
+fn sine(options: Options) -> Solution {
+  bvp.solve(
+    0.0,
+    1.0,
+    (_, y, _) => [y[1], -y[0]],
+    (left, right, _) => [left[0], right[0] - 1.0],
+    _ => [0.0, 0.0],
+    options: options,
+  )
+}
+
+fn is_same_answer(one: Solution, other: Solution) -> Bool {
+  one.mesh() == other.mesh()
+    and one.residuals == other.residuals
+    and one.errors == other.errors
+    and one.mesh().all(x => one.at(x) == other.at(x) and one.slope_at(x) == other.slope_at(x))
+}
+
+test "a short starting mesh is the first mesh, in order and without repeats or points outside" {
+  solution = line(Options { starting_mesh: [0.0, 0.1, 0.15, 0.5, 1.0] })
+  expect solution.mesh() == [0.0, 0.1, 0.15, 0.5, 1.0]
+  expect solution.at(0.3)[0].is_near(0.3, 1e-12)
+
+  shuffled = line(Options { starting_mesh: [1.0, 0.5, 0.15, 0.5, 0.0, 0.1, 1.0] })
+  wider = line(Options { starting_mesh: [-1.0, 0.0, 0.1, 0.15, 0.5, 1.0, 2.0] })
+  expect is_same_answer(shuffled, solution) and is_same_answer(wider, solution)
+}
+
+fn doubling_mesh(starting_pieces: Size) -> List<F64> {
+  starting_mesh: List<F64> = [0.0, 0.01, 0.02, 0.04, 0.08, 0.16, 0.32, 0.64, 1.0]
+  line(Options { starting_mesh, starting_pieces }).mesh()
+}
+
+test "`starting_pieces` says how much of a starting mesh is kept" {
+  expect doubling_mesh(8) == [0.0, 0.01, 0.02, 0.04, 0.08, 0.16, 0.32, 0.64, 1.0]
+  expect doubling_mesh(4) == [0.0, 0.02, 0.08, 0.32, 1.0]
+  expect doubling_mesh(3) == [0.0, 0.02, 0.16, 1.0]
+  expect doubling_mesh(each(1, 0)) == [0.0, 1.0]
+}
+
+test "a picked mesh is refined like any other, up to the mesh limit" {
+  options = Options { starting_mesh: [0.0, 0.125, 0.25, 1.0] }
+  solution = sine(options)
+  expect solution.mesh() == [0.0, 0.125, 0.25, 0.4375, 0.625, 0.8125, 1.0]
+  expect solution.at(0.5)[0].is_near(0.5697454, 1e-7)
+
+  tight = Options { ..options, starting_pieces: 3, max_points: 5 }
+  expect sine(tight) fails Error.mesh_limit(misfit) and misfit.from == 0.25 and misfit.to == 0.625
+}
+
+test "points that aren't picked don't count toward the mesh limit" {
+  starting_mesh = List.filled_by(200_001, i => F64(i) / 200_000.0)
+  solution = sine(Options { starting_mesh, max_points: 11, accuracy: 1e-3 })
+  expect solution.mesh() == List.filled_by(11, i => F64(i) / 10.0)
+  expect solution.errors.size == 2
+  expect solution.errors[0].is_near(5.12e-7, 5.12e-9)
+  expect solution.errors[1].is_near(4.19e-7, 4.19e-9)
+}
+
+test "the ends and the required points are added to those that are picked" {
+  expect line(Options { starting_mesh: [0.5] }).mesh() == [0.0, 0.5, 1.0]
+  expect line(Options { starting_mesh: [-1.0, 2.0] }).mesh() == [0.0, 1.0]
+
+  options = Options {
+    starting_mesh: [0.1, 0.2, 0.3, 0.4, 0.5],
+    starting_pieces: 2,
+    required_points: [0.7, 0.2, 0.5],
+  }
+
+  expect line(options).mesh() == [0.0, 0.1, 0.2, 0.3, 0.5, 0.7, 1.0]
+}
+
+test "the first mesh and `starting_pieces` are still held to the mesh limit" {
+  full = Options { starting_mesh: [0.0, 0.5, 1.0], starting_pieces: 2, max_points: 3 }
+  expect line(full) succeeds
+  expect line(
+    each(
+      Options { ..full, starting_pieces: 3 },
+      Options { ..full, required_points: [0.1] },
+      Options { ..full, starting_mesh: [0.1, 0.5] },
+    )
+  ) fails Error.too_many_starting_points
+}
+
+test "a starting point that isn't finite is refused before anything is called" {
+  expect bvp.solve(
+    0.0,
+    1.0,
+    (_, _, _) => panic("solving has started"),
+    (_, _, _) => panic("solving has started"),
+    _ => panic("solving has started"),
+    options: Options {
+      starting_mesh: [0.0, each(F64.nan(), F64.infinity(), -F64.infinity()), 1.0],
+    },
+  ) fails Error.bad_starting_mesh
+  expect "{Error.bad_starting_mesh}" == "`starting_mesh` has a point that isn't finite"
+}
+
+test "a required point outside the interval is still refused" {
+  options = Options { starting_mesh: [0.0, 1.0, 2.0], required_points: [2.0] }
+  expect line(options) fails Error.bad_required_point(_)
+}
+
+test "the equations are called right on a picked point" {
+  options = Options { starting_mesh: [0.0, 0.37, 1.0] }
+  expect rise(x => (x - 0.37).sin() / (x - 0.37), options) fails Error.equations_not_finite(at)
+    and at == 0.37
+}
+
+fn layer(thickness: F64, starting_mesh: [F64]) -> Solution {
+  bvp.solve(
+    0.0,
+    1.0,
+    (_, y, _) => [y[1], -y[1] / thickness],
+    (left, right, _) => [left[0], right[0] - 1.0],
+    x => [x, 1.0],
+    options: Options { starting_mesh },
+  )
+}
+
+test "a thinning layer is followed on a small mesh" {
+  var starting_mesh = List<F64>()
+  for thickness in [1e-2, 1e-3, 1e-4, 1e-5, 1e-6, 1e-7, 1e-8] {
+    solution = layer(thickness, starting_mesh)
+    expect solution.mesh().size < 500 and solution.at(thickness)[0].is_near(0.63212, 1e-5)
+    starting_mesh = solution.mesh()
+  }
+}
+
+fn front(center: F64, starting_mesh: [F64]) -> Solution {
+  bvp.solve(
+    -1.0,
+    1.0,
+    (x, y, _) => [y[1], -(x - center) * y[1] / 1e-4],
+    (left, right, _) => [left[0] + 1.0, right[0] - 1.0],
+    x => [x, 1.0],
+    options: Options { starting_mesh },
+  )
+}
+
+test "a moving front leaves no trail of points" {
+  var starting_mesh = List<F64>()
+  for step in -50..=50 {
+    center = F64(step) / 100.0
+    solution = front(center, starting_mesh)
+    expect solution.mesh().size < 500 and solution.at(center + 0.01)[0].is_near(0.68269, 2e-5)
+    starting_mesh = solution.mesh()
+  }
+}
