@@ -82,16 +82,25 @@ fn extend_evenly(edit points: List<F64>, stop: F64, length: F64, pieces: Size) {
   points.push(stop)
 }
 
-// Returns this mesh with any of these points that are inside it. They aren't required ones.
+// Returns this mesh with any of these points that are inside it, and clear of its required points.
+// They don't become required ones.
 pub fn Mesh.with_points(self, extra: [F64]) -> Mesh {
   to = @points[@points.size - 1]
   var points: List<F64> = [@points[0]]
-  for x in (copy @points + extra).sorted() {
+  for x in (copy @points + extra.filter(x => @is_clear(x))).sorted() {
     if points[points.size - 1] < x < to { points.push(x) }
   }
 
   points.push(to)
   Mesh { points, required: copy @required }
+}
+
+// Says that x is far enough from every required point to leave room for stepping over a jump there.
+// Any closer, and rounding in the equations could put x on the wrong side of that jump.
+fn Mesh.is_clear(self, x: F64) -> Bool {
+  room = 2.0 * seam_clearance * x.abs()
+  nearest = @required.get(@required.partition_point(stop => stop < x - room)) else return true
+  nearest > x + room
 }
 
 pub spec fn Mesh.spans(self, from: F64, to: F64, required: [F64]) -> Bool {
@@ -172,10 +181,12 @@ pub fn Mesh.sample_x(self, piece: Size, t: F64) -> F64 {
   if @starts_at_seam and x == @points[0] { to } else { x }
 }
 
+const seam_clearance = 4.0 * F64.epsilon()
+
 // Returns an x that's a few rounding errors from one end of a piece, toward the other.
 fn just_inside(end: F64, other: F64) -> F64 {
   width = (other - end).abs()
-  nudge = min(4.0 * F64.epsilon() * max(end.abs(), width), width / 2.0)
+  nudge = min(seam_clearance * max(end.abs(), width), width / 2.0)
   x = if end < other { end + nudge } else { end - nudge }
   if x == end { end.nextafter(other) } else { x }
 }

@@ -160,3 +160,59 @@ test "a moving front leaves no trail of points" {
     starting_mesh = solution.mesh()
   }
 }
+
+// Adding up tenths gives 0.30000000000000004, 0.8999999999999999 and 0.9999999999999999.
+test "a required point stands in for a picked one that's a rounding error away" {
+  var starting_mesh: List<F64> = [0.0]
+  for i in 0..10 { starting_mesh.push(starting_mesh[i] + 0.1) }
+
+  required_points = List.filled_by(11, i => F64(i) / 10.0)
+  stairs = rise(x => (10.0 * x).floor(), Options { starting_mesh, required_points })
+  expect stairs.mesh() == required_points and stairs.at(1.0)[0].is_near(4.5, 1e-12)
+
+  // Nothing stands in for one that's beside an ordinary point or end, or that's further off.
+  close: List<F64> = [0.0, 1e-300, 0.3, 0.1 + 0.2, 0.5 - 1e-15, 0.5, 0.5 + 1e-15, 1.0 - 1e-16, 1.0]
+  expect line(Options { starting_mesh: close, required_points: [0.0, 0.5] }).mesh() == close
+}
+
+type Gap = Int where -24 <= it <= 24
+type Slip = Int where -2 <= it <= 2
+type Place = start | inside | end
+
+table Spot     | x: F64 {
+  negative     | -700.1
+  zero         | 0.0
+  power_of_two | 0.5
+  fraction     | 0.3
+}
+
+fn floats_from(start: F64, count: Int) -> F64 {
+  var x = start
+  for _ in 0..count.abs() { x = x.nextafter(F64(count) * F64.infinity()) }
+  x
+}
+
+// The slope jumps from 1 to 1000. Rounding in the equations may move the jump by a float or two,
+// but 0 has no rounding.
+test "the equations may jump at a required point, however close the picked points are" (
+  spot: Spot,
+  place: Place,
+  slip: Slip,
+  is_point_before: Bool,
+  gaps: [Gap; 3],
+) {
+  jump = if spot == :zero { 0.0 } else { floats_from(spot.x, slip) }
+  from = if place == :start { spot.x } else { spot.x - 1.0 }
+  to = if place == :end { spot.x } else { spot.x + 1.0 }
+  starting_mesh = gaps.map(gap => floats_from(spot.x, gap))
+  solution = bvp.solve(
+    from,
+    to,
+    (x, _, _) => [if x < jump or (x == jump and is_point_before) { 1.0 } else { 1000.0 }],
+    (left, _, _) => [left[0]],
+    _ => [0.0],
+    options: Options { starting_mesh, required_points: [spot.x] },
+  )
+  expect solution.at(to)[0].is_near((spot.x - from) + 1000.0 * (to - spot.x), 1e-9)
+  expect solution.slope_at(spot.x)[0].is_near(if place == :end { 1.0 } else { 1000.0 }, 1e-9)
+}
