@@ -1,6 +1,7 @@
 // Checks what a caller gets by giving a starting mesh.
 
 import bvp { Error, Options, Solution }
+import random
 
 // y' = slope(x) from 0 to 1, with y(0) = 0.
 fn rise(slope: fn(F64) -> F64, options: Options) -> Solution {
@@ -215,4 +216,76 @@ test "the equations may jump at a required point, however close the picked point
   )
   expect solution.at(to)[0].is_near((spot.x - from) + 1000.0 * (to - spot.x), 1e-9)
   expect solution.slope_at(spot.x)[0].is_near(if place == :end { 1.0 } else { 1000.0 }, 1e-9)
+}
+
+// With so few places, points often repeat, and some are outside the interval.
+type Tick = Int where -4 <= it <= 44
+type Mark = Int where 0 <= it <= 40
+type Pieces = Int where 0 <= it <= 12
+
+fn x_of(tick: Int) -> F64 { F64(tick) / 40.0 }
+
+// Works out the first mesh by going through every tick from 0 to 1.
+fn model_mesh(ticks: [Tick], marks: [Mark], pieces: Pieces) -> List<F64> {
+  var numbered = List<Int>()
+  for tick in 0..=40 {
+    if ticks.any(each => each == tick) { numbered.push(tick) }
+  }
+
+  n = numbered.size - 1
+  m = if pieces == 0 { 1 } else { Int(pieces) }
+  picked = if n <= m { numbered } else { List.filled_by(m + 1, i => numbered[i * n / m]) }
+
+  var points = List<F64>()
+  for tick in 0..=40 {
+    if tick == 0 or tick == 40 or picked.has(tick) or marks.any(mark => mark == tick) {
+      points.push(x_of(tick))
+    }
+  }
+
+  points
+}
+
+test "the first mesh matches a plain model" (
+  first: Tick,
+  rest: List<Tick>,
+  marks: List<Mark>,
+  pieces: Pieces,
+) {
+  ticks = copy rest + [first]
+  solution = line(Options {
+    starting_mesh: ticks.map(tick => x_of(tick)),
+    required_points: marks.map(mark => x_of(mark)),
+    starting_pieces: pieces,
+  })
+
+  expect solution.mesh() == model_mesh(ticks, marks, pieces)
+}
+
+test "the order of a starting mesh, and its repeats, never change the answer" (
+  ticks: List<Tick>,
+  pieces: Pieces,
+  is_checked: Bool,
+  seed: u64,
+) {
+  starting_mesh = ticks.map(tick => x_of(tick))
+  var rng = random.new(seed), jumbled = List<F64>()
+  for x in starting_mesh { jumbled.grow_by(1 + rng.below(3), x) }
+  rng.shuffle(edit jumbled)
+
+  accuracy = if is_checked { some(1e-7) } else { none }
+  options = Options { starting_mesh, starting_pieces: pieces, accuracy }
+  expect is_same_answer(sine(Options { ..options, starting_mesh: jumbled }), sine(options))
+}
+
+test "equations that can tell -0 from 0 get the same answer whichever comes first" {
+  solution = bvp.solve(
+    -1.0,
+    1.0,
+    (x, _, _) => [if x.bits() == (-0.0).bits() { F64.nan() } else { 1.0 }],
+    (left, _, _) => [left[0]],
+    _ => [0.0],
+    options: Options { starting_mesh: [each(0.0, -0.0), each(0.0, -0.0)] },
+  )
+  expect solution.mesh() == [-1.0, 0.0, 1.0]
 }
