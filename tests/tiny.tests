@@ -137,3 +137,24 @@ test "carrying on may retry, as often as the options allow" {
     max_retries: 0,
   }) fails Error.accuracy_not_reached(shortfall) and shortfall.cause == Error.no_convergence
 }
+
+// A slab that heats itself has two steady states, whose middles are at 0.1405 and 4.0915.
+fn hot_slab(unit: F64, options: Options) -> Solution {
+  bvp.solve(
+    0.0,
+    1.0,
+    (_, y, _) => [y[1], -unit * (y[0] / unit).exp()],
+    (left, right, _) => [left[0], right[0]],
+    x => [unit * 12.0 * x * (1.0 - x), unit * (12.0 - 24.0 * x)],
+    options: options,
+  )
+}
+
+test "carrying on keeps to the first solution, even if that's far from the guess" {
+  // The guess has 3 units there. From this first solution, the lower state is the nearer.
+  expect hot_slab(1e-12, Options {}).at(0.5)[0].is_near(1.74e-12, 1e-14)
+  expect hot_slab(1e-12, Options { accuracy: 1e-6 }).at(0.5)[0].is_near(0.140539e-12, 1e-18)
+
+  scaled = Options { accuracy: 1e-6, scales: [1e-12, 1e-12] }
+  expect hot_slab(1e-12, scaled).at(0.5)[0].is_near(4.091467e-12, 5e-18)
+}
