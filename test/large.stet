@@ -134,6 +134,20 @@ fn ask_too_much() {
   fail WrongFailure { problem: "an accuracy finer than rounding" }
 }
 
+// The starting mesh is backward, has each point twice, and has ten pieces for each that's kept.
+fn pick_a_full_mesh() {
+  start = Clock.monotonic()
+  pieces = Options {}.max_points - 1
+  solution = Problem.reciprocal.solve(Options {
+    starting_mesh: List.filled_by(20 * pieces + 2, i => 1.0 - F64(i / 2) / F64(10 * pieces)),
+    starting_pieces: pieces,
+    tolerance: 1e-12,
+  })
+
+  error = (solution.at(0.6)[0] - 0.625).abs()
+  report("a full mesh, picked", solution.mesh().size, error, 1e-12, start)
+}
+
 fn main() {
   fill_the_mesh()
   follow_a_wave()
@@ -141,4 +155,5 @@ fn main() {
   ignite_a_slab()
   check_a_full_mesh()
   ask_too_much()
+  pick_a_full_mesh()
 }
