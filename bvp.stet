@@ -453,6 +453,9 @@ fn Options.check(self) fails Error {
 }
 
 fn Options.first_mesh(self, from: F64, to: F64) -> Mesh fails Error {
+  claim if succeeds { result.spans(from, to, @required_points) }
+  claim succeeds or fails :bad_interval or fails :bad_required_point(_)
+
   if @starting_mesh.is_empty() {
     return Mesh.new(from, to, @required_points, @starting_pieces)
   }

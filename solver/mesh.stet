@@ -85,9 +85,26 @@ fn extend_evenly(edit points: List<F64>, stop: F64, length: F64, pieces: Size) {
 // Returns this mesh with any of these points that are inside it, and clear of its required points.
 // They don't become required ones.
 pub fn Mesh.with_points(self, extra: [F64]) -> Mesh {
+  claim result.spans(@points[0], @points[@points.size - 1], @points)
+  claim identical(result.required, @required)
+  claim every x in extra {
+    if @covers(x) and @is_clear(x) { result.points.has(x) }
+  }
+
+  claim every x in result.points { @points.has(x) or extra.has(x) }
+
   to = @points[@points.size - 1]
   var points: List<F64> = [@points[0]]
-  for x in (copy @points + extra.filter(x => @is_clear(x))).sorted() {
+  merged = (copy @points + extra.filter(x => @covers(x) and @is_clear(x))).sorted()
+  prove every x in merged { not x.is_nan() }
+  prove every j in 0..merged.size { every i in 0..j { merged[i] <= merged[j] } }
+  prove every x in @points { merged.has(x) }
+  prove every x in extra { if @covers(x) and @is_clear(x) { merged.has(x) } }
+  for done, x in merged {
+    invariant points.size >= 1 and points[0] == @points[0] and is_increasing(points)
+    invariant points.size == 1 or merged[..done].has(points[points.size - 1])
+    invariant every earlier in merged[..done] { if @points[0] <= earlier < to { points.has(earlier) } }
+
     if points[points.size - 1] < x < to { points.push(x) }
   }
 
