@@ -43,7 +43,8 @@ Pass these as in `options: bvp.Options { tolerance: 1e-8 }`.
 | `condition_tolerance` | 1e-6 | How far from zero a condition may be, in its own units. |
 | `scales` | 1 for each | For each value and then each constant, the size below which it counts as small. **If your values are far below 1, set these or ask for an `accuracy`,** or nearly any curve will be close enough. Set them in any case if the sizes of your values are more than about 1e12 apart, or the problem may be taken for singular, and if a value that gets to about 1e12 starts from 0 as steeply as x^0.1 does. |
 | `required_points` | none | Points that the mesh has to have. The equations may jump at any of them. List an end too if they jump there, and the curve and `slope_at` follow them just inside it. Put one on any feature that's narrow enough to fall between the first mesh's points, or it may be missed. Asking for an `accuracy` catches some of those, but not all. |
-| `starting_pieces` | 10 | About how many pieces the first mesh has. |
+| `starting_mesh` | none | Points to pick the first mesh from, so that it's spaced as they are, and not evenly. See "Starting from an easier problem". |
+| `starting_pieces` | 10 | About how many pieces the first mesh has. It has to be less than `max_points`. |
 | `max_points` | 100,000 | The mesh limit. With two equations, a full mesh takes under a second and about 60 MB. |
 | `max_iterations` | 50 | Newton steps on each mesh. |
 | `max_retries` | 8 | Fresh starts from the guess, on a finer mesh, when those steps don't converge. They're counted over the whole call. |
@@ -51,6 +52,36 @@ Pass these as in `options: bvp.Options { tolerance: 1e-8 }`.
 A piece's **residual** is the largest gap between a value's slope and what the equations ask for, divided by `steepest + scale / (to - from)`, where `steepest` is the most that they ask for on that piece. It's sampled at the two places where a cubic's gap peaks, and in the middle. It ignores an error in how much a value rises across the piece, if that's no more than 1e-20 of the value's scale, plus its rounding. So does `slope_at`.
 
 The residual says how well the equations are met, and not how far the curve is from the true one. The curve's error is usually the smaller of the two. But a problem that only just lacks a solution, such as y'' = -y with y(0) = 0 and y(π) = 1, can be met closely by a huge curve. If in doubt, ask for an `accuracy`, which checks that the answer stays put.
+
+## Starting from an easier problem
+To step a parameter, pass each solution's mesh as the next problem's `starting_mesh`. Only its spacing is kept, so old points don't pile up. This follows a steep front from -0.5 to 0.5:
+
+```stet
+import you/bvp
+
+fn front(center: F64, starting_mesh: [F64]) -> bvp.Solution {
+  bvp.solve(
+    from: -1.0,
+    to: 1.0,
+    equations: (x, y, _k) => [y[1], -(x - center) * y[1] / 1e-4],
+    conditions: (left, right, _k) => [left[0] + 1.0, right[0] - 1.0],
+    guess: x => [x, 1.0],
+    options: bvp.Options { starting_mesh },
+  )
+}
+
+fn main() {
+  var last = front(-0.5, [])
+  for step in -49..=50 { last = front(F64(step) / 100.0, last.mesh()) }
+  Console.print("{last.mesh().size} points")  // 254 points
+}
+```
+
+If the problem is nonlinear, start from the last curve too, with `guess: x => last.at(x)`.
+
+- **Picking.** Points outside the interval are left out, and the rest are sorted, without repeats, and numbered from 0 to n. With m for `starting_pieces`, or 1 if that's 0, they're all picked if n is at most m. Otherwise those numbered i × n / m, rounded down, are picked, for each i from 0 to m. So raise `starting_pieces` to keep more of them. Points that aren't picked don't count toward `max_points`, and one that isn't finite is `bad_starting_mesh`.
+- **The first mesh** is the picked points, the ends and your `required_points`. A required point stands in for a picked one that's within a few rounding errors of it.
+- **Picked points are ordinary ones,** and the equations are called right on them. So a jump or a narrow feature still needs a required point, even if it's in the starting mesh.
 
 ## Asking for an accuracy
 This shaft is so near resonance that a curve within the default tolerance is 2% off. With `accuracy`, the solver carries on until its estimate of the error is small enough, and tells you that estimate.
@@ -75,7 +106,7 @@ fn main() {
 
 - **An estimate** is twice the largest gap between your solution and its check. The check is the same solution, found again with every piece halved, except any that's too narrow to halve. Values are compared at the ends and middles of the check's pieces. Its points aren't in your mesh, and don't count toward `max_points`. A check that doesn't converge gives infinite estimates.
 - **Accurate enough** means that each estimate is at most `accuracy` times its size. A value's size is its largest magnitude at those places, and a constant's is its magnitude. If you give `scales`, a size is at least its scale. If you don't, a tiny value is judged by its own size, so **something whose true size is 0 needs a scale.**
-- **Getting there.** If the solution that you'd get without `accuracy` is accurate enough, you get that very one. If not, the solver carries on from it with a lower tolerance or lower scales, and any retry goes back to it and not to your guess. With two equations, solving and checking a full mesh takes about a second and 120 MB.
+- **Getting there.** If the solution that you'd get without `accuracy` is accurate enough, you get that very one. If not, the solver carries on from it with a lower tolerance or lower scales, and keeps to it even if it's far from your guess. Any retry goes back to it too. With two equations, solving and checking a full mesh takes about a second and 120 MB.
 
 **An estimate is no bound.** A feature that both meshes miss still needs a required point. An error that halving doesn't shrink can be underestimated, such as one that comes from rounding. And values below about 1e-10 still need `scales` that fit them if the problem is nonlinear and has several solutions, since the first solve can then stray far from your guess.
 
@@ -87,7 +118,7 @@ fn main() {
 | `wrong_condition_count`, `wrong_equation_count`, `too_many_starting_points`, `bad_…` | Mend the call, as the message says. |
 | `mesh_limit(misfit)` | If `misfit.has_converged`, raise `max_points` or `tolerance`. If not, Newton's method didn't converge on the last mesh, so follow the advice for `no_convergence` first, though a mesh that's far too coarse can do that too. `from`, `to` and `residual` say which piece fitted worst. If the residual is NaN, look at your equations there. |
 | `too_narrow` | The equations jump or blow up at the place that it names. Make a jump a required point, even if it's at an end. A steep power law such as (1 - x)^0.1 can do this too, since floats are only dense enough for it near 0, so measure x from where it starts. |
-| `no_convergence` | Improve the guess. One way is to solve an easier problem first, and pass `guess: x => easier.at(x)` with `required_points: copy easier.mesh()`. Or there may be no solution. If a value is more than about 1e7 times as large as its changes, solve for its difference from that level. |
+| `no_convergence` | Improve the guess. One way is to solve an easier problem first, and pass `guess: x => easier.at(x)` with `starting_mesh: easier.mesh()`. See "Starting from an easier problem". Or there may be no solution. If a value is more than about 1e7 times as large as its changes, solve for its difference from that level. |
 | `singular` | Check that the conditions pin the curve down. A guess of all zeros can't find a frequency. |
 | `equations_not_finite`, `conditions_not_finite` | Your function gave an infinity or a NaN. For the equations, it names an x where they did so for finite values. They're called at both ends, even required ones, so give a term such as `y[1] / x` its true limit at 0. If your guess is sound at that x, try more `starting_pieces`, since the curve between two points can stray from it. |
 | `overflow_at`, `overflow_in_conditions` | Your function's answers were finite, but so large or so steep that the solver's own numbers overflowed. Improve the guess, or change the units. |
@@ -103,6 +134,7 @@ These are proved for the functions that this package tries, and stet proves them
 - With `accuracy`, a solution has an estimate for each value and each constant, and each is finite and at most `accuracy` times its size. The solver checks this on every call, and the proof shows that nothing gets past that. The estimates and the sizes were worked out from the very curve and constants that you get, and a check that the solver counts as failed gives infinite estimates. That their numbers follow the definitions above is only tested.
 - A solution's tolerance and scales are never above yours. Without `accuracy` they're yours, there are no estimates, and the work toward an accuracy never starts. With it, that work only starts once a first solution has passed every other check, and can only fail with `accuracy_not_reached`.
 - Solving doesn't start until the conditions have been counted, and a wrong number of them never gives a solution.
+- The points that are picked from a starting mesh are just those that "Picking" describes, and are the very same for any order and repeats. Adding them to the first mesh keeps its ends and its required points, makes none of them required, and puts in no other point.
 - Starting on a mesh keeps its points and its record of which ones you required. Refining it, or halving it for a check, keeps that record too.
 - Apart from a check's, each new mesh comes from refining the last one that was measured, with its residuals and the tolerance in force. A refinement keeps every point, puts none inside a piece that's within tolerance, and adds as many as there are pieces over it. It fails with `mesh_limit` exactly when that would be too many, and then gives the worst residual.
 - When a refinement hits the mesh limit, the failure has `has_converged` just if Newton's method reported convergence on the last mesh, and the solver's two checks of that report passed. That the report and the checks are right is only tested.
@@ -112,6 +144,7 @@ These are proved for the functions that this package tries, and stet proves them
 ## What's only tested
 - **The numerical work:** that a solution is found at all, that it's accurate, that `slope_at` is the derivative of `at`, and that a piece's three samples are close to its worst. The tests use closed forms, standard hard problems, a plain model of the refinement, and generated problems whose residuals are measured again from outside. Those have lengths and heights from about 1e-6 to 1e6, scales of their own, an unknown constant and a jump.
 - **Estimates:** that they match a plain model of the check and cover the true error, on generated problems of those lengths and heights, and that a check isn't fooled by values as small as 1e-20. Also that an accuracy is reached at all, that the solver keeps to the same solution, that one that's accurate enough is returned unchanged, what `accuracy_not_reached` reports, and that your own failures are passed on.
+- **Starting meshes:** that the first mesh is made from those picks and nothing else depends on the starting mesh, against a plain model and with the points jumbled. Also which picks a required point stands in for, that the equations may still jump there, and that a thinning layer and a moving front stay under 500 points.
 - **Large numbers:** that the errors which slopes ignore don't add up to a wrong curve, at levels up to 1e15, and that a large term doesn't make a problem look singular, up to 1e36. Values more than about 1e150 times their guesses and scales are out of reach.
 - **`has_converged`:** that it's false for problems with no solution, and true for linear ones however stiff, at levels up to 1e14.
 - **Narrow pieces:** that power laws as steep as x^(1/16) are solved, that a required point may be 1e-300 from 0, and that ignoring 1e-20 of a scale doesn't change a curve that's decided within 1e-36 of 0.

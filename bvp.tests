@@ -371,9 +371,16 @@ fn corner(width: F64, guess: fn(F64) -> List<F64> fails Outside, options: Option
 }
 
 test "one problem's solution can be the guess for a harder one" {
+  keeps_every_point = each(true, false)
   var easier = corner(0.1, _ => [1.5, 0.0], Options {})
   for width in [0.03, 0.01, 0.003, 0.001] {
-    easier = corner(width, x => easier.at(x), Options { required_points: copy easier.mesh() })
+    options = if keeps_every_point {
+      Options { required_points: copy easier.mesh() }
+    } else {
+      Options { starting_mesh: easier.mesh() }
+    }
+
+    easier = corner(width, x => easier.at(x), options)
   }
 
   expect worst_error(easier, x => {

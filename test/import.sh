@@ -41,7 +41,7 @@ fn grow() -> bvp.Solution {
   )
 }
 
-// One solution is the guess for the next, as the README advises.
+// One solution is the guess and the starting mesh for the next, as the README advises.
 fn grow_again(easier: bvp.Solution) -> bvp.Solution {
   claim if succeeds { every residual in result.residuals { residual <= 1e-4 } }
   claim if succeeds { every error in result.errors { error.is_finite() } }
@@ -52,7 +52,7 @@ fn grow_again(easier: bvp.Solution) -> bvp.Solution {
     equations: (_x, y, _k) => [y[0]],
     conditions: (left, _right, _k) => [left[0] - 1.0],
     guess: x => easier.at(x),
-    options: bvp.Options { accuracy: 1e-9 },
+    options: bvp.Options { starting_mesh: easier.mesh(), accuracy: 1e-9 },
   )
 }
 
