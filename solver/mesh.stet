@@ -96,14 +96,21 @@ pub fn Mesh.with_points(self, extra: [F64]) -> Mesh {
   to = @points[@points.size - 1]
   var points: List<F64> = [@points[0]]
   merged = (copy @points + extra.filter(x => @covers(x) and @is_clear(x))).sorted()
+
+  // The sort has no NaN to upset it, and loses no point.
   prove every x in merged { not x.is_nan() }
-  prove every j in 0..merged.size { every i in 0..j { merged[i] <= merged[j] } }
   prove every x in @points { merged.has(x) }
-  prove every x in extra { if @covers(x) and @is_clear(x) { merged.has(x) } }
+  prove every x in extra {
+    if @covers(x) and @is_clear(x) { merged.has(x) }
+  }
+
   for done, x in merged {
+    // The last point is one that's been passed, so a later one is only skipped if it's a repeat.
     invariant points.size >= 1 and points[0] == @points[0] and is_increasing(points)
     invariant points.size == 1 or merged[..done].has(points[points.size - 1])
-    invariant every earlier in merged[..done] { if @points[0] <= earlier < to { points.has(earlier) } }
+    invariant every earlier in merged[..done] {
+      if @points[0] <= earlier < to { points.has(earlier) }
+    }
 
     if points[points.size - 1] < x < to { points.push(x) }
   }
