@@ -126,19 +126,34 @@ fn main() {
 | `condition_not_met` | Divide that condition by its typical size, or raise `condition_tolerance`. |
 
 ## What's proved
-These are proved for the functions that this package tries, and stet proves them again for yours when a claim of yours relies on them. It can't yet do that if one of your functions calls `solve` itself. Those that speak of your functions' answers take each function to use no ports and change no variables. Those that speak of failures leave out any that your functions give, even a `bvp.Error`. None of them says that a solution is found.
-- A solution's mesh strictly increases, runs from `from` to `to`, has every required point and has at most `max_points` points.
-- A solution has one residual for each piece, and none is over tolerance or NaN, so running out of points is never success. Your conditions, given `at(from)`, `at(to)` and `constants`, are all within `condition_tolerance`. The solver checks both of these on every call, and the proof shows that nothing gets past those checks.
-- The curve is continuous. All along a piece, ends included, `at` gives the value of one cubic, so two pieces agree exactly where they meet. The cubic is worked out in floats, and its rounding isn't bounded. The constants, and the values and slopes that define the cubics, are finite.
-- The residuals were measured on the very curve and constants that you get, with the scales that you get. Measuring gives the formula above, for the same cubics that `at` and `slope_at` read. It samples three places in each piece, and says nothing of the rest. It also takes each cubic's slope on trust, and that slope ignores an error of up to 1e-20 of a value's scale, plus its rounding. The solver adds those errors up on every call, and the proof shows that no solution skips that check.
-- With `accuracy`, a solution has an estimate for each value and each constant, and each is finite and at most `accuracy` times its size. The solver checks this on every call, and the proof shows that nothing gets past that. The estimates and the sizes were worked out from the very curve and constants that you get, and a check that the solver counts as failed gives infinite estimates. That their numbers follow the definitions above is only tested.
-- A solution's tolerance and scales are never above yours. Without `accuracy` they're yours, there are no estimates, and the work toward an accuracy never starts. With it, that work only starts once a first solution has passed every other check, and can only fail with `accuracy_not_reached`.
+**Nothing here says that a solution is found, or that it's near the true curve.** These rules say what holds of the answer that you do get.
+
+They're proved for the sample problems in this package. When a claim of yours relies on them, stet proves them again for your functions, unless one of those calls `solve` itself, which it can't yet handle. The rules take your functions to use no ports and change no variables. They leave out any failure that your functions give, even a `bvp.Error`.
+
+**A solution**
+- Its mesh strictly increases, runs from `from` to `to`, has every required point and has at most `max_points` points.
+- It has one residual for each piece, and none is over tolerance or NaN, so running out of points is never success. Your conditions, given `at(from)`, `at(to)` and `constants`, are all within `condition_tolerance`.
+- With `accuracy`, it has an estimate for each value and each constant, and each is finite and at most `accuracy` times its size.
+- Its curve is continuous. On each piece `at` gives one cubic, and two pieces agree exactly where they meet. The constants, and the values and slopes that define the cubics, are finite. Rounding within a cubic isn't bounded.
+- Its residuals were measured on the very curve and constants that you get, by the formula above and with the scales that you get. That takes three samples in each piece, and says nothing of the rest. That the samples are taken at the right x, and use the cubic's true slope, is only tested.
+- The tiny errors that residuals ignore were added up along the curve, and found harmless. That the sum is right is only tested.
+- Its estimates and sizes were worked out from the very curve and constants that you get, and a check that the solver counts as failed gives infinite estimates. That their numbers follow the definitions above is only tested.
+- Its tolerance and scales are never above yours. Without `accuracy` they're yours, there are no estimates, and no work toward an accuracy is done.
+
+The solver checks the residuals, the ignored errors, the conditions and the estimates on every call. What's proved is that no solution gets past those checks.
+
+**The mesh along the way**
+- The points that are picked from a starting mesh are just those that "Picking" describes, whatever their order and repeats. Adding them to the first mesh puts in no other point, and makes none of them required. That your whole answer is the same for any order is only tested.
+- After the first mesh, each one comes from refining the last, by its residuals and the tolerance in force. Only a check's mesh is made in another way.
+- Refining keeps every point, puts none inside a piece that's within tolerance, and adds as many as there are pieces over it. That each of those pieces is halved is only tested.
+- Refining a mesh, or halving it for a check, never changes which points count as required. That the equations may jump at yours is only tested.
+
+**Failures**
 - Solving doesn't start until the conditions have been counted, and a wrong number of them never gives a solution.
-- The points that are picked from a starting mesh are just those that "Picking" describes, and are the very same for any order and repeats. Adding them to the first mesh keeps its ends and its required points, makes none of them required, and puts in no other point.
-- Starting on a mesh keeps its points and its record of which ones you required. Refining it, or halving it for a check, keeps that record too.
-- Apart from a check's, each new mesh comes from refining the last one that was measured, with its residuals and the tolerance in force. A refinement keeps every point, puts none inside a piece that's within tolerance, and adds as many as there are pieces over it. It fails with `mesh_limit` exactly when that would be too many, and then gives the worst residual.
-- When a refinement hits the mesh limit, the failure has `has_converged` just if Newton's method reported convergence on the last mesh, and the solver's two checks of that report passed. That the report and the checks are right is only tested.
-- `equations_not_finite` names an x at which your equations were really given finite numbers and gave back an infinity or a NaN. So if they do that at only one x, the order of your values can't change which is named.
+- A refinement that would go over its limit fails with `mesh_limit`. That this only happens when `max_points` is really too few, and that it names the worst piece, is only tested.
+- That failure has `has_converged` just if Newton's method reported convergence on the last mesh, and the solver's two checks of that report passed. That the report and the checks are right is only tested.
+- When `solve` fails with `equations_not_finite`, it names an x at which your equations were really given finite numbers and gave back an infinity or a NaN. So if they do that at only one x, the order of your values can't change which is named.
+- Work toward an `accuracy` only starts once a first solution has passed every other check, and can only fail with `accuracy_not_reached`.
 - Every call ends, if your functions do. The package has no `panic`, and none of its indexes, sums or other run-time checks can fail. It can still run out of memory, and your own functions can still panic.
 
 ## What's only tested
