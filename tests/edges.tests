@@ -19,3 +19,106 @@ test "a tank's level is within its estimate" {
   solution = tank(inflow)
   expect solution.at(1.0)[0].is_near(level, solution.errors[0])
 }
+
+// How far a solution is from the edge. It touches at one end, at both, or in between. The dips
+// touch at a point of the first mesh, in the middle of a piece, and in the middle of a check's
+// piece.
+type Shape = rise | fall | arch | dip(Dip)
+
+table Dip    | x: F64 {
+  at_point   | 0.5
+  at_middle  | 0.35
+  at_quarter | 0.475
+}
+
+// Returns that distance, and its first two derivatives.
+fn Shape.at(self, x: F64) -> [F64; 3] {
+  match self {
+    :rise => [x.exp() - 1.0, x.exp(), x.exp()]
+    :fall => [(1.0 - x).exp() - 1.0, -(1.0 - x).exp(), (1.0 - x).exp()]
+    :arch => [x * (1.0 - x) * x.exp(), (1.0 - x - x * x) * x.exp(), -x * (3.0 + x) * x.exp()]
+    :dip(dip) => [(x - dip.x).powi(2), 2.0 * (x - dip.x), 2.0]
+  }
+}
+
+table Edge   | level: F64 | side: F64 {
+  above_zero | 0.0        | 1.0
+  below_zero | 0.0        | -1.0
+  below_one  | 1.0        | -1.0
+  above_room | 293.15     | 1.0
+}
+
+table Power  | exponent: F64 {
+  convection | 1.25
+  weir       | 1.5
+  notch      | 2.5
+}
+
+type Height = Int where 1 <= it <= 20
+
+// With u for the distance from the edge, u'' = u^exponent + forcing(x), which is made so that u is
+// a multiple of the shape. The edge may move with an unknown constant, whose true value is 1.
+data Problem {
+  shape: Shape,
+  height: Height,
+  edge: Edge,
+  power: Power,
+  is_moving: Bool,
+  is_guess_exact: Bool,
+}
+
+fn Problem.level(self, k: F64) -> F64 {
+  @edge.level + if @is_moving { 0.3 * k } else { 0.0 }
+}
+
+fn Problem.distance(self, y: [F64], k: F64) -> F64 { @edge.side * (y[0] - @level(k)) }
+
+fn Problem.exact(self, x: F64, derivative: Size = 0) -> F64 {
+  F64(@height) / 7.0 * @shape.at(x)[derivative]
+}
+
+// The conditions ask for a curve that's `overshoot` past the edge.
+fn Problem.solve(self, accuracy: F64?, overshoot: F64 = 0.0) -> Solution {
+  guessed = if @is_guess_exact { 1.0 } else { 1.3 }
+  exponent = @power.exponent
+  bvp.solve(
+    0.0,
+    1.0,
+    (x, y, k) => [
+      @edge.side * y[1],
+      @distance(y, k[0]).pow(exponent) - @exact(x).pow(exponent) + @exact(x, 2),
+    ],
+    (left, right, k) => [
+      @distance(left, k[0]) - @exact(0.0) + overshoot,
+      @distance(right, k[0]) - @exact(1.0) + overshoot,
+      k[0] - 1.0 + 0.1 * (left[1] - @exact(0.0, 1)),
+    ],
+    x => [@level(guessed) + @edge.side * guessed * @exact(x), guessed * @exact(x, 1)],
+    [guessed],
+    Options { accuracy, max_points: 200 },
+  )
+}
+
+fn Problem.true_error(self, solution: Solution) -> F64 {
+  var worst = 0.0
+  for i in 0..=37 {
+    x = F64(i) / 37.0
+    worst = max(worst, (@distance(solution.at(x), 1.0) - @exact(x)).abs())
+  }
+
+  worst
+}
+
+// No estimate can see the rounding of the values themselves.
+fn Problem.rounding(self) -> F64 { 16.0 * F64.epsilon() * (@edge.level + F64(@height)) }
+
+// An overshoot is well within `condition_tolerance`, but no step can get all the way to it. Whether
+// a solution is found at all isn't this test's concern.
+test "at an edge, an accuracy is only said to be reached if the estimate is true" (
+  problem: Problem,
+  has_overshoot: Bool,
+) {
+  overshoot = if has_overshoot { 1e-10 } else { 0.0 }
+  solution = problem.solve(1e-8, overshoot) catch _ { return }
+  expect problem.true_error(solution) <= solution.errors[0] + overshoot + problem.rounding()
+}
