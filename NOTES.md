@@ -26,6 +26,7 @@
 - Without `accuracy`, success is judged by the residuals and the conditions, and not by the curve's error. README.md has to keep its warning about a problem that only just lacks a solution, and to offer `accuracy` wherever it warns of a wrong success.
 - An `accuracy` that isn't finite and more than 0 is `bad_accuracy`, before any of my functions is called.
 - An estimate is twice the largest gap between my solution and its check, at the ends and middles of the check's pieces. The check starts from my solution, with every piece halved that can be. Its points don't count toward `max_points`. If it doesn't converge, or the solver fails on it, its estimates are infinite.
+- If the edge of my functions' domain blocks a check's last short step, the gaps are measured to where that step would have led.
 - A check has to converge by the values' own sizes, however tiny, unless I gave scales. If it only converges by scales of 1, it can show what's over the accuracy, but can't pass a solution.
 - An estimate is within the accuracy if it's finite, and at most `accuracy` times its size. Sizes are read from my solution, and not from its check. A scale that I gave is a floor for a size, and no other scale is.
 - A solution that's accurate enough is returned as it is. Otherwise the solver carries on from it, and may lower the tolerance and the scales, but never raises them. Rules 4 and 5 speak of the tolerance in force.

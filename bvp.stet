@@ -577,7 +577,7 @@ fn solve_and_refine<E>(
       current, coarser, dimension, constants, scales, options.tolerance, equations, conditions,
       guess,
     )
-    Attempt { trial, has_converged: has_settled } = newton.solve_by_either(
+    Attempt { trial, has_converged: has_settled, .. } = newton.solve_by_either(
       start, scales, lenient_scales, options.max_iterations, equations, conditions,
     )
     residuals = residual.measure(trial, scales, equations)

@@ -3,7 +3,7 @@
 
 import ./balance
 import ./calls { broke_down_at }
-import ./collocation { Trial }
+import ./collocation
 import ./curve { Curve }
 import ./ends
 import ./errors { Error }
@@ -49,6 +49,8 @@ pub fn run<E>(
   Report { errors: doubled_gaps(curve, constants, check) }
 }
 
+data Check { curve: Curve, constants: List<F64> }
+
 // The search starts from the solution, and never from the guess, which could lead to another one.
 fn find<E>(
   curve: Curve,
@@ -56,16 +58,19 @@ fn find<E>(
   settings: Settings,
   equations: fn(F64, [F64], [F64]) -> List<F64> fails E,
   conditions: fn([F64], [F64], [F64]) -> List<F64> fails E,
-) -> Trial fails Error | E {
+) -> Check fails Error | E {
   require settings.scales.size == curve.dimension + constants.size
-  claim if succeeds { result.has_counts(curve.dimension, constants.size) }
+  claim if succeeds {
+    result.curve.dimension == curve.dimension and result.constants.size == constants.size
+  }
+
   claim if fails :equations_not_finite(x) { broke_down_at(x) }
 
   finer = curve.mesh.halved()
   values = curve.sampled(finer)
   seamed = ends.with_seams(finer, values, constants, settings.scales, settings.tolerance, equations)
   start = collocation.evaluate(seamed, values, copy constants, equations, conditions)
-  Attempt { trial, has_converged: has_settled } = newton.solve_by_either(
+  Attempt { trial, has_converged: has_settled, is_blocked } = newton.solve_by_either(
     start, settings.scales, settings.lenient_scales, settings.max_iterations, equations, conditions,
   )
   has_converged = has_settled
@@ -74,11 +79,18 @@ fn find<E>(
       conditions,
     )
   if not has_converged { fail Error.no_convergence }
-  if trial.curve.values != values or trial.constants != constants { return trial }
 
-  // Newton's method leaves out a last step that it takes for noise. If that was its first too, the
-  // check would agree with the solution only because it had never moved.
-  newton.whole_step(trial, settings.scales, equations, conditions) else trial
+  // Newton's method leaves out a last step that it takes for noise, or that's blocked. Without that
+  // step, the check might agree with the solution only because it had hardly moved.
+  has_moved = trial.curve.values != values or trial.constants != constants
+  if (is_blocked or not has_moved)
+      and newton.whole_step(trial, settings.scales, equations, conditions) is some(next) {
+    // Past the edge of their domain the equations give no slopes, so those from before are kept.
+    slopes = if next.curve.is_finite() { next.curve.slopes } else { trial.curve.slopes }
+    return Check { curve: Curve { ..next.curve, slopes }, constants: next.constants }
+  }
+
+  Check { curve: trial.curve, constants: trial.constants }
 }
 
 // Values are compared at the ends and the middles of the check's pieces.
@@ -108,8 +120,8 @@ spec fn is_peak(peak: F64, numbers: [F64], count: Int, dimension: Int, index: In
         or any at in 0..count { at % dimension == index and numbers[at].abs() == peak }))
 }
 
-fn doubled_gaps(curve: Curve, constants: [F64], check: Trial) -> List<F64> {
-  require check.has_counts(curve.dimension, constants.size)
+fn doubled_gaps(curve: Curve, constants: [F64], check: Check) -> List<F64> {
+  require check.curve.dimension == curve.dimension, check.constants.size == constants.size
   claim result.size == curve.dimension + constants.size
 
   compared = places(curve.mesh)

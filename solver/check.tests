@@ -69,3 +69,16 @@ test "a check that breaks down or doesn't converge has infinite estimates, and s
     (left, _, k) => [left[0], k[0] * k[0] + 1.0],
   ) == Report { errors: infinite, failure: Error.no_convergence }
 }
+
+// The condition asks for a level just past the edge of the root's domain.
+test "a step that the check can't take still counts toward its estimate" {
+  level = each(0.0, 1e-10)
+  report = run(
+    one_piece([level, level], [], _ => 0.0),
+    [],
+    plain_settings(1),
+    (_, y, _) => [0.0 * y[0].sqrt()],
+    (left, _, _) => [left[0] + 1e-8],
+  )
+  expect report.errors[0].is_near(2.0 * (level + 1e-8), 1e-14)
+}

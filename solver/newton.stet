@@ -25,7 +25,13 @@ const patient_halvings = 6
 const max_halvings = 20
 
 // Where the iteration ended.
-pub data Attempt { trial: Trial, has_converged: Bool }
+pub data Attempt {
+  trial: Trial,
+  has_converged: Bool,
+
+  // It converged but for a last short step, which would have left a function's domain.
+  is_blocked: Bool = false,
+}
 
 // A trial, and the amounts that Newton's method would subtract from its values and constants.
 data Position { trial: Trial, step: List<F64>, step_length: F64 }
@@ -71,19 +77,18 @@ pub fn solve<E>(
 
     var here = position(trial, factors, magnitudes)
     if not here.step_length <= settled_length {
-      here = damped_step(here, factors, magnitudes, equations, conditions) else return Attempt {
-        has_converged: here.step_length <= noise_length,
-        trial: take here.trial,
+      here = damped_step(here, factors, magnitudes, equations, conditions) else {
+        has_converged = here.step_length <= noise_length
+        is_blocked = has_converged and not here.moved(1.0, equations, conditions).is_finite()
+        return Attempt { trial: take here.trial, has_converged, is_blocked }
       }
     }
 
     if here.step_length <= settled_length {
       // Even so short a step can cross the edge of a function's domain.
       polished = here.moved(1.0, equations, conditions)
-      return Attempt {
-        trial: if polished.is_finite() { polished } else { take here.trial },
-        has_converged: true,
-      }
+      if polished.is_finite() { return Attempt { trial: polished, has_converged: true } }
+      return Attempt { trial: take here.trial, has_converged: true, is_blocked: true }
     }
 
     trial = take here.trial
@@ -125,7 +130,8 @@ pub fn solve_by_either<E>(
   solve(start, lenient_scales, max_iterations, equations, conditions)
 }
 
-// Takes one whole step, whether or not it makes progress. Returns none if that can't be done.
+// Takes a whole step, even if it makes no progress or leaves a function's domain, and the next too
+// if that's more than noise. Returns none if the Jacobian is singular.
 pub fn whole_step<E>(
   trial: Trial,
   scales: [F64],
@@ -137,8 +143,11 @@ pub fn whole_step<E>(
 
   magnitudes = magnitudes_of(trial, scales)
   factors = try jacobian.factor(trial, scales, magnitudes, equations, conditions)
-  next = position(trial, factors, magnitudes).moved(1.0, equations, conditions)
-  if next.is_finite() { next } else { none }
+  stepped = position(trial, factors, magnitudes).moved(1.0, equations, conditions)
+
+  // Beside the 0 of a root, the derivatives can make a long way look short.
+  next = position(stepped, factors, magnitudes)
+  if next.step_length > noise_length { next.moved(1.0, equations, conditions) } else { next.trial }
 }
 
 // Takes as much of the step as makes progress. Returns none if there's no use in going on.
