@@ -1,6 +1,6 @@
 // Solves problems whose solutions touch the edge of where their equations are defined.
 
-import bvp { Options, Solution }
+import bvp { Error, Options, Outside, Solution }
 
 // A tank that fills from empty, and spills over a weir.
 fn tank(inflow: F64) -> Solution {
@@ -18,6 +18,50 @@ test "a tank's level is within its estimate" {
   (inflow, level) = each((2.0, 1.269054299286), (14.0, 5.592181586809), (75.0, 17.739976559591))
   solution = tank(inflow)
   expect solution.at(1.0)[0].is_near(level, solution.errors[0])
+}
+
+test "a tank is solved for every inflow" { expect tank(F64(each(1..=100))) succeeds }
+
+test "a tank that's drained from empty has no solution" {
+  expect tank(-1.0) fails Error.no_convergence
+}
+
+// A heated rod that's cooled by free convection.
+fn rod(heat: F64, guess: fn(F64) -> List<F64> fails Outside, options: Options) -> Solution {
+  bvp.solve(
+    0.0,
+    1.0,
+    (_, y, _) => [y[1], y[0].pow(1.25) - heat],
+    (left, right, _) => [left[0], right[0]],
+    guess,
+    options: options,
+  )
+}
+
+type Start = cold | uncooled | stepped
+
+const rod_middles = [(2.0, 0.2336345), (10.0, 1.1322005), (100.0, 10.572287)]
+
+test "a rod is solved for every heat, however it's started" {
+  start = each(Start.all)
+  var last = rod(1.0, _ => [0.0, 0.0], Options {})
+  for step in 1..=100 {
+    heat = F64(step)
+    last = match start {
+      :cold => rod(heat, _ => [0.0, 0.0], Options {})
+      :uncooled => rod(heat, x => [heat * x * (1.0 - x) / 2.0, heat * (0.5 - x)], Options {})
+      :stepped => rod(heat, x => last.at(x), Options { starting_mesh: last.mesh() })
+    }
+
+    for (known, middle) in rod_middles {
+      if heat == known { expect last.at(0.5)[0].is_near(middle, 1e-5 * middle) }
+    }
+  }
+}
+
+test "a rod is solved accurately" {
+  solution = rod(39.0, _ => [0.0, 0.0], Options { accuracy: 1e-8 })
+  expect solution.at(0.5)[0].is_near(4.257354276, 4.3e-8)
 }
 
 // How far a solution is from the edge. It touches at one end, at both, or in between. The dips
