@@ -166,3 +166,29 @@ test "at an edge, an accuracy is only said to be reached if the estimate is true
   solution = problem.solve(1e-8, overshoot) catch _ { return }
   expect problem.true_error(solution) <= solution.errors[0] + overshoot + problem.rounding()
 }
+
+test "a solution that touches an edge is always found, and stays on its own side" (
+  problem: Problem,
+  is_checked: Bool,
+) {
+  solution = problem.solve(if is_checked { 1e-8 } else { none })
+  allowed = if is_checked { solution.errors[0] + problem.rounding() } else { 1e-4 }
+  expect problem.true_error(solution) <= allowed
+  expect solution.mesh().all(x => problem.distance(solution.at(x), solution.constants[0]) >= 0.0)
+}
+
+// The conditions are tangled, so that rounding in each spills into the other.
+test "two values may be at their edges at once, even under square roots" {
+  (inflow, exponent) = (F64(each(1..=8)), each(0.5, 1.5))
+  solution = bvp.solve(
+    0.0,
+    1.0,
+    (_, y, _) => {
+      flow = y[0].pow(exponent) - (-y[1]).pow(exponent)
+      [inflow - flow, -2.0 - flow]
+    },
+    (left, _, _) => [left[0] + 0.3 * left[1], left[1] - 0.7 * left[0]],
+    _ => [0.0, 0.0],
+  )
+  expect (solution.at(1.0)[0] - solution.at(1.0)[1]).is_near(inflow + 2.0, 1e-9)
+}
