@@ -20,6 +20,7 @@
 13. If I don't ask for an accuracy, that option changes no answer and costs no time.
 14. The order of my starting mesh, and any repeats in it, never change the answer.
 15. If I give no starting mesh, that option changes no answer and costs no time.
+16. If my solution touches the edge of where my equations are defined, as 0 is for y^1.5, rounding there never costs me the solution or gives me a false estimate.
 
 ## Other rules
 - A piece's residual is the relative error in its slope, as README.md defines it.
@@ -37,6 +38,7 @@
 - A piece's slope and residual ignore an error in how much a value rises across it, if that's no larger than the rounding of its two values plus 1e-20 of the value's scale. If such errors add up to more than the tolerance over a run of pieces, Newton's method hasn't converged. Nothing else is ignored, however narrow the piece.
 - A solution's constants are finite. A constant that runs off to infinity is `no_convergence`, even if the conditions would be met there.
 - If the equations break down at several places for the guess, the first that's met is named. That's the leftmost piece's start, then its end, then its middle.
+- A guess or a step that's past the edge of the equations' domain only by its own rounding is moved back inside, and that breakdown isn't reported. For a guess, that's 4 × 2⁻⁵² of a value's largest magnitude. A curve that's really past the edge isn't moved.
 - A breakdown between the guess's points gets no retry. README.md has to keep its advice on `starting_pieces`.
 - Hitting the mesh limit is a failure that names the worst piece, and returns no curve. A residual that's NaN is the worst of all. That goes for a retry that runs out of points too.
 - A `Misfit` says that Newton's method converged only if its steps settled on the last mesh, and the curve bears that out. It has to meet the conditions, and rise as the equations ask to within the tolerance or 1e-6, whichever is more. Errors that rounding the values would cause don't count against it.

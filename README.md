@@ -160,6 +160,7 @@ The solver checks the residuals, the ignored errors, the conditions and the esti
 - **The numerical work:** that a solution is found at all, that it's accurate, that `slope_at` is the derivative of `at`, and that a piece's three samples are close to its worst. The tests use closed forms, standard hard problems, a plain model of the refinement, and generated problems whose residuals are measured again from outside. Those have lengths and heights from about 1e-6 to 1e6, scales of their own, an unknown constant and a jump.
 - **Estimates:** that they match a plain model of the check and cover the true error, on generated problems of those lengths and heights, and that a check isn't fooled by values as small as 1e-20. Also that an accuracy is reached at all, that the solver keeps to the same solution, that one that's accurate enough is returned unchanged, what `accuracy_not_reached` reports, and that your own failures are passed on.
 - **Starting meshes:** that the first mesh is made from those picks and nothing else depends on the starting mesh, against a plain model and with the points jumbled. Also which picks a required point stands in for, that the equations may still jump there, and that a thinning layer and a moving front stay under 500 points.
+- **Edges:** that a solution which touches the edge of the equations' domain, as 0 is for y^1.5, is found and gets a true estimate. The generated problems touch it at an end or in between, and the edge may move with an unknown constant.
 - **Large numbers:** that the errors which slopes ignore don't add up to a wrong curve, at levels up to 1e15, and that a large term doesn't make a problem look singular, up to 1e36. Values more than about 1e150 times their guesses and scales are out of reach.
 - **`has_converged`:** that it's false for problems with no solution, and true for linear ones however stiff, at levels up to 1e14.
 - **Narrow pieces:** that power laws as steep as x^(1/16) are solved, that a required point may be 1e-300 from 0, and that ignoring 1e-20 of a scale doesn't change a curve that's decided within 1e-36 of 0.

@@ -15,6 +15,7 @@ import ./solver/check { Report, Settings }
 import ./solver/collocation { Trial }
 import ./solver/curve { Curve }
 import ./solver/drift
+import ./solver/edge
 import ./solver/ends
 import ./solver/errors
 import ./solver/mesh { Mesh, finer_still_spans, is_over }
@@ -648,7 +649,7 @@ fn starting_trial<E>(
   if coarser is some(solved) {
     values = solved.curve.sampled(finer)
     seamed = ends.with_seams(finer, values, solved.constants, scales, tolerance, equations)
-    trial = collocation.evaluate(seamed, values, solved.constants, equations, conditions)
+    trial = edge.evaluate(seamed, values, solved.constants, equations, conditions)
 
     // A coarse curve can swing so far between its points that the equations overflow there.
     if trial.is_finite() { return trial }
@@ -663,7 +664,7 @@ fn starting_trial<E>(
   }
 
   seamed = ends.with_seams(finer, values, constants, scales, tolerance, equations)
-  collocation.evaluate(seamed, values, copy constants, equations, conditions)
+  edge.evaluate(seamed, values, copy constants, equations, conditions)
 }
 
 fn check_mismatches(mismatches: [F64], tolerance: F64) fails Error {

@@ -3,8 +3,8 @@
 
 import ./balance
 import ./calls { broke_down_at }
-import ./collocation
 import ./curve { Curve }
+import ./edge
 import ./ends
 import ./errors { Error }
 import ./mesh { Mesh }
@@ -69,7 +69,7 @@ fn find<E>(
   finer = curve.mesh.halved()
   values = curve.sampled(finer)
   seamed = ends.with_seams(finer, values, constants, settings.scales, settings.tolerance, equations)
-  start = collocation.evaluate(seamed, values, copy constants, equations, conditions)
+  start = edge.evaluate(seamed, values, copy constants, equations, conditions)
   Attempt { trial, has_converged: has_settled, is_blocked } = newton.solve_by_either(
     start, settings.scales, settings.lenient_scales, settings.max_iterations, equations, conditions,
   )

@@ -1,3 +1,5 @@
+import ./collocation
+
 fn plain_settings(unknowns: Size) -> Settings {
   scales = List.filled(unknowns, 1.0)
   Settings {

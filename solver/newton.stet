@@ -7,6 +7,7 @@
 import ./calls { all_finite, broke_down_at }
 import ./chain { Factors }
 import ./collocation { Trial }
+import ./edge
 import ./errors { Error }
 import ./jacobian
 
@@ -23,6 +24,10 @@ const patient_halvings = 6
 
 // If even a millionth of a step leaves a function's domain, the iteration is stuck.
 const max_halvings = 20
+
+// Rounding leaves the derivatives half of a float's digits at best, and solving loses more. So a
+// step may be off by this share of its length, even for a value that shouldn't move at all.
+const step_error = 1e-4
 
 // Where the iteration ended.
 pub data Attempt {
@@ -79,14 +84,15 @@ pub fn solve<E>(
     if not here.step_length <= settled_length {
       here = damped_step(here, factors, magnitudes, equations, conditions) else {
         has_converged = here.step_length <= noise_length
-        is_blocked = has_converged and not here.moved(1.0, equations, conditions).is_finite()
+        is_blocked =
+          has_converged and not here.moved(1.0, magnitudes, equations, conditions).is_finite()
         return Attempt { trial: take here.trial, has_converged, is_blocked }
       }
     }
 
     if here.step_length <= settled_length {
       // Even so short a step can cross the edge of a function's domain.
-      polished = here.moved(1.0, equations, conditions)
+      polished = here.moved(1.0, magnitudes, equations, conditions)
       if polished.is_finite() { return Attempt { trial: polished, has_converged: true } }
       return Attempt { trial: take here.trial, has_converged: true, is_blocked: true }
     }
@@ -143,11 +149,15 @@ pub fn whole_step<E>(
 
   magnitudes = magnitudes_of(trial, scales)
   factors = try jacobian.factor(trial, scales, magnitudes, equations, conditions)
-  stepped = position(trial, factors, magnitudes).moved(1.0, equations, conditions)
+  stepped = position(trial, factors, magnitudes).moved(1.0, magnitudes, equations, conditions)
 
   // Beside the 0 of a root, the derivatives can make a long way look short.
   next = position(stepped, factors, magnitudes)
-  if next.step_length > noise_length { next.moved(1.0, equations, conditions) } else { next.trial }
+  if next.step_length > noise_length {
+    next.moved(1.0, magnitudes, equations, conditions)
+  } else {
+    next.trial
+  }
 }
 
 // Takes as much of the step as makes progress. Returns none if there's no use in going on.
@@ -171,7 +181,7 @@ fn damped_step<E>(
 
   for halvings in 0..=max_halvings {
     fraction = F64.powi(0.5, halvings)
-    next = position(from.moved(fraction, equations, conditions), factors, magnitudes)
+    next = position(from.moved(fraction, magnitudes, equations, conditions), factors, magnitudes)
     if not (next.step_length.is_finite() and next.trial.has_finite_numbers()) { continue }
     if next.step_length <= (1.0 - fraction / 4.0) * from.step_length { return next }
     if halvings >= patient_halvings {
@@ -200,21 +210,57 @@ fn position(take trial: Trial, factors: Factors, magnitudes: [F64]) -> Position 
   Position { trial, step, step_length }
 }
 
+// Takes a fraction of the step. If the solution touches the edge of a function's domain, rounding
+// can carry any fraction over that edge, so a trial that's only a rounding error out is mended.
 fn Position.moved<E>(
   self,
   fraction: F64,
+  magnitudes: [F64],
   equations: fn(F64, [F64], [F64]) -> List<F64> fails E,
   conditions: fn([F64], [F64], [F64]) -> List<F64> fails E,
 ) -> Trial fails Error | E {
+  require magnitudes.size == @trial.unknown_count()
   claim if succeeds { result.has_sizes_of(@trial) }
   claim if succeeds { identical(result.curve.mesh, @trial.curve.mesh) }
   claim never fails :equations_not_finite(_)
 
+  exact = @moved_short(fraction, List.filled(magnitudes.size, 0.0), equations, conditions)
+  if exact.is_finite() { return exact }
+
+  // This keeps any number of values at their edges, but can't follow an edge that moves.
+  var slack = magnitudes.map(magnitude => step_error * fraction * @step_length * magnitude)
+  short = @moved_short(fraction, slack, equations, conditions)
+  if short.is_finite() { return short }
+
+  // The slack shrinks with the fraction, or a step that really leaves the domain would creep on.
+  for i, rounding in edge.rounding(exact) { slack[i] += fraction * rounding }
+  edge.mended(exact, slack, equations, conditions)
+}
+
+// Each value and each constant stops short by its slack, or stays put if it would move by less.
+fn Position.moved_short<E>(
+  self,
+  fraction: F64,
+  slack: [F64],
+  equations: fn(F64, [F64], [F64]) -> List<F64> fails E,
+  conditions: fn([F64], [F64], [F64]) -> List<F64> fails E,
+) -> Trial fails Error | E {
+  require slack.size == @trial.unknown_count()
+  claim if succeeds { result.has_sizes_of(@trial) }
+  claim if succeeds { identical(result.curve.mesh, @trial.curve.mesh) }
+  claim never fails :equations_not_finite(_)
+
+  n = @trial.curve.dimension
   var values = copy @trial.curve.values, constants = copy @trial.constants
-  for i, amount in @step[..values.size] { values[i] -= fraction * amount }
-  for i, amount in @step[values.size..] { constants[i] -= fraction * amount }
+  for i, amount in @step[..values.size] { values[i] -= shortened(fraction * amount, slack[i % n]) }
+  for i, amount in @step[values.size..] {
+    constants[i] -= shortened(fraction * amount, slack[n + i])
+  }
+
   collocation.evaluate(@trial.curve.mesh, values, constants, equations, conditions)
 }
+
+fn shortened(amount: F64, slack: F64) -> F64 { max(amount.abs() - slack, 0.0).copysign(amount) }
 
 // Returns how large each value gets anywhere, and then each constant, but no less than its scale.
 pub fn magnitudes_of(trial: Trial, scales: [F64]) -> List<F64> {

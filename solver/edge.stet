@@ -1,0 +1,102 @@
+// Brings a trial back from just past the edge of the equations' domain, as -1e-17 is for y^1.5.
+
+import ./calls { all_finite, broke_down_at, counted_equations }
+import ./collocation { Trial }
+import ./errors { Error }
+import ./mesh { Mesh }
+
+// Returns how far rounding may have moved each value, and then each constant.
+pub fn rounding(trial: Trial) -> List<F64> {
+  claim result.size == trial.unknown_count()
+
+  n = trial.curve.dimension
+  var sizes = List.filled(n, 0.0)
+  for i, value in trial.curve.values { sizes[i % n] = max(sizes[i % n], value.abs()) }
+  (sizes + trial.constants).map(size => 4.0 * F64.epsilon() * size.abs())
+}
+
+// Returns the trial as it is, unless the equations broke down for it, and moving one value or
+// constant by its slack mends that. A value is moved at every point, so that no piece gets a
+// defect.
+pub fn mended<E>(
+  take trial: Trial,
+  slack: [F64],
+  equations: fn(F64, [F64], [F64]) -> List<F64> fails E,
+  conditions: fn([F64], [F64], [F64]) -> List<F64> fails E,
+) -> Trial fails Error | E {
+  require slack.size == trial.unknown_count()
+  claim if succeeds { result.has_sizes_of(old trial) }
+  claim if succeeds { identical(result.curve.mesh, (old trial).curve.mesh) }
+  claim if succeeds {
+    identical(result, old trial) or (result.has_finite_numbers() and result.breakdown is none)
+  }
+
+  claim never fails :equations_not_finite(_)
+
+  x = trial.breakdown else return trial
+  curve = trial.curve
+  n = curve.dimension
+  (piece, t) = curve.mesh.locate(x)
+  y = if 0.25 < t < 0.75 {
+    curve.in_piece(piece, 0.5)
+  } else {
+    copy curve.at_point(if t < 0.5 { piece } else { piece + 1 })
+  }
+
+  shift = way_in(y + trial.constants, slack, moved => {
+    counted_equations(x, moved[..n], moved[n..], equations)
+  }) else return trial
+
+  values = List.filled_by(curve.values.size, i => curve.values[i] + shift[i % n])
+  constants = List.filled_by(trial.constants.size, i => trial.constants[i] + shift[n + i])
+  shifted = collocation.evaluate(curve.mesh, values, constants, equations, conditions)
+  if shifted.is_finite() and shifted.breakdown is none { shifted } else { trial }
+}
+
+// Returns what to add to the inputs to make the function finite, if one input's slack is enough.
+inline fn way_in<E>(
+  inputs: [F64],
+  slack: [F64],
+  function: fn([F64]) -> List<F64> fails E,
+) -> List<F64>? fails E {
+  require slack.size == inputs.size
+  claim if succeeds and result is some(shift) { shift.size == inputs.size }
+
+  for j, amount in slack {
+    for signed in [amount, -amount] {
+      shift = List.filled_by(inputs.size, i => if i == j { signed } else { 0.0 })
+      if all_finite(function(List.filled_by(inputs.size, i => inputs[i] + shift[i]))) {
+        return shift
+      }
+    }
+  }
+
+  none
+}
+
+// Builds the trial that a search starts from. Its values are the guess's or a coarser curve's, and
+// either may round to just past the edge, at a point or in a piece's middle.
+pub fn evaluate<E>(
+  mesh: Mesh,
+  take values: List<F64>,
+  take constants: List<F64>,
+  equations: fn(F64, [F64], [F64]) -> List<F64> fails E,
+  conditions: fn([F64], [F64], [F64]) -> List<F64> fails E,
+) -> Trial fails Error | E {
+  require values.size >= mesh.points.size, values.size % mesh.points.size == 0
+  claim if succeeds { identical(result.curve.mesh, mesh) }
+  claim if succeeds {
+    result.curve.values.size == (old values).size and result.constants.size == (old constants).size
+  }
+
+  claim if succeeds and all_finite(old values) and all_finite(old constants) {
+    all_finite(result.curve.values) and all_finite(result.constants)
+  }
+
+  claim if succeeds and result.breakdown is some(x) { broke_down_at(x) }
+  claim never fails :equations_not_finite(_)
+
+  trial = collocation.evaluate(mesh, values, constants, equations, conditions)
+  slack = rounding(trial)
+  mended(trial, slack, equations, conditions)
+}
