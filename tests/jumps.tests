@@ -53,3 +53,100 @@ test "a switch that's further off than rounding is a failure that says where it 
   expect rise(x => if x < place { 0.0 } else { 1.0 }, options) fails Error.too_narrow(misfit)
     and misfit.to == place
 }
+
+table Span  | from: F64 | to: F64 {
+  even      | -1.0      | 1.0
+  from_zero | 0.0       | 1.0
+  to_zero   | -1e-6     | 0.0
+  lopsided  | -0.3      | 700.1
+  fractions | 0.3       | 1.1
+}
+
+type Place = start | end | zero | near_zero | inside
+
+// A distance, in sixteenths of the limit that README.md gives.
+type Slip = Int where -16 <= it <= 16
+
+fn Span.x(self, place: Place) -> F64 {
+  match place {
+    :start => @from
+    :end => @to
+    :zero => max(0.0, @from)
+    :near_zero => max(1e-5 * @to, @from)
+    :inside => @from + 0.55 * (@to - @from)
+  }
+}
+
+fn Span.distance(self, slip: Slip) -> F64 {
+  F64(slip) / 4.0 * F64.epsilon() * max(@from.abs(), @to.abs())
+}
+
+// The slope of y[0] jumps from one factor of y[1] to another. That's 1, but its guess of 0 hides
+// the jump. A factor that's only for beyond an end is huge.
+test "a jump within the limit of a required point counts as at it, wherever that is" (
+  span: Span,
+  place: Place,
+  slip: Slip,
+  is_point_before: Bool,
+  picked: [Slip; 3]?,
+  is_checked: Bool,
+) {
+  (point, length) = (span.x(place), span.to - span.from)
+  jump = point + span.distance(slip)
+  before = if point == span.from { 1e200 } else { 1.0 }
+  after = if point == span.to { 1e200 } else { 3.0 }
+  starting_mesh: List<F64> = picked.map(slips => slips.map(by => point + span.distance(by))) else []
+  solution = bvp.solve(
+    span.from,
+    span.to,
+    (x, y, _) => {
+      factor = if x < jump or (x == jump and is_point_before) { before } else { after }
+      [(factor * y[1] + ((x - point) / length).sin()) / length, 0.0]
+    },
+    (left, _, _) => [left[0], left[1] - 1.0],
+    _ => [0.0, 0.0],
+    options: Options {
+      required_points: [point],
+      starting_mesh,
+      accuracy: if is_checked { 1e-8 } else { none },
+      max_points: 60,
+    },
+  )
+
+  (first, last) = ((span.from - point) / length, (span.to - point) / length)
+  expect solution.at(span.to)[0].is_near(3.0 * last - first + first.cos() - last.cos(), 1e-6)
+  expect (solution.slope_at(point)[0] * length).is_near(
+    if point == span.to { 1.0 } else { 3.0 },
+    1e-9,
+  )
+}
+
+test "several terms may each round their own way, or take two steps" {
+  options = Options { required_points: [0.0, 0.0625], starting_pieces: 80 }
+  solution = rise(x => {
+    switches = [x + 1.0 < 1.0, x + 2.0 < 2.0, x + 3.0 <= 3.0].count(is_on => is_on)
+    sign = if x == 0.0625 + 4e-16 { 0.0 } else { F64.copysign(1.0, x - (0.0625 + 4e-16)) }
+    F64(switches) + sign
+  }, options)
+
+  expect solution.at(1.0)[0].is_near(2.875, 1e-9)
+}
+
+test "a real layer that's as narrow is still found, even across from a jump" {
+  thickness = each(1e-15, 1e-16, 1e-17)
+  edge = each(0.0, -5e-16)
+  solution = rise(
+    x => if x > 0.0 { (-x / thickness).exp() / thickness } else if x < edge { 2.0 } else { 0.0 },
+    Options { ..at_zero, tolerance: 1e-3 },
+  )
+  expect solution.at(1.0)[0].is_near(3.0, 1e-3)
+}
+
+test "a real pulse or power law that's as narrow is still followed" {
+  pulse =
+    rise(x => if 0.0 <= x < 1e-20 { 1e20 } else { 0.0 }, Options { required_points: [0.0, 1e-20] })
+  expect pulse.at(1.0)[0].is_near(1.0, 1e-9)
+
+  power = rise(x => max(x, 0.0).pow(0.1), Options { ..at_zero, tolerance: 1e-3 })
+  expect power.slope_at(1e-17)[0].is_near(F64.pow(1e-17, 0.1), 3e-3)
+}
