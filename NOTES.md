@@ -14,7 +14,7 @@
 7. When my equations break down at some x, and I'm told so, the x that I'm told is one where they do. They break down where they're given finite numbers, and give back an infinity or a NaN.
 8. Where they break down at only one x, the order in which I list my values doesn't change the x that I'm told.
 9. The errors that residuals ignore never add up to a wrong curve that's called a success.
-10. A finite jump in my equations at a point that I required, inside the interval or at an end, is never the reason that I get no solution.
+10. A finite jump in my equations at a point that I required, inside the interval or at an end, is never the reason that I get no solution. That's so wherever the point is, at or near 0 too, and for a jump within README.md's limit of it.
 11. When I hit the mesh limit, I'm told truly whether Newton's method had converged.
 12. When I ask for an accuracy, success means that every estimate is within it, and the estimates are those of the very curve and constants that I get.
 13. If I don't ask for an accuracy, that option changes no answer and costs no time.
@@ -48,10 +48,11 @@
 - A starting mesh with a point that isn't finite is `bad_starting_mesh`, before any of my functions is called. The failure names no point, since which comes first depends on the order (rule 14).
 - A starting mesh's points that are in the interval are sorted, with repeats counted once, and numbered from 0 to n. A point of -0 counts as 0. With m for `starting_pieces`, or 1 if that's 0, all are picked if n is at most m. Otherwise those numbered i × n / m, rounded down, are picked, for each i from 0 to m.
 - The first mesh is then the picked points, the ends and my required points, even if none was picked. Only those count toward `max_points`, though `starting_pieces` still has to be less than that.
-- A picked point is an ordinary one, and the equations are called right on it, unless I also required it. One that's within 8 × 2⁻⁵² of its own size from a required point is left out of the first mesh (rule 10).
+- A picked point is an ordinary one, and the equations are called right on it, unless I also required it, or it's in a stretch that's skipped for a jump. One that's within 8 × 2⁻⁵² of its own size from a required point is left out of the first mesh (rule 10).
 - README.md has to advise `starting_mesh` for starting from an easier problem, with an example that steps a parameter.
 - Each refinement halves all of the pieces that are over tolerance. If there isn't room for all of them it fails, so it can stop short of `max_points`. Points are never removed.
 - At a required point inside the interval, the equations are called a few rounding errors to each side of it, and not on it, so a breakdown there is named at such an x. The exception is two required points with no number between them, where they're called at the first, or at the second if the first is the interval's start. Where slopes jump, `slope_at` gives the later piece's.
+- On each mesh, the equations are also tried as far from each required point as README.md's limit for a jump, to see whether they jump in between. Only if they do is that side's stretch skipped: for any x in it, even a picked point, they're called just past it. So a real layer or power law that's as narrow is still followed, unless there's a jump in the same stretch. A breakdown is no jump.
 - The equations may jump at an end only if it's a required point. They're then called a few rounding errors inside it, and the curve, its residuals and `slope_at` follow what they give there. That's so even if no jump shows at the guess. So where rounding decides which solution is found, or whether one is, requiring an end can change that.
 - A required end is called as if it weren't required where the equations just inside it can't be trusted. That's if they break down there, if there's a layer in between that moves a value by more than the tolerance, or if they blow up or have lost their digits while the end's own are like those further in, as with `y[1] / x` and its limit.
 - A wrong limit for a term such as `y[1] / x` is no finite jump (rule 10), since the equations just inside the end blow up. So it can fail even at a required end, and README.md has to ask for the true limit.

@@ -42,12 +42,14 @@ Pass these as in `options: bvp.Options { tolerance: 1e-8 }`.
 | `tolerance` | 1e-4 | The largest residual that a piece may have. |
 | `condition_tolerance` | 1e-6 | How far from zero a condition may be, in its own units. |
 | `scales` | 1 for each | For each value and then each constant, the size below which it counts as small. **If your values are far below 1, set these or ask for an `accuracy`,** or nearly any curve will be close enough. Set them in any case if the sizes of your values are more than about 1e12 apart, or the problem may be taken for singular, and if a value that gets to about 1e12 starts from 0 as steeply as x^0.1 does. |
-| `required_points` | none | Points that the mesh has to have. The equations may jump at any of them. List an end too if they jump there, and the curve and `slope_at` follow them just inside it. Put one on any feature that's narrow enough to fall between the first mesh's points, or it may be missed. Asking for an `accuracy` catches some of those, but not all. |
+| `required_points` | none | Points that the mesh has to have. The equations may jump at any of them, give or take the rounding that's described below. List an end too if they jump there, and the curve and `slope_at` follow them just inside it. Put one on any feature that's narrow enough to fall between the first mesh's points, or it may be missed. Asking for an `accuracy` catches some of those, but not all. |
 | `starting_mesh` | none | Points to pick the first mesh from, so that it's spaced as they are, and not evenly. See "Starting from an easier problem". |
 | `starting_pieces` | 10 | About how many pieces the first mesh has. It has to be less than `max_points`. |
 | `max_points` | 100,000 | The mesh limit. With two equations, a full mesh takes under a second and about 60 MB. |
 | `max_iterations` | 50 | Newton steps on each mesh. |
 | `max_retries` | 8 | Fresh starts from the guess, on a finer mesh, when those steps don't converge. They're counted over the whole call. |
+
+A **jump** counts as at a required point if it's within 4 × 2⁻⁵² (about 9e-16) times the larger of |`from`| and |`to`|, give or take two floats. So from -1 to 1, `x + 1 < 1` jumps at a required 0. Between two required points, it counts as at the nearer. A smooth layer or power law that's as narrow is still followed, but a square pulse needs both of its ends required, or it's stepped over.
 
 A piece's **residual** is the largest gap between a value's slope and what the equations ask for, divided by `steepest + scale / (to - from)`, where `steepest` is the most that they ask for on that piece. It's sampled at the two places where a cubic's gap peaks, and in the middle. It ignores an error in how much a value rises across the piece, if that's no more than 1e-20 of the value's scale, plus its rounding. So does `slope_at`.
 
@@ -164,7 +166,7 @@ The solver checks the residuals, the ignored errors, the conditions and the esti
 - **Large numbers:** that the errors which slopes ignore don't add up to a wrong curve, at levels up to 1e15, and that a large term doesn't make a problem look singular, up to 1e36. Values more than about 1e150 times their guesses and scales are out of reach.
 - **`has_converged`:** that it's false for problems with no solution, and true for linear ones however stiff, at levels up to 1e14.
 - **Narrow pieces:** that power laws as steep as x^(1/16) are solved, that a required point may be 1e-300 from 0, and that ignoring 1e-20 of a scale doesn't change a curve that's decided within 1e-36 of 0.
-- **Jumps:** that the equations may jump at required points, however close those are, and by up to 1e308 at a required end. And that equations which are given their limit at a required end keep it.
+- **Jumps:** that the equations may jump at required points, however close those are, and by up to 1e308 at a required end. That a jump may be off its point by the limit above, while a real feature that's as narrow is still found. And that equations which are given their limit at a required end keep it.
 - **That `solve` hands your equations on unchanged** to the code that builds the curve and measures it. Each of those two is proved for the equations that it's given.
 - **Breakdowns:** that one is reported at all, in every order of the values, that `conditions_not_finite` means what it says, and that only a real overflow is put down to one. The generated problems have up to four values and two unknown constants.
 - Which error a malformed problem gets.

@@ -638,7 +638,7 @@ fn starting_trial<E>(
   require if coarser is some(solved) { solved.has_counts(dimension, constants.size) }
   claim if succeeds { result.has_counts(dimension, constants.size) }
   claim if succeeds { identical(result.curve.mesh.points, finer.points) }
-  claim if succeeds { result.curve.mesh.is_same_but_for_end_seams(finer) }
+  claim if succeeds { result.curve.mesh.is_same_but_for_seams(finer) }
   claim if succeeds {
     all_finite(result.curve.values) and all_finite(result.constants)
   }

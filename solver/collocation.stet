@@ -86,7 +86,7 @@ spec fn piece_follows<E>(
 spec fn start_x(mesh: Mesh, piece: Size) -> F64 {
   require piece < mesh.piece_count()
 
-  if mesh.is_seam(piece) { mesh.sample_x(piece, 0.0) } else { mesh.points[piece] }
+  if mesh.is_seam(piece) { mesh.sample_x(piece, 0.0) } else { mesh.after_skips(mesh.points[piece]) }
 }
 
 spec fn middle_values(width: F64, start: [F64], end: [F64], slopes: [Slopes]) -> [F64] {
@@ -117,14 +117,25 @@ pub fn evaluate<E>(
 
   n = values.size / mesh.points.size
   var slopes = List<Slopes>(), middle = List.filled(n, 0.0), breakdown: F64? = none
-  var at_start =
-    watched_equations(mesh.points[0], values[..n], constants, equations, edit breakdown)
+  var at_start = watched_equations(
+    mesh.after_skips(mesh.points[0]),
+    values[..n],
+    constants,
+    equations,
+    edit breakdown,
+  )
   for piece in 0..mesh.piece_count() {
     invariant slopes.size == piece * n and at_start.size == n and middle.size == n
     invariant if breakdown is some(x) { broke_down_at(x) }
     invariant if breakdown is none { never_broke_down() }
     invariant mesh.is_seam(piece)
-      or asks_for(equations, mesh.points[piece], values.chunk(piece, n), constants, at_start)
+      or asks_for(
+        equations,
+        mesh.after_skips(mesh.points[piece]),
+        values.chunk(piece, n),
+        constants,
+        at_start,
+      )
     invariant every done in 0..piece {
       piece_follows(
         mesh,

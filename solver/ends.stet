@@ -9,13 +9,15 @@ import ./calls { broke_down_at, watched_equations }
 import ./collocation { Trial }
 import ./errors { Error }
 import ./jacobian
+import ./jumps
 import ./matrix { Matrix }
 import ./mesh { Mesh }
 
 // This far along the end's piece, such terms have recovered.
 const clear_t = 1.0 / 32.0
 
-// Returns the mesh with a seam at each end that should have one, for these values at its points.
+// Returns the mesh with its skips, and a seam at each end that should have one, for these values at
+// its points.
 pub fn with_seams<E>(
   mesh: Mesh,
   values: [F64],
@@ -24,21 +26,23 @@ pub fn with_seams<E>(
   tolerance: F64,
   equations: fn(F64, [F64], [F64]) -> List<F64> fails E,
 ) -> Mesh fails Error | E {
-  require constants.size < scales.size, scales.size - constants.size <= values.size
+  require constants.size < scales.size
+  require values.size == mesh.points.size * (scales.size - constants.size)
 
   // An importer's build proves guards from the first of these, and can't read the second.
   claim if succeeds { identical(result.points, mesh.points) }
-  claim if succeeds { result.is_same_but_for_end_seams(mesh) }
+  claim if succeeds { result.is_same_but_for_seams(mesh) }
   claim if fails :equations_not_finite(x) { broke_down_at(x) }
 
   n = scales.size - constants.size
   first = Probe { y: values[..n], constants, scales, length: mesh.length() }
   last = Probe { y: values[values.size - n..], constants, scales, length: mesh.length() }
   last_piece = mesh.piece_count() - 1
-  mesh.with_end_seams(
-    mesh.is_required(0) and needs_seam(mesh, 0, 0.0, first, tolerance, equations),
+  skipping = jumps.with_skips(mesh, values, constants, scales, equations)
+  skipping.with_end_seams(
+    mesh.is_required(0) and needs_seam(skipping, 0, 0.0, first, tolerance, equations),
     mesh.is_required(last_piece + 1)
-      and needs_seam(mesh, last_piece, 1.0, last, tolerance, equations),
+      and needs_seam(skipping, last_piece, 1.0, last, tolerance, equations),
   )
 }
 
@@ -65,9 +69,15 @@ fn needs_seam<E>(
   inside = probe.response(inside_x, equations) else return false
 
   // A seam would step over a layer that's thinner still, so that mustn't move the values.
-  if probe.response(end_x.nextafter(inside_x), equations) is some(nearest) {
+  nearest_x = end_x.nextafter(inside_x)
+  if probe.response(nearest_x, equations) is some(nearest) {
     skipped_share = (inside_x - end_x).abs() / mesh.length()
-    if probe.distance(nearest, inside) * skipped_share > tolerance { return false }
+    if probe.distance(nearest, inside) * skipped_share > tolerance
+        and not jumps.is_between(
+          nearest_x, inside_x, probe.y, probe.constants, probe.scales, probe.length, equations,
+        ) {
+      return false
+    }
   }
 
   // If the end fits in with the equations further on, it may be those just inside that are wrong.

@@ -4,14 +4,20 @@ must not panic
 
 import ./errors { Error, Misfit }
 
-// `required` has the user's required points, in order. A new or refined mesh has no seam at an end.
+// `required` has the user's required points, in order. A new or refined mesh has no seam at an end,
+// and no skips.
 pub type Mesh {
   pub readonly points: List<F64>,
   required: List<F64>,
   starts_at_seam: Bool = false,
   ends_at_seam: Bool = false,
+  skips: List<Skip> = [],
 } where points.size >= 2
   claim is_increasing(@points) and (@points[@points.size - 1] - @points[0]).is_finite()
+
+// A stretch to one side of a required point, into which rounding has moved that point's jump. For
+// any x in it, the equations are called at `beyond`. A mesh's skips are in order.
+pub data Skip { point: F64, beyond: F64 }
 
 pub spec fn is_increasing(points: [F64]) -> Bool {
   every j in 0..points.size {
@@ -178,15 +184,51 @@ pub fn Mesh.is_seam(self, point: Size) -> Bool {
 }
 
 // Says that two meshes have the same points, and the same record of which ones were required.
-pub spec fn Mesh.is_same_but_for_end_seams(self, other: Mesh) -> Bool {
+pub spec fn Mesh.is_same_but_for_seams(self, other: Mesh) -> Bool {
   identical(@points, other.points) and identical(@required, other.required)
 }
 
+// An end that has no seam loses its skip too.
 pub fn Mesh.with_end_seams(self, starts_at_seam: Bool, ends_at_seam: Bool) -> Mesh {
   claim identical(result.points, @points)
-  claim result.is_same_but_for_end_seams(self)
+  claim result.is_same_but_for_seams(self)
 
-  Mesh { ..self, starts_at_seam, ends_at_seam }
+  skips = @skips.filter(skip => {
+    (starts_at_seam or skip.point != @points[0])
+      and (ends_at_seam or skip.point != @points[@points.size - 1])
+  })
+
+  Mesh { ..self, starts_at_seam, ends_at_seam, skips }
+}
+
+pub fn Mesh.with_skips(self, take skips: List<Skip>) -> Mesh {
+  claim identical(result.points, @points)
+  claim result.is_same_but_for_seams(self)
+
+  Mesh { ..self, skips }
+}
+
+// Returns the x at which the equations are called in place of this one.
+pub fn Mesh.after_skips(self, x: F64) -> F64 {
+  next = @skips.partition_point(skip => max(skip.point, skip.beyond) <= x)
+  if @skips.get(next) is some(skip) and min(skip.point, skip.beyond) < x { skip.beyond } else { x }
+}
+
+// A jump counts as at a required point if it's within a few rounding errors of the interval's
+// larger end. This returns an x two floats past that, on the side that `neighbor` is on. But it
+// stays in the interval, and goes at most halfway to the next required point.
+pub fn Mesh.past_any_jump(self, point: F64, neighbor: F64) -> F64 {
+  (from, to) = (@points[0], @points[@points.size - 1])
+  reach = seam_clearance * max(from.abs(), to.abs())
+  if neighbor > point {
+    next = @required.get(@required.partition_point(stop => stop <= point))
+    limit = next.map(stop => point + (stop - point) / 2.0) else to
+    min(point + reach, limit).nextafter(limit).nextafter(limit)
+  } else {
+    last = @required.get(@required.partition_point(stop => stop < point) - 1)
+    limit = last.map(stop => stop + (point - stop) / 2.0) else from
+    max(point - reach, limit).nextafter(limit).nextafter(limit)
+  }
 }
 
 // Returns the x at which to evaluate the equations for a place in a piece. It keeps clear of a
@@ -197,12 +239,12 @@ pub fn Mesh.sample_x(self, piece: Size, t: F64) -> F64 {
 
   from = @points[piece]
   to = @points[piece + 1]
-  if t == 1.0 and not @is_seam(piece + 1) { return to }
+  if t == 1.0 and not @is_seam(piece + 1) { return @after_skips(to) }
 
   var x = @x_at(piece, t)
   if @is_seam(piece) { x = max(x, just_inside(from, to)) }
   if @is_seam(piece + 1) { x = min(x, just_inside(to, from)) }
-  if @starts_at_seam and x == @points[0] { to } else { x }
+  @after_skips(if @starts_at_seam and x == @points[0] { to } else { x })
 }
 
 const seam_clearance = 4.0 * F64.epsilon()
