@@ -13,7 +13,7 @@ fn report(problem: Str, points: Size, error: F64, allowed: F64, start: Monotonic
 const wave_rate = 2000.0 * pi
 const ring_size = 40
 
-type Problem = reciprocal | wave | ring | slab
+type Problem = reciprocal | wave | ring | slab | layer(F64)
 
 // There's just one call of `bvp.solve`, since each one has all of the package's claims proved
 // again.
@@ -23,7 +23,7 @@ fn Problem.solve(self, options: Options) -> bvp.Solution {
     1.0,
     (x, y, _) => @equations(x, y),
     (left, right, _) => @conditions(left, right),
-    _ => @guess(),
+    x => @guess(x),
     options: options,
   )
 }
@@ -39,6 +39,7 @@ fn Problem.equations(self, x: F64, y: [F64]) -> List<F64> {
     :wave => [wave_rate * (wave_rate * x).cos() + (wave_rate * x).sin() - item(y, 0)]
     :ring => List.filled_by(ring_size, i => item(y, (i + 1) % ring_size))
     :slab => [item(y, 1), -4.0 * item(y, 0).exp()]
+    :layer(thickness) => [item(y, 1), -item(y, 1) / thickness]
   }
 }
 
@@ -48,15 +49,17 @@ fn Problem.conditions(self, left: [F64], right: [F64]) -> List<F64> {
     :wave => [item(left, 0) + item(right, 0)]
     :ring => List.filled_by(ring_size, i => item(left, i) + item(right, i) - 1.0 - F64.exp(1.0))
     :slab => [item(left, 0), item(right, 0)]
+    :layer(_) => [item(left, 0), item(right, 0) - 1.0]
   }
 }
 
-fn Problem.guess(self) -> List<F64> {
+fn Problem.guess(self, x: F64) -> List<F64> {
   match self {
     :reciprocal => [1.0, 0.0]
     :wave => [0.0]
     :ring => List.filled(ring_size, 0.0)
     :slab => [0.0, 0.0]
+    :layer(_) => [x, 1.0]
   }
 }
 
@@ -148,6 +151,39 @@ fn pick_a_full_mesh() {
   report("a full mesh, picked", solution.mesh().size, error, 1e-12, start)
 }
 
+// y'' = -y' / thickness, which looks singular on a mesh of ten even pieces.
+fn find_thin_layers() {
+  for thickness in [1e-7, 5e-8, 3e-8] {
+    start = Clock.monotonic()
+    solution = Problem.layer(thickness).solve(Options {})
+    report("a thin layer", solution.mesh().size, layer_error(solution, thickness), 1e-4, start)
+  }
+
+  _ = Problem.layer(1e-9).solve(Options {}) catch bvp.Error(e) {
+    if e is :mesh_limit(_) { return }
+    fail e
+  }
+
+  fail WrongFailure { problem: "a layer that needs too many points" }
+}
+
+fn layer_error(solution: bvp.Solution, thickness: F64) -> F64 {
+  (solution.at(thickness)[0] - 0.63212).abs()
+}
+
+fn follow_a_thinning_layer() {
+  start = Clock.monotonic()
+  var thickness = 1e-2, starting_mesh = List<F64>(), worst = 0.0
+  for _ in 0..=120 {
+    solution = Problem.layer(thickness).solve(Options { starting_mesh })
+    worst = max(worst, layer_error(solution, thickness))
+    starting_mesh = solution.mesh()
+    thickness *= 0.9
+  }
+
+  report("a thinning layer", starting_mesh.size, worst, 1e-4, start)
+}
+
 fn main() {
   fill_the_mesh()
   follow_a_wave()
@@ -156,4 +192,6 @@ fn main() {
   check_a_full_mesh()
   ask_too_much()
   pick_a_full_mesh()
+  find_thin_layers()
+  follow_a_thinning_layer()
 }
