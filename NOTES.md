@@ -59,4 +59,5 @@
 - A breakdown at a required end is no jump, and is named at exactly that end. The end is tried with the values that each mesh starts from, and with those that it converges to.
 - The guess is called again on a finer mesh after a retry, and the equations and conditions are called with values that are only being tried. All three should give the same answer for the same arguments.
 - Before a problem is called singular, the equations and conditions are tried with one value at a time moved ever further, as far as 1e240 times its size, in case a large term hid its effect. A failure of theirs out there is passed on like any other.
+- A problem that looks singular on a mesh is tried again as if no piece were over 100 times as wide as its thinnest layer. If that mends it, one rough step is taken, the pieces that are then over tolerance are halved, and solving starts again from the guess. That doesn't count toward `max_retries`. If no piece is over, it's still `singular` (rule 4).
 - If a problem has several solutions, the guess decides which is found.

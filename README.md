@@ -121,11 +121,17 @@ fn main() {
 | `mesh_limit(misfit)` | If `misfit.has_converged`, raise `max_points` or `tolerance`. If not, Newton's method didn't converge on the last mesh, so follow the advice for `no_convergence` first, though a mesh that's far too coarse can do that too. `from`, `to` and `residual` say which piece fitted worst. If the residual is NaN, look at your equations there. |
 | `too_narrow` | The equations jump or blow up at the place that it names. Make a jump a required point, even if it's at an end. A steep power law such as (1 - x)^0.1 can do this too, since floats are only dense enough for it near 0, so measure x from where it starts. |
 | `no_convergence` | Improve the guess. One way is to solve an easier problem first, and pass `guess: x => easier.at(x)` with `starting_mesh: easier.mesh()`. See "Starting from an easier problem". Or there may be no solution. If a value is more than about 1e7 times as large as its changes, solve for its difference from that level. |
-| `singular` | Check that the conditions pin the curve down. A guess of all zeros can't find a frequency. |
+| `singular` | Check that the conditions pin the curve down. A guess of all zeros can't find a frequency. A few sound problems look singular too, and "Known limits" says which. |
 | `equations_not_finite`, `conditions_not_finite` | Your function gave an infinity or a NaN. For the equations, it names an x where they did so for finite values. They're called at both ends, even required ones, so give a term such as `y[1] / x` its true limit at 0. If your guess is sound at that x, try more `starting_pieces`, since the curve between two points can stray from it. |
 | `overflow_at`, `overflow_in_conditions` | Your function's answers were finite, but so large or so steep that the solver's own numbers overflowed. Improve the guess, or change the units. |
 | `accuracy_not_reached(shortfall)` | `shortfall.unknown` is the `value(i)` or `constant(i)` that was furthest over at the last check, and `estimate` and `size` are its own. If its true size is 0, give `scales`. Give it a small scale too if it grows by many powers of ten from a tiny start. `cause` is the failure that stopped the work, if one did, so follow its advice, or ask for less accuracy. If there's none, the check may have found a narrow feature that needs a required point. Or there may be no solution. A call that fails without `accuracy` fails in the same way with it, and not in this one. |
 | `condition_not_met` | Divide that condition by its typical size, or raise `condition_tolerance`. |
+
+## Known limits
+A thin layer that looks singular on a coarse mesh is refined until it's solved or the points run out. But these sound problems can still be called `singular`:
+- **Values that grow by more than about 1e14,** as cosh x does from 0 to 34. Solve for their logarithms, or give a condition at the end where they're large.
+- **Values whose sizes are more than about 1e12 apart, or far below 1.** Set `scales`.
+- **A layer that's thinner than about 1e-10 of the interval,** which more often gives `no_convergence`. Step down to it from a thicker one, or give a `starting_mesh` that's dense there.
 
 ## What's proved
 **Nothing here says that a solution is found, or that it's near the true curve.** These rules say what holds of the answer that you do get.
@@ -164,6 +170,7 @@ The solver checks the residuals, the ignored errors, the conditions and the esti
 - **Starting meshes:** that the first mesh is made from those picks and nothing else depends on the starting mesh, against a plain model and with the points jumbled. Also which picks a required point stands in for, that the equations may still jump there, and that a thinning layer and a moving front stay under 500 points.
 - **Edges:** that a solution which touches the edge of the equations' domain, as 0 is for y^1.5, is found and gets a true estimate. The generated problems touch it at an end or in between, and the edge may move with an unknown constant.
 - **Large numbers:** that the errors which slopes ignore don't add up to a wrong curve, at levels up to 1e15, and that a large term doesn't make a problem look singular, up to 1e36. Values more than about 1e150 times their guesses and scales are out of reach.
+- **Thin layers:** that those from 1e-6 to 1e-12 thick aren't called singular unless they are, and that one of 3e-8 is solved from an even mesh.
 - **`has_converged`:** that it's false for problems with no solution, and true for linear ones however stiff, at levels up to 1e14.
 - **Narrow pieces:** that power laws as steep as x^(1/16) are solved, that a required point may be 1e-300 from 0, and that ignoring 1e-20 of a scale doesn't change a curve that's decided within 1e-36 of 0.
 - **Jumps:** that the equations may jump at required points, however close those are, and by up to 1e308 at a required end. That a jump may be off its point by the limit above, while a real feature that's as narrow is still found. And that equations which are given their limit at a required end keep it.

@@ -578,7 +578,7 @@ fn solve_and_refine<E>(
       current, coarser, dimension, constants, scales, options.tolerance, equations, conditions,
       guess,
     )
-    Attempt { trial, has_converged: has_settled, .. } = newton.solve_by_either(
+    Attempt { trial, has_converged: has_settled, is_too_coarse, .. } = newton.solve_by_either(
       start, scales, lenient_scales, options.max_iterations, equations, conditions,
     )
     residuals = residual.measure(trial, scales, equations)
@@ -598,8 +598,11 @@ fn solve_and_refine<E>(
       }
     }
 
-    // A mesh that's too coarse may have no solution, so it's worth trying again on a finer one.
-    if not has_converged {
+    // A coarse mesh may look singular, or have no solution, so it's worth trying again on a finer
+    // one. That only counts as a retry if Newton's method got to run.
+    if is_too_coarse {
+      if fits { fail Error.singular }
+    } else if not has_converged {
       if fits or retries_left == 0 { fail Error.no_convergence }
       retries_left -= 1
     }

@@ -70,7 +70,7 @@ fn find<E>(
   values = curve.sampled(finer)
   seamed = ends.with_seams(finer, values, constants, settings.scales, settings.tolerance, equations)
   start = edge.evaluate(seamed, values, copy constants, equations, conditions)
-  Attempt { trial, has_converged: has_settled, is_blocked } = newton.solve_by_either(
+  Attempt { trial, has_converged: has_settled, is_blocked, .. } = newton.solve_by_either(
     start, settings.scales, settings.lenient_scales, settings.max_iterations, equations, conditions,
   )
   has_converged = has_settled

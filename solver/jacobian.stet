@@ -23,12 +23,17 @@ const largest_lost_change = 1e-4
 
 // Returns the factored Jacobian, or none if it's singular. `scales` and `magnitudes` each have a
 // size for every value and then every constant.
+//
+// A piece's stiffness is how many times wider it is than the equations' thinnest layer. One that's
+// over `max_stiffness` is treated as if it were just narrow enough, but no narrower than the
+// rounding of its own width.
 pub fn factor<E>(
   trial: Trial,
   scales: [F64],
   magnitudes: [F64],
   equations: fn(F64, [F64], [F64]) -> List<F64> fails E,
   conditions: fn([F64], [F64], [F64]) -> List<F64> fails E,
+  max_stiffness: F64? = none,
 ) -> Factors? fails Error | E {
   require scales.size == trial.unknown_count(), magnitudes.size == trial.unknown_count()
   claim if succeeds and result is some(factors) {
@@ -38,7 +43,8 @@ pub fn factor<E>(
   claim if fails :equations_not_finite(x) { broke_down_at(x) }
 
   for widenings in widening_stages {
-    factors = factor_widened(trial, scales, magnitudes, widenings, equations, conditions)
+    factors =
+      factor_widened(trial, scales, magnitudes, widenings, max_stiffness, equations, conditions)
     if factors is not none { return factors }
   }
 
@@ -50,6 +56,7 @@ fn factor_widened<E>(
   scales: [F64],
   magnitudes: [F64],
   widenings: Size,
+  max_stiffness: F64?,
   equations: fn(F64, [F64], [F64]) -> List<F64> fails E,
   conditions: fn([F64], [F64], [F64]) -> List<F64> fails E,
 ) -> Factors? fails Error | E {
@@ -75,12 +82,33 @@ fn factor_widened<E>(
 
     at_middle = slope_derivatives(trial, piece, :middle, scales, widenings, equations)
     at_end = slope_derivatives(trial, piece, :end, scales, widenings, equations)
-    rows = defect_derivatives(curve.mesh.width(piece), at_start, at_middle, at_end)
+    var width = curve.mesh.width(piece)
+    if max_stiffness is some(most) {
+      rate = max(fastest_rate(at_start), max(fastest_rate(at_middle), fastest_rate(at_end)))
+      width = min(width, max(most / rate, F64.epsilon() * width))
+    }
+
+    rows = defect_derivatives(width, at_start, at_middle, at_end)
     if not chain.add_piece(rows) { return none }
     at_start = at_end
   }
 
   chain.close(mismatch_derivatives(trial, scales, widenings, conditions))
+}
+
+// Returns about how fast a value can grow or die away, by feeding itself or through one other. It
+// doesn't depend on the values' units.
+fn fastest_rate(derivatives: Matrix) -> F64 {
+  require derivatives.rows <= derivatives.columns
+
+  var largest = 0.0
+  for j in 0..derivatives.rows {
+    for i, cell in derivatives.column(j) {
+      largest = max(largest, (cell * derivatives.column(i)[j]).abs())
+    }
+  }
+
+  largest.sqrt()
 }
 
 // Returns the derivatives of the conditions by the first point, the last point and the constants.

@@ -29,6 +29,10 @@ const max_halvings = 20
 // step may be off by this share of its length, even for a value that shouldn't move at all.
 const step_error = 1e-4
 
+// On a piece that's a million times wider than a layer, rounding swamps the layer's effect, and a
+// sound problem looks singular. On one that's this many times wider, it's still plain.
+const safe_stiffness = 100.0
+
 // Where the iteration ended.
 pub data Attempt {
   trial: Trial,
@@ -36,6 +40,9 @@ pub data Attempt {
 
   // It converged but for a last short step, which would have left a function's domain.
   is_blocked: Bool = false,
+
+  // It couldn't start, because the Jacobian was singular, but wouldn't be with narrower pieces.
+  is_too_coarse: Bool = false,
 }
 
 // A trial, and the amounts that Newton's method would subtract from its values and constants.
@@ -76,8 +83,20 @@ pub fn solve<E>(
     magnitudes = magnitudes_of(trial, scales)
     factors = jacobian.factor(trial, scales, magnitudes, equations, conditions) else {
       // Later on, this would only show that the iteration had wandered off.
-      if iteration == 0 { fail Error.singular }
-      return Attempt { trial, has_converged: false }
+      if iteration > 0 { return Attempt { trial, has_converged: false } }
+
+      softened = jacobian.factor(trial, scales, magnitudes, equations, conditions, safe_stiffness)
+        else fail Error.singular
+
+      // A guess of zeros can fit every piece. A step toward the conditions shows which are too
+      // wide.
+      rough =
+        position(copy trial, softened, magnitudes).moved(1.0, magnitudes, equations, conditions)
+      return Attempt {
+        trial: if rough.is_finite() { rough } else { trial },
+        has_converged: false,
+        is_too_coarse: true,
+      }
     }
 
     var here = position(trial, factors, magnitudes)
