@@ -163,10 +163,14 @@ test "a moving front leaves no trail of points" {
 }
 
 // Adding up tenths gives 0.30000000000000004, 0.8999999999999999 and 0.9999999999999999.
-test "a required point stands in for a picked one that's a rounding error away" {
-  var starting_mesh: List<F64> = [0.0]
-  for i in 0..10 { starting_mesh.push(starting_mesh[i] + 0.1) }
+fn added_tenths() -> List<F64> {
+  var points: List<F64> = [0.0]
+  for i in 0..10 { points.push(points[i] + 0.1) }
+  points
+}
 
+test "a required point stands in for a picked one that's a rounding error away" {
+  starting_mesh = added_tenths()
   required_points = List.filled_by(11, i => F64(i) / 10.0)
   stairs = rise(x => (10.0 * x).floor(), Options { starting_mesh, required_points })
   expect stairs.mesh() == required_points and stairs.at(1.0)[0].is_near(4.5, 1e-12)
@@ -174,6 +178,30 @@ test "a required point stands in for a picked one that's a rounding error away" 
   // Nothing stands in for one that's beside an ordinary point or end, or that's further off.
   close: List<F64> = [0.0, 1e-300, 0.3, 0.1 + 0.2, 0.5 - 1e-15, 0.5, 0.5 + 1e-15, 1.0 - 1e-16, 1.0]
   expect line(Options { starting_mesh: close, required_points: [0.0, 0.5] }).mesh() == close
+}
+
+// A round pellet with its center at one end, where its equations are given their limit.
+fn pellet(center: F64, surface: F64, starting_mesh: [F64]) -> Solution {
+  radius = (center - surface).abs()
+  bvp.solve(
+    min(center, surface),
+    max(center, surface),
+    (x, y, _) => {
+      uptake = 4.0 * y[0] / (radius * radius)
+      [y[1], if x == center { uptake / 3.0 } else { uptake + 2.0 * y[1] / (center - x) }]
+    },
+    (left, right, _) => {
+      if center > surface { [left[0] - 1.0, right[1]] } else { [right[0] - 1.0, left[1]] }
+    },
+    _ => [0.0, 0.0],
+    options: Options { starting_mesh },
+  )
+}
+
+test "an end stands in for a picked point that's a rounding error away" {
+  solution = pellet(1.0, 0.0, added_tenths())
+  expect solution.mesh() == copy added_tenths()[..10] + [1.0]
+  expect solution.at(1.0)[0].is_near(0.551441, 1e-6)
 }
 
 type Gap = Int where -24 <= it <= 24
