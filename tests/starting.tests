@@ -246,6 +246,33 @@ test "the equations may jump at a required point, however close the picked point
   expect solution.slope_at(spot.x)[0].is_near(if place == :end { 1.0 } else { 1000.0 }, 1e-9)
 }
 
+type Miss = Int where -8 <= it <= 8
+
+// No float is a rounding error from 0, so that end is never missed.
+test "a starting mesh that misses the ends by rounding gives the same answer as one that has them" (
+  spot: Spot,
+  is_center_first: Bool,
+  misses: [Miss; 2],
+) {
+  surface = spot.x + if is_center_first { 1.0 } else { -1.0 }
+  inner = List.filled_by(4, i => spot.x + F64(i + 1) / 5.0 * (surface - spot.x))
+  missed = [
+    if spot == :zero { 0.0 } else { floats_from(spot.x, misses[0]) },
+    floats_from(surface, misses[1]),
+  ]
+
+  expect is_same_answer(
+    pellet(spot.x, surface, inner + missed),
+    pellet(spot.x, surface, inner + [spot.x, surface]),
+  )
+}
+
+test "an end that stands in for a picked point isn't made required" {
+  options = Options { starting_mesh: added_tenths() }
+  expect rise(x => if x < 1.0 { 1.0 } else { 5.0 }, options) fails Error.too_narrow(misfit)
+    and misfit.to == 1.0
+}
+
 // With so few places, points often repeat, and some are outside the interval.
 type Tick = Int where -4 <= it <= 44
 type Mark = Int where 0 <= it <= 40
