@@ -1,8 +1,7 @@
 # Notes
 
 ## Open questions about the spec
-- **Where should the ends and my required points go, if they aren't picked from my starting mesh?** The ticket's first mesh is just the picked points, but rule 2 needs them. Today they're added after the picking, so they don't change which points are picked, and the first mesh can have more than `starting_pieces` pieces.
-- **May a required point stand in for a picked point that's only a rounding error from it?** The ticket keeps every picked point. But rounding can put such a point on the wrong side of a jump, which breaks rule 10, as 0.8999999999999999 does for `(10 * x).floor()` with 0.9 required. Today it's left out, whether or not the equations jump there, since a jump needn't show before solving.
+None.
 
 ## What must always hold
 1. The mesh strictly increases.
@@ -47,8 +46,8 @@
 - Without a starting mesh, the first mesh is spaced evenly between each two required points.
 - A starting mesh with a point that isn't finite is `bad_starting_mesh`, before any of my functions is called. The failure names no point, since which comes first depends on the order (rule 14).
 - A starting mesh's points that are in the interval are sorted, with repeats counted once, and numbered from 0 to n. A point of -0 counts as 0. With m for `starting_pieces`, or 1 if that's 0, all are picked if n is at most m. Otherwise those numbered i × n / m, rounded down, are picked, for each i from 0 to m.
-- The first mesh is then the picked points, the ends and my required points, even if none was picked. Only those count toward `max_points`, though `starting_pieces` still has to be less than that.
-- A picked point is an ordinary one, and the equations are called right on it, unless I also required it, or it's in a stretch that's skipped for a jump. One that's within 8 × 2⁻⁵² of its own size from a required point is left out of the first mesh (rule 10).
+- The first mesh is then the picked points, the ends and my required points, even if none was picked, so it can have more than `starting_pieces` pieces. Only those count toward `max_points`, though `starting_pieces` still has to be less than that.
+- A picked point is an ordinary one, and the equations are called right on it, unless I also required it, or it's in a stretch that's skipped for a jump. One that's within 8 × 2⁻⁵² of its own size from a required point or an end is left out of the first mesh, whether or not the equations jump there. That doesn't make the end required.
 - README.md has to advise `starting_mesh` for starting from an easier problem, with an example that steps a parameter.
 - Each refinement halves all of the pieces that are over tolerance. If there isn't room for all of them it fails, so it can stop short of `max_points`. Points are never removed.
 - At a required point inside the interval, the equations are called a few rounding errors to each side of it, and not on it, so a breakdown there is named at such an x. The exception is two required points with no number between them, where they're called at the first, or at the second if the first is the interval's start. Where slopes jump, `slope_at` gives the later piece's.

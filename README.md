@@ -82,7 +82,7 @@ fn main() {
 If the problem is nonlinear, start from the last curve too, with `guess: x => last.at(x)`.
 
 - **Picking.** Points outside the interval are left out, and the rest are sorted, without repeats, and numbered from 0 to n. With m for `starting_pieces`, or 1 if that's 0, they're all picked if n is at most m. Otherwise those numbered i × n / m, rounded down, are picked, for each i from 0 to m. So raise `starting_pieces` to keep more of them. Points that aren't picked don't count toward `max_points`, and one that isn't finite is `bad_starting_mesh`.
-- **The first mesh** is the picked points, the ends and your `required_points`. A required point stands in for a picked one that's within a few rounding errors of it.
+- **The first mesh** is the picked points, the ends and your `required_points`. An end or a required point stands in for a picked one that's within a few rounding errors of it, measured at that point's own size. That doesn't make the end required.
 - **Picked points are ordinary ones,** and the equations are called right on them. So a jump or a narrow feature still needs a required point, even if it's in the starting mesh.
 
 ## Asking for an accuracy
@@ -167,7 +167,7 @@ The solver checks the residuals, the ignored errors, the conditions and the esti
 ## What's only tested
 - **The numerical work:** that a solution is found at all, that it's accurate, that `slope_at` is the derivative of `at`, and that a piece's three samples are close to its worst. The tests use closed forms, standard hard problems, a plain model of the refinement, and generated problems whose residuals are measured again from outside. Those have lengths and heights from about 1e-6 to 1e6, scales of their own, an unknown constant and a jump.
 - **Estimates:** that they match a plain model of the check and cover the true error, on generated problems of those lengths and heights, and that a check isn't fooled by values as small as 1e-20. Also that an accuracy is reached at all, that the solver keeps to the same solution, that one that's accurate enough is returned unchanged, what `accuracy_not_reached` reports, and that your own failures are passed on.
-- **Starting meshes:** that the first mesh is made from those picks and nothing else depends on the starting mesh, against a plain model and with the points jumbled. Also which picks a required point stands in for, that the equations may still jump there, and that a thinning layer and a moving front stay under 500 points.
+- **Starting meshes:** that the first mesh is made from those picks and nothing else depends on the starting mesh, against a plain model and with the points jumbled. Also which picks an end or a required point stands in for, that the equations may still jump at a required one, and that a thinning layer and a moving front stay under 500 points.
 - **Edges:** that a solution which touches the edge of the equations' domain, as 0 is for y^1.5, is found and gets a true estimate. The generated problems touch it at an end or in between, and the edge may move with an unknown constant.
 - **Large numbers:** that the errors which slopes ignore don't add up to a wrong curve, at levels up to 1e15, and that a large term doesn't make a problem look singular, up to 1e36. Values more than about 1e150 times their guesses and scales are out of reach.
 - **Thin layers:** that those from 1e-6 to 1e-12 thick aren't called singular unless they are, and that one of 3e-8 is solved from an even mesh.

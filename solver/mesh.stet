@@ -88,8 +88,8 @@ fn extend_evenly(edit points: List<F64>, stop: F64, length: F64, pieces: Size) {
   points.push(stop)
 }
 
-// Returns this mesh with any of these points that are inside it, and clear of its required points.
-// They don't become required ones.
+// Returns this mesh with any of these points that are inside it, and clear of its ends and its
+// required points. They don't become required ones.
 pub fn Mesh.with_points(self, extra: [F64]) -> Mesh {
   claim result.spans(@points[0], @points[@points.size - 1], @points)
   claim identical(result.required, @required)
@@ -125,10 +125,13 @@ pub fn Mesh.with_points(self, extra: [F64]) -> Mesh {
   Mesh { points, required: copy @required }
 }
 
-// Says that x is far enough from every required point to leave room for stepping over a jump there.
-// Any closer, and rounding in the equations could put x on the wrong side of that jump.
+// Says that x is more than a few rounding errors from both ends and every required point. Any
+// closer, and rounding in the equations could put x on the wrong side of a jump there, or swamp a
+// term that's given its limit there.
 fn Mesh.is_clear(self, x: F64) -> Bool {
   room = 2.0 * seam_clearance * x.abs()
+  if x - room <= @points[0] or x + room >= @points[@points.size - 1] { return false }
+
   nearest = @required.get(@required.partition_point(stop => stop < x - room)) else return true
   nearest > x + room
 }

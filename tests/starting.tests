@@ -175,8 +175,8 @@ test "a required point stands in for a picked one that's a rounding error away" 
   stairs = rise(x => (10.0 * x).floor(), Options { starting_mesh, required_points })
   expect stairs.mesh() == required_points and stairs.at(1.0)[0].is_near(4.5, 1e-12)
 
-  // Nothing stands in for one that's beside an ordinary point or end, or that's further off.
-  close: List<F64> = [0.0, 1e-300, 0.3, 0.1 + 0.2, 0.5 - 1e-15, 0.5, 0.5 + 1e-15, 1.0 - 1e-16, 1.0]
+  // Nothing stands in for one that's beside an ordinary point, or that's further off.
+  close: List<F64> = [0.0, 1e-300, 0.3, 0.1 + 0.2, 0.5 - 1e-15, 0.5, 0.5 + 1e-15, 1.0 - 2e-15, 1.0]
   expect line(Options { starting_mesh: close, required_points: [0.0, 0.5] }).mesh() == close
 }
 
