@@ -1,7 +1,8 @@
 # Notes
 
 ## Open questions about the spec
-None.
+- **Does rule 16 cover a curve that's carried past the edge by more than rounding?** A coarse mesh or a Newton step can do that, as with the square root of a value that gets to 0 where no condition holds it. Today that can still fail, and README.md advises smoothing the root.
+- **Should a square pulse that's narrower than the limit for a jump be refused, if only one of its ends is required?** By the ticket its other end is a jump at that point too, so today it's stepped over, however tall it is. README.md says to require both ends.
 
 ## What must always hold
 1. The mesh strictly increases.
@@ -26,7 +27,6 @@ None.
 - Without `accuracy`, success is judged by the residuals and the conditions, and not by the curve's error. README.md has to keep its warning about a problem that only just lacks a solution, and to offer `accuracy` wherever it warns of a wrong success.
 - An `accuracy` that isn't finite and more than 0 is `bad_accuracy`, before any of my functions is called.
 - An estimate is twice the largest gap between my solution and its check, at the ends and middles of the check's pieces. The check starts from my solution, with every piece halved that can be. Its points don't count toward `max_points`. If it doesn't converge, or the solver fails on it, its estimates are infinite.
-- If the edge of my functions' domain blocks a check's last short step, the gaps are measured to where that step would have led.
 - A check has to converge by the values' own sizes, however tiny, unless I gave scales. If it only converges by scales of 1, it can show what's over the accuracy, but can't pass a solution.
 - An estimate is within the accuracy if it's finite, and at most `accuracy` times its size. Sizes are read from my solution, and not from its check. A scale that I gave is a floor for a size, and no other scale is.
 - A solution that's accurate enough is returned as it is. Otherwise the solver carries on from it, and may lower the tolerance and the scales, but never raises them. Rules 4 and 5 speak of the tolerance in force.
@@ -59,4 +59,5 @@ None.
 - The guess is called again on a finer mesh after a retry, and the equations and conditions are called with values that are only being tried. All three should give the same answer for the same arguments.
 - Before a problem is called singular, the equations and conditions are tried with one value at a time moved ever further, as far as 1e240 times its size, in case a large term hid its effect. A failure of theirs out there is passed on like any other.
 - A problem that looks singular on a mesh is tried again as if no piece were over 100 times as wide as its thinnest layer. If that mends it, one rough step is taken, the pieces that are then over tolerance are halved, and solving starts again from the guess. That doesn't count toward `max_retries`. If no piece is over, it's still `singular` (rule 4).
+- README.md has to keep its known limits, and say which sound problems can be called singular.
 - If a problem has several solutions, the guess decides which is found.

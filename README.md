@@ -83,7 +83,7 @@ If the problem is nonlinear, start from the last curve too, with `guess: x => la
 
 - **Picking.** Points outside the interval are left out, and the rest are sorted, without repeats, and numbered from 0 to n. With m for `starting_pieces`, or 1 if that's 0, they're all picked if n is at most m. Otherwise those numbered i × n / m, rounded down, are picked, for each i from 0 to m. So raise `starting_pieces` to keep more of them. Points that aren't picked don't count toward `max_points`, and one that isn't finite is `bad_starting_mesh`.
 - **The first mesh** is the picked points, the ends and your `required_points`. An end or a required point stands in for a picked one that's within a few rounding errors of it, measured at that point's own size. That doesn't make the end required.
-- **Picked points are ordinary ones,** and the equations are called right on them. So a jump or a narrow feature still needs a required point, even if it's in the starting mesh.
+- **Picked points are ordinary ones,** and the equations are called right on them, unless they're within rounding of a jump at a required point. So a jump or a narrow feature still needs a required point, even if it's in the starting mesh.
 
 ## Asking for an accuracy
 This shaft is so near resonance that a curve within the default tolerance is 2% off. With `accuracy`, the solver carries on until its estimate of the error is small enough, and tells you that estimate.
@@ -106,7 +106,7 @@ fn main() {
 }
 ```
 
-- **An estimate** is twice the largest gap between your solution and its check. The check is the same solution, found again with every piece halved, except any that's too narrow to halve. Values are compared at the ends and middles of the check's pieces. Its points aren't in your mesh, and don't count toward `max_points`. A check that doesn't converge gives infinite estimates.
+- **An estimate** is twice the largest gap between your solution and its check. The check is the same solution, found again with every piece halved, except any that's too narrow to halve. Values are compared at the ends and middles of the check's pieces. Its points aren't in your mesh, and don't count toward `max_points`. A check that doesn't converge gives infinite estimates, and a last step that the edge of your equations' domain blocks is counted as taken.
 - **Accurate enough** means that each estimate is at most `accuracy` times its size. A value's size is its largest magnitude at those places, and a constant's is its magnitude. If you give `scales`, a size is at least its scale. If you don't, a tiny value is judged by its own size, so **something whose true size is 0 needs a scale.**
 - **Getting there.** If the solution that you'd get without `accuracy` is accurate enough, you get that very one. If not, the solver carries on from it with a lower tolerance or lower scales, and keeps to it even if it's far from your guess. Any retry goes back to it too. With two equations, solving and checking a full mesh takes about a second and 120 MB.
 
@@ -128,10 +128,16 @@ fn main() {
 | `condition_not_met` | Divide that condition by its typical size, or raise `condition_tolerance`. |
 
 ## Known limits
+- **A starting mesh can hide a narrow source that has moved,** so give that a required point at each step. A stepped mesh isn't always small, either.
+- **A value that grows from a tiny start** needs a scale of that start's size, however large it gets. A scale of its final size can give a wrong curve.
+- **A problem with endless solutions** may give any one of them.
+- **A guess with many waves** needs enough `starting_pieces` to follow them, or it can lead to another mode.
+- **A root of a value that stays at 0 over a stretch,** as in a pellet's dead core, can hit the mesh limit. Smooth it, by writing sqrt(y) as `y / (y.abs() + 1e-6).sqrt()`. Do that too if the value gets to 0 where no condition holds it, since more than rounding can then carry the curve below 0.
+
 A thin layer that looks singular on a coarse mesh is refined until it's solved or the points run out. But these sound problems can still be called `singular`:
 - **Values that grow by more than about 1e14,** as cosh x does from 0 to 34. Solve for their logarithms, or give a condition at the end where they're large.
 - **Values whose sizes are more than about 1e12 apart, or far below 1.** Set `scales`.
-- **A layer that's thinner than about 1e-10 of the interval,** which more often gives `no_convergence`. Step down to it from a thicker one, or give a `starting_mesh` that's dense there.
+- **A layer that's thinner than about 1e-10 of the interval,** which more often gives `no_convergence`. Give a `starting_mesh` that closes in on it, such as the powers of 0.8, with enough `starting_pieces` to keep it all.
 
 ## What's proved
 **Nothing here says that a solution is found, or that it's near the true curve.** These rules say what holds of the answer that you do get.
