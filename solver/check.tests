@@ -84,3 +84,19 @@ test "a step that the check can't take still counts toward its estimate" {
   )
   expect report.errors[0].is_near(2.0 * (level + 1e-8), 1e-14)
 }
+
+// With y' = sqrt(k) and k = 0, the curve should be level. The derivative is taken over far more
+// than this k, so the step that clears it seems to leave y just where it is.
+test "a short step to the 0 of a root doesn't hide the long one that follows" {
+  k = 1e-9
+  nudge = F64.epsilon().sqrt()
+  rise = k.sqrt() - k * ((k + nudge).sqrt() - k.sqrt()) / nudge
+  report = run(
+    one_piece([0.0, rise], [k], _ => k.sqrt()),
+    [k],
+    plain_settings(2),
+    (_, _, constants) => [constants[0].sqrt()],
+    (left, _, constants) => [left[0], constants[0]],
+  )
+  expect report.errors[0].is_near(2.0 * rise, 0.1 * rise)
+}
