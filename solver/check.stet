@@ -49,6 +49,7 @@ pub fn run<E>(
   Report { errors: doubled_gaps(curve, constants, check) }
 }
 
+// This isn't a trial, since its values may be a little past the edge of the equations' domain.
 data Check { curve: Curve, constants: List<F64> }
 
 // The search starts from the solution, and never from the guess, which could lead to another one.

@@ -12,7 +12,7 @@ import ./mesh { Mesh, Skip }
 const least_jump = 1e-12
 
 // This many bring any two floats together.
-const max_halvings = 2100
+const max_halvings = 64
 
 // Returns the mesh with a skip over each such jump, for these values at its points.
 pub fn with_skips<E>(
@@ -92,7 +92,7 @@ pub fn is_between<E>(
   for _ in 0..max_halvings {
     invariant at_inner.size == n and at_outer.size == n
 
-    middle = inner + (outer - inner) / 2.0
+    middle = middle_float(inner, outer)
     if middle == inner or middle == outer { break }
 
     at_middle = counted_equations(middle, inputs[..n], inputs[n..], equations)
@@ -112,6 +112,14 @@ pub fn is_between<E>(
   // Where floats are sparse, a steep curve goes in steps too, but it isn't level beside them. Two
   // halves are looked at, since a jump may take two steps, as a sign does.
   min(last_dropped[0], last_dropped[1]) < whole / 1000.0
+}
+
+// Halves the floats between two x, and not the distance, which can take a thousand halvings near 0.
+fn middle_float(one: F64, other: F64) -> F64 {
+  if min(one, other) < 0.0 < max(one, other) { return 0.0 }
+
+  (a, b) = (one.abs().bits(), other.abs().bits())
+  F64.from_bits(min(a, b) + (max(a, b) - min(a, b)) / 2).copysign(one + other)
 }
 
 // Returns the largest change in any slope, as a share of its unit.

@@ -88,8 +88,7 @@ pub fn solve<E>(
       softened = jacobian.factor(trial, scales, magnitudes, equations, conditions, safe_stiffness)
         else fail Error.singular
 
-      // A guess of zeros can fit every piece. A step toward the conditions shows which are too
-      // wide.
+      // A guess of zeros can fit every piece. A rough step shows which of them need halving.
       rough =
         position(copy trial, softened, magnitudes).moved(1.0, magnitudes, equations, conditions)
       return Attempt {
