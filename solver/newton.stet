@@ -98,21 +98,26 @@ pub fn solve<E>(
       }
     }
 
-    var here = position(trial, factors, magnitudes)
+    var here = position(trial, factors, magnitudes), has_stalled = false
     if not here.step_length <= settled_length {
-      here = damped_step(here, factors, magnitudes, equations, conditions) else {
-        has_converged = here.step_length <= noise_length
-        is_blocked =
-          has_converged and not here.moved(1.0, magnitudes, equations, conditions).is_finite()
-        return Attempt { trial: take here.trial, has_converged, is_blocked }
+      if damped_step(here, factors, magnitudes, equations, conditions) is some(next) {
+        here = next
+      } else if here.step_length <= noise_length {
+        has_stalled = true
+      } else {
+        return Attempt { trial: take here.trial, has_converged: false }
       }
     }
 
-    if here.step_length <= settled_length {
+    if has_stalled or here.step_length <= settled_length {
       // Even so short a step can cross the edge of a function's domain.
       polished = here.moved(1.0, magnitudes, equations, conditions)
-      if polished.is_finite() { return Attempt { trial: polished, has_converged: true } }
-      return Attempt { trial: take here.trial, has_converged: true, is_blocked: true }
+      is_blocked = not polished.is_finite()
+      return Attempt {
+        trial: if has_stalled or is_blocked { take here.trial } else { polished },
+        has_converged: true,
+        is_blocked,
+      }
     }
 
     trial = take here.trial
