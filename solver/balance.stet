@@ -6,6 +6,7 @@ import ./cubic { Slopes }
 import ./drift
 import ./errors { Error }
 import ./newton
+import ./sizes { slope_unit }
 
 // Newton's method allows for noise in the user's functions, so it needn't get closer than this.
 const least_tolerance = 1e-6
@@ -26,7 +27,7 @@ pub fn is_reached<E>(
 
   var slope_limit = max(tolerance, least_tolerance)
   var mismatch_limits = List.filled(scales.size, condition_tolerance)
-  for unknown, magnitude in newton.magnitudes_of(trial, scales) {
+  for unknown, magnitude in newton.floored_magnitudes(trial, scales) {
     for is_odd in [false, true] {
       amount = 4.0 * F64.epsilon() * magnitude
       moved = nudged(trial, unknown, is_odd, amount, equations, conditions)
@@ -87,8 +88,9 @@ fn slope_change(trial: Trial, moved: Trial, scales: [F64]) -> F64 {
       end: after.end - before.end,
     }
 
-    least = scales[i % trial.curve.dimension] / trial.curve.mesh.length()
-    largest = max(largest, change.steepest() / (before.steepest() + least))
+    scale = scales[i % trial.curve.dimension]
+    unit = slope_unit(before.steepest(), scale, trial.curve.mesh.length())
+    largest = max(largest, change.steepest() / unit)
   }
 
   largest

@@ -9,6 +9,7 @@ import ./ends
 import ./errors { Error }
 import ./mesh { Mesh }
 import ./newton { Attempt }
+import ./sizes
 
 // What the search for a check is held to. It falls back on `lenient_scales` if it doesn't converge.
 pub data Settings {
@@ -97,44 +98,22 @@ fn find<E>(
 // Values are compared at the ends and the middles of the check's pieces.
 fn places(mesh: Mesh) -> Mesh { mesh.halved().halved() }
 
-// Returns each value's largest magnitude in a list that has `dimension` numbers for each place.
-fn peaks(numbers: [F64], dimension: Size) -> List<F64> {
-  require dimension >= 1
-  claim result.size == dimension
-  claim every i, peak in result { is_peak(peak, numbers, numbers.size, dimension, i) }
-
-  var largest = List.filled(dimension, 0.0)
-  for at, number in numbers {
-    largest[at % dimension] = max(largest[at % dimension], number.abs())
-  }
-
-  largest
-}
-
-// A NaN spreads to the peak, and so is never within an accuracy.
-spec fn is_peak(peak: F64, numbers: [F64], count: Int, dimension: Int, index: Int) -> Bool {
-  require count <= numbers.size, dimension >= 1
-
-  peak.is_nan()
-    or ((every at in 0..count { at % dimension != index or numbers[at].abs() <= peak })
-      and (peak == 0.0
-        or any at in 0..count { at % dimension == index and numbers[at].abs() == peak }))
-}
-
 fn doubled_gaps(curve: Curve, constants: [F64], check: Check) -> List<F64> {
   require check.curve.dimension == curve.dimension, check.constants.size == constants.size
   claim result.size == curve.dimension + constants.size
 
   compared = places(curve.mesh)
   (own, checked) = (curve.sampled(compared), check.curve.sampled(compared))
-  peaks(List.filled_by(own.size, i => 2.0 * (own[i] - checked[i])), curve.dimension)
-    + List.filled_by(constants.size, i => 2.0 * (constants[i] - check.constants[i]).abs())
+  sizes.magnitudes(
+    List.filled_by(own.size, i => 2.0 * (own[i] - checked[i])),
+    curve.dimension,
+    List.filled_by(constants.size, i => 2.0 * (constants[i] - check.constants[i])),
+  )
 }
 
 // Returns each value's largest magnitude at the places that are compared, and then each constant's.
 pub fn magnitudes(curve: Curve, constants: [F64]) -> List<F64> {
   claim result.size == curve.dimension + constants.size
 
-  peaks(curve.sampled(places(curve.mesh)), curve.dimension)
-    + constants.map(constant => constant.abs())
+  sizes.magnitudes(curve.sampled(places(curve.mesh)), curve.dimension, constants)
 }

@@ -11,6 +11,7 @@ import ./cubic { Cubic, Slopes }
 import ./curve { Curve }
 import ./errors { Error }
 import ./mesh { Mesh }
+import ./sizes
 
 // A candidate for the solution. `mismatches` is what the conditions return for it, and `breakdown`
 // is the first x at which the equations broke down for it.
@@ -35,6 +36,13 @@ pub fn Trial.has_sizes_of(self, other: Trial) -> Bool {
   @curve.dimension == other.curve.dimension
     and @constants.size == other.constants.size
     and @curve.values.size == other.curve.values.size
+}
+
+// Returns each value's largest magnitude at the mesh points, and then each constant's magnitude.
+pub fn Trial.magnitudes(self) -> List<F64> {
+  claim result.size == @unknown_count()
+
+  sizes.magnitudes(@curve.values, @curve.dimension, @constants)
 }
 
 // Says that the slopes that the curve stores are those that the equations ask for along it.

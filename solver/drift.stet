@@ -5,6 +5,7 @@
 import ./cubic { negligible_share }
 import ./curve { Curve }
 import ./mesh { is_over }
+import ./sizes { slope_unit }
 
 // Says whether some run of pieces, each within tolerance, rises by more or less than the equations
 // ask for, beyond what the tolerance and the noise at its two ends allow.
@@ -22,8 +23,8 @@ pub fn is_hidden(curve: Curve, residuals: [F64], scales: [F64], tolerance: F64) 
       }
 
       cubic = curve.cubic(piece, i)
-      allowed =
-        tolerance * cubic.width * (cubic.slopes.steepest() + scales[i] / curve.mesh.length())
+      unit = slope_unit(cubic.slopes.steepest(), scales[i], curve.mesh.length())
+      allowed = tolerance * cubic.width * unit
       above = max(0.0, above + cubic.defect() - allowed)
       below = max(0.0, below - cubic.defect() - allowed)
       largest = max(largest, max(cubic.start.abs(), cubic.end.abs()))

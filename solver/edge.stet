@@ -2,6 +2,7 @@
 
 import ./calls { all_finite, broke_down_at, counted_equations }
 import ./collocation { Trial }
+import ./curve { Curve }
 import ./errors { Error }
 import ./mesh { Mesh }
 
@@ -9,10 +10,7 @@ import ./mesh { Mesh }
 pub fn rounding(trial: Trial) -> List<F64> {
   claim result.size == trial.unknown_count()
 
-  n = trial.curve.dimension
-  var sizes = List.filled(n, 0.0)
-  for i, value in trial.curve.values { sizes[i % n] = max(sizes[i % n], value.abs()) }
-  (sizes + trial.constants).map(size => 4.0 * F64.epsilon() * size.abs())
+  trial.magnitudes().map(magnitude => 4.0 * F64.epsilon() * magnitude)
 }
 
 // Returns the trial as it is, unless the equations broke down for it, and moving one value or
@@ -36,14 +34,7 @@ pub fn mended<E>(
   x = trial.breakdown else return trial
   curve = trial.curve
   n = curve.dimension
-  (piece, t) = curve.mesh.locate(x)
-  y = if 0.25 < t < 0.75 {
-    curve.in_piece(piece, 0.5)
-  } else {
-    copy curve.at_point(if t < 0.5 { piece } else { piece + 1 })
-  }
-
-  shift = way_in(y + trial.constants, slack, moved => {
+  shift = way_in(values_given_at(curve, x) + trial.constants, slack, moved => {
     counted_equations(x, moved[..n], moved[n..], equations)
   }) else return trial
 
@@ -51,6 +42,17 @@ pub fn mended<E>(
   constants = List.filled_by(trial.constants.size, i => trial.constants[i] + shift[n + i])
   shifted = collocation.evaluate(curve.mesh, values, constants, equations, conditions)
   if shifted.is_finite() and shifted.breakdown is none { shifted } else { trial }
+}
+
+// Returns the values that the equations were given when they were called at x. They're only given
+// those at a piece's start, middle and end, where t is 0, 0.5 and 1. But rounding, a seam or a skip
+// can move x a little from there, so this takes the nearest of the three.
+fn values_given_at(curve: Curve, x: F64) -> List<F64> {
+  claim result.size == curve.dimension
+
+  (piece, t) = curve.mesh.locate(x)
+  if 0.25 < t < 0.75 { return curve.in_piece(piece, 0.5) }
+  copy curve.at_point(if t < 0.5 { piece } else { piece + 1 })
 }
 
 // Returns what to add to the inputs to make the function finite, if one input's slack is enough.

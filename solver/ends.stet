@@ -12,6 +12,7 @@ import ./jacobian
 import ./jumps
 import ./matrix { Matrix }
 import ./mesh { Mesh }
+import ./sizes { slope_unit }
 
 // This far along the end's piece, such terms have recovered.
 const clear_t = 1.0 / 32.0
@@ -142,7 +143,7 @@ fn Probe.distance(self, from: Response, to: Response) -> F64 {
       gap = max(gap, change.abs() * (@scales[j] + input.abs()))
     }
 
-    distance = max(distance, gap / (slope.abs() + @scales[i] / @length))
+    distance = max(distance, gap / slope_unit(slope.abs(), @scales[i], @length))
   }
 
   distance

@@ -7,6 +7,7 @@
 import ./calls { all_finite, counted_equations }
 import ./errors { Error }
 import ./mesh { Mesh, Skip }
+import ./sizes { slope_unit }
 
 // A change of less than this share of a slope may only be that slope's rounding.
 const least_jump = 1e-12
@@ -84,7 +85,7 @@ pub fn is_between<E>(
   // when no number is left in between.
   var inner = near, outer = far
   var at_outer = counted_equations(far, inputs[..n], inputs[n..], equations)
-  units = List.filled_by(n, i => at_outer[i].abs() + scales[i] / length)
+  units = List.filled_by(n, i => slope_unit(at_outer[i].abs(), scales[i], length))
   whole = change(at_inner, at_outer, units)
   if not (all_finite(at_inner) and whole > least_jump) { return false }
 

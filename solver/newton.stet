@@ -80,7 +80,7 @@ pub fn solve<E>(
 
     invariant trial.has_sizes_of(first) and identical(trial.curve.mesh, first.curve.mesh)
 
-    magnitudes = magnitudes_of(trial, scales)
+    magnitudes = floored_magnitudes(trial, scales)
     factors = jacobian.factor(trial, scales, magnitudes, equations, conditions) else {
       // Later on, this would only show that the iteration had wandered off.
       if iteration > 0 { return Attempt { trial, has_converged: false } }
@@ -170,7 +170,7 @@ pub fn whole_step<E>(
   require scales.size == trial.unknown_count()
   claim if succeeds and result is some(next) { next.has_sizes_of(trial) }
 
-  magnitudes = magnitudes_of(trial, scales)
+  magnitudes = floored_magnitudes(trial, scales)
   factors = try jacobian.factor(trial, scales, magnitudes, equations, conditions)
   stepped = position(trial, factors, magnitudes).moved(1.0, magnitudes, equations, conditions)
 
@@ -285,14 +285,11 @@ fn Position.moved_short<E>(
 
 fn shortened(amount: F64, slack: F64) -> F64 { max(amount.abs() - slack, 0.0).copysign(amount) }
 
-// Returns how large each value gets anywhere, and then each constant, but no less than its scale.
-pub fn magnitudes_of(trial: Trial, scales: [F64]) -> List<F64> {
+// Returns the trial's magnitudes, each raised to its scale if it's less.
+pub fn floored_magnitudes(trial: Trial, scales: [F64]) -> List<F64> {
   require scales.size == trial.unknown_count()
   claim result.size == scales.size
 
-  n = trial.curve.dimension
-  var magnitudes = copy scales
-  for i, value in trial.curve.values { magnitudes[i % n] = max(magnitudes[i % n], value.abs()) }
-  for i, constant in trial.constants { magnitudes[n + i] = max(magnitudes[n + i], constant.abs()) }
-  magnitudes
+  own = trial.magnitudes()
+  List.filled_by(scales.size, i => max(scales[i], own[i]))
 }

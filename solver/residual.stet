@@ -5,13 +5,14 @@ import ./collocation { Trial }
 import ./cubic { Cubic }
 import ./curve { Curve }
 import ./errors { Error }
+import ./sizes { slope_unit }
 
 // The error in a cubic's slope is close to a multiple of t (t - 1/2) (t - 1), which peaks at these
 // two places, 1/2 ± 1/√12.
 const peaks = [0.21132486540518713, 0.7886751345948129]
 
 // One value's residual on one piece, as README.md defines it. `early` and `late` are the slopes
-// that the equations ask for at the peaks.
+// that the equations ask for at the peaks. It spells out `slope_unit`, so that it checks that too.
 spec fn of_value(cubic: Cubic, early: F64, late: F64, scale: F64, length: F64) -> F64 {
   opaque
 
@@ -76,9 +77,8 @@ spec fn is_residual<E>(
     and is_largest(residual, curve, piece, scales, early, late)
 }
 
-// Returns each piece's residual: the largest error in any value's slope, as a fraction of how steep
-// that value gets on the piece. The slope that would move a value by its scale over the whole
-// interval is added to that steepness, or else a level stretch would have to be exact.
+// Returns each piece's residual: the largest error in any value's slope, as a fraction of that
+// value's `slope_unit` on the piece.
 pub fn measure<E>(
   trial: Trial,
   scales: [F64],
@@ -168,7 +168,7 @@ fn relative_error(cubic: Cubic, at_early: F64, at_late: F64, scale: F64, length:
     steepness = max(steepness, wanted.abs())
   }
 
-  error / (steepness + scale / length)
+  error / slope_unit(steepness, scale, length)
 }
 
 // Returns what the equations ask for at a place on the trial's curve.
