@@ -16,10 +16,10 @@ import ./solver/collocation { Trial }
 import ./solver/curve { Curve }
 import ./solver/drift
 import ./solver/edge
-import ./solver/ends
 import ./solver/errors
 import ./solver/mesh { Mesh, finer_still_spans, is_over }
 import ./solver/newton { Attempt }
+import ./solver/probe
 import ./solver/residual
 import ./solver/starting
 
@@ -587,7 +587,7 @@ fn solve_and_refine<E>(
     // Newton's steps also get short when its derivatives are far too large.
     has_converged =
       has_settled and not drift.is_hidden(trial.curve, residuals, scales, options.tolerance)
-    if has_converged { ends.check_finite(trial, equations) }
+    if has_converged { probe.check_finite(trial, equations) }
     if has_converged and fits {
       return Solution {
         curve: trial.curve,
@@ -651,8 +651,8 @@ fn starting_trial<E>(
 
   if coarser is some(solved) {
     values = solved.curve.sampled(finer)
-    seamed = ends.with_seams(finer, values, solved.constants, scales, tolerance, equations)
-    trial = edge.evaluate(seamed, values, solved.constants, equations, conditions)
+    seams = probe.find_seams(finer, values, solved.constants, scales, tolerance, equations)
+    trial = edge.evaluate(finer.with_seams(seams), values, solved.constants, equations, conditions)
 
     // A coarse curve can swing so far between its points that the equations overflow there.
     if trial.is_finite() { return trial }
@@ -666,8 +666,8 @@ fn starting_trial<E>(
     values.append(checked_guess(x, dimension, guess))
   }
 
-  seamed = ends.with_seams(finer, values, constants, scales, tolerance, equations)
-  edge.evaluate(seamed, values, copy constants, equations, conditions)
+  seams = probe.find_seams(finer, values, constants, scales, tolerance, equations)
+  edge.evaluate(finer.with_seams(seams), values, copy constants, equations, conditions)
 }
 
 fn check_mismatches(mismatches: [F64], tolerance: F64) fails Error {

@@ -5,10 +5,10 @@ import ./balance
 import ./calls { broke_down_at }
 import ./curve { Curve }
 import ./edge
-import ./ends
 import ./errors { Error }
 import ./mesh { Mesh }
 import ./newton { Attempt }
+import ./probe
 import ./sizes
 
 // What the search for a check is held to. It falls back on `lenient_scales` if it doesn't converge.
@@ -70,8 +70,8 @@ fn find<E>(
 
   finer = curve.mesh.halved()
   values = curve.sampled(finer)
-  seamed = ends.with_seams(finer, values, constants, settings.scales, settings.tolerance, equations)
-  start = edge.evaluate(seamed, values, copy constants, equations, conditions)
+  seams = probe.find_seams(finer, values, constants, settings.scales, settings.tolerance, equations)
+  start = edge.evaluate(finer.with_seams(seams), values, copy constants, equations, conditions)
   Attempt { trial, has_converged: has_settled, is_blocked, .. } = newton.solve_by_either(
     start, settings.scales, settings.lenient_scales, settings.max_iterations, equations, conditions,
   )

@@ -91,10 +91,17 @@ spec fn piece_follows<E>(
     and asks_for(equations, mesh.sample_x(piece, 1.0), end, constants, slopes.map(each => each.end))
 }
 
+// Where there's no seam, a piece starts with the call that the one before it ended with.
 spec fn start_x(mesh: Mesh, piece: Size) -> F64 {
   require piece < mesh.piece_count()
 
-  if mesh.is_seam(piece) { mesh.sample_x(piece, 0.0) } else { mesh.after_skips(mesh.points[piece]) }
+  if mesh.is_seam(piece) { mesh.sample_x(piece, 0.0) } else { arrival_x(mesh, piece) }
+}
+
+spec fn arrival_x(mesh: Mesh, point: Size) -> F64 {
+  require point <= mesh.piece_count()
+
+  if point == 0 { mesh.points[0] } else { mesh.sample_x(point - 1, 1.0) }
 }
 
 spec fn middle_values(width: F64, start: [F64], end: [F64], slopes: [Slopes]) -> [F64] {
@@ -125,25 +132,16 @@ pub fn evaluate<E>(
 
   n = values.size / mesh.points.size
   var slopes = List<Slopes>(), middle = List.filled(n, 0.0), breakdown: F64? = none
-  var at_start = watched_equations(
-    mesh.after_skips(mesh.points[0]),
-    values[..n],
-    constants,
-    equations,
-    edit breakdown,
-  )
+
+  // This call is right on the start, even if that's a seam, so that a breakdown there is named.
+  var at_start =
+    watched_equations(mesh.points[0], values[..n], constants, equations, edit breakdown)
   for piece in 0..mesh.piece_count() {
     invariant slopes.size == piece * n and at_start.size == n and middle.size == n
     invariant if breakdown is some(x) { broke_down_at(x) }
     invariant if breakdown is none { never_broke_down() }
     invariant mesh.is_seam(piece)
-      or asks_for(
-        equations,
-        mesh.after_skips(mesh.points[piece]),
-        values.chunk(piece, n),
-        constants,
-        at_start,
-      )
+      or asks_for(equations, arrival_x(mesh, piece), values.chunk(piece, n), constants, at_start)
     invariant every done in 0..piece {
       piece_follows(
         mesh,

@@ -2,22 +2,15 @@
 
 must not panic
 
+part seams
+
 import ./errors { Error, Misfit }
 
 // `required` has the user's required points, in order. A new or refined mesh has no seam at an end,
-// and no skips.
-pub type Mesh {
-  pub readonly points: List<F64>,
-  required: List<F64>,
-  starts_at_seam: Bool = false,
-  ends_at_seam: Bool = false,
-  skips: List<Skip> = [],
-} where points.size >= 2
+// and no skips. seams.stet says what those are.
+pub type Mesh { pub readonly points: List<F64>, required: List<F64>, seams: Seams = Seams {} }
+  where points.size >= 2
   claim is_increasing(@points) and (@points[@points.size - 1] - @points[0]).is_finite()
-
-// A stretch to one side of a required point, into which rounding has moved that point's jump. For
-// any x in it, the equations are called at `beyond`. A mesh's skips are in order.
-pub data Skip { point: F64, beyond: F64 }
 
 pub spec fn is_increasing(points: [F64]) -> Bool {
   every j in 0..points.size {
@@ -125,11 +118,14 @@ pub fn Mesh.with_points(self, extra: [F64]) -> Mesh {
   Mesh { points, required: copy @required }
 }
 
-// Says that x is more than a few rounding errors from both ends and every required point. Any
-// closer, and rounding in the equations could put x on the wrong side of a jump there, or swamp a
-// term that's given its limit there.
+// A picked point has to be this share of its own size from both ends and every required point. Any
+// closer, and rounding in the equations could put it on the wrong side of a jump there, or swamp a
+// term that's given its limit there. It's twice `seam_clearance`, since a call is never moved more
+// than halfway across its piece.
+const picked_clearance = 2.0 * seam_clearance
+
 fn Mesh.is_clear(self, x: F64) -> Bool {
-  room = 2.0 * seam_clearance * x.abs()
+  room = picked_clearance * x.abs()
   if x - room <= @points[0] or x + room >= @points[@points.size - 1] { return false }
 
   nearest = @required.get(@required.partition_point(stop => stop < x - room)) else return true
@@ -175,89 +171,6 @@ pub fn Mesh.is_required(self, point: Size) -> Bool {
 
   x = @points[point]
   @required.get(@required.partition_point(stop => stop < x)) is some(stop) and stop == x
-}
-
-// A seam is a point at which the equations may jump, as they do where a rod changes from copper to
-// steel. Each required point between two pieces is one, and ends.stet decides for the two ends.
-pub fn Mesh.is_seam(self, point: Size) -> Bool {
-  require point < @points.size
-
-  if point == 0 { return @starts_at_seam }
-  if point == @piece_count() { @ends_at_seam } else { @is_required(point) }
-}
-
-// Says that two meshes have the same points, and the same record of which ones were required.
-pub spec fn Mesh.is_same_but_for_seams(self, other: Mesh) -> Bool {
-  identical(@points, other.points) and identical(@required, other.required)
-}
-
-// An end that has no seam loses its skip too.
-pub fn Mesh.with_end_seams(self, starts_at_seam: Bool, ends_at_seam: Bool) -> Mesh {
-  claim identical(result.points, @points)
-  claim result.is_same_but_for_seams(self)
-
-  skips = @skips.filter(skip => {
-    (starts_at_seam or skip.point != @points[0])
-      and (ends_at_seam or skip.point != @points[@points.size - 1])
-  })
-
-  Mesh { ..self, starts_at_seam, ends_at_seam, skips }
-}
-
-pub fn Mesh.with_skips(self, take skips: List<Skip>) -> Mesh {
-  claim identical(result.points, @points)
-  claim result.is_same_but_for_seams(self)
-
-  Mesh { ..self, skips }
-}
-
-// Returns the x at which the equations are called in place of this one.
-pub fn Mesh.after_skips(self, x: F64) -> F64 {
-  next = @skips.partition_point(skip => max(skip.point, skip.beyond) <= x)
-  if @skips.get(next) is some(skip) and min(skip.point, skip.beyond) < x { skip.beyond } else { x }
-}
-
-// A jump counts as at a required point if it's within a few rounding errors of the interval's
-// larger end. This returns an x two floats past that, on the side that `neighbor` is on. But it
-// stays in the interval, and goes at most halfway to the next required point.
-pub fn Mesh.past_any_jump(self, point: F64, neighbor: F64) -> F64 {
-  (from, to) = (@points[0], @points[@points.size - 1])
-  reach = seam_clearance * max(from.abs(), to.abs())
-  if neighbor > point {
-    next = @required.get(@required.partition_point(stop => stop <= point))
-    limit = next.map(stop => point + (stop - point) / 2.0) else to
-    min(point + reach, limit).nextafter(limit).nextafter(limit)
-  } else {
-    last = @required.get(@required.partition_point(stop => stop < point) - 1)
-    limit = last.map(stop => stop + (point - stop) / 2.0) else from
-    max(point - reach, limit).nextafter(limit).nextafter(limit)
-  }
-}
-
-// Returns the x at which to evaluate the equations for a place in a piece. It keeps clear of a
-// seam, so that each side sees its own equations. Between two seams with no number between them,
-// every place gets the first, unless that's the interval's start.
-pub fn Mesh.sample_x(self, piece: Size, t: F64) -> F64 {
-  require piece < @piece_count()
-
-  from = @points[piece]
-  to = @points[piece + 1]
-  if t == 1.0 and not @is_seam(piece + 1) { return @after_skips(to) }
-
-  var x = @x_at(piece, t)
-  if @is_seam(piece) { x = max(x, just_inside(from, to)) }
-  if @is_seam(piece + 1) { x = min(x, just_inside(to, from)) }
-  @after_skips(if @starts_at_seam and x == @points[0] { to } else { x })
-}
-
-const seam_clearance = 4.0 * F64.epsilon()
-
-// Returns an x that's a few rounding errors from one end of a piece, toward the other.
-fn just_inside(end: F64, other: F64) -> F64 {
-  width = (other - end).abs()
-  nudge = min(seam_clearance * max(end.abs(), width), width / 2.0)
-  x = if end < other { end + nudge } else { end - nudge }
-  if x == end { end.nextafter(other) } else { x }
 }
 
 // How far along a piece x is, from 0 to 1.
