@@ -539,7 +539,7 @@ fn solve_and_refine<E>(
   // both checks of its word bore it out.
   claim if Mesh.refined failed :mesh_limit(_) and fails :mesh_limit(misfit) {
     misfit.has_converged
-      == ((last newton.solve_by_either returned Attempt { has_converged: true, .. })
+      == ((last newton.solve_by_either returned Attempt { outcome: :settled | :blocked, .. })
         and (last drift.is_hidden returned false)
         and (last balance.is_reached returned true))
   }
@@ -578,15 +578,15 @@ fn solve_and_refine<E>(
       current, coarser, dimension, constants, scales, options.tolerance, equations, conditions,
       guess,
     )
-    Attempt { trial, has_converged: has_settled, is_too_coarse, .. } = newton.solve_by_either(
+    Attempt { trial, outcome } = newton.solve_by_either(
       start, scales, lenient_scales, options.max_iterations, equations, conditions,
     )
     residuals = residual.measure(trial, scales, equations)
     fits = not residuals.any(residual => is_over(residual, options.tolerance))
 
     // Newton's steps also get short when its derivatives are far too large.
-    has_converged =
-      has_settled and not drift.is_hidden(trial.curve, residuals, scales, options.tolerance)
+    has_converged = outcome.has_settled()
+      and not drift.is_hidden(trial.curve, residuals, scales, options.tolerance)
     if has_converged { probe.check_finite(trial, equations) }
     if has_converged and fits {
       return Solution {
@@ -600,7 +600,7 @@ fn solve_and_refine<E>(
 
     // A coarse mesh may look singular, or have no solution, so it's worth trying again on a finer
     // one. That only counts as a retry if Newton's method got to run.
-    if is_too_coarse {
+    if outcome is :too_coarse {
       if fits { fail Error.singular }
     } else if not has_converged {
       if fits or retries_left == 0 { fail Error.no_convergence }

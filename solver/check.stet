@@ -72,10 +72,10 @@ fn find<E>(
   values = curve.sampled(finer)
   seams = probe.find_seams(finer, values, constants, settings.scales, settings.tolerance, equations)
   start = edge.evaluate(finer.with_seams(seams), values, copy constants, equations, conditions)
-  Attempt { trial, has_converged: has_settled, is_blocked, .. } = newton.solve_by_either(
+  Attempt { trial, outcome } = newton.solve_by_either(
     start, settings.scales, settings.lenient_scales, settings.max_iterations, equations, conditions,
   )
-  has_converged = has_settled
+  has_converged = outcome.has_settled()
     and balance.is_reached(
       trial, settings.lenient_scales, settings.tolerance, settings.condition_tolerance, equations,
       conditions,
@@ -85,7 +85,7 @@ fn find<E>(
   // Newton's method leaves out a last step that it takes for noise, or that's blocked. Without that
   // step, the check might agree with the solution only because it had hardly moved.
   has_moved = trial.curve.values != values or trial.constants != constants
-  if (is_blocked or not has_moved)
+  if (outcome is :blocked or not has_moved)
       and newton.whole_step(trial, settings.scales, equations, conditions) is some(next) {
     // Past the edge of their domain the equations give no slopes, so those from before are kept.
     slopes = if next.curve.is_finite() { next.curve.slopes } else { trial.curve.slopes }

@@ -14,7 +14,7 @@ import ./jacobian
 // After a step this short, relative to the unknowns, another would change little but rounding.
 const settled_length = 1e-10
 
-// Noise in the user's functions can stop progress sooner. That still counts as convergence if the
+// Noise in the user's functions can stop progress sooner. That still counts as settling if the
 // step is this short.
 const noise_length = 1e-7
 
@@ -33,22 +33,31 @@ const step_error = 1e-4
 // sound problem looks singular. On one that's this many times wider, it's still plain.
 const safe_stiffness = 100.0
 
-// Where the iteration ended.
-pub data Attempt {
-  trial: Trial,
-  has_converged: Bool,
+// Where the iteration ended, and why.
+pub data Attempt { trial: Trial, outcome: Outcome }
 
-  // It converged but for a last short step, which would have left a function's domain.
-  is_blocked: Bool = false,
-
+pub type Outcome =
+  // Its steps got as short as rounding or noise allows.
+  | settled
+  // It settled but for a last short step, which would have left a function's domain.
+  | blocked
+  // It got stuck, wandered off or ran out of steps.
+  | unsettled
   // It couldn't start, because the Jacobian was singular, but wouldn't be with narrower pieces.
-  is_too_coarse: Bool = false,
-}
+  | too_coarse
+
+// This is less than converging, since steps also get short when the derivatives are far too large.
+// Callers tell the two apart with drift.stet and balance.stet.
+pub fn Outcome.has_settled(self) -> Bool { self is :settled | :blocked }
 
 // A trial, and the amounts that Newton's method would subtract from its values and constants.
 data Position { trial: Trial, step: List<F64>, step_length: F64 }
   where step.size == trial.curve.values.size + trial.constants.size
 
+fn Position.is_settled(self) -> Bool { @step_length <= settled_length }
+
+// Takes steps until they settle, or there's no use in going on. It fails with `singular` if it
+// can't take the first, and a finer mesh wouldn't help.
 pub fn solve<E>(
   take start: Trial,
   scales: [F64],
@@ -81,52 +90,79 @@ pub fn solve<E>(
     invariant trial.has_sizes_of(first) and identical(trial.curve.mesh, first.curve.mesh)
 
     magnitudes = floored_magnitudes(trial, scales)
-    factors = jacobian.factor(trial, scales, magnitudes, equations, conditions) else {
-      // Later on, this would only show that the iteration had wandered off.
-      if iteration > 0 { return Attempt { trial, has_converged: false } }
+    factors = match jacobian.factor(trial, scales, magnitudes, equations, conditions) {
+      some(found) => found
+      none if iteration == 0 =>
+        return rescue_coarse_mesh(trial, scales, magnitudes, equations, conditions)
 
-      softened = jacobian.factor(trial, scales, magnitudes, equations, conditions, safe_stiffness)
-        else fail Error.singular
-
-      // A guess of zeros can fit every piece. A rough step shows which of them need halving.
-      rough =
-        position(copy trial, softened, magnitudes).moved(1.0, magnitudes, equations, conditions)
-      return Attempt {
-        trial: if rough.is_finite() { rough } else { trial },
-        has_converged: false,
-        is_too_coarse: true,
-      }
+      // Later on, a singular Jacobian only shows that the iteration has wandered off.
+      none => break
     }
 
     var here = position(trial, factors, magnitudes), has_stalled = false
-    if not here.step_length <= settled_length {
+    if not here.is_settled() {
       if damped_step(here, factors, magnitudes, equations, conditions) is some(next) {
         here = next
       } else if here.step_length <= noise_length {
         has_stalled = true
       } else {
-        return Attempt { trial: take here.trial, has_converged: false }
+        return Attempt { trial: take here.trial, outcome: :unsettled }
       }
     }
 
-    if has_stalled or here.step_length <= settled_length {
-      // Even so short a step can cross the edge of a function's domain.
-      polished = here.moved(1.0, magnitudes, equations, conditions)
-      is_blocked = not polished.is_finite()
-      return Attempt {
-        trial: if has_stalled or is_blocked { take here.trial } else { polished },
-        has_converged: true,
-        is_blocked,
-      }
-    }
-
+    // Each way of settling shares this one call, to save paths of calls (see AGENTS.md).
+    if has_stalled or here.is_settled() { return here.finish(magnitudes, equations, conditions) }
     trial = take here.trial
   }
 
-  Attempt { trial, has_converged: false }
+  Attempt { trial, outcome: :unsettled }
 }
 
-// Solves by `scales`, and if that doesn't converge, starts again by `lenient_scales`.
+// Tells a mesh that's too coarse from a problem that's singular, by trying the Jacobian as if the
+// pieces were narrower. If that mends it, this takes one rough step, since a guess of zeros can fit
+// every piece. The residuals then show which pieces need halving.
+fn rescue_coarse_mesh<E>(
+  take start: Trial,
+  scales: [F64],
+  magnitudes: [F64],
+  equations: fn(F64, [F64], [F64]) -> List<F64> fails E,
+  conditions: fn([F64], [F64], [F64]) -> List<F64> fails E,
+) -> Attempt fails Error | E {
+  require scales.size == start.unknown_count(), magnitudes.size == scales.size
+  claim if succeeds and (old start).has_finite_numbers() { result.trial.has_finite_numbers() }
+  claim if succeeds { result.trial.has_sizes_of(old start) }
+  claim if succeeds { identical(result.trial.curve.mesh, (old start).curve.mesh) }
+  claim if fails :equations_not_finite(x) { broke_down_at(x) }
+
+  softened = jacobian.factor(start, scales, magnitudes, equations, conditions, safe_stiffness)
+    else fail Error.singular
+  rough = position(copy start, softened, magnitudes).moved(1.0, magnitudes, equations, conditions)
+  Attempt { trial: if rough.is_finite() { rough } else { start }, outcome: :too_coarse }
+}
+
+// Takes the last short step, unless the iteration stalled, which shows that the step is only noise.
+fn Position.finish<E>(
+  take self,
+  magnitudes: [F64],
+  equations: fn(F64, [F64], [F64]) -> List<F64> fails E,
+  conditions: fn([F64], [F64], [F64]) -> List<F64> fails E,
+) -> Attempt fails Error | E {
+  require magnitudes.size == @trial.unknown_count()
+  claim if succeeds and (old self).trial.has_finite_numbers() { result.trial.has_finite_numbers() }
+  claim if succeeds { result.trial.has_sizes_of((old self).trial) }
+  claim if succeeds {
+    identical(result.trial.curve.mesh, (old self).trial.curve.mesh)
+  }
+
+  claim never fails :equations_not_finite(_)
+
+  // Even so short a step can cross the edge of a function's domain.
+  polished = @moved(1.0, magnitudes, equations, conditions)
+  if not polished.is_finite() { return Attempt { trial: take @trial, outcome: :blocked } }
+  Attempt { trial: if @is_settled() { polished } else { take @trial }, outcome: :settled }
+}
+
+// Solves by `scales`, and if that doesn't settle, starts again by `lenient_scales`.
 pub fn solve_by_either<E>(
   take start: Trial,
   scales: [F64],
@@ -148,12 +184,12 @@ pub fn solve_by_either<E>(
   }
 
   claim if succeeds {
-    last solve returned attempt and attempt.has_converged == result.has_converged
+    last solve returned attempt and attempt.outcome == result.outcome
   }
 
   if scales != lenient_scales {
     attempt = solve(copy start, scales, max_iterations, equations, conditions)
-    if attempt.has_converged { return attempt }
+    if attempt.outcome.has_settled() { return attempt }
   }
 
   solve(start, lenient_scales, max_iterations, equations, conditions)
