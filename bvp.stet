@@ -11,7 +11,7 @@ import ./solver/balance
 import ./solver/calls {
   all_finite, broke_down_at, checked_guess, counted_conditions, counted_equations,
 }
-import ./solver/check { Report, Settings }
+import ./solver/check { Report }
 import ./solver/collocation { Trial }
 import ./solver/curve { Curve }
 import ./solver/drift
@@ -21,6 +21,7 @@ import ./solver/mesh { Mesh, finer_still_spans, is_over }
 import ./solver/newton { Attempt }
 import ./solver/probe
 import ./solver/residual
+import ./solver/settings { Settings }
 import ./solver/starting
 
 pub type Error = errors.Error
@@ -211,15 +212,12 @@ pub fn solve<E>(
     conditions,
   )
 
-  scales = options.scales_for(n + constants.size)
+  settings = options.settings(options.scales_for(n + constants.size))
   var retries_left = options.max_retries
   solution = solve_and_refine(
     first_mesh,
-    n,
     constants,
-    scales,
-    scales,
-    options,
+    settings,
     edit retries_left,
     equations,
     conditions,
@@ -308,7 +306,7 @@ fn make_accurate<E>(
     last Solution.checked(latest) returned _ and identical(start, latest.curve.mesh)
   }
 
-  var solution = take first, tighter = copy options, idle_rounds_left: Size = max_idle_rounds
+  var solution = take first, idle_rounds_left: Size = max_idle_rounds
   loop {
     // Each round's solution is for the same problem, on a mesh with the same required points.
     invariant solution.scales.size == goal.scales.size
@@ -317,34 +315,39 @@ fn make_accurate<E>(
       solution.curve.mesh.spans(from, to, options.required_points)
     }
 
-    // It keeps every promise that the first one did, since the options only get tighter.
+    // It keeps every promise that the first one did, since the settings only get tighter.
     invariant solution.fits(options) and is_lowered(solution.scales, was.scales)
-    invariant tighter.tolerance <= options.tolerance and tighter.max_points == options.max_points
     invariant solution.has_answer_of(was) or solution.was_measured(solution.scales)
     decreases (idle_rounds_left, Int.max_value() - solution.mesh().size)
 
     curve = solution.curve
     magnitudes = check.magnitudes(curve, solution.constants)
-    report = solution.checked(goal, magnitudes, options, equations, conditions)
+
+    // With a scale that's far above a value's size, Newton's method stops wherever it starts, and
+    // the check would agree with any curve.
+    scales = goal.lowered_scales(solution.scales, magnitudes)
+    var settings = Settings {
+      ..options.settings(scales),
+      lenient_scales: goal.lenient_scales(scales),
+      tolerance: solution.tolerance,
+    }
+
+    report = solution.checked(goal, magnitudes, settings, equations, conditions)
     shortfall = goal.shortfall(report.errors, magnitudes, curve.dimension)
       else return Solution { ..solution, errors: report.errors, magnitudes }
     if idle_rounds_left == 0 { fail shortfall.stopped_by(report.failure) }
 
     // Residuals that were measured by other scales say nothing about the tolerance that's needed.
-    scales = goal.lowered_scales(solution.scales, magnitudes)
     if scales == solution.scales {
-      tighter.tolerance = goal.lowered_tolerance(solution.tolerance, solution.residuals, shortfall)
+      settings.tolerance = goal.lowered_tolerance(solution.tolerance, solution.residuals, shortfall)
     }
 
     next = {
       // The solution takes the guess's place, so that a retry can't lead to a different one.
       finer = solve_and_refine(
         curve.mesh,
-        curve.dimension,
         solution.constants,
-        scales,
-        goal.lenient_scales(scales),
-        tighter,
+        settings,
         edit retries_left,
         equations,
         conditions,
@@ -368,31 +371,21 @@ fn Solution.checked<E>(
   self,
   goal: Goal,
   magnitudes: [F64],
-  options: Options,
+  settings: Settings,
   equations: fn(F64, [F64], [F64]) -> List<F64> fails E,
   conditions: fn([F64], [F64], [F64]) -> List<F64> fails E,
 ) -> Report fails E {
   require goal.scales.size == @scales.size, magnitudes.size == @scales.size
+  require settings.scales.size == @scales.size
   claim if succeeds { result.errors.size == @scales.size }
-
-  // With a scale that's far above a value's size, Newton's method stops wherever it starts, and the
-  // check would agree with any curve.
-  scales = goal.lowered_scales(@scales, magnitudes)
-  var settings = Settings {
-    scales,
-    lenient_scales: goal.lenient_scales(scales),
-    tolerance: @tolerance,
-    condition_tolerance: options.condition_tolerance,
-    max_iterations: options.max_iterations,
-  }
 
   report = check.run(@curve, @constants, settings, equations, conditions)
   if report.failure is none or settings.lenient_scales == goal.scales { return report }
 
   // Something whose true size is 0 is all noise, so Newton's method can't settle it by that size.
   // A check by the first scales can show which it is, but is too blunt to pass a solution.
-  settings = Settings { ..settings, scales: goal.scales, lenient_scales: goal.scales }
-  blunt = check.run(@curve, @constants, settings, equations, conditions)
+  by_first_scales = Settings { ..settings, scales: goal.scales, lenient_scales: goal.scales }
+  blunt = check.run(@curve, @constants, by_first_scales, equations, conditions)
   if goal.shortfall(blunt.errors, magnitudes, @curve.dimension) is none { report } else { blunt }
 }
 
@@ -482,24 +475,32 @@ fn Options.scales_for(self, unknowns: Size) -> List<F64> fails Error {
   @scales
 }
 
+fn Options.settings(self, scales: [F64]) -> Settings {
+  claim identical(result.scales, scales)
+
+  Settings {
+    scales,
+    lenient_scales: scales,
+    tolerance: @tolerance,
+    condition_tolerance: @condition_tolerance,
+    max_iterations: @max_iterations,
+    max_points: @max_points,
+  }
+}
+
 fn is_positive(number: F64) -> Bool { number > 0.0 and number.is_finite() }
 
-// `lenient_scales` are only for Newton's method, where it doesn't converge by `scales`.
 fn solve_and_refine<E>(
   first_mesh: Mesh,
-  dimension: Size,
   constants: [F64],
-  scales: [F64],
-  lenient_scales: [F64],
-  options: Options,
+  settings: Settings,
   edit retries_left: Size,
   equations: fn(F64, [F64], [F64]) -> List<F64> fails E,
   conditions: fn([F64], [F64], [F64]) -> List<F64> fails E,
   guess: fn(F64) -> List<F64> fails E,
 ) -> Solution fails Error | E {
-  require dimension >= 1, scales.size == dimension + constants.size
-  require lenient_scales.size == scales.size
-  proved require first_mesh.points.size <= options.max_points and all_finite(constants)
+  require constants.size < settings.scales.size
+  proved require first_mesh.points.size <= settings.max_points and all_finite(constants)
 
   spec first = first_mesh.points
 
@@ -508,14 +509,14 @@ fn solve_and_refine<E>(
   }
 
   claim if succeeds {
-    result.mesh().size <= options.max_points
+    result.mesh().size <= settings.max_points
       and result.residuals.size == result.mesh().size - 1
-      and every residual in result.residuals { residual <= options.tolerance }
+      and every residual in result.residuals { residual <= settings.tolerance }
   }
 
-  claim if succeeds { result.was_measured(scales) }
+  claim if succeeds { result.was_measured(settings.scales) }
   claim if succeeds {
-    identical(result.tolerance, options.tolerance) and result.errors.is_empty()
+    identical(result.tolerance, settings.tolerance) and result.errors.is_empty()
   }
 
   // The errors that those residuals ignore were added up along the same curve, and came to nothing.
@@ -524,13 +525,14 @@ fn solve_and_refine<E>(
       not is_hidden
         and identical(curve, result.curve)
         and identical(residuals, result.residuals)
-        and identical(used_scales, scales)
-        and identical(tolerance, options.tolerance)
+        and identical(used_scales, settings.scales)
+        and identical(tolerance, settings.tolerance)
     }
   }
 
   claim if succeeds {
-    result.curve.dimension == dimension and result.constants.size == constants.size
+    result.curve.dimension == settings.scales.size - constants.size
+      and result.constants.size == constants.size
   }
 
   claim if fails :equations_not_finite(x) { broke_down_at(x) }
@@ -544,9 +546,9 @@ fn solve_and_refine<E>(
         and (last balance.is_reached returned true))
   }
 
-  // Pieces are chosen for halving by their latest residuals and the user's tolerance.
+  // Pieces are chosen for halving by their latest residuals and the tolerance in force.
   claim before Mesh.refined(_, residuals, tolerance, _) {
-    last residual.measure returned residuals and identical(tolerance, options.tolerance)
+    last residual.measure returned residuals and identical(tolerance, settings.tolerance)
   }
 
   // The mesh that's refined is the one that was measured, and no mesh is made in any other way.
@@ -565,36 +567,31 @@ fn solve_and_refine<E>(
   var current = first_mesh, coarser: Trial? = none
   loop {
     invariant current.spans(first[0], first[first.size - 1], first)
-    invariant current.points.size <= options.max_points
+    invariant current.points.size <= settings.max_points
     invariant Mesh.refined never failed
     invariant if coarser is some(solved) { solved.curve.mesh.has_ends_of(current) }
-    invariant if coarser is some(solved) { solved.has_counts(dimension, constants.size) }
+    invariant if coarser is some(solved) { solved.has_counts(settings.scales.size, constants.size) }
 
     // Each round adds a point. The mesh limit ends the search far sooner than this says, but this
     // is quick for an importer's build to prove.
     decreases Int.max_value() - current.points.size
 
-    start = starting_trial(
-      current, coarser, dimension, constants, scales, options.tolerance, equations, conditions,
-      guess,
-    )
-    Attempt { trial, outcome } = newton.solve_by_either(
-      start, scales, lenient_scales, options.max_iterations, equations, conditions,
-    )
-    residuals = residual.measure(trial, scales, equations)
-    fits = not residuals.any(residual => is_over(residual, options.tolerance))
+    start = starting_trial(current, coarser, constants, settings, equations, conditions, guess)
+    Attempt { trial, outcome } = newton.solve_by_either(start, settings, equations, conditions)
+    residuals = residual.measure(trial, settings.scales, equations)
+    fits = not residuals.any(residual => is_over(residual, settings.tolerance))
 
     // Newton's steps also get short when its derivatives are far too large.
     has_converged = outcome.has_settled()
-      and not drift.is_hidden(trial.curve, residuals, scales, options.tolerance)
+      and not drift.is_hidden(trial.curve, residuals, settings.scales, settings.tolerance)
     if has_converged { probe.check_finite(trial, equations) }
     if has_converged and fits {
       return Solution {
         curve: trial.curve,
         constants: trial.constants,
         residuals,
-        tolerance: options.tolerance,
-        scales: copy scales,
+        tolerance: settings.tolerance,
+        scales: copy settings.scales,
       }
     }
 
@@ -608,11 +605,12 @@ fn solve_and_refine<E>(
     }
 
     spec coarse = trial.curve.mesh
-    current = trial.curve.mesh.refined(residuals, options.tolerance, options.max_points) catch e {
+    current = trial.curve.mesh.refined(residuals, settings.tolerance, settings.max_points) catch e {
       fail e.with_convergence(
         has_converged
           and balance.is_reached(
-            trial, scales, options.tolerance, options.condition_tolerance, equations, conditions,
+            trial, settings.scales, settings.tolerance, settings.condition_tolerance, equations,
+            conditions,
           )
       )
     }
@@ -627,19 +625,17 @@ fn solve_and_refine<E>(
 fn starting_trial<E>(
   finer: Mesh,
   coarser: Trial?,
-  dimension: Size,
   constants: [F64],
-  scales: [F64],
-  tolerance: F64,
+  settings: Settings,
   equations: fn(F64, [F64], [F64]) -> List<F64> fails E,
   conditions: fn([F64], [F64], [F64]) -> List<F64> fails E,
   guess: fn(F64) -> List<F64> fails E,
 ) -> Trial fails Error | E {
   proved require if coarser is some(solved) { solved.curve.mesh.has_ends_of(finer) }
   proved require all_finite(constants)
-  require dimension >= 1, scales.size == dimension + constants.size
-  require if coarser is some(solved) { solved.has_counts(dimension, constants.size) }
-  claim if succeeds { result.has_counts(dimension, constants.size) }
+  require constants.size < settings.scales.size
+  require if coarser is some(solved) { solved.has_counts(settings.scales.size, constants.size) }
+  claim if succeeds { result.has_counts(settings.scales.size, constants.size) }
   claim if succeeds { identical(result.curve.mesh.points, finer.points) }
   claim if succeeds { result.curve.mesh.is_same_but_for_seams(finer) }
   claim if succeeds {
@@ -651,13 +647,16 @@ fn starting_trial<E>(
 
   if coarser is some(solved) {
     values = solved.curve.sampled(finer)
-    seams = probe.find_seams(finer, values, solved.constants, scales, tolerance, equations)
+    seams = probe.find_seams(
+      finer, values, solved.constants, settings.scales, settings.tolerance, equations,
+    )
     trial = edge.evaluate(finer.with_seams(seams), values, solved.constants, equations, conditions)
 
     // A coarse curve can swing so far between its points that the equations overflow there.
     if trial.is_finite() { return trial }
   }
 
+  dimension = settings.scales.size - constants.size
   var values = List<F64>()
   for done, x in finer.points {
     invariant values.size == done * dimension
@@ -666,7 +665,7 @@ fn starting_trial<E>(
     values.append(checked_guess(x, dimension, guess))
   }
 
-  seams = probe.find_seams(finer, values, constants, scales, tolerance, equations)
+  seams = probe.find_seams(finer, values, constants, settings.scales, settings.tolerance, equations)
   edge.evaluate(finer.with_seams(seams), values, copy constants, equations, conditions)
 }
 

@@ -9,16 +9,8 @@ import ./errors { Error }
 import ./mesh { Mesh }
 import ./newton { Attempt }
 import ./probe
+import ./settings { Settings }
 import ./sizes
-
-// What the search for a check is held to. It falls back on `lenient_scales` if it doesn't converge.
-pub data Settings {
-  scales: List<F64>,
-  lenient_scales: List<F64>,
-  tolerance: F64,
-  condition_tolerance: F64,
-  max_iterations: Size,
-} where lenient_scales.size == scales.size
 
 // `errors` has an estimate for each value and then each constant. If the check couldn't be found,
 // they're infinite, and `failure` says why.
@@ -72,9 +64,7 @@ fn find<E>(
   values = curve.sampled(finer)
   seams = probe.find_seams(finer, values, constants, settings.scales, settings.tolerance, equations)
   start = edge.evaluate(finer.with_seams(seams), values, copy constants, equations, conditions)
-  Attempt { trial, outcome } = newton.solve_by_either(
-    start, settings.scales, settings.lenient_scales, settings.max_iterations, equations, conditions,
-  )
+  Attempt { trial, outcome } = newton.solve_by_either(start, settings, equations, conditions)
   has_converged = outcome.has_settled()
     and balance.is_reached(
       trial, settings.lenient_scales, settings.tolerance, settings.condition_tolerance, equations,

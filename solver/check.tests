@@ -8,6 +8,7 @@ fn plain_settings(unknowns: Size) -> Settings {
     tolerance: 1e-4,
     condition_tolerance: 1e-6,
     max_iterations: 50,
+    max_points: 2,
   }
 }
 

@@ -27,8 +27,8 @@ pub type Trial {
 // How many values and constants there are, which is how many scales they need.
 pub fn Trial.unknown_count(self) -> Size { @mismatches.size }
 
-pub fn Trial.has_counts(self, dimension: Size, constant_count: Size) -> Bool {
-  @curve.dimension == dimension and @constants.size == constant_count
+pub fn Trial.has_counts(self, unknown_count: Size, constant_count: Size) -> Bool {
+  @unknown_count() == unknown_count and @constants.size == constant_count
 }
 
 // This isn't a spec function, since an importer's build has to prove guards from it.

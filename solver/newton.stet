@@ -10,6 +10,7 @@ import ./collocation { Trial }
 import ./edge
 import ./errors { Error }
 import ./jacobian
+import ./settings { Settings }
 
 // After a step this short, relative to the unknowns, another would change little but rounding.
 const settled_length = 1e-10
@@ -165,18 +166,16 @@ fn Position.finish<E>(
 // Solves by `scales`, and if that doesn't settle, starts again by `lenient_scales`.
 pub fn solve_by_either<E>(
   take start: Trial,
-  scales: [F64],
-  lenient_scales: [F64],
-  max_iterations: Size,
+  settings: Settings,
   equations: fn(F64, [F64], [F64]) -> List<F64> fails E,
   conditions: fn([F64], [F64], [F64]) -> List<F64> fails E,
 ) -> Attempt fails Error | E {
-  require scales.size == start.unknown_count(), lenient_scales.size == scales.size
+  require settings.scales.size == start.unknown_count()
 
   spec starts_finite = all_finite((old start).curve.values) and all_finite((old start).constants)
 
   claim if succeeds and starts_finite { result.trial.has_finite_numbers() }
-  claim if succeeds { result.trial.unknown_count() == scales.size }
+  claim if succeeds { result.trial.unknown_count() == settings.scales.size }
   claim if succeeds { result.trial.has_sizes_of(old start) }
   claim if succeeds { identical(result.trial.curve.mesh, (old start).curve.mesh) }
   claim if fails :equations_not_finite(x) {
@@ -187,12 +186,12 @@ pub fn solve_by_either<E>(
     last solve returned attempt and attempt.outcome == result.outcome
   }
 
-  if scales != lenient_scales {
-    attempt = solve(copy start, scales, max_iterations, equations, conditions)
+  if settings.scales != settings.lenient_scales {
+    attempt = solve(copy start, settings.scales, settings.max_iterations, equations, conditions)
     if attempt.outcome.has_settled() { return attempt }
   }
 
-  solve(start, lenient_scales, max_iterations, equations, conditions)
+  solve(start, settings.lenient_scales, settings.max_iterations, equations, conditions)
 }
 
 // Takes a whole step, even if it makes no progress or leaves a function's domain, and the next too
