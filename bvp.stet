@@ -15,7 +15,6 @@ import ./solver/check { Report }
 import ./solver/collocation { Trial }
 import ./solver/curve { Curve }
 import ./solver/drift
-import ./solver/edge
 import ./solver/errors
 import ./solver/mesh { Mesh, finer_still_spans, is_over }
 import ./solver/newton { Attempt }
@@ -647,10 +646,7 @@ fn starting_trial<E>(
 
   if coarser is some(solved) {
     values = solved.curve.sampled(finer)
-    seams = probe.find_seams(
-      finer, values, solved.constants, settings.scales, settings.tolerance, equations,
-    )
-    trial = edge.evaluate(finer.with_seams(seams), values, solved.constants, equations, conditions)
+    trial = newton.prepare(finer, values, solved.constants, settings, equations, conditions)
 
     // A coarse curve can swing so far between its points that the equations overflow there.
     if trial.is_finite() { return trial }
@@ -665,8 +661,7 @@ fn starting_trial<E>(
     values.append(checked_guess(x, dimension, guess))
   }
 
-  seams = probe.find_seams(finer, values, constants, settings.scales, settings.tolerance, equations)
-  edge.evaluate(finer.with_seams(seams), values, copy constants, equations, conditions)
+  newton.prepare(finer, values, constants, settings, equations, conditions)
 }
 
 fn check_mismatches(mismatches: [F64], tolerance: F64) fails Error {

@@ -4,11 +4,9 @@
 import ./balance
 import ./calls { broke_down_at }
 import ./curve { Curve }
-import ./edge
 import ./errors { Error }
 import ./mesh { Mesh }
 import ./newton { Attempt }
-import ./probe
 import ./settings { Settings }
 import ./sizes
 
@@ -62,8 +60,7 @@ fn find<E>(
 
   finer = curve.mesh.halved()
   values = curve.sampled(finer)
-  seams = probe.find_seams(finer, values, constants, settings.scales, settings.tolerance, equations)
-  start = edge.evaluate(finer.with_seams(seams), values, copy constants, equations, conditions)
+  start = newton.prepare(finer, values, constants, settings, equations, conditions)
   Attempt { trial, outcome } = newton.solve_by_either(start, settings, equations, conditions)
   has_converged = outcome.has_settled()
     and balance.is_reached(

@@ -1,6 +1,6 @@
 // Brings a trial back from just past the edge of the equations' domain, as -1e-17 is for y^1.5.
 
-import ./calls { all_finite, broke_down_at, counted_equations }
+import ./calls { all_finite, counted_equations }
 import ./collocation { Trial }
 import ./curve { Curve }
 import ./errors { Error }
@@ -74,31 +74,4 @@ inline fn way_in<E>(
   }
 
   none
-}
-
-// Builds the trial that a search starts from. Its values are the guess's or a coarser curve's, and
-// either may round to just past the edge, at a point or in a piece's middle.
-pub fn evaluate<E>(
-  mesh: Mesh,
-  take values: List<F64>,
-  take constants: List<F64>,
-  equations: fn(F64, [F64], [F64]) -> List<F64> fails E,
-  conditions: fn([F64], [F64], [F64]) -> List<F64> fails E,
-) -> Trial fails Error | E {
-  require values.size >= mesh.points.size, values.size % mesh.points.size == 0
-  claim if succeeds { identical(result.curve.mesh, mesh) }
-  claim if succeeds {
-    result.curve.values.size == (old values).size and result.constants.size == (old constants).size
-  }
-
-  claim if succeeds and all_finite(old values) and all_finite(old constants) {
-    all_finite(result.curve.values) and all_finite(result.constants)
-  }
-
-  claim if succeeds and result.breakdown is some(x) { broke_down_at(x) }
-  claim never fails :equations_not_finite(_)
-
-  trial = collocation.evaluate(mesh, values, constants, equations, conditions)
-  slack = rounding(trial)
-  mended(trial, slack, equations, conditions)
 }

@@ -10,6 +10,8 @@ import ./collocation { Trial }
 import ./edge
 import ./errors { Error }
 import ./jacobian
+import ./mesh { Mesh }
+import ./probe
 import ./settings { Settings }
 
 // After a step this short, relative to the unknowns, another would change little but rounding.
@@ -56,6 +58,37 @@ data Position { trial: Trial, step: List<F64>, step_length: F64 }
   where step.size == trial.curve.values.size + trial.constants.size
 
 fn Position.is_settled(self) -> Bool { @step_length <= settled_length }
+
+// Builds the trial to start from on a new mesh, which gets the seams that these values call for.
+// They're the guess's or a coarser curve's, and either may round to just past the edge of the
+// equations' domain, at a point or in a piece's middle.
+pub fn prepare<E>(
+  mesh: Mesh,
+  take values: List<F64>,
+  constants: [F64],
+  settings: Settings,
+  equations: fn(F64, [F64], [F64]) -> List<F64> fails E,
+  conditions: fn([F64], [F64], [F64]) -> List<F64> fails E,
+) -> Trial fails Error | E {
+  require constants.size < settings.scales.size
+  require values.size == mesh.points.size * (settings.scales.size - constants.size)
+  claim if succeeds { result.has_counts(settings.scales.size, constants.size) }
+
+  // An importer's build proves guards from the first of these, and can't read the second.
+  claim if succeeds { identical(result.curve.mesh.points, mesh.points) }
+  claim if succeeds { result.curve.mesh.is_same_but_for_seams(mesh) }
+  claim if succeeds and all_finite(old values) and all_finite(constants) {
+    all_finite(result.curve.values) and all_finite(result.constants)
+  }
+
+  claim if succeeds and result.breakdown is some(x) { broke_down_at(x) }
+  claim if fails :equations_not_finite(x) { broke_down_at(x) }
+
+  seams = probe.find_seams(mesh, values, constants, settings.scales, settings.tolerance, equations)
+  trial = collocation.evaluate(mesh.with_seams(seams), values, constants, equations, conditions)
+  slack = edge.rounding(trial)
+  edge.mended(trial, slack, equations, conditions)
+}
 
 // Takes steps until they settle, or there's no use in going on. It fails with `singular` if it
 // can't take the first, and a finer mesh wouldn't help.
