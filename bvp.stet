@@ -9,7 +9,7 @@ must terminate
 import ./solver/accuracy { Goal }
 import ./solver/balance
 import ./solver/calls {
-  all_finite, broke_down_at, checked_guess, counted_conditions, counted_equations,
+  all_finite, broke_down_at, validated_guess, counted_conditions, counted_equations,
 }
 import ./solver/check { Report }
 import ./solver/collocation { Trial }
@@ -156,7 +156,7 @@ pub fn solve<E>(
   }
 
   claim before make_accurate {
-    options.accuracy is not none and Solution.check_conditions returned _
+    options.accuracy is not none and Solution.ensure_conditions returned _
   }
 
   // With one, no scale is raised, and the estimates are the solution's own and are within it.
@@ -198,15 +198,15 @@ pub fn solve<E>(
     conditions(guess(from), guess(to), constants).size == guess(from).size + constants.size
   }
 
-  options.check()
+  options.validate()
   first_mesh = options.first_mesh(from, to)
   if first_mesh.points.size > options.max_points { fail Error.too_many_starting_points }
   if not all_finite(constants) { fail Error.bad_constants }
 
   n = guess(from).size
   _ = counted_conditions(
-    checked_guess(from, n, guess),
-    checked_guess(to, n, guess),
+    validated_guess(from, n, guess),
+    validated_guess(to, n, guess),
     constants,
     conditions,
   )
@@ -222,7 +222,7 @@ pub fn solve<E>(
     conditions,
     guess,
   )
-  solution.check_conditions(from, to, options.condition_tolerance, conditions)
+  solution.ensure_conditions(from, to, options.condition_tolerance, conditions)
 
   wanted = options.accuracy else return solution
   goal = Goal {
@@ -235,12 +235,12 @@ pub fn solve<E>(
     make_accurate(solution, from, to, goal, options, edit retries_left, equations, conditions)
 
   // It has passed this already, but an importer's proof can't carry that fact around a loop.
-  accurate.check_conditions(from, to, options.condition_tolerance, conditions)
+  accurate.ensure_conditions(from, to, options.condition_tolerance, conditions)
   accurate
 }
 
 // Asks the conditions again, about the very numbers that the user will read at the ends.
-fn Solution.check_conditions<E>(
+fn Solution.ensure_conditions<E>(
   self,
   from: F64,
   to: F64,
@@ -248,7 +248,7 @@ fn Solution.check_conditions<E>(
   conditions: fn([F64], [F64], [F64]) -> List<F64> fails E,
 ) fails Error | E {
   mismatches = counted_conditions(@curve.inside(from), @curve.inside(to), @constants, conditions)
-  check_mismatches(mismatches, tolerance)
+  ensure_near_zero(mismatches, tolerance)
 }
 
 // A round that adds no point can still help, by taking Newton's method further. The mesh limit
@@ -302,7 +302,7 @@ fn make_accurate<E>(
 
   // Each round starts on the mesh that was last checked, so only refining adds a point.
   claim before solve_and_refine(start) {
-    last Solution.checked(latest) returned _ and identical(start, latest.curve.mesh)
+    last Solution.estimate_errors(latest) returned _ and identical(start, latest.curve.mesh)
   }
 
   var solution = take first, idle_rounds_left: Size = max_idle_rounds
@@ -331,7 +331,7 @@ fn make_accurate<E>(
       tolerance: solution.tolerance,
     }
 
-    report = solution.checked(goal, magnitudes, settings, equations, conditions)
+    report = solution.estimate_errors(goal, magnitudes, settings, equations, conditions)
     shortfall = goal.shortfall(report.errors, magnitudes, curve.dimension)
       else return Solution { ..solution, errors: report.errors, magnitudes }
     if idle_rounds_left == 0 { fail shortfall.stopped_by(report.failure) }
@@ -352,7 +352,7 @@ fn make_accurate<E>(
         conditions,
         x => curve.inside(x),
       )
-      finer.check_conditions(from, to, options.condition_tolerance, conditions)
+      finer.ensure_conditions(from, to, options.condition_tolerance, conditions)
       finer
     } catch Error(cause) {
       fail shortfall.stopped_by(cause)
@@ -366,7 +366,7 @@ fn make_accurate<E>(
 }
 
 // Solves for the solution's check, and estimates its errors from that.
-fn Solution.checked<E>(
+fn Solution.estimate_errors<E>(
   self,
   goal: Goal,
   magnitudes: [F64],
@@ -438,7 +438,7 @@ spec fn Solution.has_answer_of(self, other: Solution) -> Bool {
     and identical(@scales, other.scales)
 }
 
-fn Options.check(self) fails Error {
+fn Options.validate(self) fails Error {
   if not (is_positive(@tolerance) and is_positive(@condition_tolerance)) { fail :bad_tolerance }
   if @starting_pieces >= @max_points { fail :too_many_starting_points }
   if @accuracy is some(wanted) and not is_positive(wanted) { fail :bad_accuracy }
@@ -537,7 +537,7 @@ fn solve_and_refine<E>(
   claim if fails :equations_not_finite(x) { broke_down_at(x) }
 
   // The mesh limit says that Newton's method converged just if it said so on the last mesh, and
-  // both checks of its word bore it out.
+  // drift.stet and balance.stet both bore that out.
   claim if Mesh.refined failed :mesh_limit(_) and fails :mesh_limit(misfit) {
     misfit.has_converged
       == ((last newton.solve_by_either returned Attempt { outcome: :settled | :blocked, .. })
@@ -583,7 +583,7 @@ fn solve_and_refine<E>(
     // Newton's steps also get short when its derivatives are far too large.
     has_converged = outcome.has_settled()
       and not drift.is_hidden(trial.curve, residuals, settings.scales, settings.tolerance)
-    if has_converged { probe.check_finite(trial, equations) }
+    if has_converged { probe.ensure_finite_ends(trial, equations) }
     if has_converged and fits {
       return Solution {
         curve: trial.curve,
@@ -658,13 +658,13 @@ fn starting_trial<E>(
     invariant values.size == done * dimension
     invariant all_finite(values)
 
-    values.append(checked_guess(x, dimension, guess))
+    values.append(validated_guess(x, dimension, guess))
   }
 
   newton.prepare(finer, values, constants, settings, equations, conditions)
 }
 
-fn check_mismatches(mismatches: [F64], tolerance: F64) fails Error {
+fn ensure_near_zero(mismatches: [F64], tolerance: F64) fails Error {
   claim succeeds == every mismatch in mismatches { mismatch.abs() <= tolerance }
 
   if mismatches.find_where(mismatch => not mismatch.abs() <= tolerance) is some(index) {

@@ -1,4 +1,4 @@
-// Checks Newton's word that it converged, where the residuals are too large to bear it out. Its
+// Tests Newton's word that it converged, where the residuals are too large to bear it out. Its
 // steps also get short when its derivatives are far too large, and then the imbalances stay.
 
 import ./collocation { Trial }

@@ -3,7 +3,7 @@
 
 import ./errors { Count, Error }
 
-pub fn checked_guess<E>(x: F64, dimension: Size, guess: fn(F64) -> List<F64> fails E) -> List<F64>
+pub fn validated_guess<E>(x: F64, dimension: Size, guess: fn(F64) -> List<F64> fails E) -> List<F64>
     fails Error | E {
   claim if succeeds { result.size == dimension and dimension >= 1 }
   claim if succeeds { all_finite(result) }

@@ -238,7 +238,7 @@ pub fn Trial.is_finite(self) -> Bool { @has_finite_numbers() and all_finite(@imb
 
 // Fails if a slope or a mismatch is an infinity or a NaN. If there's an x at which the equations
 // gave one for finite values, it names that x.
-pub fn Trial.check_finite(self) fails Error {
+pub fn Trial.ensure_finite(self) fails Error {
   claim if @breakdown is some(x) { fails :equations_not_finite(named) and identical(named, x) }
   claim if fails :equations_not_finite(x) { identical(@breakdown, some(x)) }
   claim if succeeds {

@@ -11,7 +11,7 @@ fn cube_trial(take values: List<F64>) -> Trial {
 
 test "a cubic solution has no defects" {
   trial = cube_trial([1.0, 3.375, 8.0])
-  expect trial.check_finite() succeeds
+  expect trial.ensure_finite() succeeds
   [first, second, mismatch, met] = trial.imbalances() else panic("there are four")
   expect first.abs() < 1e-14 and second.abs() < 1e-14 and mismatch == -5.0 and met == 0.0
 }
@@ -30,8 +30,8 @@ test "an equation that blows up is reported with its x" {
     (x, _, _) => [1.0 / (x - pole)],
     (left, _, _) => [left[0]],
   )
-  expect trial.check_finite() fails Error.equations_not_finite(_)
-  trial.check_finite() catch e { expect e == :equations_not_finite(pole) }
+  expect trial.ensure_finite() fails Error.equations_not_finite(_)
+  trial.ensure_finite() catch e { expect e == :equations_not_finite(pole) }
 }
 
 test "of two breakdowns in a piece, the same one is named in either order of the values" {

@@ -1,4 +1,4 @@
-// Checks what the residuals can't see. A piece's slope ignores a defect that's as small as the
+// Looks for what the residuals can't see. A piece's slope ignores a defect that's as small as the
 // noise in its values. Real noise cancels from one piece to the next, but an error that has
 // been cut into pieces that small adds up.
 

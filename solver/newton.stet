@@ -111,7 +111,7 @@ pub fn solve<E>(
     identical((old start).breakdown, some(x)) or broke_down_at(x)
   }
 
-  start.check_finite()
+  start.ensure_finite()
 
   spec first = start
   var trial = take start

@@ -41,7 +41,7 @@ pub fn find_seams<E>(
 }
 
 // Fails if the equations break down at an end that has a seam, where solving doesn't look at them.
-pub fn check_finite<E>(trial: Trial, equations: fn(F64, [F64], [F64]) -> List<F64> fails E)
+pub fn ensure_finite_ends<E>(trial: Trial, equations: fn(F64, [F64], [F64]) -> List<F64> fails E)
     fails Error | E {
   claim if fails :equations_not_finite(x) { broke_down_at(x) }
 
