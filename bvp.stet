@@ -6,20 +6,17 @@ pub module
 must only panic explicitly
 must terminate
 
+// The solver's two loops. They're parts, and not modules, since only this module can build a
+// `Solution` or read its curve.
+part solver/refining, solver/tightening
+
 import ./solver/accuracy { Goal }
-import ./solver/balance
 import ./solver/calls {
-  all_finite, broke_down_at, validated_guess, counted_conditions, counted_equations,
+  all_finite, broke_down_at, counted_conditions, counted_equations, validated_guess,
 }
-import ./solver/check { Report }
-import ./solver/collocation { Trial }
 import ./solver/curve { Curve }
-import ./solver/drift
 import ./solver/errors
 import ./solver/mesh { Mesh, finer_still_spans, is_over }
-import ./solver/newton { Attempt }
-import ./solver/probe
-import ./solver/residual
 import ./solver/settings { Settings }
 import ./solver/starting
 
@@ -251,191 +248,20 @@ fn Solution.ensure_conditions<E>(
   ensure_near_zero(mismatches, tolerance)
 }
 
-// A round that adds no point can still help, by taking Newton's method further. The mesh limit
-// would never end a run of those.
-const max_idle_rounds = 8
+fn ensure_near_zero(mismatches: [F64], tolerance: F64) fails Error {
+  claim succeeds == every mismatch in mismatches { mismatch.abs() <= tolerance }
 
-// Checks the solution, and carries on from it until its estimates meet the goal.
-fn make_accurate<E>(
-  take first: Solution,
-  from: F64,
-  to: F64,
-  goal: Goal,
-  options: Options,
-  edit retries_left: Size,
-  equations: fn(F64, [F64], [F64]) -> List<F64> fails E,
-  conditions: fn([F64], [F64], [F64]) -> List<F64> fails E,
-) -> Solution fails Error | E {
-  require goal.scales.size == first.scales.size
-  proved require first.fits(options)
-
-  spec was = old first
-
-  claim if succeeds and was.curve.mesh.spans(from, to, options.required_points) {
-    result.curve.mesh.spans(from, to, options.required_points)
-  }
-
-  claim if succeeds {
-    result.fits(options) and is_lowered(result.scales, was.scales)
-  }
-
-  claim if succeeds {
-    result.curve.dimension == was.curve.dimension and result.constants.size == was.constants.size
-  }
-
-  claim if succeeds {
-    result.has_answer_of(was) or result.was_measured(result.scales)
-  }
-
-  claim if succeeds { result.was_checked() and result.was_sized() }
-  claim if succeeds {
-    magnitudes = result.magnitudes
-    result.errors.size == result.scales.size
-      and magnitudes.size == result.scales.size
-      and every i, error in result.errors { goal.allows(i, error, magnitudes[i]) }
-  }
-
-  claim if fails Error(failure) { failure is :accuracy_not_reached(_) }
-
-  // This follows from the claim above, but saves the proof of `solve` minutes of reading this code.
-  claim if fails :equations_not_finite(x) { broke_down_at(x) }
-
-  // Each round starts on the mesh that was last checked, so only refining adds a point.
-  claim before solve_and_refine(start) {
-    last Solution.estimate_errors(latest) returned _ and identical(start, latest.curve.mesh)
-  }
-
-  var solution = take first, idle_rounds_left: Size = max_idle_rounds
-  loop {
-    // Each round's solution is for the same problem, on a mesh with the same required points.
-    invariant solution.scales.size == goal.scales.size
-    invariant solution.curve.dimension == was.curve.dimension
-    invariant if was.curve.mesh.spans(from, to, options.required_points) {
-      solution.curve.mesh.spans(from, to, options.required_points)
-    }
-
-    // It keeps every promise that the first one did, since the settings only get tighter.
-    invariant solution.fits(options) and is_lowered(solution.scales, was.scales)
-    invariant solution.has_answer_of(was) or solution.was_measured(solution.scales)
-    decreases (idle_rounds_left, Int.max_value() - solution.mesh().size)
-
-    curve = solution.curve
-    magnitudes = check.magnitudes(curve, solution.constants)
-
-    // With a scale that's far above a value's size, Newton's method stops wherever it starts, and
-    // the check would agree with any curve.
-    scales = goal.lowered_scales(solution.scales, magnitudes)
-    var settings = Settings {
-      ..options.settings(scales),
-      lenient_scales: goal.lenient_scales(scales),
-      tolerance: solution.tolerance,
-    }
-
-    report = solution.estimate_errors(goal, magnitudes, settings, equations, conditions)
-    shortfall = goal.shortfall(report.errors, magnitudes, curve.dimension)
-      else return Solution { ..solution, errors: report.errors, magnitudes }
-    if idle_rounds_left == 0 { fail shortfall.stopped_by(report.failure) }
-
-    // Residuals that were measured by other scales say nothing about the tolerance that's needed.
-    if scales == solution.scales {
-      settings.tolerance = goal.lowered_tolerance(solution.tolerance, solution.residuals, shortfall)
-    }
-
-    next = {
-      // The solution takes the guess's place, so that a retry can't lead to a different one.
-      finer = solve_and_refine(
-        curve.mesh,
-        solution.constants,
-        settings,
-        edit retries_left,
-        equations,
-        conditions,
-        x => curve.inside(x),
-      )
-      finer.ensure_conditions(from, to, options.condition_tolerance, conditions)
-      finer
-    } catch Error(cause) {
-      fail shortfall.stopped_by(cause)
-    }
-
-    // The proof of the invariant runs out of search without this step.
-    prove is_lowered(next.scales, was.scales)
-    if next.mesh().size <= solution.mesh().size { idle_rounds_left -= 1 }
-    solution = next
+  if mismatches.find_where(mismatch => not mismatch.abs() <= tolerance) is some(index) {
+    fail :condition_not_met(index)
   }
 }
 
-// Solves for the solution's check, and estimates its errors from that.
-fn Solution.estimate_errors<E>(
-  self,
-  goal: Goal,
-  magnitudes: [F64],
-  settings: Settings,
-  equations: fn(F64, [F64], [F64]) -> List<F64> fails E,
-  conditions: fn([F64], [F64], [F64]) -> List<F64> fails E,
-) -> Report fails E {
-  require goal.scales.size == @scales.size, magnitudes.size == @scales.size
-  require settings.scales.size == @scales.size
-  claim if succeeds { result.errors.size == @scales.size }
-
-  report = check.run(@curve, @constants, settings, equations, conditions)
-  if report.failure is none or settings.lenient_scales == goal.scales { return report }
-
-  // Something whose true size is 0 is all noise, so Newton's method can't settle it by that size.
-  // A check by the first scales can show which it is, but is too blunt to pass a solution.
-  by_first_scales = Settings { ..settings, scales: goal.scales, lenient_scales: goal.scales }
-  blunt = check.run(@curve, @constants, by_first_scales, equations, conditions)
-  if goal.shortfall(blunt.errors, magnitudes, @curve.dimension) is none { report } else { blunt }
-}
-
-// This names a call, and doesn't call the equations itself, since an importer's proof of that can
-// fail for their own equations.
-spec fn Solution.was_measured(self, scales: [F64]) -> Bool {
-  any residual.measure(trial, used_scales, _) returned residuals {
-    identical(trial.curve, @curve)
-      and identical(trial.constants, @constants)
-      and identical(used_scales, scales)
-      and identical(@scales, scales)
-      and identical(residuals, @residuals)
-  }
-}
-
-// Says that the estimates came from a check of this very curve and constants.
-spec fn Solution.was_checked(self) -> Bool {
-  any check.run(curve, constants) returned report {
-    identical(curve, @curve)
-      and identical(constants, @constants)
-      and identical(report.errors, @errors)
-  }
-}
-
-// Says the same of the magnitudes.
-spec fn Solution.was_sized(self) -> Bool {
-  any check.magnitudes(curve, constants) returned magnitudes {
-    identical(curve, @curve)
-      and identical(constants, @constants)
-      and identical(magnitudes, @magnitudes)
-  }
-}
-
+// Says that the mesh and the residuals are within what the options allow.
 spec fn Solution.fits(self, options: Options) -> Bool {
   @mesh().size <= options.max_points
     and @residuals.size == @mesh().size - 1
     and @tolerance <= options.tolerance
     and every residual in @residuals { residual <= @tolerance }
-}
-
-spec fn is_lowered(scales: [F64], first: [F64]) -> Bool {
-  scales.size == first.size
-    and every i in 0..first.size { 0.0 < scales[i] < first[i] or identical(scales[i], first[i]) }
-}
-
-// Says that the two differ only in their estimates.
-spec fn Solution.has_answer_of(self, other: Solution) -> Bool {
-  identical(@curve, other.curve)
-    and identical(@constants, other.constants)
-    and identical(@residuals, other.residuals)
-    and identical(@scales, other.scales)
 }
 
 fn Options.validate(self) fails Error {
@@ -488,186 +314,3 @@ fn Options.settings(self, scales: [F64]) -> Settings {
 }
 
 fn is_positive(number: F64) -> Bool { number > 0.0 and number.is_finite() }
-
-fn solve_and_refine<E>(
-  first_mesh: Mesh,
-  constants: [F64],
-  settings: Settings,
-  edit retries_left: Size,
-  equations: fn(F64, [F64], [F64]) -> List<F64> fails E,
-  conditions: fn([F64], [F64], [F64]) -> List<F64> fails E,
-  guess: fn(F64) -> List<F64> fails E,
-) -> Solution fails Error | E {
-  require constants.size < settings.scales.size
-  proved require first_mesh.points.size <= settings.max_points and all_finite(constants)
-
-  spec first = first_mesh.points
-
-  claim if succeeds {
-    result.curve.mesh.spans(first[0], first[first.size - 1], first)
-  }
-
-  claim if succeeds {
-    result.mesh().size <= settings.max_points
-      and result.residuals.size == result.mesh().size - 1
-      and every residual in result.residuals { residual <= settings.tolerance }
-  }
-
-  claim if succeeds { result.was_measured(settings.scales) }
-  claim if succeeds {
-    identical(result.tolerance, settings.tolerance) and result.errors.is_empty()
-  }
-
-  // The errors that those residuals ignore were added up along the same curve, and came to nothing.
-  claim if succeeds {
-    any drift.is_hidden(curve, residuals, used_scales, tolerance) returned is_hidden {
-      not is_hidden
-        and identical(curve, result.curve)
-        and identical(residuals, result.residuals)
-        and identical(used_scales, settings.scales)
-        and identical(tolerance, settings.tolerance)
-    }
-  }
-
-  claim if succeeds {
-    result.curve.dimension == settings.scales.size - constants.size
-      and result.constants.size == constants.size
-  }
-
-  claim if fails :equations_not_finite(x) { broke_down_at(x) }
-
-  // The mesh limit says that Newton's method converged just if it said so on the last mesh, and
-  // drift.stet and balance.stet both bore that out.
-  claim if Mesh.refined failed :mesh_limit(_) and fails :mesh_limit(misfit) {
-    misfit.has_converged
-      == ((last newton.solve_by_either returned Attempt { outcome: :settled | :blocked, .. })
-        and (last drift.is_hidden returned false)
-        and (last balance.is_reached returned true))
-  }
-
-  // Pieces are chosen for halving by their latest residuals and the tolerance in force.
-  claim before Mesh.refined(_, residuals, tolerance, _) {
-    last residual.measure returned residuals and identical(tolerance, settings.tolerance)
-  }
-
-  // The mesh that's refined is the one that was measured, and no mesh is made in any other way.
-  claim before Mesh.refined(divided) {
-    last residual.measure(measured) returned _ and identical(divided, measured.curve.mesh)
-  }
-
-  claim before starting_trial(finer) {
-    if Mesh.refined called {
-      last Mesh.refined returned finer
-    } else {
-      identical(finer, first_mesh)
-    }
-  }
-
-  var current = first_mesh, coarser: Trial? = none
-  loop {
-    invariant current.spans(first[0], first[first.size - 1], first)
-    invariant current.points.size <= settings.max_points
-    invariant Mesh.refined never failed
-    invariant if coarser is some(solved) { solved.curve.mesh.has_ends_of(current) }
-    invariant if coarser is some(solved) { solved.has_counts(settings.scales.size, constants.size) }
-
-    // Each round adds a point. The mesh limit ends the search far sooner than this says, but this
-    // is quick for an importer's build to prove.
-    decreases Int.max_value() - current.points.size
-
-    start = starting_trial(current, coarser, constants, settings, equations, conditions, guess)
-    Attempt { trial, outcome } = newton.solve_by_either(start, settings, equations, conditions)
-    residuals = residual.measure(trial, settings.scales, equations)
-    fits = not residuals.any(residual => is_over(residual, settings.tolerance))
-
-    // Newton's steps also get short when its derivatives are far too large.
-    has_converged = outcome.has_settled()
-      and not drift.is_hidden(trial.curve, residuals, settings.scales, settings.tolerance)
-    if has_converged { probe.ensure_finite_ends(trial, equations) }
-    if has_converged and fits {
-      return Solution {
-        curve: trial.curve,
-        constants: trial.constants,
-        residuals,
-        tolerance: settings.tolerance,
-        scales: copy settings.scales,
-      }
-    }
-
-    // A coarse mesh may look singular, or have no solution, so it's worth trying again on a finer
-    // one. That only counts as a retry if Newton's method got to run.
-    if outcome is :too_coarse {
-      if fits { fail Error.singular }
-    } else if not has_converged {
-      if fits or retries_left == 0 { fail Error.no_convergence }
-      retries_left -= 1
-    }
-
-    spec coarse = trial.curve.mesh
-    current = trial.curve.mesh.refined(residuals, settings.tolerance, settings.max_points) catch e {
-      fail e.with_convergence(
-        has_converged
-          and balance.is_reached(
-            trial, settings.scales, settings.tolerance, settings.condition_tolerance, equations,
-            conditions,
-          )
-      )
-    }
-
-    // An importer's proof runs out of search without this step.
-    proof finer_still_spans(coarse, current, first[0], first[first.size - 1], first)
-    coarser = if has_converged { trial } else { none }
-  }
-}
-
-// Starts from the solution on the coarser mesh if there is one, and otherwise from the guess.
-fn starting_trial<E>(
-  finer: Mesh,
-  coarser: Trial?,
-  constants: [F64],
-  settings: Settings,
-  equations: fn(F64, [F64], [F64]) -> List<F64> fails E,
-  conditions: fn([F64], [F64], [F64]) -> List<F64> fails E,
-  guess: fn(F64) -> List<F64> fails E,
-) -> Trial fails Error | E {
-  proved require if coarser is some(solved) { solved.curve.mesh.has_ends_of(finer) }
-  proved require all_finite(constants)
-  require constants.size < settings.scales.size
-  require if coarser is some(solved) { solved.has_counts(settings.scales.size, constants.size) }
-  claim if succeeds { result.has_counts(settings.scales.size, constants.size) }
-  claim if succeeds { identical(result.curve.mesh.points, finer.points) }
-  claim if succeeds { result.curve.mesh.is_same_but_for_seams(finer) }
-  claim if succeeds {
-    all_finite(result.curve.values) and all_finite(result.constants)
-  }
-
-  claim if succeeds and result.breakdown is some(x) { broke_down_at(x) }
-  claim if fails :equations_not_finite(x) { broke_down_at(x) }
-
-  if coarser is some(solved) {
-    values = solved.curve.sampled(finer)
-    trial = newton.prepare(finer, values, solved.constants, settings, equations, conditions)
-
-    // A coarse curve can swing so far between its points that the equations overflow there.
-    if trial.is_finite() { return trial }
-  }
-
-  dimension = settings.scales.size - constants.size
-  var values = List<F64>()
-  for done, x in finer.points {
-    invariant values.size == done * dimension
-    invariant all_finite(values)
-
-    values.append(validated_guess(x, dimension, guess))
-  }
-
-  newton.prepare(finer, values, constants, settings, equations, conditions)
-}
-
-fn ensure_near_zero(mismatches: [F64], tolerance: F64) fails Error {
-  claim succeeds == every mismatch in mismatches { mismatch.abs() <= tolerance }
-
-  if mismatches.find_where(mismatch => not mismatch.abs() <= tolerance) is some(index) {
-    fail :condition_not_met(index)
-  }
-}
