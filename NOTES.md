@@ -1,5 +1,8 @@
 # Notes
 
+## Open questions about the spec
+- **Should a quotient always keep the limit that it's given at a required end?** Its lost digits can pass for a jump there. Take y' = (eᵘ - 1) / u from -0.3 to 700.1, where u runs from 0 to 1, with the start required. `slope_at` is then 0.02% off at the start, though the curve is within tolerance. Mending it would change answers, so today it's a known limit.
+
 ## What must always hold
 1. The mesh strictly increases, and always has both ends and every point that I required.
 2. If I give the wrong number of conditions, I'm told so before any solving starts.

@@ -1,18 +1,5 @@
 import math { pi }
-
-// Returns the largest error in the first value, over many more points than the mesh has.
-fn worst_error(solution: Solution, exact: fn(F64) -> F64) -> F64 {
-  points = solution.mesh()
-  var worst = 0.0
-  for i in 1..points.size {
-    for t in [0.0, 0.3, 0.5, 0.9] {
-      x = points[i - 1] + t * (points[i] - points[i - 1])
-      worst = max(worst, (solution.at(x)[0] - exact(x)).abs())
-    }
-  }
-
-  worst
-}
+import ./tests/helpers { worst_error }
 
 // y'' = -y from y(0) = 0 to y(2) = sin 2.
 fn sine(options: Options) -> Solution {

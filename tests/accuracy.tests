@@ -2,11 +2,7 @@
 
 import bvp { Error, Misfit, Options, Shortfall, Solution }
 import math { pi }
-
-fn failure_of(attempt: fn() -> Solution fails Error) -> Error {
-  _ = attempt() catch e { return e }
-  panic("it was solved")
-}
+import ./helpers { failure_of, is_same_but_for_estimates, worst_error }
 
 fn shortfall_of(attempt: fn() -> Solution fails Error) -> Shortfall {
   failure = failure_of(attempt)
@@ -17,15 +13,6 @@ fn shortfall_of(attempt: fn() -> Solution fails Error) -> Shortfall {
 fn is_within_a_percent(found: [F64], wanted: [F64]) -> Bool {
   found.size == wanted.size
     and every i, number in wanted { found[i].is_near(number, 0.01 * number) }
-}
-
-fn is_same_answer(one: Solution, other: Solution) -> Bool {
-  one.mesh() == other.mesh()
-    and one.constants == other.constants
-    and one.residuals == other.residuals
-    and one.tolerance == other.tolerance
-    and one.scales == other.scales
-    and one.mesh().all(x => one.at(x) == other.at(x) and one.slope_at(x) == other.slope_at(x))
 }
 
 // y'' = -y from y(0) = 0 to y(to) = height.
@@ -43,7 +30,7 @@ fn sine(options: Options, to: F64 = 1.0, height: F64 = 1.0) -> Solution {
 test "a solution that's accurate enough is returned as it is, with its estimates" {
   plain = sine(Options { max_points: 11 })
   checked = sine(Options { max_points: 11, accuracy: 1e-3 })
-  expect is_same_answer(checked, plain)
+  expect is_same_but_for_estimates(checked, plain)
   expect checked.tolerance == 1e-4 and checked.scales == [1.0, 1.0]
   expect is_within_a_percent(checked.errors, [5.12e-7, 4.19e-7])
   expect plain.errors.is_empty()
@@ -116,7 +103,7 @@ test "the check lets the equations jump at required points, even at an end" {
 
 test "a piece that's too narrow to halve doesn't stop the check" {
   options = Options { required_points: [0.3, 0.1 + 0.2, 1e-300] }
-  expect is_same_answer(sine(Options { ..options, accuracy: 1e-5 }), sine(options))
+  expect is_same_but_for_estimates(sine(Options { ..options, accuracy: 1e-5 }), sine(options))
 }
 
 test "falling short says what was furthest over, and what stopped the work" {
@@ -130,23 +117,9 @@ test "falling short says what was furthest over, and what stopped the work" {
     == "value 0 isn't within `accuracy`, with an estimated error of 0.5 and a size of 2, and the work stopped because {cause}{advice}"
 }
 
-// Returns one value's largest error, over many more places than the check compares.
-fn true_error(solution: Solution, index: Size, exact: fn(F64) -> F64) -> F64 {
-  points = solution.mesh()
-  var worst = 0.0
-  for i in 1..points.size {
-    for step in 0..=10 {
-      x = min(points[i - 1] + F64(step) / 10.0 * (points[i] - points[i - 1]), points[i])
-      worst = max(worst, (solution.at(x)[index] - exact(x)).abs())
-    }
-  }
-
-  worst
-}
-
 test "the solver carries on until it's accurate enough" {
   solution = sine(Options { accuracy: 1e-10 })
-  error = true_error(solution, 0, x => x.sin() / F64.sin(1.0))
+  error = worst_error(solution, x => x.sin() / F64.sin(1.0))
   expect error <= 1e-10 and error <= solution.errors[0] <= 4.0 * error
   expect solution.tolerance < 1e-4
   expect solution.residuals.all(residual => residual <= solution.tolerance)

@@ -2,16 +2,12 @@
 
 import bvp { Error, Options, Solution }
 import random
+import ./helpers { failure_of }
 
 // Returns the x at which a breakdown is reported, or none if the problem is solved.
 fn named_x(attempt: fn() -> Solution fails Error) -> F64? {
   _ = attempt() catch :equations_not_finite(x) { return x }
   none
-}
-
-fn failure_of(attempt: fn() -> Solution fails Error) -> Error {
-  _ = attempt() catch e { return e }
-  panic("it was solved")
 }
 
 // The concentration in a round catalyst pellet, given its second derivative.

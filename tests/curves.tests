@@ -2,13 +2,12 @@
 // of any length and height, with any scales, and with a jump in the equations.
 
 import bvp { Options, Solution }
+import ./helpers { ten_to }
 
 type Digits = Int where 2 <= it <= 5
 type Percent = Int where 0 <= it <= 100
 type Power = Int where -6 <= it <= 6
 type SmallPower = Int where -2 <= it <= 2
-
-fn ten_to(power: Int) -> F64 { F64.powi(10.0, power) }
 
 // A rod whose conductivity jumps at a joint, with an unknown source of heat c. In terms of s, which
 // runs from 0 to 1 along it, it's made so that its solution is known:

@@ -1,6 +1,7 @@
 // Checks jumps that rounding has moved off their required points.
 
 import bvp { Error, Options, Solution }
+import ./helpers { Span, added_tenths }
 
 // y'' = material(x) y, from y(-1) = 0 to y(1) = 1.
 fn rod(material: fn(F64) -> F64, options: Options) -> Solution {
@@ -40,10 +41,7 @@ fn rise(slope: fn(F64) -> F64, options: Options) -> Solution {
 
 // Adding up tenths gives -1.4e-16 in place of 0.
 test "a switch may be between its required point and a picked one" {
-  var starting_mesh: List<F64> = [-1.0]
-  for i in 0..20 { starting_mesh.push(starting_mesh[i] + 0.1) }
-
-  options = Options { ..at_zero, starting_mesh, starting_pieces: 20 }
+  options = Options { ..at_zero, starting_mesh: added_tenths(-1.0, 20), starting_pieces: 20 }
   expect rise(x => if x + 1.0 < 1.0 { 0.0 } else { 1.0 }, options).at(1.0)[0].is_near(1.0, 1e-9)
 }
 
@@ -54,31 +52,23 @@ test "a switch that's further off than rounding is a failure that says where it 
     and misfit.to == place
 }
 
-table Span  | from: F64 | to: F64 {
-  even      | -1.0      | 1.0
-  from_zero | 0.0       | 1.0
-  to_zero   | -1e-6     | 0.0
-  lopsided  | -0.3      | 700.1
-  fractions | 0.3       | 1.1
-}
-
 type Place = start | end | zero | near_zero | inside
 
 // A distance, in sixteenths of the limit that README.md gives.
 type Slip = Int where -16 <= it <= 16
 
-fn Span.x(self, place: Place) -> F64 {
-  match place {
-    :start => @from
-    :end => @to
-    :zero => max(0.0, @from)
-    :near_zero => max(1e-5 * @to, @from)
-    :inside => @from + 0.55 * (@to - @from)
+fn Place.x(self, span: Span) -> F64 {
+  match self {
+    :start => span.from
+    :end => span.to
+    :zero => F64.clamp(0.0, span.from, span.to)
+    :near_zero => (1e-5 * span.to).clamp(span.from, span.to)
+    :inside => span.from + 0.55 * (span.to - span.from)
   }
 }
 
-fn Span.distance(self, slip: Slip) -> F64 {
-  F64(slip) / 4.0 * F64.epsilon() * max(@from.abs(), @to.abs())
+fn slip_distance(span: Span, slip: Slip) -> F64 {
+  F64(slip) / 4.0 * F64.epsilon() * max(span.from.abs(), span.to.abs())
 }
 
 // The slope of y[0] jumps from one factor of y[1] to another. That's 1, but its guess of 0 hides
@@ -91,11 +81,12 @@ test "a jump within the limit of a required point counts as at it, wherever that
   picked: [Slip; 3]?,
   is_checked: Bool,
 ) {
-  (point, length) = (span.x(place), span.to - span.from)
-  jump = point + span.distance(slip)
+  (point, length) = (place.x(span), span.to - span.from)
+  jump = point + slip_distance(span, slip)
   before = if point == span.from { 1e200 } else { 1.0 }
   after = if point == span.to { 1e200 } else { 3.0 }
-  starting_mesh: List<F64> = picked.map(slips => slips.map(by => point + span.distance(by))) else []
+  starting_mesh: List<F64> =
+    picked.map(slips => slips.map(by => point + slip_distance(span, by))) else []
   solution = bvp.solve(
     span.from,
     span.to,

@@ -1,11 +1,7 @@
 // Checks what the mesh limit says about Newton's method.
 
 import bvp { Error, Options, Solution }
-
-fn failure_of(attempt: fn() -> Solution fails Error) -> Error {
-  _ = attempt() catch e { return e }
-  panic("it was solved")
-}
+import ./helpers { failure_of, ten_to }
 
 // A slab that heats itself. It has no steady state once the heat is over 3.5138.
 fn slab(heat: F64, options: Options) -> Solution {
@@ -55,8 +51,6 @@ type Limit = Int where 11 <= it <= 200
 type LevelPower = Int where 0 <= it <= 14
 type RatePower = Int where 2 <= it <= 9
 type Digits = Int where 2 <= it <= 25
-
-fn ten_to(power: Int) -> F64 { F64.powi(10.0, power) }
 
 // What rules a solution out. The curve may rise everywhere and yet have to end where it began, or a
 // condition may never be 0.

@@ -1,6 +1,7 @@
 // Solves problems that need pieces far narrower than the rounding of the interval's length.
 
 import bvp { Options, Solution }
+import ./helpers { ten_to }
 
 // y' = slope(x, y) from 0 to 1, with y(0) = 0.
 fn rise(slope: fn(F64, F64) -> F64, options: Options = Options {}) -> Solution {
@@ -41,8 +42,6 @@ type Root = Int where 2 <= it <= 16
 type Power = Int where -6 <= it <= 6
 type Depth = Int where 10 <= it <= 300
 type Thinness = Int where 10 <= it <= 36
-
-fn ten_to(power: Int) -> F64 { F64.powi(10.0, power) }
 
 // The profile starts at x = 0, which is the interval's start or its end.
 test "a power law is solved in any units, and has the right slope however near its start" (

@@ -1,6 +1,7 @@
 // Tries the rules in NOTES.md on generated problems, using only what a caller can see.
 
 import bvp { Options, Solution }
+import ./helpers { Spot, floats_from }
 
 type Digits = Int where 2 <= it <= 6
 type Percent = Int where 0 <= it <= 100
@@ -145,21 +146,8 @@ test "just the pieces over tolerance are halved, and the limit is exact" (
 
 type Gap = Int where 0 <= it <= 12
 
-table Spot     | x: F64 {
-  negative     | -700.1
-  zero         | 0.0
-  power_of_two | 0.5
-  fraction     | 0.3
-}
-
 // A jump that's a few floats after the one before. The point itself may count on either side.
 data Jump { gap: Gap, is_point_before: Bool }
-
-fn floats_after(start: F64, count: Size) -> F64 {
-  var x = start
-  for _ in 0..count { x = x.nextafter(F64.infinity()) }
-  x
-}
 
 // The slope is 1, and goes up by 1 at each jump. The interval may end just after the last.
 test "the equations may jump at required points, however close they are" (
@@ -169,10 +157,10 @@ test "the equations may jump at required points, however close they are" (
 ) {
   var points = List<F64>()
   for jump in jumps {
-    points.push(floats_after(points.last() else spot.x, jump.gap))
+    points.push(floats_from(points.last() else spot.x, jump.gap))
   }
 
-  to = if end_gap is some(gap) { floats_after(points[2], gap + 1) } else { spot.x + 1.0 }
+  to = if end_gap is some(gap) { floats_from(points[2], gap + 1) } else { spot.x + 1.0 }
 
   var called_at = List<F64>()
   solution = bvp.solve(
@@ -195,6 +183,6 @@ test "the equations may jump at required points, however close they are" (
 
   // They're only called on a required point if there's no number between it and the next.
   for point in points {
-    expect not called_at.has(point) or points.has(floats_after(point, 1))
+    expect not called_at.has(point) or points.has(floats_from(point, 1))
   }
 }

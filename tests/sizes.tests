@@ -1,6 +1,7 @@
 // Solves problems whose values are far larger than the guess and the scales.
 
 import bvp { Error, Options }
+import ./helpers { ten_to }
 
 type Power = Int where 0 <= it <= 30
 type Spread = Int where 0 <= it <= 6
@@ -11,8 +12,6 @@ type Ends = fixed | heated | cooled | joined
 //
 // Each of u, w and k has a unit of its own. The README asks for scales if those are far apart.
 data Problem { power: Power, spreads: [Spread; 3], ends: Ends, is_squared: Bool }
-
-fn ten_to(power: Int) -> F64 { F64.powi(10.0, power) }
 
 fn Problem.units(self) -> [F64; 3] {
   // With the square, w stays at zero until u has nearly arrived, so its whole size counts as a gap.

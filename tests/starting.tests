@@ -2,6 +2,7 @@
 
 import bvp { Error, Options, Solution }
 import random
+import ./helpers { Spot, added_tenths, floats_from, is_same_answer }
 
 // y' = slope(x) from 0 to 1, with y(0) = 0.
 fn rise(slope: fn(F64) -> F64, options: Options) -> Solution {
@@ -21,13 +22,6 @@ fn sine(options: Options) -> Solution {
     _ => [0.0, 0.0],
     options: options,
   )
-}
-
-fn is_same_answer(one: Solution, other: Solution) -> Bool {
-  one.mesh() == other.mesh()
-    and one.residuals == other.residuals
-    and one.errors == other.errors
-    and one.mesh().all(x => one.at(x) == other.at(x) and one.slope_at(x) == other.slope_at(x))
 }
 
 test "a short starting mesh is the first mesh, in order and without repeats or points outside" {
@@ -162,15 +156,8 @@ test "a moving front leaves no trail of points" {
   }
 }
 
-// Adding up tenths gives 0.30000000000000004, 0.8999999999999999 and 0.9999999999999999.
-fn added_tenths() -> List<F64> {
-  var points: List<F64> = [0.0]
-  for i in 0..10 { points.push(points[i] + 0.1) }
-  points
-}
-
 test "a required point stands in for a picked one that's a rounding error away" {
-  starting_mesh = added_tenths()
+  starting_mesh = added_tenths(0.0, 10)
   required_points = List.filled_by(11, i => F64(i) / 10.0)
   stairs = rise(x => (10.0 * x).floor(), Options { starting_mesh, required_points })
   expect stairs.mesh() == required_points and stairs.at(1.0)[0].is_near(4.5, 1e-12)
@@ -199,27 +186,14 @@ fn pellet(center: F64, surface: F64, starting_mesh: [F64]) -> Solution {
 }
 
 test "an end stands in for a picked point that's a rounding error away" {
-  solution = pellet(1.0, 0.0, added_tenths())
-  expect solution.mesh() == copy added_tenths()[..10] + [1.0]
+  solution = pellet(1.0, 0.0, added_tenths(0.0, 10))
+  expect solution.mesh() == copy added_tenths(0.0, 10)[..10] + [1.0]
   expect solution.at(1.0)[0].is_near(0.551441, 1e-6)
 }
 
 type Gap = Int where -24 <= it <= 24
 type Slip = Int where -2 <= it <= 2
 type Place = start | inside | end
-
-table Spot     | x: F64 {
-  negative     | -700.1
-  zero         | 0.0
-  power_of_two | 0.5
-  fraction     | 0.3
-}
-
-fn floats_from(start: F64, count: Int) -> F64 {
-  var x = start
-  for _ in 0..count.abs() { x = x.nextafter(F64(count) * F64.infinity()) }
-  x
-}
 
 // The slope jumps from 1 to 1000. Rounding in the equations may move the jump by a float or two,
 // but 0 has no rounding.
@@ -268,7 +242,7 @@ test "a starting mesh that misses the ends by rounding gives the same answer as 
 }
 
 test "an end that stands in for a picked point isn't made required" {
-  options = Options { starting_mesh: added_tenths() }
+  options = Options { starting_mesh: added_tenths(0.0, 10) }
   expect rise(x => if x < 1.0 { 1.0 } else { 5.0 }, options) fails Error.too_narrow(misfit)
     and misfit.to == 1.0
 }

@@ -2,6 +2,7 @@
 // test/large.stet solves some of them in full.
 
 import bvp { Error, Options, Solution }
+import ./helpers { ten_to }
 
 fn layer(thickness: F64, options: Options) -> Solution {
   bvp.solve(
@@ -43,7 +44,7 @@ data Flow {
 }
 
 fn Flow.solve(self, decay: F64, conditions: fn([F64], [F64]) -> List<F64>) -> Solution {
-  length = F64.powi(10.0, @length_power)
+  length = ten_to(@length_power)
   thickness = F64.pow(10.0, -F64(@thinness) / 2.0)
   direction = if @is_backward { -1.0 } else { 1.0 }
   slant = if @is_slanted { 1.0 } else { 0.0 }

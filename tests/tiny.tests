@@ -2,8 +2,7 @@
 // tolerance, and Newton's method seems to have settled wherever it starts.
 
 import bvp { Error, Options, Solution }
-
-fn ten_to(power: Int) -> F64 { F64.powi(10.0, power) }
+import ./helpers { ten_to }
 
 test "a trace concentration is judged by its own size, beside a large value" {
   solution = bvp.solve(
