@@ -1,36 +1,28 @@
 import math { pi }
 import ./tests/helpers { worst_error }
+import ./tests/problems { SlabGuess, reaction, sine, slab }
 
-// y'' = -y from y(0) = 0 to y(2) = sin 2.
-fn sine(options: Options) -> Solution {
-  solve(
-    0.0,
-    2.0,
-    (_, y, _) => [y[1], -y[0]],
-    (left, right, _) => [left[0], right[0] - F64.sin(2.0)],
-    _ => [0.0, 0.0],
-    options: options,
-  )
-}
+// The solution is sin x, from 0 to 2.
+fn unit_sine(options: Options) -> Solution { sine(options, 2.0, F64.sin(2.0)) }
 
 test "the error shrinks with the tolerance" {
   tolerance = each(1e-3, 1e-6, 1e-9)
-  solution = sine(Options { tolerance })
+  solution = unit_sine(Options { tolerance })
   expect worst_error(solution, x => x.sin()) < tolerance
   expect solution.residuals.size == solution.mesh().size - 1
   expect solution.residuals.all(residual => residual <= tolerance)
 }
 
 test "a solution tells its tolerance and its scales" {
-  plain = sine(Options {})
+  plain = unit_sine(Options {})
   expect plain.tolerance == 1e-4 and plain.scales == [1.0, 1.0]
 
-  scaled = sine(Options { tolerance: 1e-3, scales: [0.5, 3.0] })
+  scaled = unit_sine(Options { tolerance: 1e-3, scales: [0.5, 3.0] })
   expect scaled.tolerance == 1e-3 and scaled.scales == [0.5, 3.0]
 }
 
 test "a solution has values and slopes up to its ends, and none beyond" {
-  solution = sine(Options {})
+  solution = unit_sine(Options {})
   expect solution.at(2.0)[0].is_near(F64.sin(2.0), 1e-14)
   expect solution.slope_at(0.7)[0].is_near(F64.cos(0.7), 1e-4)
   expect solution.at(2.001) fails Outside { .. }
@@ -53,7 +45,7 @@ test "a string's frequency is found along with its shape" {
 }
 
 // 0.0001 y'' = y, which falls from 1 to nearly 0 within the first twentieth of the interval.
-fn layer(options: Options) -> Solution {
+fn steep_decay(options: Options) -> Solution {
   solve(
     0.0,
     1.0,
@@ -65,20 +57,21 @@ fn layer(options: Options) -> Solution {
 }
 
 test "points are added where the curve bends, and required points stay" {
-  solution = layer(Options { required_points: [0.777, 0.001] })
+  solution = steep_decay(Options { required_points: [0.777, 0.001] })
   expect worst_error(solution, x => (-100.0 * x).exp()) < 1e-5
   expect solution.mesh().count(x => x < 0.2) > 3 * solution.mesh().count(x => x >= 0.2)
   expect [0.0, 0.001, 0.777, 1.0].all(x => solution.mesh().has(x))
 }
 
 test "a mesh that's good enough is left alone" {
-  expect sine(Options { tolerance: 0.01, starting_pieces: 4 }).mesh() == [0.0, 0.5, 1.0, 1.5, 2.0]
+  expect unit_sine(Options { tolerance: 0.01, starting_pieces: 4 }).mesh()
+    == [0.0, 0.5, 1.0, 1.5, 2.0]
 }
 
 test "one point too few is a failure" {
-  needed = layer(Options {}).mesh().size
-  expect layer(Options { max_points: needed }) succeeds
-  expect layer(Options { max_points: needed - 1 }) fails Error.mesh_limit(_)
+  needed = steep_decay(Options {}).mesh().size
+  expect steep_decay(Options { max_points: needed }) succeeds
+  expect steep_decay(Options { max_points: needed - 1 }) fails Error.mesh_limit(_)
 }
 
 test "the mesh limit names a piece whose residual is NaN before any other" {
@@ -98,7 +91,7 @@ test "the mesh limit names a piece whose residual is NaN before any other" {
 }
 
 test "a tolerance finer than rounding hits the mesh limit" {
-  expect sine(Options { tolerance: 1e-25, max_points: 200 }) fails Error.mesh_limit(_)
+  expect unit_sine(Options { tolerance: 1e-25, max_points: 200 }) fails Error.mesh_limit(_)
 }
 
 test "a condition that can't be met closely enough is a failure" {
@@ -171,27 +164,22 @@ test "a guess that's empty, uneven or not finite is refused" {
 
 test "a tolerance that isn't a positive number is refused" {
   bad = each(0.0, -1.0, F64.nan(), F64.infinity())
-  expect sine(Options { tolerance: bad }) fails Error.bad_tolerance
-  expect sine(Options { condition_tolerance: bad }) fails Error.bad_tolerance
+  expect unit_sine(Options { tolerance: bad }) fails Error.bad_tolerance
+  expect unit_sine(Options { condition_tolerance: bad }) fails Error.bad_tolerance
 }
 
 test "the first mesh is held to the mesh limit" {
   loose = Options { tolerance: 1.0, starting_pieces: 2, max_points: 3 }
-  expect sine(loose) succeeds
-  expect sine(Options { ..loose, starting_pieces: 1 << 50 }) fails Error.too_many_starting_points
-  expect sine(Options { ..loose, required_points: [0.1, 0.2] }) fails Error.too_many_starting_points
-}
+  expect unit_sine(loose) succeeds
+  expect unit_sine(Options {
+    ..loose,
+    starting_pieces: 1 << 50,
+  }) fails Error.too_many_starting_points
 
-// 0.0001 y'' = y + y², whose layer is far thinner than the first mesh's pieces.
-fn reaction(options: Options) -> Solution {
-  solve(
-    0.0,
-    1.0,
-    (_, y, _) => [y[1], 1e4 * (y[0] + y[0] * y[0])],
-    (left, right, _) => [left[0] - 1.0, right[0]],
-    x => [1.0 - x, -1.0],
-    options: options,
-  )
+  expect unit_sine(Options {
+    ..loose,
+    required_points: [0.1, 0.2],
+  }) fails Error.too_many_starting_points
 }
 
 test "a problem that can't be solved on the first mesh is tried on a finer one" {
@@ -212,27 +200,15 @@ test "Troesch's problem is solved, though a coarse solution overflows between it
   expect (solution.at(1.0)[1] / F64.sinh(7.5)).is_near(2.0, 1e-4)
 }
 
-// Bratu's problem, y'' = -heat e^y, has no solution once the heat is over 3.5138.
-fn bratu(heat: F64, level: F64, options: Options) -> Solution {
-  solve(
-    0.0,
-    1.0,
-    (_, y, _) => [y[1], -heat * y[0].exp()],
-    (left, right, _) => [left[0], right[0]],
-    _ => [level, 0.0],
-    options: options,
-  )
-}
-
 test "the guess chooses between two solutions" {
-  (level, theta) = each((0.0, 1.5171645990507545), (3.0, 10.938702772122106))
+  (guess, theta) = each((SlabGuess.cold, 1.5171645990507545), (SlabGuess.hot, 10.938702772122106))
   exact = 2.0 * (theta / 4.0).cosh().ln()
-  expect bratu(1.0, level, Options { tolerance: 1e-7 }).at(0.5)[0].is_near(exact, 1e-7)
+  expect slab(1.0, guess, Options { tolerance: 1e-7 }).at(0.5)[0].is_near(exact, 1e-7)
 }
 
 test "a problem with no solution isn't solved, however loose the tolerance" {
   options = Options { tolerance: each(1e-4, 1e3), max_retries: 2 }
-  expect bratu(3.6, 0.0, options) fails Error.no_convergence
+  expect slab(3.6, :cold, options) fails Error.no_convergence
 }
 
 // The seasonal measles model from Ascher, Mattheij and Russell, whose conditions tie the ends.
@@ -271,8 +247,8 @@ test "with scales to match, a problem gets the same answer in any units" {
 }
 
 test "scales that are too few or aren't positive are refused" {
-  expect sine(Options { scales: [1.0] }) fails Error.bad_scales
-  expect sine(Options { scales: [1.0, each(0.0, F64.nan())] }) fails Error.bad_scales
+  expect unit_sine(Options { scales: [1.0] }) fails Error.bad_scales
+  expect unit_sine(Options { scales: [1.0, each(0.0, F64.nan())] }) fails Error.bad_scales
 }
 
 // Heat flows along a rod that conducts four times as well after the joint.
@@ -308,7 +284,7 @@ test "a jump anywhere else is a failure that says where it is" {
 }
 
 test "required points may be as close as two numbers can be" {
-  solution = sine(Options { required_points: [0.3, 0.1 + 0.2, 1e-17] })
+  solution = unit_sine(Options { required_points: [0.3, 0.1 + 0.2, 1e-17] })
   expect worst_error(solution, x => x.sin()) < 1e-5
 }
 

@@ -3,6 +3,7 @@
 import bvp { Error, Misfit, Options, Shortfall, Solution }
 import math { pi }
 import ./helpers { failure_of, is_same_but_for_estimates, worst_error }
+import ./problems { rise, sine, slab }
 
 fn shortfall_of(attempt: fn() -> Solution fails Error) -> Shortfall {
   failure = failure_of(attempt)
@@ -13,18 +14,6 @@ fn shortfall_of(attempt: fn() -> Solution fails Error) -> Shortfall {
 fn is_within_a_percent(found: [F64], wanted: [F64]) -> Bool {
   found.size == wanted.size
     and every i, number in wanted { found[i].is_near(number, 0.01 * number) }
-}
-
-// y'' = -y from y(0) = 0 to y(to) = height.
-fn sine(options: Options, to: F64 = 1.0, height: F64 = 1.0) -> Solution {
-  bvp.solve(
-    0.0,
-    to,
-    (_, y, _) => [y[1], -y[0]],
-    (left, right, _) => [left[0], right[0] - height],
-    _ => [0.0, 0.0],
-    options: options,
-  )
 }
 
 test "a solution that's accurate enough is returned as it is, with its estimates" {
@@ -141,29 +130,14 @@ test "a shaft near resonance is solved accurately, and one at resonance isn't so
   expect sine(Options { accuracy: 1e-3, max_points: 500 }, pi) fails Error.accuracy_not_reached(_)
 }
 
-// A slab that heats itself has two steady states, or none once the heat is over 3.5138.
-fn slab(heat: F64, options: Options) -> Solution {
-  bvp.solve(
-    0.0,
-    1.0,
-    (_, y, _) => [y[1], -heat * y[0].exp()],
-    (left, right, _) => [left[0], right[0]],
-    x => [12.0 * x * (1.0 - x), 12.0 - 24.0 * x],
-    options: options,
-  )
-}
-
 test "carrying on keeps to the hotter of a slab's two solutions" {
-  expect slab(1.0, Options { accuracy: 1e-8 }).at(0.5)[0].is_near(4.09146725, 5e-8)
-}
-
-// y' = slope(x) from 0 to 1, with y(0) = 0.
-fn rise<E>(slope: fn(F64) -> F64 fails E, options: Options) -> Solution fails Error | E {
-  bvp.solve(0.0, 1.0, (x, _, _) => [slope(x)], (left, _, _) => [left[0]], _ => [0.0], [], options)
+  expect slab(1.0, :arched, Options { accuracy: 1e-8 }).at(0.5)[0].is_near(4.09146725, 5e-8)
 }
 
 test "a power law is solved accurately" {
-  expect rise(x => x.pow(1.0 / 7.0), Options { accuracy: 1e-7 }).at(1.0)[0].is_near(0.875, 1e-7)
+  expect rise((x, _) => x.pow(1.0 / 7.0), Options { accuracy: 1e-7 })
+    .at(1.0)[0]
+    .is_near(0.875, 1e-7)
 }
 
 test "a call that fails without an accuracy fails in the same way with one" {
@@ -173,8 +147,8 @@ test "a call that fails without an accuracy fails in the same way with one" {
     (1.0, Options { scales: [1.0] }),
     (F64.nan(), Options {}),
   )
-  expect failure_of(() => slab(heat, Options { ..options, accuracy: 1e-6 }))
-    == failure_of(() => slab(heat, options))
+  expect failure_of(() => slab(heat, :arched, Options { ..options, accuracy: 1e-6 }))
+    == failure_of(() => slab(heat, :arched, options))
 }
 
 test "a condition that the first solution can't meet is the same failure with an accuracy" {
@@ -195,7 +169,7 @@ test "a failure of the user's own is passed on, even if it's one of the package'
   place = each(0.025, 0.0106)
   options = Options { accuracy: 1e-10 }
   expect rise(
-    x => if x.is_near(place, 1e-4) { fail Stopped {} } else { x.exp() },
+    (x, _) => if x.is_near(place, 1e-4) { fail Stopped {} } else { x.exp() },
     options,
   ) fails Stopped {}
   expect refusing_near(place, Options {}) succeeds
@@ -203,14 +177,14 @@ test "a failure of the user's own is passed on, even if it's one of the package'
 }
 
 fn refusing_near(place: F64, options: Options) -> Solution fails Error {
-  rise(x => if x.is_near(place, 1e-4) { fail Error.singular } else { x.exp() }, options)
+  rise((x, _) => if x.is_near(place, 1e-4) { fail Error.singular } else { x.exp() }, options)
 }
 
 // With a slope of 0, every piece fits exactly, so no mesh of the solution's own gets to 0.025.
 test "a breakdown that only a finer mesh meets is what stopped the work" {
   height = each(0.0, 1.0)
   shortfall = shortfall_of(
-    () => rise(x => if x == 0.025 { F64.nan() } else { height * x.exp() }, Options {
+    () => rise((x, _) => if x == 0.025 { F64.nan() } else { height * x.exp() }, Options {
       accuracy: 0.1,
     })
   )
@@ -219,7 +193,7 @@ test "a breakdown that only a finer mesh meets is what stopped the work" {
 }
 
 test "a bump that only the check sees is no success, though no piece can be halved" {
-  shortfall = shortfall_of(() => rise(x => max(0.0, 1.0 - 1e3 * (x - 0.025).abs()), Options {
+  shortfall = shortfall_of(() => rise((x, _) => max(0.0, 1.0 - 1e3 * (x - 0.025).abs()), Options {
     accuracy: 0.1,
   }))
 

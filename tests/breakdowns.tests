@@ -3,6 +3,7 @@
 import bvp { Error, Options, Solution }
 import random
 import ./helpers { failure_of }
+import ./problems { Pellet }
 
 // Returns the x at which a breakdown is reported, or none if the problem is solved.
 fn named_x(attempt: fn() -> Solution fails Error) -> F64? {
@@ -10,24 +11,9 @@ fn named_x(attempt: fn() -> Solution fails Error) -> F64? {
   none
 }
 
-// The concentration in a round catalyst pellet, given its second derivative.
-fn pellet(bend: fn(F64, [F64]) -> F64) -> Solution {
-  bvp.solve(
-    0.0,
-    1.0,
-    (x, y, _) => [y[1], bend(x, y)],
-    (left, right, _) => [left[1], right[0] - 1.0],
-    _ => [1.0, 0.0],
-  )
-}
-
 test "a pellet's equations break down at its center" {
-  _ = pellet((x, y) => 25.0 * y[0] - 2.0 * y[1] / x) catch e {
-    expect "{e}" == "the equations give an infinity or a NaN at x = 0"
-    return
-  }
-
-  panic("it was solved")
+  failure = failure_of(() => Pellet { has_limit: false }.solve())
+  expect "{failure}" == "the equations give an infinity or a NaN at x = 0"
 }
 
 test "a pellet with its values swapped breaks down at the same place" {
@@ -43,9 +29,7 @@ test "a pellet with its values swapped breaks down at the same place" {
 }
 
 test "a pellet is solved once its equations are given their limit at the center" {
-  solution =
-    pellet((x, y) => if x == 0.0 { 25.0 * y[0] / 3.0 } else { 25.0 * y[0] - 2.0 * y[1] / x })
-  expect solution.at(0.0)[0].to_fixed(5) == "0.06738"
+  expect Pellet {}.solve().at(0.0)[0].to_fixed(5) == "0.06738"
 }
 
 test "Legendre's equation breaks down at the far end" {

@@ -2,6 +2,7 @@
 
 import bvp { Error, Options, Solution }
 import ./helpers { Span, failure_of, floats_from, ten_to }
+import ./problems { Pellet, rise }
 
 const both_ends = Options { required_points: [0.0, 1.0] }
 
@@ -40,18 +41,6 @@ test "the equations may jump at the first point, if it's required" {
   expect solution.slope_at(1.0)[0].is_near(2.0, 1e-9)
 }
 
-// y' = slope(x, y) from 0 to 1, with y(0) = 0.
-fn rise(slope: fn(F64, F64) -> F64, options: Options) -> Solution {
-  bvp.solve(
-    0.0,
-    1.0,
-    (x, y, _) => [slope(x, y[0])],
-    (left, _, _) => [left[0]],
-    _ => [0.0],
-    options: options,
-  )
-}
-
 test "a jump at an end that isn't required is a failure that says where it is" {
   set_time_limit(120s)
   expect failure_of(() => wall([0.5])) is :too_narrow(last) and last.to == 1.0
@@ -61,20 +50,8 @@ test "a jump at an end that isn't required is a failure that says where it is" {
   expect failure is :too_narrow(first) and first.from == 0.0
 }
 
-// The concentration in a round catalyst pellet, given its second derivative.
-fn pellet(bend: fn(F64, [F64]) -> F64, surface: F64, guess: F64, options: Options) -> Solution {
-  bvp.solve(
-    0.0,
-    1.0,
-    (x, y, _) => [y[1], bend(x, y)],
-    (left, right, _) => [left[1] / surface, right[0] / surface - 1.0],
-    _ => [guess, 0.0],
-    options: options,
-  )
-}
-
 test "a breakdown at a required end is named at exactly that end" {
-  expect failure_of(() => pellet((x, y) => 25.0 * y[0] - 2.0 * y[1] / x, 1.0, 1.0, both_ends))
+  expect failure_of(() => Pellet { has_limit: false }.solve(both_ends))
     == :equations_not_finite(0.0)
   expect failure_of(() => rise((x, _) => 1.0 / (1.0 - x), both_ends)) == :equations_not_finite(1.0)
 }
@@ -171,18 +148,14 @@ test "the equations may jump at a required end where a value is at the edge of t
   expect solution.at(1.0)[0].is_near(0.0, 1e-9)
 }
 
-fn pellet_bend(x: F64, y: [F64]) -> F64 {
-  if x == 0.0 { 25.0 * y[0] / 3.0 } else { 25.0 * y[0] - 2.0 * y[1] / x }
-}
-
 // These have no jump, but their formulas go wrong a rounding error from an end.
 type Delicate = pellet | pellet_from_zero | huge_pellet | legendre | planck | cosine | layer
 
 fn Delicate.solve(self, options: Options) -> Solution {
   match self {
-    :pellet => pellet(pellet_bend, 1.0, 1.0, options)
-    :pellet_from_zero => pellet(pellet_bend, 1.0, 0.0, options)
-    :huge_pellet => pellet(pellet_bend, 1e11, 1e11, options)
+    :pellet => Pellet {}.solve(options)
+    :pellet_from_zero => Pellet { guess: 0.0 }.solve(options)
+    :huge_pellet => Pellet { level: 1e11, guess: 1e11 }.solve(options)
     :legendre => bvp.solve(
       0.0,
       1.0,
@@ -292,6 +265,6 @@ test "a jump at a required end is found if it only shows at the solution's value
 }
 
 test "a pellet may have its limit at one required end, and a jump at the other" {
-  solution = pellet((x, y) => if x < 1.0 { pellet_bend(x, y) } else { -1e6 }, 1.0, 1.0, both_ends)
+  solution = Pellet { surface_bend: -1e6 }.solve(both_ends)
   expect solution.at(0.0)[0].to_fixed(5) == "0.06738"
 }

@@ -2,6 +2,7 @@
 
 import bvp { Error, Options, Solution }
 import ./helpers { Span, added_tenths }
+import ./problems { rise }
 
 // y'' = material(x) y, from y(-1) = 0 to y(1) = 1.
 fn rod(material: fn(F64) -> F64, options: Options) -> Solution {
@@ -34,22 +35,22 @@ test "a rod may have twenty materials" {
   expect solution.at(0.0)[0].is_near(0.023941, 2e-6)
 }
 
-// y' = slope(x) from -1 to 1, with y(-1) = 0.
-fn rise(slope: fn(F64) -> F64, options: Options) -> Solution {
-  bvp.solve(-1.0, 1.0, (x, _, _) => [slope(x)], (left, _, _) => [left[0]], _ => [0.0], [], options)
-}
-
 // Adding up tenths gives -1.4e-16 in place of 0.
 test "a switch may be between its required point and a picked one" {
   options = Options { ..at_zero, starting_mesh: added_tenths(-1.0, 20), starting_pieces: 20 }
-  expect rise(x => if x + 1.0 < 1.0 { 0.0 } else { 1.0 }, options).at(1.0)[0].is_near(1.0, 1e-9)
+  expect rise((x, _) => if x + 1.0 < 1.0 { 0.0 } else { 1.0 }, options, from: -1.0)
+    .at(1.0)[0]
+    .is_near(1.0, 1e-9)
 }
 
 test "a switch that's further off than rounding is a failure that says where it is" {
   place = each(1e-9, 1e-15, -1e-15)
   options = Options { ..at_zero, starting_pieces: 20 }
-  expect rise(x => if x < place { 0.0 } else { 1.0 }, options) fails Error.too_narrow(misfit)
-    and misfit.to == place
+  expect rise(
+    (x, _) => if x < place { 0.0 } else { 1.0 },
+    options,
+    from: -1.0,
+  ) fails Error.too_narrow(misfit) and misfit.to == place
 }
 
 type Place = start | end | zero | near_zero | inside
@@ -114,11 +115,11 @@ test "a jump within the limit of a required point counts as at it, wherever that
 
 test "several terms may each round their own way, or take two steps" {
   options = Options { required_points: [0.0, 0.0625], starting_pieces: 80 }
-  solution = rise(x => {
+  solution = rise((x, _) => {
     switches = [x + 1.0 < 1.0, x + 2.0 < 2.0, x + 3.0 <= 3.0].count(is_on => is_on)
     sign = if x == 0.0625 + 4e-16 { 0.0 } else { F64.copysign(1.0, x - (0.0625 + 4e-16)) }
     F64(switches) + sign
-  }, options)
+  }, options, from: -1.0)
 
   expect solution.at(1.0)[0].is_near(2.875, 1e-9)
 }
@@ -127,17 +128,27 @@ test "a real layer that's as narrow is still found, even across from a jump" {
   thickness = each(1e-15, 1e-16, 1e-17)
   edge = each(0.0, -5e-16)
   solution = rise(
-    x => if x > 0.0 { (-x / thickness).exp() / thickness } else if x < edge { 2.0 } else { 0.0 },
+    (x, _) => if x > 0.0 {
+      (-x / thickness).exp() / thickness
+    } else if x < edge {
+      2.0
+    } else {
+      0.0
+    },
     Options { ..at_zero, tolerance: 1e-3 },
+    from: -1.0,
   )
   expect solution.at(1.0)[0].is_near(3.0, 1e-3)
 }
 
 test "a real pulse or power law that's as narrow is still followed" {
-  pulse =
-    rise(x => if 0.0 <= x < 1e-20 { 1e20 } else { 0.0 }, Options { required_points: [0.0, 1e-20] })
+  pulse = rise(
+    (x, _) => if 0.0 <= x < 1e-20 { 1e20 } else { 0.0 },
+    Options { required_points: [0.0, 1e-20] },
+    from: -1.0,
+  )
   expect pulse.at(1.0)[0].is_near(1.0, 1e-9)
 
-  power = rise(x => max(x, 0.0).pow(0.1), Options { ..at_zero, tolerance: 1e-3 })
+  power = rise((x, _) => max(x, 0.0).pow(0.1), Options { ..at_zero, tolerance: 1e-3 }, from: -1.0)
   expect power.slope_at(1e-17)[0].is_near(F64.pow(1e-17, 0.1), 3e-3)
 }

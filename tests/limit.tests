@@ -2,18 +2,7 @@
 
 import bvp { Error, Options, Solution }
 import ./helpers { failure_of, ten_to }
-
-// A slab that heats itself. It has no steady state once the heat is over 3.5138.
-fn slab(heat: F64, options: Options) -> Solution {
-  bvp.solve(
-    0.0,
-    1.0,
-    (_, y, _) => [y[1], -heat * y[0].exp()],
-    (left, right, _) => [left[0], right[0]],
-    _ => [0.0, 0.0],
-    options: options,
-  )
-}
+import ./problems { reaction, slab }
 
 // Returns what a failure at the mesh limit says about Newton's method, in its field and its words.
 fn is_told_converged(failure: Error) -> Bool {
@@ -25,7 +14,7 @@ fn is_told_converged(failure: Error) -> Bool {
 }
 
 test "the mesh limit says that Newton's method didn't converge for a slab past ignition" {
-  expect not is_told_converged(failure_of(() => slab(4.0, Options { max_points: 100 })))
+  expect not is_told_converged(failure_of(() => slab(4.0, :cold, Options { max_points: 100 })))
 }
 
 test "a piece that's too narrow says whether Newton's method converged too" {
@@ -44,7 +33,7 @@ test "a piece that's too narrow says whether Newton's method converged too" {
 
 test "the mesh limit only asks for more points for a sound slab" {
   options = Options { tolerance: 1e-10, max_points: 100 }
-  expect is_told_converged(failure_of(() => slab(1.0, options)))
+  expect is_told_converged(failure_of(() => slab(1.0, :cold, options)))
 }
 
 type Limit = Int where 11 <= it <= 200
@@ -105,18 +94,8 @@ test "a sound problem is always said to have converged, however stiff, high or e
   }
 }
 
-// 0.0001 y'' = y + y², on which Newton's method fails until the first mesh has been refined.
 test "the mesh limit speaks of the last mesh, and not of an earlier one" {
   (max_points, has_converged) = each((11, false), (400, true))
-  failure = failure_of(
-    () => bvp.solve(
-      0.0,
-      1.0,
-      (_, y, _) => [y[1], 1e4 * (y[0] + y[0] * y[0])],
-      (left, right, _) => [left[0] - 1.0, right[0]],
-      x => [1.0 - x, -1.0],
-      options: Options { max_points, tolerance: 1e-10 },
-    )
-  )
+  failure = failure_of(() => reaction(Options { max_points, tolerance: 1e-10 }))
   expect is_told_converged(failure) == has_converged
 }

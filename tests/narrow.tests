@@ -2,18 +2,7 @@
 
 import bvp { Options, Solution }
 import ./helpers { ten_to }
-
-// y' = slope(x, y) from 0 to 1, with y(0) = 0.
-fn rise(slope: fn(F64, F64) -> F64, options: Options = Options {}) -> Solution {
-  bvp.solve(
-    0.0,
-    1.0,
-    (x, y, _) => [slope(x, y[0])],
-    (left, _, _) => [left[0]],
-    _ => [0.0],
-    options: options,
-  )
-}
+import ./problems { rise, sine }
 
 test "a power law is solved" {
   seventh = rise((x, _) => x.pow(1.0 / 7.0), Options { tolerance: 1e-6 })
@@ -22,14 +11,7 @@ test "a power law is solved" {
 }
 
 test "a required point may be 1e-30 from the start" {
-  solution = bvp.solve(
-    0.0,
-    1.0,
-    (_, y, _) => [y[1], -y[0]],
-    (left, right, _) => [left[0], right[0] - 1.0],
-    _ => [0.0, 0.0],
-    options: Options { required_points: [1e-30] },
-  )
+  solution = sine(Options { required_points: [1e-30] })
   expect solution.mesh().has(1e-30)
   expect solution.at(0.5)[0].is_near(0.569747, 1e-5)
 }

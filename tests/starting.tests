@@ -3,26 +3,10 @@
 import bvp { Error, Options, Solution }
 import random
 import ./helpers { Spot, added_tenths, floats_from, is_same_answer }
-
-// y' = slope(x) from 0 to 1, with y(0) = 0.
-fn rise(slope: fn(F64) -> F64, options: Options) -> Solution {
-  bvp.solve(0.0, 1.0, (x, _, _) => [slope(x)], (left, _, _) => [left[0]], _ => [0.0], [], options)
-}
+import ./problems { Pellet, layer, rise, sine }
 
 // Every piece fits this exactly, so its mesh is the first mesh.
-fn line(options: Options) -> Solution { rise(_ => 1.0, options) }
-
-// y'' = -y from y(0) = 0 to y(1) = 1.
-fn sine(options: Options) -> Solution {
-  bvp.solve(
-    0.0,
-    1.0,
-    (_, y, _) => [y[1], -y[0]],
-    (left, right, _) => [left[0], right[0] - 1.0],
-    _ => [0.0, 0.0],
-    options: options,
-  )
-}
+fn line(options: Options) -> Solution { rise((_, _) => 1.0, options) }
 
 test "a short starting mesh is the first mesh, in order and without repeats or points outside" {
   solution = line(Options { starting_mesh: [0.0, 0.1, 0.15, 0.5, 1.0] })
@@ -111,25 +95,14 @@ test "a required point outside the interval is still refused" {
 
 test "the equations are called right on a picked point" {
   options = Options { starting_mesh: [0.0, 0.37, 1.0] }
-  expect rise(x => (x - 0.37).sin() / (x - 0.37), options) fails Error.equations_not_finite(at)
+  expect rise((x, _) => (x - 0.37).sin() / (x - 0.37), options) fails Error.equations_not_finite(at)
     and at == 0.37
-}
-
-fn layer(thickness: F64, starting_mesh: [F64]) -> Solution {
-  bvp.solve(
-    0.0,
-    1.0,
-    (_, y, _) => [y[1], -y[1] / thickness],
-    (left, right, _) => [left[0], right[0] - 1.0],
-    x => [x, 1.0],
-    options: Options { starting_mesh },
-  )
 }
 
 test "a thinning layer is followed on a small mesh" {
   var starting_mesh = List<F64>()
   for thickness in [1e-2, 1e-3, 1e-4, 1e-5, 1e-6, 1e-7, 1e-8] {
-    solution = layer(thickness, starting_mesh)
+    solution = layer(thickness, Options { starting_mesh })
     expect solution.mesh().size < 500 and solution.at(thickness)[0].is_near(0.63212, 1e-5)
     starting_mesh = solution.mesh()
   }
@@ -159,7 +132,7 @@ test "a moving front leaves no trail of points" {
 test "a required point stands in for a picked one that's a rounding error away" {
   starting_mesh = added_tenths(0.0, 10)
   required_points = List.filled_by(11, i => F64(i) / 10.0)
-  stairs = rise(x => (10.0 * x).floor(), Options { starting_mesh, required_points })
+  stairs = rise((x, _) => (10.0 * x).floor(), Options { starting_mesh, required_points })
   expect stairs.mesh() == required_points and stairs.at(1.0)[0].is_near(4.5, 1e-12)
 
   // Nothing stands in for one that's beside an ordinary point, or that's further off.
@@ -167,27 +140,11 @@ test "a required point stands in for a picked one that's a rounding error away" 
   expect line(Options { starting_mesh: close, required_points: [0.0, 0.5] }).mesh() == close
 }
 
-// A round pellet with its center at one end, where its equations are given their limit.
-fn pellet(center: F64, surface: F64, starting_mesh: [F64]) -> Solution {
-  radius = (center - surface).abs()
-  bvp.solve(
-    min(center, surface),
-    max(center, surface),
-    (x, y, _) => {
-      uptake = 4.0 * y[0] / (radius * radius)
-      [y[1], if x == center { uptake / 3.0 } else { uptake + 2.0 * y[1] / (center - x) }]
-    },
-    (left, right, _) => {
-      if center > surface { [left[0] - 1.0, right[1]] } else { [right[0] - 1.0, left[1]] }
-    },
-    _ => [0.0, 0.0],
-    options: Options { starting_mesh },
-  )
-}
-
 test "an end stands in for a picked point that's a rounding error away" {
-  solution = pellet(1.0, 0.0, added_tenths(0.0, 10))
-  expect solution.mesh() == copy added_tenths(0.0, 10)[..10] + [1.0]
+  starting_mesh = added_tenths(0.0, 10)
+  pellet = Pellet { center: 1.0, surface: 0.0, rate: 4.0, guess: 0.0 }
+  solution = pellet.solve(Options { starting_mesh })
+  expect solution.mesh() == copy starting_mesh[..10] + [1.0]
   expect solution.at(1.0)[0].is_near(0.551441, 1e-6)
 }
 
@@ -235,15 +192,16 @@ test "a starting mesh that misses the ends by rounding gives the same answer as 
     floats_from(surface, misses[1]),
   ]
 
+  pellet = Pellet { center: spot.x, surface, rate: 4.0, guess: 0.0 }
   expect is_same_answer(
-    pellet(spot.x, surface, inner + missed),
-    pellet(spot.x, surface, inner + [spot.x, surface]),
+    pellet.solve(Options { starting_mesh: inner + missed }),
+    pellet.solve(Options { starting_mesh: inner + [spot.x, surface] }),
   )
 }
 
 test "an end that stands in for a picked point isn't made required" {
   options = Options { starting_mesh: added_tenths(0.0, 10) }
-  expect rise(x => if x < 1.0 { 1.0 } else { 5.0 }, options) fails Error.too_narrow(misfit)
+  expect rise((x, _) => if x < 1.0 { 1.0 } else { 5.0 }, options) fails Error.too_narrow(misfit)
     and misfit.to == 1.0
 }
 

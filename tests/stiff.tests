@@ -3,17 +3,7 @@
 
 import bvp { Error, Options, Solution }
 import ./helpers { ten_to }
-
-fn layer(thickness: F64, options: Options) -> Solution {
-  bvp.solve(
-    0.0,
-    1.0,
-    (_, y, _) => [y[1], -y[1] / thickness],
-    (left, right, _) => [left[0], right[0] - 1.0],
-    x => [x, 1.0],
-    options: options,
-  )
-}
+import ./problems { layer }
 
 test "a thin layer runs out of points, and isn't called singular" {
   expect layer(each(1e-7, 5e-8, 3e-8, 1e-9), Options { max_points: 50 }) fails Error.mesh_limit(_)

@@ -3,6 +3,7 @@
 
 import bvp { Error, Options, Solution }
 import ./helpers { ten_to }
+import ./problems { reaction, slab }
 
 test "a trace concentration is judged by its own size, beside a large value" {
   solution = bvp.solve(
@@ -116,44 +117,24 @@ test "the check isn't lenient where it needn't be" {
   expect solution.at(1.0)[0].is_near(unit * F64.powi(1.01, 4), solution.errors[0])
 }
 
-// 0.0001 y'' = y + y² in these units, on which Newton's method fails until the mesh is refined.
-fn thin_reaction(unit: F64, options: Options) -> Solution {
-  bvp.solve(
-    0.0,
-    1.0,
-    (_, y, _) => [y[1], 1e4 * (y[0] + y[0] * y[0] / unit)],
-    (left, right, _) => [left[0] - unit, right[0]],
-    x => [unit * (1.0 - x), -unit],
-    options: options,
-  )
-}
-
 test "carrying on may retry, as often as the options allow" {
-  solution = thin_reaction(1e-12, Options { accuracy: 1e-5 })
+  solution = reaction(Options { accuracy: 1e-5 }, unit: 1e-12)
   expect solution.at(0.0)[1].is_near(-1e-10 * F64.sqrt(5.0 / 3.0), 1e-15)
-  expect thin_reaction(1e-12, Options {
-    accuracy: 1e-5,
-    max_retries: 0,
-  }) fails Error.accuracy_not_reached(shortfall) and shortfall.cause == Error.no_convergence
-}
 
-// A slab that heats itself has two steady states, whose middles are at 0.1405 and 4.0915.
-fn hot_slab(unit: F64, options: Options) -> Solution {
-  bvp.solve(
-    0.0,
-    1.0,
-    (_, y, _) => [y[1], -unit * (y[0] / unit).exp()],
-    (left, right, _) => [left[0], right[0]],
-    x => [unit * 12.0 * x * (1.0 - x), unit * (12.0 - 24.0 * x)],
-    options: options,
-  )
+  no_retries = Options { accuracy: 1e-5, max_retries: 0 }
+  expect reaction(no_retries, unit: 1e-12) fails Error.accuracy_not_reached(shortfall)
+    and shortfall.cause == Error.no_convergence
 }
 
 test "carrying on keeps to the first solution, even if that's far from the guess" {
-  // The guess has 3 units there. From this first solution, the lower state is the nearer.
-  expect hot_slab(1e-12, Options {}).at(0.5)[0].is_near(1.74e-12, 1e-14)
-  expect hot_slab(1e-12, Options { accuracy: 1e-6 }).at(0.5)[0].is_near(0.140539e-12, 1e-18)
+  unit = 1e-12
 
-  scaled = Options { accuracy: 1e-6, scales: [1e-12, 1e-12] }
-  expect hot_slab(1e-12, scaled).at(0.5)[0].is_near(4.091467e-12, 5e-18)
+  // The guess has 3 units there. From this first solution, the lower state is the nearer.
+  expect slab(1.0, :arched, Options {}, unit).at(0.5)[0].is_near(1.74e-12, 1e-14)
+  expect slab(1.0, :arched, Options { accuracy: 1e-6 }, unit)
+    .at(0.5)[0]
+    .is_near(0.140539e-12, 1e-18)
+
+  scaled = Options { accuracy: 1e-6, scales: [unit, unit] }
+  expect slab(1.0, :arched, scaled, unit).at(0.5)[0].is_near(4.091467e-12, 5e-18)
 }
