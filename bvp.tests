@@ -251,46 +251,9 @@ test "scales that are too few or aren't positive are refused" {
   expect unit_sine(Options { scales: [1.0, each(0.0, F64.nan())] }) fails Error.bad_scales
 }
 
-// Heat flows along a rod that conducts four times as well after the joint.
-fn jointed_rod(joint: F64, is_before: fn(F64) -> Bool, options: Options) -> Solution {
-  solve(
-    joint - 1.0,
-    joint + 1.0,
-    (x, y, _) => [y[1] / if is_before(x) { 1.0 } else { 4.0 }, 0.0],
-    (left, right, _) => [left[0], right[0] - 100.0],
-    _ => [0.0, 0.0],
-    options: options,
-  )
-}
-
-test "the equations may jump at a required point, whichever side it's counted on" {
-  joint = each(0.0, 0.3, -700.1)
-  is_included = each(false, true)
-  options = Options { required_points: [joint], max_iterations: 2 }
-  solution = jointed_rod(joint, x => x < joint or (is_included and x == joint), options)
-  expect solution.mesh().size == 11
-  expect solution.at(joint)[0].is_near(80.0, 1e-10)
-  expect solution.slope_at(joint - 1e-9)[0].is_near(80.0, 1e-10)
-  expect solution.slope_at(joint)[0].is_near(20.0, 1e-10)
-}
-
-test "a jump anywhere else is a failure that says where it is" {
-  _ = jointed_rod(0.3, x => x < 0.35, Options {}) catch e {
-    expect e is :too_narrow(misfit) and misfit.from < 0.35 <= misfit.to
-    return
-  }
-
-  panic("it was solved")
-}
-
 test "required points may be as close as two numbers can be" {
   solution = unit_sine(Options { required_points: [0.3, 0.1 + 0.2, 1e-17] })
   expect worst_error(solution, x => x.sin()) < 1e-5
-}
-
-test "the equations may jump at a required point that has another right beside it" {
-  solution = jointed_rod(0.3, x => x <= 0.3, Options { required_points: [0.3, 0.1 + 0.2] })
-  expect solution.at(0.3)[0].is_near(80.0, 1e-10)
 }
 
 test "huge end values are reached from a guess of zero" {

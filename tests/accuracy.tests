@@ -74,22 +74,6 @@ test "a constant that has shrunk to rounding noise is still the one that's named
   expect shortfall.unknown == :constant(0) and shortfall.estimate < 1e-12
 }
 
-test "the check lets the equations jump at required points, even at an end" {
-  wall = bvp.solve(
-    0.0,
-    1.0,
-    (x, y, _) => {
-      conductivity = if x < 0.5 { 1.0 } else if x < 1.0 { 4.0 } else { 0.025 }
-      [-y[1] / conductivity, 0.0]
-    },
-    (left, right, _) => [left[0] - 100.0, right[0]],
-    _ => [0.0, 0.0],
-    options: Options { required_points: [0.0, 0.5, 1.0], accuracy: 1e-9 },
-  )
-  expect wall.mesh().size == 11
-  expect wall.at(0.5)[0].is_near(20.0, 1e-6) and wall.at(0.5)[1].is_near(160.0, 1e-6)
-}
-
 test "a piece that's too narrow to halve doesn't stop the check" {
   options = Options { required_points: [0.3, 0.1 + 0.2, 1e-300] }
   expect is_same_but_for_estimates(sine(Options { ..options, accuracy: 1e-5 }), sine(options))

@@ -1,6 +1,6 @@
 // What the tests share, apart from the sample problems in problems.tests.
 
-import bvp { Error, Solution }
+import bvp { Error, Options, Solution }
 
 pub fn failure_of(attempt: fn() -> Solution fails Error) -> Error {
   _ = attempt() catch e { return e }
@@ -68,3 +68,6 @@ pub table Span | from: F64 | to: F64 {
   fractions    | 0.3       | 1.1
   far_off      | -700.1    | -690.0
 }
+
+// For a problem from 0 to 1.
+pub const both_ends = Options { required_points: [0.0, 1.0] }

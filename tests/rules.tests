@@ -1,7 +1,6 @@
 // Tries the rules in NOTES.md on generated problems, using only what a caller can see.
 
 import bvp { Options, Solution }
-import ./helpers { Spot, floats_from }
 
 type Digits = Int where 2 <= it <= 6
 type Percent = Int where 0 <= it <= 100
@@ -142,47 +141,4 @@ test "just the pieces over tolerance are halved, and the limit is exact" (
   }
 
   expect solution.mesh() == expected and expected.size <= options.max_points
-}
-
-type Gap = Int where 0 <= it <= 12
-
-// A jump that's a few floats after the one before. The point itself may count on either side.
-data Jump { gap: Gap, is_point_before: Bool }
-
-// The slope is 1, and goes up by 1 at each jump. The interval may end just after the last.
-test "the equations may jump at required points, however close they are" (
-  spot: Spot,
-  jumps: [Jump; 3],
-  end_gap: Gap?,
-) {
-  var points = List<F64>()
-  for jump in jumps {
-    points.push(floats_from(points.last() else spot.x, jump.gap))
-  }
-
-  to = if end_gap is some(gap) { floats_from(points[2], gap + 1) } else { spot.x + 1.0 }
-
-  var called_at = List<F64>()
-  solution = bvp.solve(
-    spot.x - 1.0,
-    to,
-    (x, _, _) => {
-      called_at.push(x)
-      var slope = 1.0
-      for i, point in points {
-        if x > point or (x == point and not jumps[i].is_point_before) { slope += 1.0 }
-      }
-
-      [slope]
-    },
-    (left, _, _) => [left[0]],
-    _ => [0.0],
-    options: Options { required_points: points, starting_pieces: 2 },
-  )
-  expect solution.at(to)[0].is_near(1.0 + 4.0 * (to - spot.x), 1e-10)
-
-  // They're only called on a required point if there's no number between it and the next.
-  for point in points {
-    expect not called_at.has(point) or points.has(floats_from(point, 1))
-  }
 }

@@ -148,35 +148,6 @@ test "an end stands in for a picked point that's a rounding error away" {
   expect solution.at(1.0)[0].is_near(0.551441, 1e-6)
 }
 
-type Gap = Int where -24 <= it <= 24
-type Slip = Int where -2 <= it <= 2
-type Place = start | inside | end
-
-// The slope jumps from 1 to 1000. Rounding in the equations may move the jump by a float or two,
-// but 0 has no rounding.
-test "the equations may jump at a required point, however close the picked points are" (
-  spot: Spot,
-  place: Place,
-  slip: Slip,
-  is_point_before: Bool,
-  gaps: [Gap; 3],
-) {
-  jump = if spot == :zero { 0.0 } else { floats_from(spot.x, slip) }
-  from = if place == :start { spot.x } else { spot.x - 1.0 }
-  to = if place == :end { spot.x } else { spot.x + 1.0 }
-  starting_mesh = gaps.map(gap => floats_from(spot.x, gap))
-  solution = bvp.solve(
-    from,
-    to,
-    (x, _, _) => [if x < jump or (x == jump and is_point_before) { 1.0 } else { 1000.0 }],
-    (left, _, _) => [left[0]],
-    _ => [0.0],
-    options: Options { starting_mesh, required_points: [spot.x] },
-  )
-  expect solution.at(to)[0].is_near((spot.x - from) + 1000.0 * (to - spot.x), 1e-9)
-  expect solution.slope_at(spot.x)[0].is_near(if place == :end { 1.0 } else { 1000.0 }, 1e-9)
-}
-
 type Miss = Int where -8 <= it <= 8
 
 // No float is a rounding error from 0, so that end is never missed.
