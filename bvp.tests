@@ -1,5 +1,5 @@
 import math { pi }
-import ./tests/helpers { worst_error }
+import ./tests/helpers { failure_of, worst_error }
 import ./tests/problems { SlabGuess, reaction, sine, slab }
 
 // The solution is sin x, from 0 to 2.
@@ -321,6 +321,30 @@ test "a failure says what was wrong, and where" {
   expect "{Error.mesh_limit(Misfit { from: 0.5, to: 0.75, residual: 0.25 })}"
     == "the piece from 0.5 to 0.75 has a residual of 0.25, and refining would go over `max_points`"
   expect "{Outside { x: 2.5 }}" == "2.5 is outside the solution's interval"
+}
+
+// Returns what's printed when y' = 1, with y = 0 at the start, is refused.
+fn refusal(from: F64, to: F64, slope_count: Size, options: Options) -> Text {
+  failure = failure_of(
+    () => solve(
+      from,
+      to,
+      (_, _, _) => List.filled(slope_count, 1.0),
+      (left, _, _) => [left[0]],
+      _ => [0.0],
+      options: options,
+    )
+  )
+  "{failure}"
+}
+
+test "a refusal says what to mend in the call" {
+  expect refusal(1.0, 0.0, 1, Options {})
+    == "the interval needs a finite length, with `from` less than `to`"
+  expect refusal(0.0, 1.0, 1, Options { required_points: [1.5] })
+    == "the required point 1.5 is outside the interval"
+  expect refusal(0.0, 1.0, 2, Options {})
+    == "the equations have to give one slope for each value, which is 1, but gave 2"
 }
 
 // Each Newton step doubles the constant, and the condition is met only once it has overflowed.

@@ -3,7 +3,7 @@
 import bvp { Error, Options, Solution }
 import random
 import ./helpers { failure_of }
-import ./problems { Pellet }
+import ./problems { Pellet, loaded_string, rise }
 
 // Returns the x at which a breakdown is reported, or none if the problem is solved.
 fn named_x(attempt: fn() -> Solution fails Error) -> F64? {
@@ -58,22 +58,16 @@ test "a beam's load breaks down at its tip, in the last of four equations" {
   ) == 4.0
 }
 
-// y'' = load(x), with y = 0 at both ends.
-fn loaded_string(length: F64, load: fn(F64) -> F64, options: Options) -> Solution {
-  bvp.solve(
-    0.0,
-    length,
-    (x, y, _) => [y[1], load(x)],
-    (left, right, _) => [left[0], right[0]],
-    _ => [0.0, 0.0],
-    options: options,
-  )
-}
-
 test "a pole is named at a mesh point, in a piece's middle, or once refinement reaches it" {
   (pole, starting_pieces) = each((0.5, 10), (0.25, 2), (0.125, 2))
   options = Options { starting_pieces }
   expect named_x(() => loaded_string(1.0, x => 1.0 / (x - pole), options)) == pole
+}
+
+test "of two breakdowns, the earlier piece's is named, and a piece's end comes before its middle" {
+  (a, b, named) = each((0.25, 0.5, 0.5), (0.25, 1.0, 0.25), (0.75, 1.0, 1.0))
+  options = Options { starting_pieces: 2 }
+  expect named_x(() => rise((x, _) => 1.0 / (x - a) + 1.0 / (x - b), options)) == named
 }
 
 test "equations that break down to one side of a required point are named on that side" {

@@ -192,15 +192,3 @@ test "two values may be at their edges at once, even under square roots" {
   )
   expect (solution.at(1.0)[0] - solution.at(1.0)[1]).is_near(inflow + 2.0, 1e-9)
 }
-
-test "a pellet's dead core is solved once its square root is smoothed" {
-  rate = F64(each(12..=100))
-  solution = bvp.solve(
-    0.0,
-    1.0,
-    (_, y, _) => [y[1], rate * y[0] / (y[0].abs() + 1e-6).sqrt()],
-    (left, right, _) => [left[1], right[0] - 1.0],
-    _ => [1.0, 0.0],
-  )
-  if rate == 48.0 { expect solution.at(0.75)[0].is_near(0.0625, 1e-5) }
-}

@@ -30,6 +30,18 @@ pub fn sine(options: Options, to: F64 = 1.0, height: F64 = 1.0) -> Solution {
   )
 }
 
+// y'' = load(x), with y = 0 at both ends.
+pub fn loaded_string(length: F64, load: fn(F64) -> F64, options: Options) -> Solution {
+  bvp.solve(
+    0.0,
+    length,
+    (x, y, _) => [y[1], load(x)],
+    (left, right, _) => [left[0], right[0]],
+    _ => [0.0, 0.0],
+    options: options,
+  )
+}
+
 // y'' = -y' / thickness, which climbs from 0 to 1 in a layer at the start.
 pub fn layer(thickness: F64, options: Options) -> Solution {
   bvp.solve(
