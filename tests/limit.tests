@@ -2,7 +2,7 @@
 
 import bvp { Error, Options, Solution }
 import ./helpers { failure_of, ten_to }
-import ./problems { reaction, slab }
+import ./problems { layer, reaction, slab }
 
 // Returns what a failure at the mesh limit says about Newton's method, in its field and its words.
 fn is_told_converged(failure: Error) -> Bool {
@@ -73,7 +73,7 @@ test "a problem with no solution is never said to have converged, at any level" 
 
 // These are linear, so Newton's method solves them on any mesh. But the rounding of the values
 // leaves errors that are far over tolerance, when they're high or the equations are stiff.
-test "a sound problem is always said to have converged, however stiff, high or exact" (
+test "one linear equation is said to have converged, even if it's stiff, high or exact" (
   rate_power: RatePower,
   level_power: LevelPower,
   digits: Digits,
@@ -92,6 +92,10 @@ test "a sound problem is always said to have converged, however stiff, high or e
     expect is_told_converged(e)
     return
   }
+}
+
+test "a linear problem isn't said to have converged on a mesh that's far too coarse" {
+  expect not is_told_converged(failure_of(() => layer(1e-9, Options { max_points: 200 })))
 }
 
 test "the mesh limit speaks of the last mesh, and not of an earlier one" {
