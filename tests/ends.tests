@@ -115,12 +115,10 @@ fn Quotient.found_limit(self, shortness: Shortness, span: Span, is_at_start: Boo
   solution.slope_at(end)[0] * length
 }
 
-test "a quotient that's given its limit at a required end keeps it, however short the interval" (
-  quotient: Quotient,
-  shortness: Shortness,
-  span: Span,
-  is_at_start: Bool,
-) {
+test "a quotient that's given its limit at a required end keeps it, however short the interval" {
+  (quotient, shortness) = (each(Quotient.all), each(0..=4))
+  (span, is_at_start) = (each(Span.all), each(false, true))
+
   // The next test has the one case that misses.
   if quotient == :exponential and shortness == 0 and span == :lopsided and is_at_start { return }
   expect quotient.found_limit(shortness, span, is_at_start).is_near(quotient.at(0.0), 1e-4)
