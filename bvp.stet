@@ -208,12 +208,12 @@ pub fn solve<E>(
     conditions,
   )
 
-  settings = options.settings(options.scales_for(n + constants.size))
+  scales = options.scales_for(n + constants.size)
   var retries_left = options.max_retries
   solution = solve_and_refine(
     first_mesh,
     constants,
-    settings,
+    options.settings(scales),
     edit retries_left,
     equations,
     conditions,
@@ -221,6 +221,8 @@ pub fn solve<E>(
   )
   solution.ensure_conditions(from, to, options.condition_tolerance, conditions)
 
+  // Without this step, the claim about the user's scales takes a long search.
+  prove identical(solution.scales, scales)
   wanted = options.accuracy else return solution
   goal = Goal {
     accuracy: wanted,

@@ -59,6 +59,7 @@ fn nudged<E>(
   require unknown < trial.unknown_count()
   claim if succeeds { result.has_sizes_of(trial) }
   claim never fails :equations_not_finite(_)
+  claim never fails :mesh_limit(_)
 
   curve = trial.curve
   var values = copy curve.values, constants = copy trial.constants
