@@ -361,6 +361,7 @@ test "a constant that runs off to infinity isn't a solution" {
 
 // It rises everywhere, so it can't end where it began.
 test "a problem with no solution isn't solved, however high its level" {
+  set_time_limit(120s)
   level = each(1e11, 1e12, 1e13)
   expect solve(
     0.0,

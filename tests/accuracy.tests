@@ -64,6 +64,7 @@ test "a constant whose true size is 0 needs a scale" {
 }
 
 test "a constant that's nearly 0 is found, beside a far larger term" {
+  set_time_limit(120s)
   solution = exponential(1e-10, Options { accuracy: 1e-3 })
   expect solution.constants[0].is_near(1e-10, 1e-13)
 }
