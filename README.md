@@ -34,7 +34,7 @@ For two more examples, a cable and a rod, run `stet run demo/main.stet` in this 
 | `at(x)`, `slope_at(x)` | The values and their derivatives. They fail for an x outside the interval. |
 | `constants` | The constants that were found. |
 | `mesh()` | The points between the pieces, with both ends. |
-| `residuals` | One number for each piece, which says how far its slopes are from those that the equations ask for. |
+| `residuals` | One number for each piece, which says how far its slopes are from those that the equations ask for. "A residual" has the formula. |
 | `tolerance`, `scales` | Those that it ended with, by which its residuals are measured. They're yours, unless `accuracy` lowered them. |
 | `errors` | With `accuracy`, an estimated error for each value and then each constant, in its own units. Without, it's empty. |
 
@@ -55,7 +55,7 @@ Pass these as in `options: bvp.Options { tolerance: 1e-8 }`.
 | `tolerance` | 1e-4 | The largest residual that a piece may have. |
 | `condition_tolerance` | 1e-6 | How far from zero a condition may be, in its own units. |
 | `scales` | 1 for each | For each value and then each constant, the size below which it counts as small. |
-| `required_points` | none | Points that the mesh has to have. The equations may jump at any of them. |
+| `required_points` | none | Points that the mesh has to have. The equations may jump at any of them, give or take the limit in "A jump". |
 | `starting_mesh` | none | Points to pick the first mesh from, so that it's spaced as they are, and not evenly. |
 | `starting_pieces` | 10 | About how many pieces the first mesh has. It has to be less than `max_points`. |
 | `max_points` | 100,000 | The mesh limit. |
@@ -85,7 +85,7 @@ fn main() {
 }
 ```
 
-- **An estimate** is twice the largest gap between your solution and its check. The check is the same solution, found again with every piece halved.
+- **An estimate** is twice the largest gap between your solution and its check. The check is the same solution, found again with every piece halved. "An estimate" has the details.
 - **Accurate enough** means that each estimate is at most `accuracy` times its size. A value's size is its largest magnitude, and a constant's is its magnitude. If you give `scales`, a size is at least its scale. If you don't, a tiny value is judged by its own size, so **something whose true size is 0 needs a scale.**
 - **Getting there.** If the solution that you'd get without `accuracy` is accurate enough, you get that very one. If not, the solver carries on from it with a lower tolerance or lower scales, and keeps to it even if it's far from your guess. A retry doesn't go back to your guess either.
 
@@ -117,7 +117,7 @@ fn main() {
 
 If the problem is nonlinear, start from the last curve too, with `guess: x => last.at(x)`.
 
-The first mesh has only about `starting_pieces` of the starting mesh's points, so raise that to keep more of them. A jump or a narrow feature still needs a required point, even if it's in the starting mesh.
+The first mesh has only about `starting_pieces` of the starting mesh's points, so raise that to keep more of them. A jump or a narrow feature still needs a required point, even if it's in the starting mesh. "Picking" and "The first mesh" have the details.
 
 ## When it fails
 `solve` returns a solution only if it converged, every piece is within tolerance, every condition is met and every estimate is within any `accuracy`. Otherwise it fails with a `bvp.Error`, which prints as a sentence. A failure in one of your own functions is passed on as it is, even if it's a `bvp.Error`.
@@ -161,6 +161,51 @@ A thin layer that looks singular on a coarse mesh is refined until it's solved o
 - **Values that grow by more than about 1e14,** as cosh x does from 0 to 34. Solve for their logarithms, or give a condition at the end where they're large.
 - **Values whose sizes are more than about 1e12 apart, or far below 1.** Set `scales`, even if you ask for an `accuracy`.
 - **A layer that's thinner than about 1e-10 of the interval,** which more often gives `no_convergence`. Give a `starting_mesh` that closes in on it, such as the powers of 0.8, with enough `starting_pieces` to keep it all.
+
+## The fine print
+Most problems need none of this. It's for working out exactly what a number means, or why you got the mesh that you did.
+
+### A residual
+On each piece, each value is a cubic that satisfies the equations at the piece's ends and its middle. In between, there's a gap between its slope and what the equations ask for. That's sampled in the middle, and at the two places where a cubic's gap peaks, which are 1/2 ± 1/√12 of the way along the piece. A value's residual is
+
+```
+largest gap / (steepest + scale / (to - from))
+```
+
+where `steepest` is the largest magnitude of the slopes that the equations ask of that value, at those three places and the piece's ends. The piece's residual is the largest of its values' residuals.
+
+A residual ignores an error in how much a value rises across the piece, if that's no more than 1e-20 of the value's scale, plus its rounding. That rounding is 2 × 2⁻⁵² times the sum of its magnitudes at the piece's ends. `slope_at` ignores the same errors.
+
+For example, take y' = 4x³ from 0 to 1, as one piece. The cubic's slope is 6x² - 2x, so the largest gap is 0.19245, and `steepest` is 4. With a scale of 1, the residual is 0.19245 / (4 + 1), or 0.03849.
+
+### A jump
+A jump counts as at a required point if it's within 4 × 2⁻⁵² (about 8.9e-16) times the larger of |`from`| and |`to`|, give or take two floats. So from -1 to 1, `x + 1 < 1` jumps at a required 0, and so does `x < 8e-16`, but `x < 2e-15` doesn't. A jump that's within the limit of two required points counts as at the nearer.
+
+- **A smooth layer or power law** that's as narrow as the limit is still followed, unless there's a jump within the limit on the same side of the point. But a feature that's far narrower, such as a hundredth of the limit, can be missed even with an `accuracy`. So require a point on each side of that too, where it has died away.
+- **A square pulse** that's narrower than the limit needs both of its ends required. With only one, both jumps count as at that point, so the pulse is stepped over, however tall it is and even with an `accuracy`.
+
+### Picking
+A starting mesh's points that are outside the interval are left out. The rest are sorted, without repeats, and numbered from 0 to n. With m for `starting_pieces`, or 1 if that's 0, they're all picked if n is at most m. Otherwise those numbered i × n / m, rounded down, are picked, for each i from 0 to m. So from 11 points, 3 starting pieces pick those numbered 0, 3, 6 and 10.
+
+A starting mesh with any point that isn't finite fails with `bad_starting_mesh`.
+
+**Picked points are ordinary ones.** The equations are called right on one, unless you required it too, or they jump at a required point and it's within the limit for that jump.
+
+### The first mesh
+With a starting mesh, the first mesh is the picked points, the ends and your `required_points`. No even points are added, even if none was picked. An end or a required point stands in for a picked point that's within 8 × 2⁻⁵² of that point's own size, whether or not the equations jump there. That doesn't make the end required.
+
+Without one, the ends and your `required_points` cut the interval into stretches, and each is divided evenly. It gets its share of `starting_pieces` by its length, rounded to the nearest whole number, and at least one piece.
+
+Either way, the first mesh can have more than `starting_pieces` pieces. All of its points count toward `max_points`, and it fails with `too_many_starting_points` if they're over that. Points that aren't picked don't count.
+
+### An estimate
+An estimate is twice the largest gap between your solution and its check. The check has every piece halved, except any that's too narrow to halve, which is left whole. Its points aren't in your mesh, and don't count toward `max_points`.
+
+Values are compared at the ends and the middles of the check's pieces. A value's size is its largest magnitude at those same places. All sizes are read from your solution, and not from the check.
+
+A check that doesn't converge gives infinite estimates. If the edge of your equations' domain blocks the check's last step, that step is counted as taken.
+
+In the example of y' = 4x³, with y(0) = 0, the one piece and its check are compared at 0, 0.25, 0.5, 0.75 and 1. They're furthest apart at 0.5, where the piece gives 0 and the check 1/16. So the estimate is 0.125, and the size is 1.
 
 ## What's proved
 **Nothing here says that a solution is found, or that it's near the true curve.** These rules say what holds of the answer that you do get.
