@@ -181,7 +181,7 @@ For example, take y' = 4x³ from 0 to 1, as one piece. The cubic's slope is 6x²
 ### A jump
 A jump counts as at a required point if it's within 4 × 2⁻⁵² (about 8.9e-16) times the larger of |`from`| and |`to`|, give or take two floats. So from -1 to 1, `x + 1 < 1` jumps at a required 0, and so does `x < 8e-16`, but `x < 2e-15` doesn't. A jump that's within the limit of two required points counts as at the nearer.
 
-- **A smooth layer or power law** that's as narrow as the limit is still followed, unless there's a jump within the limit on the same side of the point. But a feature that's far narrower, such as a hundredth of the limit, can be missed even with an `accuracy`. So require a point on each side of that too, where it has died away.
+- **A smooth layer or power law** that's as narrow as the limit is still followed, unless there's a jump within the limit on the same side of the point. But a feature that's far narrower, such as a hundredth of the limit, can be missed, and an `accuracy` doesn't always catch that. So require a point on each side of it too, where it has died away.
 - **A square pulse** that's narrower than the limit needs both of its ends required. With only one, both jumps count as at that point, so the pulse is stepped over, however tall it is and even with an `accuracy`.
 
 ### Picking
@@ -253,5 +253,6 @@ Tests show each of these on examples, and no proof covers them. `stet test --scr
 - **That `solve` hands your equations on unchanged** to the code that builds the curve and measures it. Each of those two is proved for the equations that it's given.
 - **Breakdowns:** that one is reported at all, in every order of the values, that `conditions_not_finite` means what it says, and that only a real overflow is put down to one. The generated problems have up to four values and two unknown constants.
 - **Advice:** that the advice in "Known limits" works for a moved source, a tiny start, many waves, a square root, great growth and a very thin layer, on an example or two of each.
+- **The fine print:** that its examples are right, that a jump counts as at the nearer of two required points, and that its advice works for a square pulse and a far narrower feature.
 - **Refusals:** which error a malformed problem gets.
 - **Importing:** that `stet add` gives no warning, and that an importer's own claim can rely on those of `solve`.
