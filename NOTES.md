@@ -20,9 +20,9 @@
 These are the ones that neither SPEC.md nor README.md gives.
 
 ### The call
-- A backward interval is refused, and isn't turned around.
+- `from` has to be less than `to`. An empty or backward interval is refused, and isn't turned around.
 - Required points may be unsorted, repeated or at the ends. One outside the interval is refused.
-- An `accuracy` that isn't finite and more than 0, or a starting mesh with a point that isn't finite, is refused before any of my functions is called. The second failure names no point, since which comes first depends on the order (rule 10).
+- An `accuracy` that isn't finite and more than 0 is `bad_accuracy`. That and `bad_starting_mesh` come before any of my functions is called. The second names no point, since which comes first depends on the order (rule 10).
 - The guess is called again after a retry, and the equations and conditions are called with values that are only being tried. All three should give the same answer for the same arguments.
 
 ### The mesh
@@ -37,6 +37,7 @@ These are the ones that neither SPEC.md nor README.md gives.
 - A problem that looks singular on a mesh is tried again as if no piece were over 100 times as wide as its thinnest layer. If that mends it, one rough step is taken, the pieces that are then over tolerance are halved, and solving starts again from the guess. That doesn't count toward `max_retries`. If no piece is over, it's still `singular` (rule 3).
 
 ### Accuracy
+- Only a scale that I gave is a floor for a size, and not one that the solver has lowered or the default of 1.
 - The check starts from my solution. If the solver fails on the check in any way, the estimates are infinite.
 - A check has to converge by the values' own sizes, however tiny, unless I gave scales. If it only converges by scales of 1, it can show what's over the accuracy, but can't pass a solution.
 - While the solver carries on, a retry goes back to the last solution that was checked. The work ends after 8 rounds that add no point, as when every piece fits exactly. The cause is then the last check's failure, if it had one.
@@ -51,5 +52,5 @@ These are the ones that neither SPEC.md nor README.md gives.
 
 ### Breakdowns
 - If the equations break down at several places for the guess, the first that's met is named. That's the leftmost piece's start, then its end, then its middle. One that's between the guess's points gets no retry.
-- A breakdown at a required end is named at exactly that end. The end is tried with the values that each mesh starts from, and with those that it converges to.
+- A breakdown at a required end is no jump, and is named at exactly that end. The end is tried with the values that each mesh starts from, and with those that it converges to.
 - A guess or a step that's past the edge of the equations' domain only by its own rounding is moved back inside, and that breakdown isn't reported. For a guess, that's 4 × 2⁻⁵² of a value's largest magnitude. A curve that's really past the edge isn't moved.

@@ -40,8 +40,8 @@ For two more examples, a cable and a rod, run `stet run demo/main.stet` in this 
 
 ## Everyday advice
 - **If your values are far below 1, set `scales` or ask for an `accuracy`.** Otherwise nearly any curve will be close enough.
-- **If you need to trust the answer, ask for an `accuracy`,** which checks that it stays put on a finer mesh. A residual says how well the equations are met, and not how far the curve is from the true one. The curve's error is usually the smaller of the two. But a problem that only just lacks a solution, such as y'' = -y with y(0) = 0 and y(π) = 1, can be met closely by a huge curve.
-- **List each jump in your equations in `required_points`.** List an end too if they jump there. The curve and `slope_at` then follow the equations just inside it.
+- **If you need to trust the answer, ask for an `accuracy`,** which checks that it stays put on a finer mesh. Without one, success is judged by the residuals and the conditions, and not by the curve's error. A residual says how well the equations are met, and not how far the curve is from the true one. The curve's error is usually the smaller of the two. But a problem that only just lacks a solution, such as y'' = -y with y(0) = 0 and y(π) = 1, can be met closely by a huge curve.
+- **List each jump in your equations in `required_points`.** They may only jump at an end if you list that too. The curve, its residuals and `slope_at` then follow the equations just inside it.
 - **Put a required point on any narrow feature.** One that falls between the first mesh's points may be missed. Asking for an `accuracy` catches some of those, but not all.
 - **Give a term such as `y[1] / x` its true limit at 0.** The equations are called at both ends, even required ones.
 - **Guess the shape that you want.** If a problem has several solutions, the guess decides which is found. If no guess works, start from an easier problem, as shown below.
@@ -138,7 +138,7 @@ The first mesh has only about `starting_pieces` of the starting mesh's points, s
 
 **`singular`** can come from the guess, since one of all zeros can't find a frequency. A few sound problems look singular too, and "Known limits" says which.
 
-**`mesh_limit`** has the `from`, `to` and `residual` of the piece that fitted worst. If that residual is NaN, look at your equations there. If `has_converged` is false, Newton's method didn't converge on the last mesh, so follow the advice for `no_convergence` first. But a mesh that's far too coarse can do that too, even for a linear problem.
+**`mesh_limit`** gives you no curve. It has the `from`, `to` and `residual` of the piece that fitted worst. If that residual is NaN, look at your equations there. If `has_converged` is false, Newton's method didn't converge on the last mesh, so follow the advice for `no_convergence` first. But a mesh that's far too coarse can do that too, even for a linear problem.
 
 **`too_narrow`** means that the equations jump or blow up there. A steep power law such as (1 - x)^0.1 can do this too, since floats are only dense enough for it near 0, so measure x from where it starts.
 
