@@ -1,8 +1,5 @@
 # Notes
 
-## Open questions about the spec
-- **Should a quotient always keep the limit that it's given at a required end?** Its lost digits can pass for a jump there. Take y' = (eᵘ - 1) / u from -0.3 to 700.1, where u runs from 0 to 1, with the start required. `slope_at` is then 0.02% off at the start, though the curve is within tolerance. Mending it would change answers, so today it's a known limit.
-
 ## What must always hold
 1. The mesh strictly increases, and always has both ends and every point that I required.
 2. If I give the wrong number of conditions, I'm told so before any solving starts.
@@ -47,7 +44,7 @@ These are the ones that neither SPEC.md nor README.md gives.
 - At a required point inside the interval, the equations are called a few rounding errors to each side of it, and not on it, so a breakdown there is named at such an x. The exception is two required points with no number between them, where they're called at the first, or at the second if the first is the interval's start. Where slopes jump, `slope_at` gives the later piece's.
 - On each mesh, the equations are also tried as far from each required point as the limit that README.md gives in "A jump". Only if they jump in between is that side's stretch skipped: for any x in it, they're called just past it. A real layer or power law in the same stretch is then skipped too. A breakdown is no jump.
 - At a required end, the equations are called a few rounding errors inside it, even if no jump shows at the guess. So where rounding decides which solution is found, or whether one is, requiring an end can change that.
-- A required end is called as if it weren't required where the equations just inside it can't be trusted. That's if they break down there, if there's a layer in between that moves a value by more than the tolerance, or if they blow up or have lost their digits while the end's own are like those further in, as with `y[1] / x` and its limit.
+- A required end is called as if it weren't required where the equations just inside it can't be trusted. That's if they break down there, if there's a layer in between that moves a value by more than the tolerance, or if they blow up or have lost their digits while the end's own are like those further in, as with `y[1] / x` and its limit. Lost digits can still pass for a jump, as README.md says in "Known limits".
 - A wrong limit for such a term is no finite jump (rule 9), since the equations just inside the end blow up. So it can fail even at a required end.
 
 ### Breakdowns

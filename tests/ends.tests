@@ -124,7 +124,7 @@ test "a quotient that's given its limit at a required end keeps it, however shor
   expect quotient.found_limit(shortness, span, is_at_start).is_near(quotient.at(0.0), 1e-4)
 }
 
-// The true limit is 1. This is a known limit in README.md, and an open question in NOTES.md.
+// The true limit is 1. This is a known limit in README.md.
 test "a quotient's lost digits can pass for a jump at an end that's far smaller than the other" {
   expect Quotient.exponential.found_limit(0, :lopsided, true).is_near(1.000214, 1e-6)
 }
